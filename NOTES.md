@@ -1,0 +1,20 @@
+# Notes
+
+## Open questions
+- **Does nonzero padding stop a conversion?** SPEC.md only says that it's reported. Here the output
+  is saved with zero padding, and the exit code is 3, so that a build script can't miss it.
+- **How can a value be too wide, if both compilers get the same records?** Here a field can be
+  declared differently for one platform, and platforms can differ in the size of `int` and `long`
+  and in the sign of a plain bit field.
+- **"Stops the conversion", but also "lists any values".** The first value that doesn't fit stops
+  the writing, and nothing is saved. The rest of the input is still read, to list the others.
+- **What's in a data file?** Here it's records of one kind, end to end, with no header.
+
+## Rules that must always hold
+1. Every field keeps its numeric value, including negative ones.
+2. Converting back restores all my named fields.
+3. A value that doesn't fit its new field stops the conversion, and I'm told its record. A value
+   that does fit never stops it.
+4. Nonzero bits in padding are always reported.
+5. Fields are where my platform's rules put them, and the drawing shows those same places.
+6. I never get half an output file, and my input is never changed.
