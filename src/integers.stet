@@ -1,0 +1,142 @@
+// What the bits of a field mean, and how a value gets from one width and sign to another.
+
+pub type Width = Int where 1 <= it <= 64
+
+// A two's complement or an unsigned integer.
+pub data Format { width: Width, is_signed: Bool }
+
+Format is Shown {
+  fn text(self) -> Text { "{if @is_signed { "signed" } else { "unsigned" }} {@width}" }
+}
+
+pub fn Format.lowest(self) -> i128 {
+  if @is_signed { -(i128(1) << (@width - 1)) } else { 0 }
+}
+
+pub fn Format.highest(self) -> i128 { (i128(1) << (@width - Int(@is_signed))) - 1 }
+
+pub fn Format.holds(self, value: i128) -> Bool { @lowest() <= value <= @highest() }
+
+// Returns the number that a field's bits stand for.
+pub fn Format.value(self, bits: u64) -> i128 {
+  require bits <= low_bits(@width)
+
+  if i128(bits) > @highest() { i128(bits) - (i128(1) << @width) } else { i128(bits) }
+}
+
+pub fn low_bits(count: Int) -> u64 {
+  require 0 <= count <= 64
+
+  if count == 64 { u64.max_value() } else { (u64(1) << count) - 1 }
+}
+
+// What happens to each bit of a field on its way to another format. Each mask counts from the
+// field's own lowest bit. The value fits if it passes both `must_` masks.
+pub data Carry {
+  copied: u64,           // bits that have the same place in the old field and the new
+  filled_by_sign: u64,   // bits of the new field that repeat the old sign bit
+  must_be_zero: u64,     // bits of the old field
+  must_match_sign: u64,  // bits of the old field
+}
+
+pub fn carry(from: Format, to: Format) -> Carry {
+  old_bits = low_bits(from.width)
+  new_bits = low_bits(to.width)
+  old_magnitude = low_bits(from.width - Int(from.is_signed))
+  new_magnitude = low_bits(to.width - Int(to.is_signed))
+  copied = old_bits & new_bits
+  if from.is_signed and to.is_signed {
+    Carry {
+      copied,
+      filled_by_sign: new_bits & ~old_bits,
+      must_be_zero: 0,
+      must_match_sign: old_magnitude & ~new_magnitude,
+    }
+  } else {
+    Carry {
+      copied,
+      filled_by_sign: 0,
+      must_be_zero: old_bits & ~(old_magnitude & new_magnitude),
+      must_match_sign: 0,
+    }
+  }
+}
+
+// The next three say what a Carry means. A plan does the same to the bits where they lie.
+spec fn sign_in_every_bit(from: Format, bits: u64) -> u64 {
+  if (bits >> (from.width - 1)) & 1 == 1 { u64.max_value() } else { 0 }
+}
+
+spec fn passes(from: Format, to: Format, bits: u64) -> Bool {
+  masks = carry(from, to)
+  bits & masks.must_be_zero == 0
+    and (bits ^ sign_in_every_bit(from, bits)) & masks.must_match_sign == 0
+}
+
+spec fn carried(from: Format, to: Format, bits: u64) -> u64 {
+  masks = carry(from, to)
+  (bits & masks.copied) | (sign_in_every_bit(from, bits) & masks.filled_by_sign)
+}
+
+pub proof fn exactly_the_values_that_fit_pass(from: Format, to: Format, bits: u64) {
+  require bits <= low_bits(from.width)
+
+  claim passes(from, to, bits) == to.holds(from.value(bits)) by bits
+}
+
+pub proof fn a_value_that_passes_is_kept(from: Format, to: Format, bits: u64) {
+  require bits <= low_bits(from.width), passes(from, to, bits)
+
+  claim carried(from, to, bits) <= low_bits(to.width)
+  claim to.value(carried(from, to, bits)) == from.value(bits)
+
+  exactly_the_values_that_fit_pass(from, to, bits)
+  carrying_stores_the_value(from, to, bits)
+  a_stored_value_reads_back(to, from.value(bits))
+}
+
+pub proof fn carrying_back_restores_the_bits(from: Format, to: Format, bits: u64) {
+  require bits <= low_bits(from.width), passes(from, to, bits)
+
+  claim passes(to, from, carried(from, to, bits))
+  claim carried(to, from, carried(from, to, bits)) == bits
+
+  a_value_that_passes_is_kept(from, to, bits)
+  a_read_value_stores_back(from, bits)
+  exactly_the_values_that_fit_pass(to, from, carried(from, to, bits))
+  carrying_stores_the_value(to, from, carried(from, to, bits))
+}
+
+spec fn stored(format: Format, value: i128) -> u64 { u64.wrap(value) & low_bits(format.width) }
+
+proof fn carrying_stores_the_value(from: Format, to: Format, bits: u64) {
+  require bits <= low_bits(from.width), passes(from, to, bits)
+
+  claim carried(from, to, bits) == stored(to, from.value(bits))
+
+  spec high_bits = if from.is_signed { sign_in_every_bit(from, bits) } else { 0 }
+  spec widened = bits | (high_bits & ~low_bits(from.width))
+  prove u64.wrap(from.value(bits)) == widened by bits
+  prove if from.is_signed and not to.is_signed { high_bits == 0 } by bits
+  filling_is_widening(bits, high_bits, low_bits(from.width), low_bits(to.width))
+  prove bits & low_bits(from.width) == bits by bits
+}
+
+proof fn filling_is_widening(bits: u64, high_bits: u64, old_bits: u64, new_bits: u64) {
+  claim (bits & (old_bits & new_bits)) | (high_bits & (new_bits & ~old_bits))
+    == ((bits & old_bits) | (high_bits & ~old_bits)) & new_bits by bits
+}
+
+proof fn a_stored_value_reads_back(format: Format, value: i128) {
+  require format.holds(value)
+
+  claim stored(format, value) <= low_bits(format.width) by bits
+  claim format.value(stored(format, value)) == value by bits
+}
+
+proof fn a_read_value_stores_back(format: Format, bits: u64) {
+  require bits <= low_bits(format.width)
+
+  claim format.holds(format.value(bits)) by bits
+  claim stored(format, format.value(bits)) == bits by bits
+}
