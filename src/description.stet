@@ -1,0 +1,63 @@
+// The platforms and records that the programmer describes.
+import ./integers { Width }
+
+pub data Description { platforms: Map<Text, Platform>, records: Map<Text, Record> }
+
+pub type ByteOrder = little | big
+
+// Which end of a word a compiler fills first.
+pub type BitOrder = low_first | high_first
+
+pub type WordBits = Width where it == 8 or it == 16 or it == 32 or it == 64
+pub type Alignment = Int where it == 1 or it == 2 or it == 4 or it == 8
+
+pub data Platform {
+  name: Text,
+  byte_order: ByteOrder,
+  bit_order: BitOrder,
+  word_bits: WordBits?,  // If this is none, a bit field goes in a word of its declared type.
+  may_straddle: Bool,
+  max_align: Alignment,
+  int_bits: WordBits = 32,
+  long_bits: WordBits = 32,
+  is_plain_char_signed: Bool = true,
+  is_plain_bit_field_signed: Bool = true,
+}
+
+pub data Record { name: Text, members: List<Member> }
+
+// A member with no name is padding.
+pub data Member {
+  name: Text?,
+  line: Int,
+  shape: Shape,
+  shape_by_platform: Map<Text, Shape> = Map(),
+}
+
+// A member's type, and its width if it's a bit field. A width of 0 ends the current word.
+pub data Shape { sign: Sign, size: TypeSize, width: Size? }
+
+pub type Sign = signed | unsigned | plain
+pub type TypeSize = fixed(WordBits) | int | long
+
+pub fn Member.shape_on(self, platform: Platform) -> Shape {
+  @shape_by_platform.get(platform.name) else @shape
+}
+
+pub fn Platform.type_bits(self, shape: Shape) -> WordBits {
+  match shape.size {
+    :fixed(bits) => bits
+    :int => @int_bits
+    :long => @long_bits
+  }
+}
+
+// As in C, it's up to the compiler whether a plain bit field or a plain char has a sign.
+pub fn Platform.is_signed(self, shape: Shape) -> Bool {
+  match shape.sign {
+    :signed => true
+    :unsigned => false
+    :plain if shape.size is :fixed(8) and not @is_plain_char_signed => false
+    :plain => shape.width is none or @is_plain_bit_field_signed
+  }
+}

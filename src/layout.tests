@@ -1,0 +1,87 @@
+import ./description { Shape }
+
+const little = Platform {
+  name: "p",
+  byte_order: :little,
+  bit_order: :low_first,
+  word_bits: 16,
+  may_straddle: false,
+  max_align: 4,
+}
+
+fn member(type_bits: WordBits, width: Size? = none, name: Text? = "x") -> Member {
+  Member { name, line: 7, shape: Shape { sign: :unsigned, size: :fixed(type_bits), width } }
+}
+
+// Draws each byte from its high bit. The fields are a, b, c…, with the top bit of each in capitals.
+fn sketch(platform: Platform, members: List<Member>) -> Text {
+  layout = lay_out(Record { name: "R", members }, platform)
+  var bytes = List.filled(layout.size, copy "........".bytes)
+  for index, field in layout.fields {
+    for bit, place in field.places {
+      first_letter: u8 = if bit == field.format.width - 1 { 'A' } else { 'a' }
+      bytes[place.byte][7 - place.bit] = first_letter + u8(index)
+    }
+  }
+
+  bytes.map(byte => byte.utf8_lossy()).join(" ")
+}
+
+test "bit order and byte order are separate rules" {
+  members: List<Member> = [member(16, 3), member(16, 7)]
+  big = Platform { ..little, byte_order: :big }
+  expect sketch(little, members) == "bbbbbAaa ......Bb"
+  expect sketch(big, members) == "......Bb bbbbbAaa"
+  expect sketch(Platform { ..little, bit_order: :high_first }, members) == "bb...... AaaBbbbb"
+  expect sketch(Platform { ..big, bit_order: :high_first }, members) == "AaaBbbbb bb......"
+}
+
+test "a field that doesn't fit starts a new word, unless it may straddle" {
+  members: List<Member> = [member(16, 13), member(16, 5)]
+  straddling = Platform { ..little, may_straddle: true }
+  expect sketch(little, members) == "aaaaaaaa ...Aaaaa ...Bbbbb ........"
+  expect sketch(straddling, members) == "aaaaaaaa bbbAaaaa ......Bb ........"
+  expect sketch(Platform { ..straddling, bit_order: :high_first }, members)
+    == "aaaaaBbb Aaaaaaaa ........ bb......"
+}
+
+test "words and the record's size are aligned, up to the platform's limit" {
+  members: List<Member> = [member(8), member(32), member(8)]
+  expect lay_out(Record { name: "R", members }, little).size == 12
+  expect sketch(Platform { ..little, max_align: 2 }, members)
+    == "Aaaaaaaa ........ bbbbbbbb bbbbbbbb bbbbbbbb Bbbbbbbb Cccccccc ........"
+}
+
+test "with declared words, a type of another size starts a new word" {
+  expect sketch(Platform { ..little, word_bits: none }, [member(8, 2), member(8, 2), member(16, 2)])
+    == "....BbAa ........ ......Cc ........"
+}
+
+test "unnamed members are padding, and a width of 0 ends the word" {
+  members: List<Member> = [member(8, 2, none), member(8, 2), member(8, 0, none), member(8, 1)]
+  expect sketch(little, members) == "....Aa.. ........ .......B ........"
+  expect lay_out(Record { name: "R", members }, little).padding() == [0xf3, 0xff, 0xfe, 0xff]
+}
+
+test "the platform chooses the sign of plain chars and bit fields" {
+  char = Shape { sign: :plain, size: :fixed(8), width: none }
+  int = Shape { ..char, size: :int }
+  shapes = [char, int, Shape { ..char, width: 3 }, Shape { ..int, width: 3 }]
+  unsigned_chars = Platform { ..little, is_plain_char_signed: false }
+  unsigned_fields = Platform { ..little, is_plain_bit_field_signed: false }
+  expect shapes.all(shape => little.is_signed(shape))
+  expect shapes.map(shape => unsigned_chars.is_signed(shape)) == [false, true, false, true]
+  expect shapes.map(shape => unsigned_fields.is_signed(shape)) == [true, true, false, false]
+}
+
+test "a field that's wider than its type or its word is refused" {
+  expect sketch(little, [member(8, 9)]) fails BadMember {
+    line: 7,
+    problem: "x is too wide on p: its type has only 8 bits",
+  }
+
+  expect sketch(little, [member(32, 17)]) fails BadMember {
+    line: 7,
+    problem: "x is too wide on p: it can't straddle words of 16 bits",
+  }
+}
