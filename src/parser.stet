@@ -1,0 +1,214 @@
+// Reads a description file. README.md has the syntax.
+import scan { Scanner }
+import ./description {
+  Alignment, BitOrder, ByteOrder, Description, Member, Platform, Record, Shape, Sign, TypeSize,
+  WordBits,
+}
+
+const word_chars = ascii_set_where(c => c is 'a'..='z' | 'A'..='Z' | '0'..='9' | '_')
+const byte_order_mark = "\u{feff}"
+
+// These can't be names, so that `long double;` isn't read as a field that's called double.
+const keywords: List<Text> = [
+  "char", "double", "float", "int", "long", "short", "signed", "struct", "unsigned",
+]
+
+type Parser { scanner: Scanner, lines: scan.LineIndex }
+
+pub fn parse(file_text: Str) -> Description {
+  text = file_text.trim_prefix(byte_order_mark)
+  scanner = scan.new(text, scan.Comments { line: "//", open: "/*", close: "*/" })
+  var parser = Parser { scanner, lines: scan.LineIndex.new(text) }
+  var platforms = Map<Text, Platform>(), records = Map<Text, Record>()
+  while parser.scanner.skip_to_token() is not none {
+    if parser.eat("platform") {
+      name = parser.new_name(taken => platforms.has(taken))
+      platforms[name] = parser.platform(name)
+    } else if parser.eat("struct") {
+      name = parser.new_name(taken => records.has(taken))
+      records[name] = parser.record(name, platforms)
+    } else {
+      fail parser.scanner.error("expected platform or struct")
+    }
+
+    _ = parser.scanner.eat_token(";")
+  }
+
+  Description { platforms, records }
+}
+
+table Rule         | choices: Str           | default: Str? {
+  byte_order       | "little big"           | none
+  bit_order        | "low_first high_first" | none
+  word_bits        | "8 16 32 64 declared"  | none
+  straddle         | "yes no"               | none
+  max_align        | "1 2 4 8"              | none
+  int_bits         | "16 32 64"             | "32"
+  long_bits        | "32 64"                | "32"
+  plain_char       | "signed unsigned"      | "signed"
+  plain_bit_fields | "signed unsigned"      | "signed"
+}
+
+fn Parser.platform(edit self, name: Str) -> Platform {
+  choices = @rule_choices()
+  Platform {
+    name,
+    byte_order: if choice(choices, :byte_order) == "big" { :big } else { :little },
+    bit_order: if choice(choices, :bit_order) == "high_first" { :high_first } else { :low_first },
+    word_bits: if choice(choices, :word_bits) == "declared" {
+      none
+    } else {
+      number(choices, :word_bits)
+    },
+    may_straddle: choice(choices, :straddle) == "yes",
+    max_align: number(choices, :max_align),
+    int_bits: number(choices, :int_bits),
+    long_bits: number(choices, :long_bits),
+    is_plain_char_signed: choice(choices, :plain_char) == "signed",
+    is_plain_bit_field_signed: choice(choices, :plain_bit_fields) == "signed",
+  }
+}
+
+fn choice(choices: Map<Rule, Text>, rule: Rule) -> Text {
+  choices.get(rule) else panic("every rule has a choice")
+}
+
+fn number(choices: Map<Rule, Text>, rule: Rule) -> Int {
+  choice(choices, rule).to_int() else panic("the rule's choices are numbers")
+}
+
+// Reads a platform's block, and returns one of its choices for every rule.
+fn Parser.rule_choices(edit self) -> Map<Rule, Text> {
+  var choices = Map<Rule, Text>()
+  @scanner.expect_token("\{")
+  while @scanner.skip_to_token() != '}' {
+    (name, name_at) = @word()
+    rule = Rule.from_name(name) else fail @scanner.error_at(
+      name_at,
+      "expected one of: {Rule.all.map(known => known.name).join(" ")}",
+    )
+
+    if choices.has(rule) { fail @scanner.error_at(name_at, "{name} is given twice") }
+    @scanner.expect_token("=")
+    (value, value_at) = @word()
+    if not rule.choices.words().has(value) {
+      fail @scanner.error_at(value_at, "expected one of: {rule.choices}")
+    }
+
+    choices[rule] = value
+    @scanner.expect_token(";")
+  }
+
+  for rule in Rule.all {
+    if choices.has(rule) { continue }
+    choices[rule] = rule.default else fail @scanner.error("the platform needs {rule.name}")
+  }
+
+  @scanner.expect_token("}")
+  choices
+}
+
+fn Parser.record(edit self, name: Str, platforms: Map<Text, Platform>) -> Record {
+  var members = List<Member>(), names = Set<Text>()
+  @scanner.expect_token("\{")
+  while @scanner.skip_to_token() != '}' {
+    member = @member(names, platforms)
+    if member.name is some(field_name) { names.add(field_name) }
+    members.push(member)
+  }
+
+  if names.is_empty() { fail @scanner.error("{name} has no named fields") }
+  @scanner.expect_token("}")
+  Record { name, members }
+}
+
+// Reads `TYPE [NAME] [: WIDTH]`, any number of `on PLATFORM TYPE [: WIDTH]`, and a semicolon.
+fn Parser.member(edit self, names: Set<Text>, platforms: Map<Text, Platform>) -> Member {
+  line = @lines.line_at(@scanner.offset())
+  (sign, size) = @integer_type()
+  is_named = @scanner.skip_to_token() != ':'
+  name: Text? = if is_named { @new_name(taken => names.has(taken)) } else { none }
+  var member = Member { name, line, shape: Shape { sign, size, width: @width(is_named) } }
+  while @eat("on") {
+    (platform, at) = @word()
+    if not platforms.has(platform) {
+      fail @scanner.error_at(at, "expected a platform that's described above")
+    }
+
+    if member.shape_by_platform.has(platform) {
+      fail @scanner.error_at(at, "{platform} is given twice")
+    }
+
+    (own_sign, own_size) = @integer_type()
+    member.shape_by_platform[platform] = Shape {
+      sign: own_sign,
+      size: own_size,
+      width: @width(is_named),
+    }
+  }
+
+  @scanner.expect_token(";")
+  member
+}
+
+fn Parser.integer_type(edit self) -> (Sign, TypeSize) {
+  for bits in [8, 16, 32, 64] {
+    if @eat("u{bits}") { return (:unsigned, :fixed(bits)) }
+    if @eat("s{bits}") { return (:signed, :fixed(bits)) }
+  }
+
+  sign: Sign = if @eat("signed") { :signed } else if @eat("unsigned") { :unsigned } else { :plain }
+  if @eat("char") { return (sign, :fixed(8)) }
+  size: TypeSize = if @eat("short") {
+    :fixed(16)
+  } else if @eat("long") {
+    if @eat("long") { :fixed(64) } else { :long }
+  } else {
+    :int
+  }
+
+  has_int = @eat("int")
+  if sign is :plain and size is :int and not has_int {
+    fail @scanner.error("expected an integer type, such as u8, s16 or unsigned long")
+  }
+
+  (sign, size)
+}
+
+fn Parser.width(edit self, is_named: Bool) -> Size? {
+  if not @scanner.eat_token(":") {
+    if is_named { return none }
+    fail @scanner.error("padding needs a width")
+  }
+
+  // C would read a leading zero as octal.
+  (digits, at) = @word()
+  if digits.parse_digits_max(10, 64) is not some(width) or "{width}" != digits {
+    fail @scanner.error_at(at, "expected a width from 0 to 64, in decimal")
+  }
+
+  if width == 0 and is_named {
+    fail @scanner.error_at(at, "only padding can have a width of 0")
+  }
+
+  width
+}
+
+fn Parser.new_name(edit self, is_taken: fn(Str) -> Bool) -> Text {
+  (name, at) = @word()
+  if name.is_empty() or name[0].is_digit() or keywords.has(name) {
+    fail @scanner.error_at(at, "expected a name")
+  }
+
+  if is_taken(name) { fail @scanner.error_at(at, "{name} is declared twice") }
+  name
+}
+
+// Returns the next word, which may be empty, and its offset.
+fn Parser.word(edit self) -> (Text, Size) {
+  _ = @scanner.skip_to_token()
+  at = @scanner.offset()
+  (@scanner.eat_word(word_chars), at)
+}
+
+fn Parser.eat(edit self, keyword: Str) -> Bool { @scanner.eat_keyword(keyword, word_chars) }

@@ -1,0 +1,98 @@
+const rules =
+  "byte_order = big; bit_order = low_first; word_bits = 16; straddle = no; max_align = 2;"
+
+fn members(text: Str) -> List<Member> {
+  parse("platform p \{ {rules} }\nstruct R \{\n{text}\n};").records.values()[0].members
+}
+
+// Returns the error for a text that comes after a platform's line.
+fn error_in(text: Str) -> Text {
+  _ = parse("platform p \{ {rules} }\n{text}") catch e { return "{e.line}:{e.column}: {e.message}" }
+  "no error"
+}
+
+test "a platform's rules, and their defaults" {
+  text = `
+    platform q {
+      byte_order = little; bit_order = high_first; word_bits = declared; straddle = yes;
+      max_align = 8; int_bits = 16; long_bits = 64;
+      plain_char = unsigned; plain_bit_fields = unsigned;
+    }
+    `
+  expect parse("\u{feff}platform p \{ {rules} } // żółć\r\n/* c */ {text}").platforms.values() == [
+    Platform {
+      name: "p",
+      byte_order: :big,
+      bit_order: :low_first,
+      word_bits: 16,
+      may_straddle: false,
+      max_align: 2,
+    },
+    Platform {
+      name: "q",
+      byte_order: :little,
+      bit_order: :high_first,
+      word_bits: none,
+      may_straddle: true,
+      max_align: 8,
+      int_bits: 16,
+      long_bits: 64,
+      is_plain_char_signed: false,
+      is_plain_bit_field_signed: false,
+    },
+  ]
+}
+
+fn type_of(text: Str) -> (Sign, TypeSize) {
+  shape = members("{text} x;")[0].shape
+  (shape.sign, shape.size)
+}
+
+test type_of {
+  "u8"                     => (:unsigned, :fixed(8))
+  "s64"                    => (:signed, :fixed(64))
+  "char"                   => (:plain, :fixed(8))
+  "signed char"            => (:signed, :fixed(8))
+  "short int"              => (:plain, :fixed(16))
+  "int"                    => (:plain, :int)
+  "unsigned"               => (:unsigned, :int)
+  "long"                   => (:plain, :long)
+  "unsigned long long int" => (:unsigned, :fixed(64))
+}
+
+test "bit fields, padding, and a platform's own declaration" {
+  byte = Shape { sign: :unsigned, size: :fixed(8), width: none }
+  expect members("u8 on : 3 on p u8;\nu8 : 0;") == [
+    Member {
+      name: "on",
+      line: 3,
+      shape: Shape { ..byte, width: 3 },
+      shape_by_platform: Map.of_pairs([("p", byte)]),
+    },
+    Member { name: none, line: 4, shape: Shape { ..byte, width: 0 } },
+  ]
+}
+
+test error_in {
+  `union U {}`                                   => "2:1: expected platform or struct"
+  `platform p {}`                                => "2:10: p is declared twice"
+  `platform q {}`                                => "2:13: the platform needs byte_order"
+  `platform q { straddle = maybe; }`             => "2:25: expected one of: yes no"
+  `platform q { straddle = no; straddle = no; }` => "2:29: straddle is given twice"
+  `struct R { u8 : 3; }`                         => "2:20: R has no named fields"
+  `struct R { u8 a; u8 a; }`                     => "2:21: a is declared twice"
+  `struct R { u8 a; } struct R { u8 a; }`        => "2:27: R is declared twice"
+  `struct R { long double; }`                    => "2:17: expected a name"
+  `struct R { u8 a : 0; }`                       => "2:19: only padding can have a width of 0"
+  `struct R { u64 a : 65; }`                     => "2:20: expected a width from 0 to 64, in decimal"
+  `struct R { u64 a : 010; }`                    => "2:20: expected a width from 0 to 64, in decimal"
+  `struct R { u8 a on q u8; }`                   => "2:20: expected a platform that's described above"
+  `struct R { u8 a on p u8 on p u8; }`           => "2:28: p is given twice"
+  `struct R { u8 a; u8 : 1 on p u8; }`           => "2:32: padding needs a width"
+  `struct R { u8 a;`                             => "2:17: expected an integer type, such as u8, s16 or unsigned long"
+}
+
+test "an unknown rule lists the known ones" {
+  expect error_in(`platform q { endian = big; }`)
+    .starts_with("2:14: expected one of: byte_order bit_order")
+}
