@@ -4,13 +4,16 @@ import io
 import system
 import ./drawing
 import ./layout { Layout, lay_out }
+import ./listing
 import ./parser
+import ./plan
 
 // Converts records between two compilers' bit-field layouts.
 data Options { command: Command }
 
 type Command =
   | layout(description: cli.File, Selection)  // draw both layouts side by side
+  | plan(description: cli.File, Selection)    // print the shifts and masks that convert a record
 
 data Selection {
   from: Text,     // the platform that the records come from
@@ -67,6 +70,11 @@ fn run(command: Command) -> u8 {
     :layout(description, selection) => {
       layouts = load(description, selection)
       io.write_stdout(drawing.draw(layouts.record_name, layouts.from, layouts.to))
+      0
+    }
+    :plan(description, selection) => {
+      layouts = load(description, selection)
+      io.write_stdout(listing.list(plan.build(layouts.from, layouts.to)))
       0
     }
   }

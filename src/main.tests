@@ -78,3 +78,29 @@ test "a comment may be in an old code page" with scenarios {
     expect run_command("layout old {forward}").exit_code == 0
   })
 }
+
+test "plan lists the checks, and then the shifts and masks" with scenarios {
+  with_tool(() => {
+    expected = """
+      in0 is bytes 0 to 7, big-endian
+      in1 is bytes 8 to 15, big-endian, with the last 6 unused
+
+      too wide if in0 & 0x000000000000ffff        gold
+      stray bits if in0 & 0x000000003fff0000
+      out0 |= (in0 & 0xf800000000000000) >> 59    kind
+      out0 |= (in0 & 0x0400000000000000) >> 53    awake
+      out0 |= (in0 & 0x03ffc00000000000) >> 40    x
+      out0 |= (in0 & 0x00003ffc00000000) >> 16    y
+      out0 |= (in0 & 0x00000003c0000000) << 2     mood
+      out0 |= sign(in0, 33) & 0x0000007000000000  mood
+      out1 |= (in1 & 0xffff000000000000) >> 48    gold
+
+      out0 is bytes 0 to 7, little-endian
+      out1 is bytes 8 to 15, little-endian, with the last 4 unused
+
+      """
+    expect run_command("plan level.bits {forward}") == CommandResult { stdout: expected }
+    expect run_command("plan level.bits --from heron --to kestrel").stdout
+      .contains("too wide if (in0 ^ sign(in0, 38)) & 0x0000003800000000  mood\n")
+  })
+}
