@@ -1,0 +1,74 @@
+import random
+import ./layout { lay_out }
+import ./model { World, make_world }
+import ./parser
+import ./plan { build }
+
+fn plan_for(world: World, from: Str, to: Str) -> Plan {
+  description = parser.parse(world.text)
+  layouts = [from, to].map(name => {
+    lay_out(
+      description.records.values()[0],
+      description.platforms.get(name) else panic("old or new"),
+    )
+  })
+
+  build(layouts[0], layouts[1])
+}
+
+test "every field keeps its value, and converting back restores it" (seed: Int) {
+  var rng = random.new(seed)
+  world = make_world(edit rng)
+  var before = List<u8>(), after = List<u8>()
+  for _ in 0..[0, 1, 63, 64, 65, 130][rng.below(6)] {
+    values = world.fitting_values(edit rng)
+    before.extend(world.old_side.pack(values))
+    after.extend(world.new_side.pack(values))
+  }
+
+  expect run(plan_for(world, "old", "new"), before) == Converted { output: after, suspects: [] }
+  expect run(plan_for(world, "new", "old"), after) == Converted { output: before, suspects: [] }
+}
+
+test "any one bit of padding makes its record a suspect, and isn't carried over" (seed: Int) {
+  var rng = random.new(seed)
+  world = make_world(edit rng)
+  values = world.fitting_values(edit rng)
+  clean = world.old_side.pack(values)
+  converted = world.new_side.pack(values)
+  var input = List<u8>(), expected = Converted { output: [], suspects: [] }
+  for byte, mask in world.old_side.padding() {
+    for bit in 0..8 {
+      var record = copy clean
+      record[byte] |= mask & (u8(1) << bit)
+      if record != clean { expected.suspects.push(byte * 8 + bit) }
+      input.extend(record)
+      expected.output.extend(converted)
+    }
+  }
+
+  expect run(plan_for(world, "old", "new"), input) == expected
+}
+
+// Each bit that a check has to look at decides one of these values alone.
+test "a record is a suspect exactly if a value doesn't fit" (seed: Int) {
+  var rng = random.new(seed)
+  world = make_world(edit rng)
+  var input = List<u8>(), suspects = List<Size>(), count = 0
+  for field, range in world.old_side.ranges() {
+    new_range = world.new_side.ranges()[field]
+    var values = world.fitting_values(edit rng)
+    for bit in 0..64 {
+      power = i128(1) << bit
+      for value in [power, -power, -power - 1] {
+        if not (range.lowest <= value <= range.highest) { continue }
+        values[field] = value
+        input.extend(world.old_side.pack(values))
+        if not (new_range.lowest <= value <= new_range.highest) { suspects.push(count) }
+        count += 1
+      }
+    }
+  }
+
+  expect run(plan_for(world, "old", "new"), input).suspects == suspects
+}

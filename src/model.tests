@@ -1,0 +1,180 @@
+// A plain model of the two compilers, from README.md's rules, which shares no code with the
+// program. It makes up descriptions, and packs numbers into records with ordinary arithmetic.
+import random { Rng }
+
+data Machine {
+  is_big: Bool,
+  is_high_first: Bool,
+  word_bits: Int?,
+  straddles: Bool,
+  max_align: Int,
+  int_bits: Int,
+  long_bits: Int,
+  is_char_signed: Bool,
+  is_field_signed: Bool,
+}
+
+// A member as one machine sees it.
+data Slot { name: Text?, type_bits: Int, width: Int?, is_signed: Bool }
+
+pub data Side { machine: Machine, slots: List<Slot> }
+
+// `text` describes the struct R and the platforms old and new.
+pub data World { text: Text, old_side: Side, new_side: Side }
+
+pub data Range { name: Text, lowest: i128, highest: i128 }
+
+const type_names: List<Text> = [
+  "u8", "s8", "u16", "s16", "u32", "s32", "u64", "s64", "char", "int", "unsigned", "signed", "long",
+]
+
+pub fn make_world(edit rng: Rng) -> World {
+  var old_side = Side { machine: make_machine(edit rng), slots: [] }
+  var new_side = Side { machine: make_machine(edit rng), slots: [] }
+  var text = old_side.machine.text("old") + new_side.machine.text("new") + "struct R \{\n"
+  for index in 0..=rng.below(14) {
+    name: Text? = if index > 0 and rng.below(6) == 0 { none } else { "f{index}" }
+    var type_name = type_names[rng.below(type_names.size)]
+    var width: Int? = if name is none or rng.below(4) > 0 { rng.below(64) } else { none }
+    text.add("{type_name} {name else ""}{old_side.add(name, type_name, width)}")
+    if rng.below(3) == 0 {
+      type_name = type_names[rng.below(type_names.size)]
+      width = if name is none or rng.below(4) > 0 { rng.below(64) } else { none }
+    }
+
+    text.add(" on new {type_name}{new_side.add(name, type_name, width)};\n")
+  }
+
+  World { text: text + "}", old_side, new_side }
+}
+
+fn make_machine(edit rng: Rng) -> Machine {
+  Machine {
+    is_big: rng.below(2) == 0,
+    is_high_first: rng.below(2) == 0,
+    word_bits: if rng.below(4) == 0 { none } else { 8 << rng.below(4) },
+    straddles: rng.below(2) == 0,
+    max_align: 1 << rng.below(4),
+    int_bits: 16 << rng.below(3),
+    long_bits: 32 << rng.below(2),
+    is_char_signed: rng.below(2) == 0,
+    is_field_signed: rng.below(2) == 0,
+  }
+}
+
+fn Machine.text(self, name: Str) -> Text {
+  """
+    platform {name} \{
+      byte_order = {if @is_big { "big" } else { "little" }};
+      bit_order = {if @is_high_first { "high_first" } else { "low_first" }};
+      word_bits = {@word_bits.map(bits => "{bits}") else "declared"};
+      straddle = {if @straddles { "yes" } else { "no" }};
+      max_align = {@max_align}; int_bits = {@int_bits}; long_bits = {@long_bits};
+      plain_char = {if @is_char_signed { "signed" } else { "unsigned" }};
+      plain_bit_fields = {if @is_field_signed { "signed" } else { "unsigned" }};
+    }
+
+    """
+}
+
+// Adds a member, with a legal width that's chosen by `width_choice`, and returns the width's text.
+fn Side.add(edit self, name: Text?, type_name: Str, width_choice: Int?) -> Text {
+  type_bits = match type_name {
+    "char" => 8
+    "int" | "unsigned" | "signed" => @machine.int_bits
+    "long" => @machine.long_bits
+    else => type_name[1..].to_int() else panic("the other names have a size")
+  }
+
+  widest = if @machine.straddles { type_bits } else { min(type_bits, @machine.word_bits else 64) }
+  width = width_choice.map(n => n % widest + Int(name is not none))
+  plain_is_signed = width is none or @machine.is_field_signed
+  is_signed = match type_name {
+    "char" => plain_is_signed and @machine.is_char_signed
+    "int" | "long" => plain_is_signed
+    else => type_name.starts_with("s")
+  }
+
+  @slots.push(Slot { name, type_bits, width, is_signed })
+  width.map(bits => " : {bits}") else ""
+}
+
+fn two_to(power: Int) -> i128 { i128(1) << power }
+
+pub fn Side.ranges(self) -> List<Range> {
+  @slots.filter_map(slot => {
+    values = two_to(slot.width else slot.type_bits)
+    lowest = if slot.is_signed { -values / 2 } else { 0 }
+    Range { name: try slot.name, lowest, highest: lowest + values - 1 }
+  })
+}
+
+// Half of the time, the value is at or next to an end of the range.
+pub fn pick(edit rng: Rng, lowest: i128, highest: i128) -> i128 {
+  noise = i128(rng.below(1 << 32)) * two_to(32) + rng.below(1 << 32)
+  offset = (if rng.below(2) == 0 { noise % 2 } else { noise }) % (highest - lowest + 1)
+  if rng.below(2) == 0 { lowest + offset } else { highest - offset }
+}
+
+type Word { bits: Int, used: Int = 0, value: i128 = 0 }
+
+// Returns a record that has these values in its named fields, and zeros in its padding.
+pub fn Side.pack(self, values: [i128]) -> List<u8> {
+  var words = List<Word>(), next_value = 0
+  for slot in @slots {
+    value = if slot.name is none { 0 } else { values[next_value] }
+    next_value += Int(slot.name is not none)
+    width = slot.width else slot.type_bits
+    unsigned = if value < 0 { value + two_to(width) } else { value }
+    if slot.width is none {
+      words.push(Word { bits: width, used: width, value: unsigned })
+    } else if width > 0 {
+      @machine.add_bit_field(edit words, @machine.word_bits else slot.type_bits, width, unsigned)
+    } else if edit words.last() is some(last) {
+      last.used = last.bits
+    }
+  }
+
+  var bytes = List<u8>(), record_align = 1
+  for word in words {
+    align = min(word.bits / 8, @machine.max_align)
+    record_align = max(record_align, align)
+    while bytes.size % align != 0 { bytes.push(0) }
+    digits = List.filled_by(word.bits / 8, i => u8(word.value / two_to(8 * i) % 256))
+    bytes.extend(if @machine.is_big { digits.reversed() } else { digits })
+  }
+
+  while bytes.size % record_align != 0 { bytes.push(0) }
+  bytes
+}
+
+fn Machine.add_bit_field(self, edit words: List<Word>, bits: Int, width: Int, value: i128) {
+  room = if words.last() is some(last) and last.bits == bits { bits - last.used } else { 0 }
+  if room == 0 or (room < width and not @straddles) { words.push(Word { bits }) }
+  edit word = words[words.size - 1]
+  here = min(width, bits - word.used)
+  later = width - here
+  part = if @is_high_first { value / two_to(later) } else { value % two_to(here) }
+  rest = if @is_high_first { value % two_to(later) } else { value / two_to(here) }
+  word.value += part * two_to(if @is_high_first { bits - word.used - here } else { word.used })
+  word.used += here
+  if later > 0 { @add_bit_field(edit words, bits, later, rest) }
+}
+
+// Returns a record in which just the padding bits are set.
+pub fn Side.padding(self) -> List<u8> {
+  all_ones = @ranges().map(range => if range.lowest < 0 { -1 } else { range.highest })
+  @pack(all_ones).map(byte => ~byte)
+}
+
+// Returns a value for each field that both sides can hold.
+pub fn World.fitting_values(self, edit rng: Rng) -> List<i128> {
+  var values = List<i128>()
+  new_ranges = @new_side.ranges()
+  for index, range in @old_side.ranges() {
+    other = new_ranges[index]
+    values.push(pick(edit rng, max(range.lowest, other.lowest), min(range.highest, other.highest)))
+  }
+
+  values
+}
