@@ -1,6 +1,5 @@
 // Draws two layouts of a record side by side, with a row for each byte.
 import unicode
-import ./integers { Format }
 import ./layout { Layout }
 
 // Bits `high` down to `low` of a field, which are next to each other in one byte.
@@ -85,7 +84,7 @@ fn legend(from: Layout, to: Layout) -> Text {
   for index, field in from.fields {
     new_format = to.fields[index].format
     var row: List<Text> = [key(index), field.name, "{field.format}", "{new_format}"]
-    if not always_fits(field.format, new_format) {
+    if not field.format.fits_in(new_format) {
       row.push(
         "only {max(field.format.lowest(), new_format.lowest())} to {min(field.format.highest(), new_format.highest())} will fit"
       )
@@ -95,10 +94,6 @@ fn legend(from: Layout, to: Layout) -> Text {
   }
 
   unicode.format_table(rows, [])
-}
-
-fn always_fits(from: Format, to: Format) -> Bool {
-  to.holds(from.lowest()) and to.holds(from.highest())
 }
 
 test key {

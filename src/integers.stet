@@ -17,6 +17,11 @@ pub fn Format.highest(self) -> i128 { (i128(1) << (@width - Int(@is_signed))) - 
 
 pub fn Format.holds(self, value: i128) -> Bool { @lowest() <= value <= @highest() }
 
+// Whether every value of this format is also one of the other's.
+pub fn Format.fits_in(self, other: Format) -> Bool {
+  other.holds(@lowest()) and other.holds(@highest())
+}
+
 // Returns the number that a field's bits stand for.
 pub fn Format.value(self, bits: u64) -> i128 {
   require bits <= low_bits(@width)
