@@ -2,7 +2,9 @@
 import cli
 import io
 import system
+import ./converter { Converter, Tally }
 import ./drawing
+import ./files
 import ./layout { Layout, lay_out }
 import ./listing
 import ./parser
@@ -14,6 +16,8 @@ data Options { command: Command }
 type Command =
   | layout(description: cli.File, Selection)  // draw both layouts side by side
   | plan(description: cli.File, Selection)    // print the shifts and masks that convert a record
+  // convert a file of records, and list what can't be carried over
+  | convert(description: cli.File, input: cli.File, output: cli.File, Selection)
 
 data Selection {
   from: Text,     // the platform that the records come from
@@ -27,7 +31,9 @@ Selection is cli.Cli {
   from as "--from PLATFORM", to as "--to PLATFORM", record as "--record NAME"
 }
 
+const exit_does_not_fit: u8 = 1
 const exit_failed: u8 = 2
+const exit_stray_bits: u8 = 3
 
 // A mistake in what the command was given.
 type Refusal { message: Text }
@@ -65,6 +71,23 @@ fn choose<T: Copy>(choices: Map<Text, T>, name: Text?, option: Str) -> T {
   fail Refusal { message: "{option} has to be one of: {choices.keys().join(" ")}" }
 }
 
+fn convert(layouts: Layouts, input: cli.File, output: cli.File) -> u8 {
+  converter = Converter.new(layouts.record_name, layouts.from, layouts.to)
+  tally = files.convert(converter, input.path(), output.path())
+  converted = "converted {tally.records.with_noun("record", "records")}"
+  if tally.records_with_stray_bits == 0 { return report(0, converted) }
+  report(exit_stray_bits, "{converted}{stray_bits_note(tally)}")
+}
+
+fn stray_bits_note(tally: Tally) -> Text {
+  count = tally.records_with_stray_bits
+  if count == 0 {
+    ""
+  } else {
+    "; nonzero padding in {count.with_noun("record", "records")}"
+  }
+}
+
 fn run(command: Command) -> u8 {
   match command {
     :layout(description, selection) => {
@@ -77,17 +100,35 @@ fn run(command: Command) -> u8 {
       io.write_stdout(listing.list(plan.build(layouts.from, layouts.to)))
       0
     }
+    :convert(description, input, output, selection) => {
+      if io.is_same_file(input.path(), output.path())
+          or io.is_same_file(description.path(), output.path()) {
+        fail Refusal { message: "the output would replace an input" }
+      }
+
+      convert(load(description, selection), input, output)
+    }
   }
+}
+
+fn report(exit_code: u8, message: Str) -> u8 {
+  io.report(exit_code, "repack: {system.unquoted_line(message)}")
 }
 
 fn main() -> u8 {
   options = cli.read<Options>("repack") catch e { return cli.report(e) }
   run(options.command) catch e {
-    message = match e {
-      Refusal(refusal) => refusal.message
-      io.Error(error) => error.unquoted()
+    match e {
+      Refusal(refusal) => report(exit_failed, refusal.message)
+      io.Error(error) => report(exit_failed, error.unquoted())
+      files.PartialRecord(partial) => {
+        size = "the input's size, {partial.input_size}"
+        report(exit_failed, "{size}, isn't a multiple of the record's, {partial.record_size}")
+      }
+      files.ValuesDoNotFit(stopped) => {
+        values = stopped.tally.misfit_values.with_noun("value doesn't", "values don't")
+        report(exit_does_not_fit, "nothing was saved: {values} fit{stray_bits_note(stopped.tally)}")
+      }
     }
-
-    io.report(exit_failed, "repack: {system.unquoted_line(message)}")
   }
 }

@@ -1,5 +1,8 @@
 // These tests run the real main on a simulated machine.
-import server/scenarios { CommandResult, run_command, write_file }
+import server/scenarios {
+  CommandResult, check_all_or_nothing, check_concurrent, read_file_bytes, run_command,
+  start_command, write_file,
+}
 
 const level: [u8] = embed "../examples/level.bits"
 const forward = "--from kestrel --to heron"
@@ -102,5 +105,108 @@ test "plan lists the checks, and then the shifts and masks" with scenarios {
     expect run_command("plan level.bits {forward}") == CommandResult { stdout: expected }
     expect run_command("plan level.bits --from heron --to kestrel").stdout
       .contains("too wide if (in0 ^ sign(in0, 38)) & 0x0000003800000000  mood\n")
+  })
+}
+
+// Worked out by hand from the drawing: kind 3, awake, x -2, y 5, mood -3 and gold 1000.
+const old_enemy: List<u8> = [0x1f, 0xff, 0x80, 0x17, 0x40, 0, 0, 0, 0x03, 0xe8]
+const new_enemy: List<u8> = [0xa3, 0xff, 0x17, 0, 0x7d, 0, 0, 0, 0xe8, 0x03, 0, 0]
+
+// The same, with 70000 gold, and then with something in its padding.
+const rich_enemy: List<u8> = [0x1f, 0xff, 0x80, 0x17, 0x40, 0, 0, 0x01, 0x11, 0x70]
+const dirty_enemy: List<u8> = [0x1f, 0xff, 0x80, 0x17, 0x41, 0xcd, 0, 0, 0x03, 0xe8]
+
+const convert_in = "convert level.bits in out {forward}"
+
+test "convert goes there and back" with scenarios {
+  with_tool(() => {
+    write_file("in", old_enemy)
+    expect run_command(convert_in) == CommandResult { stderr: "repack: converted 1 record\n" }
+    expect read_file_bytes("out") == new_enemy
+    expect run_command("convert level.bits out back --from heron --to kestrel").exit_code == 0
+    expect read_file_bytes("back") == old_enemy
+  })
+}
+
+test "an empty file has no records" with scenarios {
+  with_tool(() => {
+    write_file("in", "")
+    expect run_command(convert_in) == CommandResult { stderr: "repack: converted 0 records\n" }
+    expect read_file_bytes("out")?.size == 0
+  })
+}
+
+test "values that don't fit are all listed, and the old output stays" with scenarios {
+  with_tool(() => {
+    write_file("in", concat([old_enemy, rich_enemy, dirty_enemy, rich_enemy]))
+    write_file("out", "before")
+    findings = """
+      Enemy[1] at offset 10: gold is 70000, but heron holds only 0 to 65535
+      Enemy[2] at offset 20: padding has 0x01 in byte 4, 0xcd in byte 5
+      Enemy[3] at offset 30: gold is 70000, but heron holds only 0 to 65535
+
+      """
+    summary = "repack: nothing was saved: 2 values don't fit; nonzero padding in 1 record\n"
+    expect run_command(convert_in)
+      == CommandResult { exit_code: 1, stdout: findings, stderr: summary }
+    expect read_file_bytes("out") == copy "before".bytes
+  })
+}
+
+test "nonzero padding is reported, and the record is still converted" with scenarios {
+  with_tool(() => {
+    write_file("in", dirty_enemy)
+    expect run_command(convert_in) == CommandResult {
+      exit_code: 3,
+      stdout: "Enemy[0] at offset 0: padding has 0x01 in byte 4, 0xcd in byte 5\n",
+      stderr: "repack: converted 1 record; nonzero padding in 1 record\n",
+    }
+
+    expect read_file_bytes("out") == new_enemy
+  })
+}
+
+test "nothing is saved if the findings can't be printed" with scenarios {
+  with_tool(() => {
+    write_file("in", dirty_enemy)
+    process = start_command(convert_in)
+    process.close_output()
+    expect process.wait_for_exit(1m) == 2
+    expect read_file_bytes("out") is none
+  })
+}
+
+test "a partial record is refused" with scenarios {
+  with_tool(() => {
+    write_file("in", concat([dirty_enemy, [0]]))
+    expect run_command(convert_in)
+      == refused("the input's size, 11, isn't a multiple of the record's, 10")
+    expect read_file_bytes("out") is none
+  })
+}
+
+test "the output can't replace an input" with scenarios {
+  with_tool(() => {
+    write_file("in", old_enemy)
+    output = each("level.bits", "./in")
+    expect run_command("convert level.bits in {output} {forward}")
+      == refused("the output would replace an input")
+    expect read_file_bytes("in") == old_enemy and read_file_bytes("level.bits") == copy level
+  })
+}
+
+test "whatever fails, the output is the old one or the whole new one" with scenarios {
+  with_tool(() => {
+    write_file("in", concat([old_enemy, old_enemy]))
+    write_file("out", "before")
+    check_all_or_nothing(convert_in)
+  })
+}
+
+test "two conversions to one output act as if one ran after the other" with scenarios {
+  with_tool(() => {
+    write_file("in", old_enemy)
+    write_file("other", concat([old_enemy, old_enemy]))
+    check_concurrent(convert_in, "convert level.bits other out {forward}")
   })
 }
