@@ -1,4 +1,5 @@
 // These tests run the real main on a simulated machine.
+import tasks
 import server/scenarios {
   CommandResult, check_all_or_nothing, check_concurrent, read_file_bytes, run_command,
   start_command, write_file,
@@ -208,5 +209,15 @@ test "two conversions to one output act as if one ran after the other" with scen
     write_file("in", old_enemy)
     write_file("other", concat([old_enemy, old_enemy]))
     check_concurrent(convert_in, "convert level.bits other out {forward}")
+  })
+}
+
+// A parser that stopped making progress would run into the limits.
+test "a damaged description doesn't hang the parser" (position: u16, new_byte: u8?) {
+  var bytes = copy level
+  index = Int(position) % bytes.size
+  if new_byte is some(byte) { bytes[index] = byte } else { bytes.truncate(index) }
+  _ = tasks.isolated(limits: tasks.Limits { cpu: :total(1s), memory: 1 << 28 }, () => {
+    parser.parse(bytes.utf8_lossy()).records.size catch _ { 0 }
   })
 }

@@ -1,0 +1,67 @@
+#!/usr/bin/env python3
+"""Checks conversions against a real compiler, for the rules that gcc can be told to follow."""
+import os
+import random
+import shutil
+import subprocess
+import sys
+from pathlib import Path
+
+if not shutil.which("gcc") or os.uname().machine != "x86_64":
+    Path(os.environ["SKIP_FILE"]).write_text("it needs gcc for x86-64")
+    sys.exit(0)
+
+STRUCTS = 40
+BIG = "byte_order = big; bit_order = high_first;"
+LITTLE = "byte_order = little; bit_order = low_first;"
+UNITS = "word_bits = declared; straddle = no; max_align = 8;"
+STREAM = "word_bits = 8; straddle = yes; max_align = 1;"
+
+# Each platform's rules, and the attributes that mean the same to gcc.
+PLATFORMS = {
+    "big_units": (BIG + UNITS, 'ms_struct, scalar_storage_order("big-endian")'),
+    "little_units": (LITTLE + UNITS, "ms_struct"),
+    "big_stream": (BIG + STREAM, 'packed, scalar_storage_order("big-endian")'),
+    "little_stream": (LITTLE + STREAM, "packed"),
+}
+TYPES = {"char": 8, "short": 16, "int": 32, "long long": 64}
+rng = random.Random(2)
+
+
+def random_struct():
+    """Returns a struct's members, and C statements that give a value to each."""
+    members, assignments = "", ""
+    for index in range(rng.randint(1, 12)):
+        name, type_bits = rng.choice(list(TYPES.items()))
+        sign = rng.choice(["signed", "unsigned"])
+        width = f": {rng.randint(1, type_bits)}" if rng.random() < 0.8 else ""
+        members += f"{sign} {name} f{index} {width}; "
+        assignments += f"record.f{index} = {rng.getrandbits(64)}ull; "
+    return members, assignments
+
+
+description = "".join(f"platform {name} {{ {rules} }}\n" for name, (rules, _) in PLATFORMS.items())
+source = "#include <stdio.h>\nint main(void) {\n"
+for number in range(STRUCTS):
+    members, assignments = random_struct()
+    description += f"struct S{number} {{ {members} }};\n"
+    for name, (_, attributes) in PLATFORMS.items():
+        source += f"""{{
+            static struct __attribute__(({attributes})) {{ {members} }} record;
+            {assignments}
+            FILE *file = fopen("{name}.{number}", "wb");
+            fwrite(&record, sizeof record, 1, file);
+            fclose(file);
+        }}\n"""
+
+Path("structs.bits").write_text(description)
+Path("structs.c").write_text(source + "}\n")
+subprocess.run(["gcc", "-w", "structs.c", "-o", "structs"], check=True)
+subprocess.run(["./structs"], check=True)
+
+for number in range(STRUCTS):
+    for old in PLATFORMS:
+        new = rng.choice([name for name in PLATFORMS if name != old])
+        command = f"convert structs.bits {old}.{number} out --record S{number} --from {old} --to {new}"
+        subprocess.run([os.environ["PROGRAM"], *command.split()], check=True, capture_output=True)
+        assert Path("out").read_bytes() == Path(f"{new}.{number}").read_bytes(), command
