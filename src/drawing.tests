@@ -1,0 +1,65 @@
+import random
+import ./layout { Place, lay_out }
+import ./model { make_world }
+import ./parser
+
+test letters {
+  0   => "A"
+  25  => "Z"
+  26  => "AA"
+  702 => "AAA"
+}
+
+const digit_or_colon = ascii_set("0123456789:")
+
+// Reads one side of a drawing as a person would, and returns the place of each bit of each field.
+fn read_back(drawing: Str, column: Size, layout: Layout) -> Map<(Text, Int), Place> {
+  (_, some(legend_text)) = drawing.cut_text("\n\n") else panic("a drawing has a legend")
+  var fields = Map<Text, Field>(), places = Map<(Text, Int), Place>()
+  for index, line in legend_text.lines()[1..] { fields[line.cut(' ').0] = layout.fields[index] }
+  for byte in 0..layout.size {
+    var bit = 8
+    for box in drawing.lines()[3 + byte][column + 1..column + 32].split('|') {
+      count = (box.size + 1) / 4
+      bit -= count
+      if box.starts_with(".") { continue }
+      (name, range) = box.trim().cut(' ')
+      named = layout.fields.first_where(field => field.name == name)
+      key = name.trim_end_chars(digit_or_colon)
+      field = named else fields.get(key) else panic("a box has a name or a key")
+      bits = if named is none { name[key.size..] } else { range else "" }
+      low = bits.split(':').last()?.to_int() else 0
+      high = bits.cut(':').0.to_int() else field.format.width - 1
+      expect high - low + 1 == count
+      for k in 0..count { places[(field.name, low + k)] = Place { byte, bit: bit + k } }
+    }
+  }
+
+  places
+}
+
+fn expect_true_drawing(text: Str) {
+  description = parser.parse(text)
+  layouts =
+    description.platforms.values().map(each => lay_out(description.records.values()[0], each))
+  drawing = draw("R", layouts[0], layouts[1])
+  for side_number, layout in layouts {
+    var places = Map<(Text, Int), Place>()
+    for field in layout.fields {
+      for bit, place in field.places { places[(field.name, bit)] = place }
+    }
+
+    expect read_back(drawing, 6 + 35 * side_number, layout) == places
+  }
+}
+
+test "a drawing shows where every bit is" (seed: Int) {
+  var rng = random.new(seed)
+  expect_true_drawing(make_world(edit rng).text)
+}
+
+test "a key can't be mistaken for another field's name" {
+  rules = "byte_order = big; bit_order = low_first; word_bits = 8; straddle = yes; max_align = 1;"
+  fields = "u8 hidden : 1; u8 A : 6; u8 shade : 2; u8 C0 : 3;"
+  expect_true_drawing("platform p \{ {rules} } platform q \{ {rules} } struct R \{ {fields} }")
+}
