@@ -18,3 +18,18 @@
 4. Nonzero bits in padding are always reported.
 5. Fields are where my platform's rules put them, and the drawing shows those same places.
 6. I never get half an output file, and my input is never changed.
+
+## Other rules
+- A bit field never shares a word with an ordinary member, though it can in System V compilers. That
+  rule has no one meaning when bit order and byte order disagree. `word_bits = 8` with straddling
+  and `max_align = 1` gives a packed stream.
+- A width of 0 only ends the current word. It adds no alignment of its own.
+- A plain `char` bit field is unsigned if either `plain_char` or `plain_bit_fields` says so.
+- A negative value doesn't fit an unsigned field, even one of the same width.
+- A field that's wider than its type, or than a word that it can't straddle, is refused, but only
+  when a command uses that record on that platform.
+- A struct needs at least one named field. Names are ASCII, and comments may be in any code page.
+- An empty input converts to an empty output. One that ends in a partial record is refused.
+- The output can't be the input or the description, or a pipe, since it's saved all or nothing. The
+  input can be a pipe.
+- If the findings can't be printed, as after `| head`, nothing is saved.
