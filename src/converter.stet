@@ -1,13 +1,13 @@
 // Converts a batch of records, and says in words what's wrong with any that the plan flagged.
-import ./engine
+import ./engine { Engine }
 import ./layout { Field, Layout }
-import ./plan { Plan }
+import ./program
 
 pub type Converter {
   pub readonly record_name: Text,
   pub readonly from: Layout,
   pub readonly to: Layout,
-  plan: Plan,
+  engine: Engine,
   padding: List<u8>,
   narrowed_fields: List<Size>,
 }
@@ -25,7 +25,7 @@ pub fn Converter.new(record_name: Str, take from: Layout, take to: Layout) -> Co
 
   Converter {
     record_name,
-    plan: plan.build(from, to),
+    engine: Engine.new(program.compile(from, to)),
     padding: from.padding(),
     narrowed_fields,
     from,
@@ -34,22 +34,31 @@ pub fn Converter.new(record_name: Str, take from: Layout, take to: Layout) -> Co
 }
 
 // `first_record` is the number of records that came before these in the file.
-pub fn Converter.convert(self, records: [u8], first_record: Int) -> Batch {
+pub fn Converter.convert(edit self, records: [u8], first_record: Int) -> Batch {
   claim (result.output is none) == (result.tally.misfit_values > 0)
 
   size = @from.size
-  converted = engine.run(@plan, records)
   var report = "", tally = Tally { records: records.size / size }
-  for index in converted.suspects {
-    record = records[index * size..(index + 1) * size]
-    misfits = @report_misfits(record, first_record + index, edit report)
-    has_stray_bits = @report_stray_bits(record, first_record + index, edit report)
-    if misfits == 0 and not has_stray_bits { panic("the plan flagged a sound record") }
-    tally.misfit_values += misfits
-    tally.records_with_stray_bits += Int(has_stray_bits)
+  var output = List.filled(@engine.output_room(tally.records), u8(0))
+  @engine.run(records, edit output)
+  output.truncate(tally.records * @to.size)
+  for suspect in @engine.suspects {
+    before = report.size
+    end = min(suspect.first_record + @engine.program.group_records, tally.records)
+    for index in suspect.first_record..end {
+      record = records[index * size..(index + 1) * size]
+      number = first_record + index
+      if suspect.has_misfit {
+        tally.misfit_values += @report_misfits(record, number, edit report)
+      }
+
+      tally.records_with_stray_bits += Int(@report_stray_bits(record, number, edit report))
+    }
+
+    if report.size == before { panic("the engine flagged a sound group") }
   }
 
-  Batch { output: if tally.misfit_values > 0 { none } else { converted.output }, report, tally }
+  Batch { output: if tally.misfit_values > 0 { none } else { output }, report, tally }
 }
 
 // Returns how many of the record's values don't fit.

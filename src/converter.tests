@@ -1,6 +1,6 @@
 import random
 import ./layout { lay_out }
-import ./model { World, make_world, pick }
+import ./model { World, make_small_world, make_world, pick }
 import ./parser
 
 fn converter_for(world: World) -> Converter {
@@ -12,7 +12,7 @@ fn converter_for(world: World) -> Converter {
 
 test "the report has every value that doesn't fit and every stray bit, and no more" (seed: Int) {
   var rng = random.new(seed)
-  world = make_world(edit rng)
+  world = if rng.below(2) == 0 { make_small_world(edit rng) } else { make_world(edit rng) }
   padding = world.old_side.padding()
   new_ranges = world.new_side.ranges()
   first_record = rng.below(1 << 40)
@@ -50,7 +50,8 @@ test "the report has every value that doesn't fit and every stray bit, and no mo
     input.extend(record)
   }
 
-  batch = converter_for(world).convert(input, first_record)
+  var converter = converter_for(world)
+  batch = converter.convert(input, first_record)
   expect batch.report == report and batch.tally == tally
   if tally.misfit_values > 0 { expect batch.output is none }
   if not is_wild { expect batch.output == output }

@@ -1,120 +1,285 @@
-// Runs a plan over many records.
+// Runs a program over many records.
 //
-// It takes a tile of records at a time, and turns each of their words into a column. A step is then
-// decoded once for the whole tile, and runs as a few vector instructions.
-import ./plan { Framing, Plan, Step, WordBit }
+// It takes a tile of groups at a time, one to each lane, and turns each of their words into a
+// column. A move is then decoded once for the whole tile, and takes two instructions for each
+// vector.
+import ./plan { Framing }
+import ./program { Match, Move, OutputWord, Program, pair_bytes }
 
-const tile_records = 64
+const tile_rows = 8
+const tile_lanes = tile_rows * 8
 
-type Column = [u64; tile_records]
+type Row = [u64; 8]
+type Column = [Row; tile_rows]
 
-// `suspects` are the records that failed a check, by their index. One that only has stray padding
-// is converted correctly, but the output for a value that doesn't fit is meaningless.
-pub data Converted { output: List<u8>, suspects: List<Size> }
+// A group that failed a check. If it only has stray padding it's converted correctly, but the
+// output for a value that doesn't fit is meaningless.
+pub data Suspect { first_record: Size, has_misfit: Bool }
 
-type Tile { inputs: List<Column>, outputs: List<Column> }
+// The lists are scratch space, which is kept from one run to the next.
+pub type Engine {
+  pub readonly program: Program,
+  pub readonly suspects: List<Suspect> = [],
+  columns: List<Column>,
+  last_tile: List<u8> = [],
+}
 
-pub fn run(plan: Plan, input: [u8]) -> Converted {
-  require plan.input.size > 0, input.size % plan.input.size == 0
+pub fn Engine.new(take program: Program) -> Engine {
+  Engine { columns: List.filled(program.input.size.ceil_div(pair_bytes) * 2, zeros()), program }
+}
 
-  count = input.size / plan.input.size
-  var tile = Tile {
-    inputs: List.filled(plan.input.word_count(), [u64(0); tile_records]),
-    outputs: List.filled(plan.output.word_count(), [u64(0); tile_records]),
+// A run is quickest if it has a multiple of this many records.
+pub fn Engine.tile_records(self) -> Size { tile_lanes * @program.group_records }
+
+// The size that `run` needs its output to have. It may write over all of that.
+pub fn Engine.output_room(self, records: Size) -> Size {
+  bytes_reached(@program.output, records.ceil_div(@tile_records()))
+}
+
+// The last pair of words in a group may reach into the next.
+fn bytes_reached(framing: Framing, tiles: Size) -> Size {
+  tiles * tile_lanes * framing.size + pair_bytes
+}
+
+// Converts whole records, and leaves those that failed a check in `suspects`.
+pub fn Engine.run(edit self, input: [u8], edit output: [u8]) {
+  @suspects.clear()
+  tile_bytes = tile_lanes * @program.input.size
+  in_place = max(0, input.size - pair_bytes) / tile_bytes
+  run_tiles(@program, input, 0, in_place, edit @columns, edit output, edit @suspects)
+
+  // The rest is filled up with records of zeros, which pass every check.
+  rest = input[in_place * tile_bytes..]
+  tiles = rest.size.ceil_div(tile_bytes)
+  @last_tile.clear()
+  @last_tile.extend(rest)
+  @last_tile.grow_to(bytes_reached(@program.input, tiles), 0)
+  run_tiles(@program, @last_tile, in_place, tiles, edit @columns, edit output, edit @suspects)
+}
+
+// `input` starts at the tile `first`, and `output` at the run's first tile.
+simd fn run_tiles(
+  program: Program,
+  input: [u8],
+  first: Size,
+  count: Size,
+  edit columns: [Column],
+  edit output: [u8],
+  edit suspects: List<Suspect>,
+) {
+  for index in 0..count {
+    tile = first + index
+    load_columns(program.input, input[index * tile_lanes * program.input.size..], edit columns)
+
+    strays = gather(program.padding, columns)
+    misfits = add_mismatches(gather(program.must_be_zero, columns), program.must_match, columns)
+    if has_any_bit(strays, misfits) {
+      add_suspects(program, tile, nonzero_lanes(strays), nonzero_lanes(misfits), edit suspects)
+    }
+
+    // A group's last pair can spill into the next group, so the last pairs have to be stored first.
+    edit groups = output[tile * tile_lanes * program.output.size..]
+    for pair, words in reverse program.output_pairs {
+      low = build_word(words[0], columns)
+      high = build_word(words[1], columns)
+      if program.output.size == pair_bytes {
+        store_adjacent_pairs(program.output, low, high, edit groups)
+      } else {
+        store_pairs(program.output, low, high, edit groups[pair * pair_bytes..])
+      }
+    }
   }
+}
 
-  var output = List.filled(bytes_reached(plan.output, count.round_up(tile_records)), u8(0))
-  var suspects = List<Size>()
-  for first in 0..count by tile_records {
-    tile.load(plan.input, input[first * plan.input.size..])
-    var failed = run_steps(plan.steps, tile.inputs, edit tile.outputs)
-    store_columns(plan.output, tile.outputs, edit output[first * plan.output.size..])
-    while failed != 0 {
-      suspects.push(first + failed.trailing_zeros())
-      failed &= failed - 1
+fn add_suspects(
+  program: Program,
+  tile: Size,
+  strays: u64,
+  misfits: u64,
+  edit suspects: List<Suspect>,
+) {
+  var left = strays | misfits
+  while left != 0 {
+    lane = left.trailing_zeros()
+    first_record = (tile * tile_lanes + lane) * program.group_records
+    suspects.push(Suspect { first_record, has_misfit: (misfits >> lane) & 1 == 1 })
+    left &= left - 1
+  }
+}
+
+inline fn zeros() -> Column { [[u64(0); 8]; tile_rows] }
+
+inline fn gather(moves: [Move], columns: [Column]) -> Column {
+  var bits = zeros()
+  for move in moves {
+    source = columns[move.from]
+    for row in 0..tile_rows {
+      for k in 0..8 {
+        bits[row][k] |= source[row][k].rotate_left(move.turn) & move.mask
+      }
     }
   }
 
-  output.truncate(count * plan.output.size)
-  Converted { output, suspects }
+  bits
 }
 
-// The last word of the last record may reach up to seven bytes further.
-fn bytes_reached(framing: Framing, records: Size) -> Size { records * framing.size + 7 }
+inline fn build_word(word: OutputWord, columns: [Column]) -> Column {
+  var bits = gather(word.moves, columns)
+  for row in 0..tile_rows {
+    // Each carry ends at the clear bit above its run, so none leaves the word.
+    for k in 0..8 { bits[row][k] = (bits[row][k] +% word.carries) ^ word.carries }
+  }
 
-// At the end of the input, the tile is filled up with records of zeros, which pass every check.
-fn Tile.load(edit self, framing: Framing, records: [u8]) {
-  needed = bytes_reached(framing, tile_records)
-  if records.size >= needed {
-    load_columns(framing, records, edit @inputs)
+  bits
+}
+
+inline fn add_mismatches(faults: Column, checks: [Match], columns: [Column]) -> Column {
+  var bits = faults
+  for check in checks {
+    word = columns[check.word]
+    other = columns[check.other]
+    for row in 0..tile_rows {
+      for k in 0..8 {
+        bits[row][k] |= (word[row][k] ^ other[row][k].rotate_left(check.turn)) & check.mask
+      }
+    }
+  }
+
+  bits
+}
+
+inline fn has_any_bit(a: Column, b: Column) -> Bool {
+  var union = [u64(0); 8]
+  for row in 0..tile_rows {
+    for k in 0..8 { union[k] |= a[row][k] | b[row][k] }
+  }
+
+  nonzero_in_row(union) != 0
+}
+
+inline fn nonzero_in_row(row: Row) -> u64 {
+  var lanes: u64 = 0
+  for k in 0..8 {
+    lanes |= if row[k] != 0 { u64(1) << k } else { 0 }
+  }
+
+  lanes
+}
+
+// Returns a bit for each lane.
+inline fn nonzero_lanes(column: Column) -> u64 {
+  var lanes: u64 = 0
+  for row in 0..tile_rows { lanes |= nonzero_in_row(column[row]) << (row * 8) }
+  lanes
+}
+
+inline fn in_order(framing: Framing, words: Row) -> Row {
+  var row = words
+  if framing.byte_order is :big {
+    for k in 0..8 { row[k] = row[k].swap_bytes() }
+  }
+
+  row
+}
+
+inline fn load_columns(framing: Framing, groups: [u8], edit columns: [Column]) {
+  if framing.size == pair_bytes {
+    load_adjacent_pairs(framing, groups, edit columns)
   } else {
-    var padded = copy records
-    padded.grow_to(needed, 0)
-    load_columns(framing, padded, edit @inputs)
-  }
-}
-
-simd fn load_columns(framing: Framing, records: [u8], edit columns: [Column]) {
-  for word in 0..columns.size {
-    edit column = columns[word]
-    for k in 0..tile_records { column[k] = records.load_le64(k * framing.size + word * 8) }
-    if framing.byte_order is :big {
-      for k in 0..tile_records { column[k] = column[k].swap_bytes() }
+    for pair in 0..columns.size / 2 {
+      load_pairs(framing, groups[pair * pair_bytes..], edit columns[pair * 2..])
     }
   }
 }
 
-// A record's last word can spill into the next record, so the last words have to be stored first.
-simd fn store_columns(framing: Framing, columns: [Column], edit records: [u8]) {
-  for word, column in reverse columns {
-    for k in 0..tile_records {
-      at = k * framing.size + word * 8
-      match framing.byte_order {
-        :little => records.store_le64(at, column[k])
-        :big => records.store_be64(at, column[k])
-      }
+// Loads a pair of words from each group into the first two columns. The loops in this function and
+// the next three are shaped so that each becomes one load, store or shuffle.
+inline fn load_pairs(framing: Framing, bytes: [u8], edit columns: [Column]) {
+  require (tile_lanes - 1) * framing.size + pair_bytes <= bytes.size, columns.size >= 2
+
+  stride = framing.size
+  for row in 0..tile_rows {
+    var evens = [u64(0); 8], odds = [u64(0); 8], low = [u64(0); 8], high = [u64(0); 8]
+    for quarter in 0..4 {
+      at = (row * 8 + quarter * 2) * stride
+      for k in 0..2 { evens[quarter * 2 + k] = bytes.load_le64(at + k * 8) }
+      for k in 0..2 { odds[quarter * 2 + k] = bytes.load_le64(at + stride + k * 8) }
+    }
+
+    for k in 0..8 {
+      low[k] = if k % 2 == 0 { evens[k] } else { odds[k ^ 1] }
+    }
+
+    for k in 0..8 {
+      high[k] = if k % 2 == 0 { evens[k ^ 1] } else { odds[k] }
+    }
+
+    columns[0][row] = in_order(framing, low)
+    columns[1][row] = in_order(framing, high)
+  }
+}
+
+inline fn store_pairs(framing: Framing, low: Column, high: Column, edit bytes: [u8]) {
+  require (tile_lanes - 1) * framing.size + pair_bytes <= bytes.size
+
+  stride = framing.size
+  for row in 0..tile_rows {
+    lows = in_order(framing, low[row])
+    highs = in_order(framing, high[row])
+    var evens = [u64(0); 8], odds = [u64(0); 8]
+    for k in 0..8 {
+      evens[k] = if k % 2 == 0 { lows[k] } else { highs[k ^ 1] }
+    }
+
+    for k in 0..8 {
+      odds[k] = if k % 2 == 0 { lows[k ^ 1] } else { highs[k] }
+    }
+
+    for quarter in 0..4 {
+      at = (row * 8 + quarter * 2) * stride
+      for k in 0..2 { bytes.store_le64(at + k * 8, evens[quarter * 2 + k]) }
+      for k in 0..2 { bytes.store_le64(at + stride + k * 8, odds[quarter * 2 + k]) }
     }
   }
 }
 
-// Returns a bit for each record of the tile, which is set if it failed a check.
-simd fn run_steps(steps: [Step], inputs: [Column], edit outputs: [Column]) -> u64 {
-  var faults = [u64(0); tile_records]
-  for edit column in outputs { column.fill(0) }
-  for step in steps {
-    mask = step.mask
-    match step.action {
-      :move(from, to, left_shift) => {
-        // The mask has no bit that would be shifted out, so one rotation serves for either shift.
-        turn = left_shift.floor_mod(64)
-        source = inputs[from]
-        edit target = outputs[to]
-        for k in 0..tile_records { target[k] |= (source[k] & mask).rotate_left(turn) }
-      }
-      :fill(sign, to) => {
-        signs = inputs[sign.word]
-        edit target = outputs[to]
-        for k in 0..tile_records { target[k] |= spread(signs[k], sign) & mask }
-      }
-      :check_zero(from) | :check_padding(from) => {
-        source = inputs[from]
-        for k in 0..tile_records { faults[k] |= source[k] & mask }
-      }
-      :check_sign(sign, from) => {
-        source = inputs[from]
-        signs = inputs[sign.word]
-        for k in 0..tile_records { faults[k] |= (source[k] ^ spread(signs[k], sign)) & mask }
-      }
+// Groups of exactly one pair can be loaded and stored four at a time.
+inline fn load_adjacent_pairs(framing: Framing, bytes: [u8], edit columns: [Column]) {
+  require tile_lanes * pair_bytes <= bytes.size, columns.size >= 2
+
+  for row in 0..tile_rows {
+    var front = [u64(0); 8], back = [u64(0); 8], low = [u64(0); 8], high = [u64(0); 8]
+    for k in 0..8 { front[k] = bytes.load_le64(row * 128 + k * 8) }
+    for k in 0..8 { back[k] = bytes.load_le64(row * 128 + 64 + k * 8) }
+    for k in 0..8 {
+      low[k] = if k < 4 { front[k % 4 * 2] } else { back[k % 4 * 2] }
     }
-  }
 
-  var failed: u64 = 0
-  for k in 0..tile_records {
-    failed |= if faults[k] != 0 { u64(1) << k } else { 0 }
-  }
+    for k in 0..8 {
+      high[k] = if k < 4 { front[k % 4 * 2 + 1] } else { back[k % 4 * 2 + 1] }
+    }
 
-  failed
+    columns[0][row] = in_order(framing, low)
+    columns[1][row] = in_order(framing, high)
+  }
 }
 
-// Returns a word in which every bit is the sign bit.
-inline fn spread(word: u64, sign: WordBit) -> u64 { u64(0) -% ((word >> sign.bit) & 1) }
+inline fn store_adjacent_pairs(framing: Framing, low: Column, high: Column, edit bytes: [u8]) {
+  require tile_lanes * pair_bytes <= bytes.size
+
+  for row in 0..tile_rows {
+    lows = in_order(framing, low[row])
+    highs = in_order(framing, high[row])
+    var front = [u64(0); 8], back = [u64(0); 8]
+    for k in 0..8 {
+      front[k] = if k % 2 == 0 { lows[k / 2] } else { highs[k / 2] }
+    }
+
+    for k in 0..8 {
+      back[k] = if k % 2 == 0 { lows[4 + k / 2] } else { highs[4 + k / 2] }
+    }
+
+    for k in 0..8 { bytes.store_le64(row * 128 + k * 8, front[k]) }
+    for k in 0..8 { bytes.store_le64(row * 128 + 64 + k * 8, back[k]) }
+  }
+}

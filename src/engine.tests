@@ -1,19 +1,43 @@
 import random
-import ./layout { lay_out }
-import ./model { World, make_world }
+import ./layout { Layout, lay_out }
+import ./model { World, make_small_world, make_world }
 import ./parser
-import ./plan { build }
+import ./plain { Converted }
 
-fn plan_for(world: World, from: Str, to: Str) -> Plan {
+fn layouts_for(world: World, from: Str, to: Str) -> List<Layout> {
   description = parser.parse(world.text)
-  layouts = [from, to].map(name => {
+  [from, to].map(name => {
     lay_out(
       description.records.values()[0],
       description.platforms.get(name) else panic("old or new"),
     )
   })
+}
 
-  build(layouts[0], layouts[1])
+// Returns what the plan does to each record, having checked that the engine does the same.
+fn run(layouts: [Layout], input: [u8]) -> Converted {
+  expected = plain.run(plan.build(layouts[0], layouts[1]), input)
+  var engine = Engine.new(program.compile(layouts[0], layouts[1]))
+  var output = List.filled(engine.output_room(input.size / layouts[0].size), u8(0xaa))
+  engine.run(input, edit output)
+  expect output[..expected.output.size] == expected.output[..]
+
+  var groups = expected.suspects.map(index => index - index % engine.program.group_records)
+  groups.dedup()
+  expect engine.suspects.map(suspect => suspect.first_record) == groups
+  expected
+}
+
+test "the engine does what the plan says to any bytes, even if it groups the records" (seed: Int) {
+  var rng = random.new(seed)
+  world = if rng.below(2) == 0 { make_small_world(edit rng) } else { make_world(edit rng) }
+  layouts = layouts_for(world, "old", "new")
+  tile = Engine.new(program.compile(layouts[0], layouts[1])).tile_records()
+  count = [1, tile - 1, tile, tile + 1, rng.below(3 * tile)][rng.below(5)]
+  one_in = [1, 100][rng.below(2)]
+  _ = run(layouts, List.filled_by(count * layouts[0].size, _ => {
+    if rng.below(one_in) == 0 { u8(rng.below(256)) } else { 0 }
+  }))
 }
 
 test "every field keeps its value, and converting back restores it" (seed: Int) {
@@ -26,8 +50,8 @@ test "every field keeps its value, and converting back restores it" (seed: Int) 
     after.extend(world.new_side.pack(values))
   }
 
-  expect run(plan_for(world, "old", "new"), before) == Converted { output: after, suspects: [] }
-  expect run(plan_for(world, "new", "old"), after) == Converted { output: before, suspects: [] }
+  expect run(layouts_for(world, "old", "new"), before) == Converted { output: after, suspects: [] }
+  expect run(layouts_for(world, "new", "old"), after) == Converted { output: before, suspects: [] }
 }
 
 test "any one bit of padding makes its record a suspect, and isn't carried over" (seed: Int) {
@@ -47,7 +71,7 @@ test "any one bit of padding makes its record a suspect, and isn't carried over"
     }
   }
 
-  expect run(plan_for(world, "old", "new"), input) == expected
+  expect run(layouts_for(world, "old", "new"), input) == expected
 }
 
 // Each bit that a check has to look at decides one of these values alone.
@@ -70,5 +94,5 @@ test "a record is a suspect exactly if a value doesn't fit" (seed: Int) {
     }
   }
 
-  expect run(plan_for(world, "old", "new"), input).suspects == suspects
+  expect run(layouts_for(world, "old", "new"), input).suspects == suspects
 }

@@ -9,19 +9,19 @@ pub data ValuesDoNotFit { tally: Tally }
 pub data PartialRecord { input_size: Int, record_size: Size }
 
 // The output gets its name only once every record is converted and every finding is printed.
-pub fn convert(converter: Converter, input: Path, output: Path) -> Tally {
+pub fn convert(edit converter: Converter, input: Path, output: Path) -> Tally {
   claim if succeeds { result.misfit_values == 0 }
 
   var reader = io.reader(input), tally = Tally {}
 
   // A wrong size often means a wrong platform, so say so before reporting a file full of nonsense.
   if reader.size() is some(size) { require_whole_records(converter, size) }
-  io.save_with(output, add => { tally = convert_stream(converter, edit reader, add) })
+  io.save_with(output, add => { tally = convert_stream(edit converter, edit reader, add) })
   tally
 }
 
 fn convert_stream(
-  converter: Converter,
+  edit converter: Converter,
   edit reader: io.Reader,
   add: fn([u8]) fails io.Error,
 ) -> Tally {

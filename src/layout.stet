@@ -38,6 +38,19 @@ pub fn Layout.padding(self) -> List<u8> {
   masks
 }
 
+// Returns the layout of `count` records, end to end.
+pub fn Layout.repeat(self, count: Size) -> Layout {
+  var fields = List<Field>()
+  for index in 0..count {
+    for field in @fields {
+      places = field.places.map(place => Place { ..place, byte: index * @size + place.byte })
+      fields.push(Field { name: field.name, format: field.format, places })
+    }
+  }
+
+  Layout { platform: @platform, size: count * @size, fields }
+}
+
 // A record is a series of words, of which only the last can take more bits.
 type Packer {
   platform: Platform,

@@ -72,8 +72,8 @@ fn choose<T: Copy>(choices: Map<Text, T>, name: Text?, option: Str) -> T {
 }
 
 fn convert(layouts: Layouts, input: cli.File, output: cli.File) -> u8 {
-  converter = Converter.new(layouts.record_name, layouts.from, layouts.to)
-  tally = files.convert(converter, input.path(), output.path())
+  var converter = Converter.new(layouts.record_name, layouts.from, layouts.to)
+  tally = files.convert(edit converter, input.path(), output.path())
   converted = "converted {tally.records.with_noun("record", "records")}"
   if tally.records_with_stray_bits == 0 { return report(0, converted) }
   report(exit_stray_bits, "{converted}{stray_bits_note(tally)}")

@@ -28,17 +28,22 @@ const type_names: List<Text> = [
   "u8", "s8", "u16", "s16", "u32", "s32", "u64", "s64", "char", "int", "unsigned", "signed", "long",
 ]
 
-pub fn make_world(edit rng: Rng) -> World {
+pub fn make_world(edit rng: Rng) -> World { make_world_of(edit rng, 14, type_names) }
+
+// Its records are usually of 8 bytes or less.
+pub fn make_small_world(edit rng: Rng) -> World { make_world_of(edit rng, 4, type_names[..4]) }
+
+fn make_world_of(edit rng: Rng, max_members: Int, types: [Text]) -> World {
   var old_side = Side { machine: make_machine(edit rng), slots: [] }
   var new_side = Side { machine: make_machine(edit rng), slots: [] }
   var text = old_side.machine.text("old") + new_side.machine.text("new") + "struct R \{\n"
-  for index in 0..=rng.below(14) {
+  for index in 0..=rng.below(max_members) {
     name: Text? = if index > 0 and rng.below(6) == 0 { none } else { "f{index}" }
-    var type_name = type_names[rng.below(type_names.size)]
+    var type_name = types[rng.below(types.size)]
     var width: Int? = if name is none or rng.below(4) > 0 { rng.below(64) } else { none }
     text.add("{type_name} {name else ""}{old_side.add(name, type_name, width)}")
     if rng.below(3) == 0 {
-      type_name = type_names[rng.below(type_names.size)]
+      type_name = types[rng.below(types.size)]
       width = if name is none or rng.below(4) > 0 { rng.below(64) } else { none }
     }
 

@@ -102,4 +102,4 @@ fn Builder.add(edit self, action: Action, bit: BitInWord, field: Str?) {
   if field is some(name) and step.fields.last() != name { step.fields.push(name) }
 }
 
-fn has_bit(mask: u64, bit: BitInWord) -> Bool { (mask >> bit) & 1 == 1 }
+pub fn has_bit(mask: u64, bit: BitInWord) -> Bool { (mask >> bit) & 1 == 1 }

@@ -1,0 +1,45 @@
+// Plain versions of the fast code, for the tests to compare it with.
+import ./plan { Framing, Plan, WordBit }
+
+// `suspects` are the records that failed a check, by their index.
+pub data Converted { output: List<u8>, suspects: List<Size> }
+
+// Runs a plan as its listing reads, one record at a time.
+pub fn run(plan: Plan, input: [u8]) -> Converted {
+  var converted = Converted { output: [], suspects: [] }
+  for index, record in input.chunks(plan.input.size).list() {
+    inputs = read_words(plan.input, record)
+    var outputs = List.filled(plan.output.word_count(), u64(0)), faults: u64 = 0
+    for step in plan.steps {
+      mask = step.mask
+      match step.action {
+        :move(from, to, shift) if shift >= 0 => outputs[to] |= (inputs[from] & mask) << shift
+        :move(from, to, shift) => outputs[to] |= (inputs[from] & mask) >> -shift
+        :fill(sign, to) => outputs[to] |= spread(inputs, sign) & mask
+        :check_zero(from) | :check_padding(from) => faults |= inputs[from] & mask
+        :check_sign(sign, from) => faults |= (inputs[from] ^ spread(inputs, sign)) & mask
+      }
+    }
+
+    for word in outputs {
+      is_big = plan.output.byte_order is :big
+      converted.output.extend(if is_big { word.be_bytes() } else { word.le_bytes() })
+    }
+
+    converted.output.truncate((index + 1) * plan.output.size)
+    if faults != 0 { converted.suspects.push(index) }
+  }
+
+  converted
+}
+
+fn read_words(framing: Framing, record: [u8]) -> List<u64> {
+  record.chunks(8).map(bytes => {
+    word = bytes.load_le64_padded()
+    if framing.byte_order is :big { word.swap_bytes() } else { word }
+  })
+}
+
+fn spread(words: [u64], sign: WordBit) -> u64 {
+  if (words[sign.word] >> sign.bit) & 1 == 1 { u64.max_value() } else { 0 }
+}
