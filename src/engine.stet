@@ -3,7 +3,8 @@
 // It takes a tile of groups at a time, one to each lane, and turns each of their words into a
 // column. A move is then decoded once for the whole tile, and takes two instructions for each
 // vector.
-import ./plan { Framing }
+import ./integers { low_bits }
+import ./plan { Framing, has_bit }
 import ./program { Match, Move, OutputWord, Program, pair_bytes }
 
 const tile_rows = 8
@@ -12,49 +13,41 @@ const tile_lanes = tile_rows * 8
 type Row = [u64; 8]
 type Column = [Row; tile_rows]
 
-// A group that failed a check. If it only has stray padding it's converted correctly, but the
-// output for a value that doesn't fit is meaningless.
-pub data Suspect { first_record: Size, has_misfit: Bool }
+// The records from `first` up to `end` are that many `groups` in a row, which each failed a check.
+// Unless it `has_misfits`, they only have stray padding.
+pub data Suspects { first: Size, end: Size, groups: Size, has_misfits: Bool }
 
-// The lists are scratch space, which is kept from one run to the next.
-pub type Engine {
-  pub readonly program: Program,
-  pub readonly suspects: List<Suspect> = [],
-  columns: List<Column>,
-  last_tile: List<u8> = [],
-}
-
-pub fn Engine.new(take program: Program) -> Engine {
-  Engine { columns: List.filled(program.input.size.ceil_div(pair_bytes) * 2, zeros()), program }
-}
+// The output for a value that doesn't fit is meaningless, but all the rest is right.
+pub data Converted { output: List<u8>, suspects: List<Suspects> }
 
 // A run is quickest if it has a multiple of this many records.
-pub fn Engine.tile_records(self) -> Size { tile_lanes * @program.group_records }
+pub fn tile_records(program: Program) -> Size { tile_lanes * program.group_records }
 
-// The size that `run` needs its output to have. It may write over all of that.
-pub fn Engine.output_room(self, records: Size) -> Size {
-  bytes_reached(@program.output, records.ceil_div(@tile_records()))
+pub fn run(program: Program, input: [u8]) -> Converted {
+  require input.size % program.input_record_size() == 0
+
+  records = input.size / program.input_record_size()
+  tile_bytes = tile_lanes * program.input.size
+  tiles = input.size.ceil_div(tile_bytes)
+  var columns = List.filled(program.input.size.ceil_div(pair_bytes) * 2, zeros())
+  var output = List.filled(bytes_reached(program.output, tiles), u8(0)), suspects = List<Suspects>()
+  in_place = max(0, input.size - pair_bytes) / tile_bytes
+  run_tiles(program, input, 0, in_place, edit columns, edit output, edit suspects)
+
+  // The rest is filled up with records of zeros, which pass every check.
+  var padded = List.filled(bytes_reached(program.input, tiles - in_place), u8(0))
+  rest = input[in_place * tile_bytes..]
+  padded[..rest.size].copy_from(rest)
+  run_tiles(program, padded, in_place, tiles - in_place, edit columns, edit output, edit suspects)
+
+  output.truncate(records * program.output_record_size())
+  if edit suspects.last() is some(last) { last.end = min(last.end, records) }
+  Converted { output, suspects }
 }
 
 // The last pair of words in a group may reach into the next.
 fn bytes_reached(framing: Framing, tiles: Size) -> Size {
   tiles * tile_lanes * framing.size + pair_bytes
-}
-
-// Converts whole records, and leaves those that failed a check in `suspects`.
-pub fn Engine.run(edit self, input: [u8], edit output: [u8]) {
-  @suspects.clear()
-  tile_bytes = tile_lanes * @program.input.size
-  in_place = max(0, input.size - pair_bytes) / tile_bytes
-  run_tiles(@program, input, 0, in_place, edit @columns, edit output, edit @suspects)
-
-  // The rest is filled up with records of zeros, which pass every check.
-  rest = input[in_place * tile_bytes..]
-  tiles = rest.size.ceil_div(tile_bytes)
-  @last_tile.clear()
-  @last_tile.extend(rest)
-  @last_tile.grow_to(bytes_reached(@program.input, tiles), 0)
-  run_tiles(@program, @last_tile, in_place, tiles, edit @columns, edit output, edit @suspects)
 }
 
 // `input` starts at the tile `first`, and `output` at the run's first tile.
@@ -65,7 +58,7 @@ simd fn run_tiles(
   count: Size,
   edit columns: [Column],
   edit output: [u8],
-  edit suspects: List<Suspect>,
+  edit suspects: List<Suspects>,
 ) {
   for index in 0..count {
     tile = first + index
@@ -96,14 +89,26 @@ fn add_suspects(
   tile: Size,
   strays: u64,
   misfits: u64,
-  edit suspects: List<Suspect>,
+  edit suspects: List<Suspects>,
 ) {
   var left = strays | misfits
   while left != 0 {
     lane = left.trailing_zeros()
-    first_record = (tile * tile_lanes + lane) * program.group_records
-    suspects.push(Suspect { first_record, has_misfit: (misfits >> lane) & 1 == 1 })
-    left &= left - 1
+    has_misfits = has_bit(misfits, lane)
+    alike = if has_misfits { misfits } else { strays & ~misfits }
+    groups = (~(alike >> lane)).trailing_zeros()
+    left &= ~low_bits(lane + groups)
+
+    first = (tile * tile_lanes + lane) * program.group_records
+    end = first + groups * program.group_records
+    if edit suspects.last() is some(last)
+        and last.end == first
+        and last.has_misfits == has_misfits {
+      last.end = end
+      last.groups += groups
+    } else {
+      suspects.push(Suspects { first, end, groups, has_misfits })
+    }
   }
 }
 

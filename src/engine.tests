@@ -2,7 +2,7 @@ import random
 import ./layout { Layout, lay_out }
 import ./model { World, make_small_world, make_world }
 import ./parser
-import ./plain { Converted }
+import ./plain { Outcome }
 
 fn layouts_for(world: World, from: Str, to: Str) -> List<Layout> {
   description = parser.parse(world.text)
@@ -15,16 +15,17 @@ fn layouts_for(world: World, from: Str, to: Str) -> List<Layout> {
 }
 
 // Returns what the plan does to each record, having checked that the engine does the same.
-fn run(layouts: [Layout], input: [u8]) -> Converted {
+fn run_both(layouts: [Layout], input: [u8]) -> Outcome {
   expected = plain.run(plan.build(layouts[0], layouts[1]), input)
-  var engine = Engine.new(program.compile(layouts[0], layouts[1]))
-  var output = List.filled(engine.output_room(input.size / layouts[0].size), u8(0xaa))
-  engine.run(input, edit output)
-  expect output[..expected.output.size] == expected.output[..]
+  compiled = program.compile(layouts[0], layouts[1])
+  converted = run(compiled, input)
+  expect converted.output == expected.output
 
-  var groups = expected.suspects.map(index => index - index % engine.program.group_records)
+  group = compiled.group_records
+  var groups = expected.suspects.map(index => index / group)
   groups.dedup()
-  expect engine.suspects.map(suspect => suspect.first_record) == groups
+  expect converted.suspects.flat_map(s => List.filled_by(s.groups, n => s.first / group + n))
+    == groups
   expected
 }
 
@@ -32,10 +33,10 @@ test "the engine does what the plan says to any bytes, even if it groups the rec
   var rng = random.new(seed)
   world = if rng.below(2) == 0 { make_small_world(edit rng) } else { make_world(edit rng) }
   layouts = layouts_for(world, "old", "new")
-  tile = Engine.new(program.compile(layouts[0], layouts[1])).tile_records()
+  tile = tile_records(program.compile(layouts[0], layouts[1]))
   count = [1, tile - 1, tile, tile + 1, rng.below(3 * tile)][rng.below(5)]
   one_in = [1, 100][rng.below(2)]
-  _ = run(layouts, List.filled_by(count * layouts[0].size, _ => {
+  _ = run_both(layouts, List.filled_by(count * layouts[0].size, _ => {
     if rng.below(one_in) == 0 { u8(rng.below(256)) } else { 0 }
   }))
 }
@@ -50,8 +51,10 @@ test "every field keeps its value, and converting back restores it" (seed: Int) 
     after.extend(world.new_side.pack(values))
   }
 
-  expect run(layouts_for(world, "old", "new"), before) == Converted { output: after, suspects: [] }
-  expect run(layouts_for(world, "new", "old"), after) == Converted { output: before, suspects: [] }
+  expect run_both(layouts_for(world, "old", "new"), before)
+    == Outcome { output: after, suspects: [] }
+  expect run_both(layouts_for(world, "new", "old"), after)
+    == Outcome { output: before, suspects: [] }
 }
 
 test "any one bit of padding makes its record a suspect, and isn't carried over" (seed: Int) {
@@ -60,7 +63,7 @@ test "any one bit of padding makes its record a suspect, and isn't carried over"
   values = world.fitting_values(edit rng)
   clean = world.old_side.pack(values)
   converted = world.new_side.pack(values)
-  var input = List<u8>(), expected = Converted { output: [], suspects: [] }
+  var input = List<u8>(), expected = Outcome { output: [], suspects: [] }
   for byte, mask in world.old_side.padding() {
     for bit in 0..8 {
       var record = copy clean
@@ -71,7 +74,7 @@ test "any one bit of padding makes its record a suspect, and isn't carried over"
     }
   }
 
-  expect run(layouts_for(world, "old", "new"), input) == expected
+  expect run_both(layouts_for(world, "old", "new"), input) == expected
 }
 
 // Each bit that a check has to look at decides one of these values alone.
@@ -94,5 +97,5 @@ test "a record is a suspect exactly if a value doesn't fit" (seed: Int) {
     }
   }
 
-  expect run(layouts_for(world, "old", "new"), input).suspects == suspects
+  expect run_both(layouts_for(world, "old", "new"), input).suspects == suspects
 }

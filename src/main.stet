@@ -2,10 +2,10 @@
 import cli
 import io
 import system
-import ./converter { Converter, Tally }
 import ./drawing
-import ./files
-import ./layout { Layout, lay_out }
+import ./files { Layouts }
+import ./findings { Tally }
+import ./layout { lay_out }
 import ./listing
 import ./parser
 import ./plan
@@ -38,9 +38,6 @@ const exit_stray_bits: u8 = 3
 // A mistake in what the command was given.
 type Refusal { message: Text }
 
-// One record, as two platforms lay it out.
-type Layouts { record_name: Text, from: Layout, to: Layout }
-
 fn load(file: cli.File, selection: Selection) -> Layouts {
   // Only comments can have anything but ASCII, so any old code page will do.
   text = io.read(file.path()).utf8_lossy()
@@ -72,8 +69,7 @@ fn choose<T: Copy>(choices: Map<Text, T>, name: Text?, option: Str) -> T {
 }
 
 fn convert(layouts: Layouts, input: cli.File, output: cli.File) -> u8 {
-  var converter = Converter.new(layouts.record_name, layouts.from, layouts.to)
-  tally = files.convert(edit converter, input.path(), output.path())
+  tally = files.convert(layouts, input.path(), output.path())
   converted = "converted {tally.records.with_noun("record", "records")}"
   if tally.records_with_stray_bits == 0 { return report(0, converted) }
   report(exit_stray_bits, "{converted}{stray_bits_note(tally)}")

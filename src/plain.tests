@@ -1,12 +1,13 @@
 // Plain versions of the fast code, for the tests to compare it with.
+import ./layout { Layout }
 import ./plan { Framing, Plan, WordBit }
 
 // `suspects` are the records that failed a check, by their index.
-pub data Converted { output: List<u8>, suspects: List<Size> }
+pub data Outcome { output: List<u8>, suspects: List<Size> }
 
 // Runs a plan as its listing reads, one record at a time.
-pub fn run(plan: Plan, input: [u8]) -> Converted {
-  var converted = Converted { output: [], suspects: [] }
+pub fn run(plan: Plan, input: [u8]) -> Outcome {
+  var outcome = Outcome { output: [], suspects: [] }
   for index, record in input.chunks(plan.input.size).list() {
     inputs = read_words(plan.input, record)
     var outputs = List.filled(plan.output.word_count(), u64(0)), faults: u64 = 0
@@ -23,14 +24,14 @@ pub fn run(plan: Plan, input: [u8]) -> Converted {
 
     for word in outputs {
       is_big = plan.output.byte_order is :big
-      converted.output.extend(if is_big { word.be_bytes() } else { word.le_bytes() })
+      outcome.output.extend(if is_big { word.be_bytes() } else { word.le_bytes() })
     }
 
-    converted.output.truncate((index + 1) * plan.output.size)
-    if faults != 0 { converted.suspects.push(index) }
+    outcome.output.truncate((index + 1) * plan.output.size)
+    if faults != 0 { outcome.suspects.push(index) }
   }
 
-  converted
+  outcome
 }
 
 fn read_words(framing: Framing, record: [u8]) -> List<u64> {
@@ -42,4 +43,32 @@ fn read_words(framing: Framing, record: [u8]) -> List<u64> {
 
 fn spread(words: [u64], sign: WordBit) -> u64 {
   if (words[sign.word] >> sign.bit) & 1 == 1 { u64.max_value() } else { 0 }
+}
+
+// Returns the findings, by looking at every field and byte of every record.
+pub fn report(from: Layout, to: Layout, input: [u8], first_record: Int) -> Text {
+  var text = ""
+  padding = from.padding()
+  for index, record in input.chunks(from.size).list() {
+    start = "R[{first_record + index}] at offset {(first_record + index) * from.size}:"
+    for number, field in from.fields {
+      var bits: u64 = 0
+      for bit, place in field.places { bits |= u64((record[place.byte] >> place.bit) & 1) << bit }
+      value = field.format.value(bits)
+      format = to.fields[number].format
+      if format.holds(value) { continue }
+      text.add("{start} {field.name} is {value}, but {to.platform.name} holds only ")
+      text.add("{format.lowest()} to {format.highest()}\n")
+    }
+
+    var strays = List<Text>()
+    for byte, mask in padding {
+      stray = record[byte] & mask
+      if stray != 0 { strays.push("0x{stray.hex(2)} in byte {byte}") }
+    }
+
+    if not strays.is_empty() { text.add("{start} padding has {strays.join(", ")}\n") }
+  }
+
+  text
 }

@@ -38,6 +38,9 @@ pub fn compile(from: Layout, to: Layout) -> Program {
   program
 }
 
+pub fn Program.input_record_size(self) -> Size { @input.size / @group_records }
+pub fn Program.output_record_size(self) -> Size { @output.size / @group_records }
+
 fn Program.add(edit self, step: Step) {
   mask = step.mask
   match step.action {

@@ -1,13 +1,25 @@
 import random
 import ./layout { lay_out }
+import ./plain
+import ./program
 import ./model { World, make_small_world, make_world, pick }
 import ./parser
 
-fn converter_for(world: World) -> Converter {
+fn layouts_for(world: World) -> (Layout, Layout) {
   description = parser.parse(world.text)
   record = description.records.values()[0]
   [from, to] = description.platforms.values() else panic("a world has two platforms")
-  Converter.new("R", lay_out(record, from), lay_out(record, to))
+  (lay_out(record, from), lay_out(record, to))
+}
+
+data Batch { output: List<u8>, report: Text, tally: Tally }
+
+fn convert(world: World, input: [u8], first_record: Int, block_bytes: Size) -> Batch {
+  (from, to) = layouts_for(world)
+  converted = engine.run(program.compile(from, to), input)
+  var reporter = Reporter.new("R", from, to, Printer.new(block_bytes)), printed = List<u8>()
+  reporter.report(input, first_record, converted.suspects, bytes => printed.extend(bytes))
+  Batch { output: converted.output, report: printed.utf8_lossy(), tally: reporter.tally }
 }
 
 test "the report has every value that doesn't fit and every stray bit, and no more" (seed: Int) {
@@ -50,9 +62,28 @@ test "the report has every value that doesn't fit and every stray bit, and no mo
     input.extend(record)
   }
 
-  var converter = converter_for(world)
-  batch = converter.convert(input, first_record)
+  batch = convert(world, input, first_record, 1 + rng.below(5000))
   expect batch.report == report and batch.tally == tally
-  if tally.misfit_values > 0 { expect batch.output is none }
   if not is_wild { expect batch.output == output }
+}
+
+test "runs of like records are reported as if one by one, while their numbers carry" (seed: Int) {
+  var rng = random.new(seed)
+  world = if rng.below(2) == 0 { make_small_world(edit rng) } else { make_world(edit rng) }
+  (from, to) = layouts_for(world)
+  var input = List<u8>()
+  for _ in 0..3 {
+    var record = world.old_side.pack(world.fitting_values(edit rng))
+    fill = [0, 0xcd, 0xcd, u8(rng.below(256))][rng.below(4)]
+    for byte, mask in world.old_side.padding() { record[byte] |= mask & fill }
+    if rng.below(4) == 0 { record[rng.below(record.size)] = u8(rng.below(256)) }
+    for _ in 0..rng.below(100) { input.extend(record) }
+  }
+
+  // Either the records' numbers or their offsets reach a power of ten.
+  carry = Int(10).pow(2 + rng.below(9)) / [1, from.size][rng.below(2)]
+  first_record = max(0, carry - rng.below(100))
+  batch = convert(world, input, first_record, [1, 64, 1000, 1 << 18][rng.below(4)])
+  expect batch.report == plain.report(from, to, input, first_record)
+  expect batch.tally.records_with_stray_bits == batch.report.count("padding has")
 }
