@@ -23,14 +23,16 @@ pub data Converted { output: List<u8>, suspects: List<Suspects> }
 // A run is quickest if it has a multiple of this many records.
 pub fn tile_records(program: Program) -> Size { tile_lanes * program.group_records }
 
-pub fn run(program: Program, input: [u8]) -> Converted {
+// The output is made in `spare`, whose contents don't matter.
+pub fn run(program: Program, input: [u8], take spare: List<u8>) -> Converted {
   require input.size % program.input_record_size() == 0
 
   records = input.size / program.input_record_size()
   tile_bytes = tile_lanes * program.input.size
   tiles = input.size.ceil_div(tile_bytes)
   var columns = List.filled(program.input.size.ceil_div(pair_bytes) * 2, zeros())
-  var output = List.filled(bytes_reached(program.output, tiles), u8(0)), suspects = List<Suspects>()
+  var output = spare, suspects = List<Suspects>()
+  output.grow_to(bytes_reached(program.output, tiles), 0)
   in_place = max(0, input.size - pair_bytes) / tile_bytes
   run_tiles(program, input, 0, in_place, edit columns, edit output, edit suspects)
 

@@ -18,7 +18,7 @@ fn layouts_for(world: World, from: Str, to: Str) -> List<Layout> {
 fn run_both(layouts: [Layout], input: [u8]) -> Outcome {
   expected = plain.run(plan.build(layouts[0], layouts[1]), input)
   compiled = program.compile(layouts[0], layouts[1])
-  converted = run(compiled, input)
+  converted = run(compiled, input, List.filled(input.size, u8(0xaa)))
   expect converted.output == expected.output
 
   group = compiled.group_records

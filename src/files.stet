@@ -1,61 +1,176 @@
 // Converts a whole file, a batch at a time, and prints the findings as it goes.
+import cores
+import file_changes { Writer }
 import io
-import ./engine
+import ./engine { Converted }
 import ./findings { Reporter, Tally }
 import ./layout { Layout }
 import ./printer { Printer }
 import ./program { Program }
 
-const batch_bytes = 128 * 1024
-const block_bytes = 256 * 1024
-
 // One record, as two platforms lay it out.
 pub data Layouts { record_name: Text, from: Layout, to: Layout }
+
+// These only affect speed and memory. Tests make them small.
+pub data Sizes {
+  batch_bytes: Size = 64 * 1024,
+  block_bytes: Size = 256 * 1024,  // of one write, and the same as a Writer's buffer
+  stretch_bytes: Size = 8 << 20,   // see `Job.convert_on_cores`
+}
+
+// Only one core can write at a time, and that takes about as long as reading and converting.
+const most_cores = 2
 
 pub data ValuesDoNotFit { tally: Tally }
 pub data PartialRecord { input_size: Int, record_size: Size }
 
+type Job { layouts: read Layouts, program: Program, input: io.File, sizes: Sizes }
+
 // The output gets its name only once every record is converted and every finding is printed.
-pub fn convert(layouts: Layouts, input: Path, output: Path) -> Tally {
+pub fn convert(layouts: Layouts, input: Path, output: Path, sizes: Sizes = Sizes {}) -> Tally {
   claim if succeeds { result.misfit_values == 0 }
 
-  var reader = io.reader(input), tally = Tally {}
-
-  // A wrong size often means a wrong platform, so say so before reporting a file full of nonsense.
-  if reader.size() is some(size) { require_whole_records(layouts.from.size, size) }
-  io.save_with(output, add => { tally = convert_stream(layouts, edit reader, add) })
-  tally
-}
-
-fn convert_stream(layouts: Layouts, edit reader: io.Reader, add: fn([u8]) fails io.Error) -> Tally {
-  claim if succeeds { result.misfit_values == 0 }
-
-  Layouts { record_name, from, to } = layouts
-  compiled = program.compile(from, to)
-  var reporter = Reporter.new(record_name, from, to, Printer.new(block_bytes))
-  wanted = batch_records(compiled) * from.size
-  while reader.fill(wanted) > 0 {
-    records = reader.buffered().first_items(wanted)
-    size = records.size
-    first_record = reporter.tally.records
-    require_whole_records(from.size, first_record * from.size + size)
-    converted = engine.run(compiled, records)
-    reporter.report(records, first_record, converted.suspects, bytes => io.write_stdout(bytes))
-    reader.skip(size)
-    if reporter.tally.misfit_values == 0 { add(converted.output) }
+  job = Job {
+    layouts,
+    program: program.compile(layouts.from, layouts.to),
+    input: io.open(input),
+    sizes,
   }
 
-  tally = reporter.tally
-  if tally.misfit_values != 0 { fail ValuesDoNotFit { tally } }
+  var reader = job.input.reader(), tally = Tally {}
+
+  // A wrong size often means a wrong platform, so say so before reporting a file full of nonsense.
+  if reader.size() is some(size) { job.require_whole_records(size) }
+
+  // This is the one path that can be saved to, but has no Writer.
+  if output.display() == "/dev/null" { return job.run(edit reader, none).reporter.tally }
+
+  file_changes.save_by_writer(output, out => {
+    sink = job.run(edit reader, out.take())
+    tally = sink.reporter.tally
+    out = take sink.writer else panic("the sink keeps its writer")
+  })
+
   tally
 }
 
-fn batch_records(compiled: Program) -> Size {
-  tile = engine.tile_records(compiled)
-  largest = max(compiled.input_record_size(), compiled.output_record_size())
-  max(1, batch_bytes / (tile * largest)) * tile
+fn Job.run(self, edit reader: io.Reader, take writer: Writer?) -> Sink {
+  claim if succeeds { result.reporter.tally.misfit_values == 0 }
+
+  Layouts { record_name, from, to } = @layouts
+  reporter = Reporter.new(record_name, from, to, Printer.new(@sizes.block_bytes))
+  var sink = Sink { reporter, writer, block_bytes: @sizes.block_bytes }
+  with Spares = Buffers {} {
+    if reader.size() is some(size) and size / from.size > @batch_records() {
+      sink = @convert_on_cores(size / from.size, sink)
+    } else {
+      @convert_in_order(edit reader, edit sink)
+    }
+  }
+
+  tally = sink.reporter.tally
+  if tally.misfit_values != 0 { fail ValuesDoNotFit { tally } }
+  sink
 }
 
-fn require_whole_records(record_size: Size, input_size: Int) {
+fn Job.convert_in_order(self, edit reader: io.Reader, edit sink: Sink) {
+  wanted = @batch_records() * @layouts.from.size
+  while reader.fill(wanted) > 0 {
+    records = reader.buffered().first_items(wanted)
+    @require_whole_records(reader.position() + records.size)
+    sink.add(@convert_batch(records))
+    reader.skip(records.size)
+  }
+}
+
+// Each core reads and converts batches, and they reach the sink in order.
+//
+// A Writer starts sending each 8 MiB to the disk as soon as it has them, which hides most of the
+// time that the final sync would take. But it doesn't do so during a fold. So the file is converted
+// in stretches of that size, and the batch that leads from one into the next isn't part of a fold.
+fn Job.convert_on_cores(self, total: Size, take start: Sink) -> Sink {
+  cores.at_most(most_cores)
+  step = @batch_records()
+  record_size = @layouts.to.size
+  var sink = start, done = 0
+  while done < total {
+    lead_end = min(total, done + step)
+    sink.add(@read_batch(done, lead_end))
+    end = min(
+      total,
+      ((lead_end * record_size + 1).round_up(@sizes.stretch_bytes) - 1) / record_size,
+    )
+    firsts = List.filled_by((end - lead_end).ceil_div(step), index => lead_end + index * step)
+    sink = cores.fold(
+      firsts,
+      :in_order,
+      sink,
+      first => @read_batch(first, min(end, first + step)),
+      Sink.add,
+    )
+    done = end
+  }
+
+  sink
+}
+
+fn Job.batch_records(self) -> Size {
+  tile = engine.tile_records(@program)
+  max(1, @sizes.batch_bytes / (tile * max(@layouts.from.size, @layouts.to.size))) * tile
+}
+
+fn Job.require_whole_records(self, input_size: Int) {
+  record_size = @layouts.from.size
   if input_size % record_size != 0 { fail PartialRecord { input_size, record_size } }
+}
+
+// `input` is only kept if there's something to report.
+data Batch { count: Size, input: List<u8>, converted: Converted }
+
+// Like an `io.Reader`, it fails with `busy` if the file has become shorter.
+fn Job.read_batch(self, first: Size, end: Size) -> Batch {
+  size = @layouts.from.size
+  @convert_batch(
+    @input.read_exact(first * size, (end - first) * size) else fail @input.error(:busy)
+  )
+}
+
+fn Job.convert_batch(self, records: [u8]) -> Batch {
+  converted = engine.run(@program, records, Spares.take_one())
+  count = records.size / @layouts.from.size
+  if converted.suspects.is_empty() { return Batch { count, input: [], converted } }
+
+  var input = Spares.take_one()
+  input.clear()
+  input.extend(records)
+  Batch { count, input, converted }
+}
+
+// A buffer that's freed on another core isn't reused for some megabytes, so they're passed back.
+locked port Spares = Buffers { take_one, put }
+
+type Buffers { lists: List<List<u8>> = [] }
+
+fn Buffers.take_one(edit self) -> List<u8> { @lists.pop() else [] }
+fn Buffers.put(edit self, take list: List<u8>) { @lists.push(list) }
+
+type Sink { reporter: Reporter, writer: Writer?, block_bytes: Size }
+
+fn Sink.add(edit self, take batch: Batch) {
+  Batch { count, input, converted } = take batch
+  @reporter.report(input, count, converted.suspects, bytes => io.write_stdout(bytes))
+  if @reporter.tally.misfit_values == 0 { @write(converted.output) }
+  Spares.put(converted.output)
+  if not input.is_empty() { Spares.put(input) }
+}
+
+// A Writer writes as soon as its buffer is full, so this cuts its writes as a Printer's are cut.
+fn Sink.write(edit self, bytes: [u8]) {
+  edit writer = @writer else return
+  var rest = bytes
+  while not rest.is_empty() {
+    piece = rest.first_items(@block_bytes - writer.position() % @block_bytes)
+    writer.add(piece)
+    rest = rest[piece.size..]
+  }
 }

@@ -51,12 +51,12 @@ pub fn Reporter.new(record_name: Str, from: Layout, to: Layout, take printer: Pr
   }
 }
 
-// Prints a line for each finding in a batch, and adds the batch to the tally. `first_record` is the
-// number of records that came before these in the file.
+// Prints a line for each finding in a batch, and adds its `batch_records` to the tally. Only
+// the suspects are read from `records`.
 pub fn Reporter.report(
   edit self,
   records: [u8],
-  first_record: Int,
+  batch_records: Size,
   suspects: [Suspects],
   print: fn([u8]) fails io.Error,
 ) {
@@ -65,7 +65,7 @@ pub fn Reporter.report(
     var index = run.first, found = 0
     while index < run.end {
       rest = records[index * size..run.end * size]
-      number = first_record + index
+      number = @tally.records + index
       has_misfit = run.has_misfits and @report_misfits(rest[..size], number, print)
       count = if run.has_misfits { 1 } else { @count_alike(rest) }
       has_stray_bits = @report_stray_bits(rest[..size], number, count, print)
@@ -77,7 +77,7 @@ pub fn Reporter.report(
   }
 
   @printer.flush(print)
-  @tally.records += records.size / size
+  @tally.records += batch_records
 }
 
 // Returns whether any of the record's values doesn't fit.

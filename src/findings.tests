@@ -16,9 +16,10 @@ data Batch { output: List<u8>, report: Text, tally: Tally }
 
 fn convert(world: World, input: [u8], first_record: Int, block_bytes: Size) -> Batch {
   (from, to) = layouts_for(world)
-  converted = engine.run(program.compile(from, to), input)
+  converted = engine.run(program.compile(from, to), input, [])
   var reporter = Reporter.new("R", from, to, Printer.new(block_bytes)), printed = List<u8>()
-  reporter.report(input, first_record, converted.suspects, bytes => printed.extend(bytes))
+  reporter.report([], first_record, [], bytes => printed.extend(bytes))
+  reporter.report(input, input.size / from.size, converted.suspects, bytes => printed.extend(bytes))
   Batch { output: converted.output, report: printed.utf8_lossy(), tally: reporter.tally }
 }
 
@@ -28,7 +29,10 @@ test "the report has every value that doesn't fit and every stray bit, and no mo
   padding = world.old_side.padding()
   new_ranges = world.new_side.ranges()
   first_record = rng.below(1 << 40)
-  var input = List<u8>(), output = List<u8>(), report = "", tally = Tally { records: 70 }
+  var input = List<u8>()
+  var output = List<u8>()
+  var report = ""
+  var tally = Tally { records: first_record + 70 }
   is_wild = rng.below(2) == 0
   for number in first_record..first_record + 70 {
     start = "R[{number}] at offset {number * padding.size}:"

@@ -47,6 +47,8 @@ assert repack("convert", LEVEL, "damaged", "unsaved", *FORWARD, code=1).splitlin
     "Enemy[3000000] at offset 30000000: gold is 65536, but heron holds only 0 to 65535",
     "Enemy[5002099] at offset 50020990: padding has 0x80 in byte 5",
 ]
+assert repack("convert", LEVEL, "damaged", "/dev/null", *FORWARD, code=1).count("\n") == 2
+assert repack("convert", LEVEL, "old", "/dev/null", *FORWARD) == ""
 assert sorted(os.listdir()) == ["back", "damaged", "new", "old"]
 
 # However many records have stray bits, each one is listed.
@@ -57,6 +59,15 @@ assert repack("convert", LEVEL, "dirty", "new", *FORWARD, code=3).splitlines() =
     f"Enemy[{n}] at offset {n * 10}: padding has 0xcd in byte 5" for n in range(1_000_000)
 ]
 assert Path("new").read_bytes() == new[:12_000_000]
+
+# Small records are converted several to a lane. These are every possible tile, many times over.
+Path("tile.bits").write_text(LEVEL.read_text() + "struct Tile { u16 a : 9; s16 b : 3 on heron s16 : 5; u16 c : 2; }")
+tiles = [(n >> 7, (n >> 4 & 7 ^ 4) - 4, n >> 2 & 3) for n in range(65536)]
+Path("tiles").write_bytes(b"".join(n.to_bytes(2, "big") for n in range(65536)) * 9)
+assert repack("convert", "tile.bits", "tiles", "new", "--record", "Tile", *FORWARD, code=3).splitlines() == [
+    f"Tile[{n}] at offset {n * 2}: padding has 0x0{n & 3} in byte 1" for n in range(65536 * 9) if n & 3
+]
+assert Path("new").read_bytes() == b"".join((a | b % 32 << 9 | c << 14).to_bytes(2, "little") for a, b, c in tiles) * 9
 
 # One record can be larger than a batch.
 fields = "".join(f"u64 f{n};\n" for n in range(40_000))

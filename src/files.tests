@@ -1,0 +1,72 @@
+// These convert on several cores, with sizes so small that a file has many batches and stretches.
+import random
+import server/scenarios { check_all_or_nothing, read_file_bytes, run_command, write_file }
+import ./layout { lay_out }
+import ./parser
+import ./plain
+import ./plan
+
+const level: Str = embed "../examples/level.bits"
+
+// The first of these is sound, the second has too much gold, and the third has stray bits.
+const trouble: [u8] = embed "../examples/trouble.bin"
+
+fn enemy_layouts() -> Layouts {
+  description = parser.parse(level) catch _ { panic("the example is sound") }
+  record = description.records.values()[0]
+  [from, to] = description.platforms.values() else panic("the example has two platforms")
+  (Layouts { record_name: "R", from: lay_out(record, from), to: lay_out(record, to) }) catch _ {
+    panic("the example is sound")
+  }
+}
+
+fn main() -> u8 {
+  sizes = Sizes { batch_bytes: 1, block_bytes: 500, stretch_bytes: 4000 }
+  _ = convert(enemy_layouts(), "in", "out", sizes) catch e {
+    return if e is ValuesDoNotFit(_) { 1 } else { 2 }
+  }
+
+  0
+}
+
+// Each has a different amount of gold, so that no two batches are alike.
+fn enemies(count: Size, kind_of: fn(Int) -> Int) -> List<u8> {
+  var bytes = List<u8>()
+  for number in 0..count {
+    bytes.extend(trouble[kind_of(number) * 10..][..8])
+    bytes.put_be16(u16(number))
+  }
+
+  bytes
+}
+
+test "batches are saved and reported in order, or a misfit saves nothing" (seed: Int)
+    with scenarios {
+  var rng = random.new(seed)
+  count = [64, 65, 333, 334, rng.below(900)][rng.below(5)]
+  misfit = rng.below(2 * count + 1)
+  input = enemies(count, number => {
+    if number == misfit { 1 } else if rng.below(40) == 0 { 2 } else { 0 }
+  })
+
+  Layouts { from, to, .. } = enemy_layouts()
+  scenarios.run(main, autostart: false, () => {
+    write_file("in", input)
+    result = run_command("")
+    expect result.stdout == plain.report(from, to, input, 0)
+    if misfit < count {
+      expect result.exit_code == 1 and read_file_bytes("out") is none
+    } else {
+      expect result.exit_code == 0
+      expect read_file_bytes("out") == plain.run(plan.build(from, to), input).output
+    }
+  })
+}
+
+test "whatever fails on any core, the output is the old one or the whole new one" with scenarios {
+  scenarios.run(main, autostart: false, () => {
+    write_file("in", enemies(420, _ => 0))
+    write_file("out", "before")
+    check_all_or_nothing("")
+  })
+}
