@@ -33,3 +33,6 @@
 - The output can't be the input or the description, or a pipe, since it's saved all or nothing. The
   input can be a pipe.
 - If the findings can't be printed, as after `| head`, nothing is saved.
+- Findings are printed in order, but a write may end in the middle of a line, so two runs that go at
+  once shouldn't share an output for them.
+- If a pipe ends in a partial record, the findings in its last 64 KB or so aren't listed.

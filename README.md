@@ -55,7 +55,8 @@ Build it with `stet build -o tmp/repack`. The examples below assume that it's on
     out1 is bytes 8 to 15, little-endian, with the last 4 unused
 
 Fields that move the same distance between the same two words share a line. `sign(in0, 33)` is bit
-33 of in0, repeated in all 64 bits.
+33 of in0, repeated in all 64 bits. Records of up to 8 bytes are converted several at a time, by the
+plan for that many in a row.
 
     $ repack convert examples/level.bits examples/enemies.bin tmp/new.bin --from kestrel --to heron
     repack: converted 3 records
@@ -78,8 +79,11 @@ check a file without saving anything, give `/dev/null` as the output.
 | 2 | A mistake in the command or the description, a partial record, or a failed read or write | left as it was |
 | 3 | Converted, but some padding wasn't zero | saved, with zero padding |
 
-On one core, 50 million of these records (500 MB) take about 0.7 s, which is little more than it takes
-to copy the output. Listing findings is slower, at about 7 million a second.
+A large file is converted on two cores, about as fast as the disk takes the output. A whole game of
+235 million records (1.3 GB), in 30 files, goes there and back in about 2.9 s and 5 MB of memory,
+with 23 million findings listed. Just writing and syncing as many bytes takes 2.6 s.
+`python3 bench/load.py FOLDER tmp/repack` makes that load and times it. Findings are slower where the
+padding differs from record to record, at about 10 million a second.
 
 ## Descriptions
 
@@ -130,10 +134,12 @@ It's also proved that a file's conversion doesn't succeed if it has counted a va
 **Only tested:** the definitions of a field's range and value that those proofs use, the layouts,
 turning the masks into a plan, running the plan, and finding and reporting misfits and stray padding.
 They're compared with a plain model on generated platforms and records, there and back, and drawings
-are read back to see that they show the same places.
+are read back to see that they show the same places. The vector engine, the fast printing of findings
+and the work on two cores are also compared with plain versions (src/plain.tests).
 Conversions are also compared with gcc's own structs, for four sets of rules that gcc can follow, and
 run on five million records. A simulation of kills, power cuts and failing disks tests that the
 output is all or nothing.
 
-**Checked at run time:** a record that the plan flags is read again field by field, and the program
-panics if it finds nothing wrong there. Indexes and arithmetic that aren't proved safe are guarded.
+**Checked at run time:** the engine flags a record, or a group of small ones, and those are read again
+field by field. The program panics if a run of them has fewer faulty records than it had flags.
+Indexes and arithmetic that aren't proved safe are guarded.
