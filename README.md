@@ -80,7 +80,7 @@ check a file without saving anything, give `/dev/null` as the output.
 | 3 | Converted, but some padding wasn't zero | saved, with zero padding |
 
 A large file is converted on two cores, about as fast as the disk takes the output. A whole game of
-235 million records (1.3 GB), in 30 files, goes there and back in about 2.9 s and 5 MB of memory,
+235 million records (1.2 GB), in 30 files, goes there and back in about 2.9 s and 5 MB of memory,
 with 23 million findings listed. Just writing and syncing as many bytes takes 2.6 s.
 `python3 bench/load.py FOLDER tmp/repack` makes that load and times it. Findings are slower where the
 padding differs from record to record, at about 10 million a second.
