@@ -3,6 +3,7 @@ import io
 import ./engine { Suspects }
 import ./integers { Format }
 import ./layout { Field, Layout }
+import ./meaning { is_set, value_of }
 import ./printer { Counter, Printer }
 
 pub data Tally { records: Int = 0, misfit_values: Int = 0, records_with_stray_bits: Int = 0 }
@@ -102,8 +103,17 @@ fn Reporter.report_misfits(
 }
 
 fn read_value(field: Field, record: [u8]) -> i128 {
+  claim result == value_of(field, record)
+
   var bits: u64 = 0
-  for bit, place in field.places { bits |= u64((record[place.byte] >> place.bit) & 1) << bit }
+  for bit, place in field.places {
+    invariant i128(bits) < i128(1) << bit
+    invariant every k in 0..bit { has_bit(bits, k) == is_set(record, field.places[k]) }
+
+    bits |= u64((record[place.byte] >> place.bit) & 1) << bit
+  }
+
+  proof meaning.a_word_of_the_digits_has_the_value(field, record, bits, 0)
   field.format.value(bits)
 }
 

@@ -1,4 +1,5 @@
 // What the bits of a field mean, and how a value gets from one width and sign to another.
+import ./meaning { fits }
 
 pub type Width = Int where 1 <= it <= 64
 
@@ -10,21 +11,38 @@ Format is Shown {
 }
 
 pub fn Format.lowest(self) -> i128 {
+  claim fits(result, self) and not fits(result - 1, self)
+
   if @is_signed { -(i128(1) << (@width - 1)) } else { 0 }
 }
 
-pub fn Format.highest(self) -> i128 { (i128(1) << (@width - Int(@is_signed))) - 1 }
+pub fn Format.highest(self) -> i128 {
+  claim fits(result, self) and not fits(result + 1, self)
 
-pub fn Format.holds(self, value: i128) -> Bool { @lowest() <= value <= @highest() }
+  (i128(1) << (@width - Int(@is_signed))) - 1
+}
+
+pub fn Format.holds(self, value: i128) -> Bool {
+  claim result == fits(value, self)
+
+  @lowest() <= value <= @highest()
+}
 
 // Whether every value of this format is also one of the other's.
 pub fn Format.fits_in(self, other: Format) -> Bool {
+  claim if result {
+    every value: i128 {
+      if fits(value, self) { fits(value, other) }
+    }
+  }
+
   other.holds(@lowest()) and other.holds(@highest())
 }
 
 // Returns the number that a field's bits stand for.
 pub fn Format.value(self, bits: u64) -> i128 {
   require bits <= low_bits(@width)
+  claim fits(result, self) and (result == bits or result == bits - (1 << @width))
 
   if i128(bits) > @highest() { i128(bits) - (i128(1) << @width) } else { i128(bits) }
 }

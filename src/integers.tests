@@ -1,7 +1,7 @@
 fn signed(width: Width) -> Format { Format { width, is_signed: true } }
 fn unsigned(width: Width) -> Format { Format { width, is_signed: false } }
 
-// The proofs take ranges and values as given, so these tie them to known numbers.
+// Ranges and values are proved to agree with src/meaning.stet. These tie both to known numbers.
 test "ranges" {
   expect (signed(1).lowest(), signed(1).highest()) == (-1, 0)
   expect (signed(8).lowest(), signed(8).highest()) == (-128, 127)

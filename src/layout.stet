@@ -7,7 +7,7 @@ pub data Place { byte: Size, bit: BitInByte }
 pub type BitInByte = Int where 0 <= it < 8
 
 // `places` has the place of each of the field's bits, from the least significant.
-pub data Field { name: Text, format: Format, places: List<Place> }
+pub data Field { name: Text, format: Format, places: List<Place> } where places.size == format.width
 
 // Only named members are fields. All other bits are padding.
 pub data Layout { platform: Platform, size: Size, fields: List<Field> }

@@ -1,0 +1,28 @@
+// What a record's bytes mean, in the words that the claims use. None of this is built into the
+// program, and it calls none of the program's code, so a slip there can't change it too.
+import ./integers { Format }
+import ./layout { Field, Place }
+
+part proofs/meaning
+
+pub spec fn is_set(record: [u8], place: Place) -> Bool {
+  place.byte < record.size and (record[place.byte] >> place.bit) & 1 == 1
+}
+
+// Each bit is worth twice the one before it, and the last one counts against a signed field.
+pub spec fn value_of(field: Field, record: [u8]) -> Int { value_from(field, record, 0) }
+
+spec fn value_from(field: Field, record: [u8], bit: Int) -> Int {
+  decreases field.places.size - bit
+
+  place = field.places.get(bit) else return 0
+  digit = Int(is_set(record, place))
+  if field.format.is_signed and bit == field.places.size - 1 { return -digit }
+  digit + 2 * value_from(field, record, bit + 1)
+}
+
+// There are 2^width numbers that fit. They start at 0, or else half of them are negative.
+pub spec fn fits(value: Int, format: Format) -> Bool {
+  count = 1 << format.width
+  if format.is_signed { -count <= 2 * value < count } else { 0 <= value < count }
+}
