@@ -1,6 +1,9 @@
 // Works out where a platform's compiler puts each bit of a record.
-import ./description { Member, Platform, Record, WordBits }
+import ./description { Member, Platform, Record, Shape, WordBits }
 import ./integers { Format, Width }
+import ./meaning { are_apart, is_padding, is_set, is_sound }
+
+part proofs/layout
 
 // `bit` is 0 for the least significant bit of the byte.
 pub data Place { byte: Size, bit: BitInByte }
@@ -15,9 +18,78 @@ pub data Layout { platform: Platform, size: Size, fields: List<Field> }
 // A member that the platform's compiler would refuse.
 pub data BadMember { line: Int, problem: Text }
 
+spec fn is_too_wide(shape: Shape, platform: Platform) -> Bool {
+  width = shape.width else return false
+  width > platform.type_bits(shape)
+    or (not platform.may_straddle and platform.word_bits is some(bits) and width > bits)
+}
+
+// The field has the member's name, sign and width. Unless it's a bit field that may straddle, it
+// lies in one word, which is aligned as the platform asks.
+spec fn is_declared_by(field: Field, member: Member, platform: Platform) -> Bool {
+  shape = member.shape_on(platform)
+  field.name == member.name
+    and field.format.is_signed == platform.is_signed(shape)
+    and has_shape(field.places, shape, platform)
+}
+
+spec fn has_shape(places: [Place], shape: Shape, platform: Platform) -> Bool {
+  type_bits = platform.type_bits(shape)
+  word_bits = if shape.width is none { type_bits } else { platform.word_bits else type_bits }
+  places.size == (shape.width else type_bits)
+    and (places.is_empty()
+      or (shape.width is not none and platform.may_straddle)
+      or any end: Size { is_in_word(places, end, word_bits, platform) })
+}
+
+// The places are a rising run of bits in the word that ends just before the byte `end`.
+spec fn is_in_word(places: [Place], end: Int, bits: WordBits, platform: Platform) -> Bool {
+  (end - bits / 8) % min(bits / 8, platform.max_align) == 0 and every index, place in places {
+    end - bits / 8 <= place.byte < end
+      and significance(place, end, bits, platform)
+        == significance(places[0], end, bits, platform) + index
+  }
+}
+
+// Which bit of that word is at this place, counting from the least significant.
+spec fn significance(place: Place, end: Int, bits: WordBits, platform: Platform) -> Int {
+  match platform.byte_order {
+    :little => bits - 8 * (end - place.byte) + place.bit
+    :big => 8 * (end - 1 - place.byte) + place.bit
+  }
+}
+
 pub fn lay_out(record: Record, platform: Platform) -> Layout {
+  claim fails == any member in record.members { is_too_wide(member.shape_on(platform), platform) }
+  claim if succeeds { result.platform == platform and is_sound(result) }
+  claim if succeeds {
+    result.fields.size == record.members.count(member => member.name is not none)
+  }
+
+  claim if succeeds {
+    every index, member in record.members {
+      if member.name is not none {
+        number = record.members[..index].count(earlier => earlier.name is not none)
+        result.fields.get(number) is some(field) and is_declared_by(field, member, platform)
+      }
+    }
+  }
+
   var packer = Packer { platform }, fields = List<Field>()
-  for member in record.members {
+  for index, member in record.members {
+    invariant packer.platform == platform and is_tidy(packer) and are_apart(fields)
+    invariant every field in fields {
+      every place in field.places { is_used(packer, place) }
+    }
+
+    invariant fields.size == record.members[..index].count(each => each.name is not none)
+    invariant every done in 0..index {
+      if record.members[done].name is not none {
+        number = record.members[..done].count(earlier => earlier.name is not none)
+        fields.get(number) is some(field) and is_declared_by(field, record.members[done], platform)
+      }
+    }
+
     places = packer.add(member)
     if member.name is some(name) {
       is_signed = platform.is_signed(member.shape_on(platform))
@@ -30,9 +102,29 @@ pub fn lay_out(record: Record, platform: Platform) -> Layout {
 
 // Returns the padding bits of each byte.
 pub fn Layout.padding(self) -> List<u8> {
+  claim result.size == @size
+  claim every place: Place {
+    if place.byte < @size { is_set(result, place) == is_padding(self, place) }
+  }
+
   var masks = List.filled(@size, u8(0xff))
-  for field in @fields {
-    for place in field.places { masks[place.byte] &= ~(u8(1) << place.bit) }
+  for index, field in @fields {
+    invariant masks.size == @size
+    invariant every other: Place {
+      if other.byte < @size {
+        is_set(masks, other) == every done in @fields[..index] { not done.places.has(other) }
+      }
+    }
+
+    spec before = masks
+    for bit, place in field.places {
+      invariant masks.size == @size
+      invariant every other: Place {
+        is_set(masks, other) == (is_set(before, other) and not field.places[..bit].has(other))
+      }
+
+      masks[place.byte] &= ~(u8(1) << place.bit)
+    }
   }
 
   masks
@@ -61,6 +153,11 @@ type Packer {
 }
 
 fn Packer.add(edit self, member: Member) -> List<Place> {
+  proved require is_tidy(self)
+  claim fails == is_too_wide(member.shape_on(old @platform), old @platform)
+  claim if succeeds { has_taken(old self, self, result) }
+  claim if succeeds { has_shape(result, member.shape_on(@platform), @platform) }
+
   shape = member.shape_on(@platform)
   type_bits = @platform.type_bits(shape)
   width = shape.width else {
@@ -92,6 +189,9 @@ fn Packer.refuse(self, member: Member, reason: Str) -> never {
 }
 
 fn Packer.start_word(edit self, bits: WordBits) {
+  proved require is_tidy(self)
+  claim has_taken(old self, self, []) and @word_bits == bits and @free_bits == bits
+
   alignment = min(bits / 8, @platform.max_align)
   @alignment = max(@alignment, alignment)
   @size = @size.round_up(alignment) + bits / 8
@@ -101,8 +201,21 @@ fn Packer.start_word(edit self, bits: WordBits) {
 
 // Takes the next free bits, going on to new words as needed.
 fn Packer.take_bits(edit self, count: Width) -> List<Place> {
+  proved require is_tidy(self)
+  claim has_taken(old self, self, result) and result.size == count
+  claim if count <= old @free_bits { is_in_word(result, @size, old @word_bits, @platform) }
+
   var places = List<Place>()
-  for _ in 0..count {
+  for taken in 0..count {
+    invariant has_taken(old self, self, places) and places.size == taken
+    invariant @word_bits == old @word_bits
+    invariant if count <= old @free_bits {
+      @size == old @size and @free_bits == old @free_bits - taken and every index, place in places {
+        @size - @word_bits / 8 <= place.byte < @size
+          and turn_of(self, place) == @word_bits - old @free_bits + index
+      }
+    }
+
     if @free_bits == 0 { @start_word(@word_bits) }
     places.push(@next_place())
     @free_bits -= 1
@@ -113,6 +226,10 @@ fn Packer.take_bits(edit self, count: Width) -> List<Place> {
 }
 
 fn Packer.next_place(self) -> Place {
+  proved require is_tidy(self), @free_bits > 0
+  claim @size - @word_bits / 8 <= result.byte < @size
+  claim turn_of(self, result) == @word_bits - @free_bits
+
   bit_in_word = match @platform.bit_order {
     :low_first => @word_bits - @free_bits
     :high_first => @free_bits - 1

@@ -1,7 +1,7 @@
 // What a record's bytes mean, in the words that the claims use. None of this is built into the
 // program, and it calls none of the program's code, so a slip there can't change it too.
 import ./integers { Format }
-import ./layout { Field, Place }
+import ./layout { Field, Layout, Place }
 
 part proofs/meaning
 
@@ -25,4 +25,28 @@ spec fn value_from(field: Field, record: [u8], bit: Int) -> Int {
 pub spec fn fits(value: Int, format: Format) -> Bool {
   count = 1 << format.width
   if format.is_signed { -count <= 2 * value < count } else { 0 <= value < count }
+}
+
+// Any bit that isn't in a named field is padding.
+pub spec fn is_padding(layout: Layout, place: Place) -> Bool {
+  every field in layout.fields { not field.places.has(place) }
+}
+
+// The fields lie inside the record, and no two of their bits share a place.
+pub spec fn is_sound(layout: Layout) -> Bool {
+  (every field in layout.fields {
+    every place in field.places { place.byte < layout.size }
+  }) and are_apart(layout.fields)
+}
+
+pub spec fn are_apart(fields: [Field]) -> Bool {
+  every i, a in fields {
+    every j, b in fields {
+      every m, here in a.places {
+        every n, there in b.places {
+          if here == there { i == j and m == n }
+        }
+      }
+    }
+  }
 }
