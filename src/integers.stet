@@ -62,7 +62,38 @@ pub data Carry {
   must_match_sign: u64,  // bits of the old field
 }
 
+// These say which bits are in each of those masks.
+pub spec fn is_copied(from: Format, to: Format, bit: Int) -> Bool {
+  0 <= bit < min(from.width, to.width)
+}
+
+pub spec fn is_filled(from: Format, to: Format, bit: Int) -> Bool {
+  from.is_signed and to.is_signed and from.width <= bit < to.width
+}
+
+pub spec fn must_be_zero(from: Format, to: Format, bit: Int) -> Bool {
+  not (from.is_signed and to.is_signed)
+    and min(from.width - Int(from.is_signed), to.width - Int(to.is_signed)) <= bit < from.width
+}
+
+pub spec fn must_match_sign(from: Format, to: Format, bit: Int) -> Bool {
+  from.is_signed and to.is_signed and to.width - 1 <= bit < from.width - 1
+}
+
 pub fn carry(from: Format, to: Format) -> Carry {
+  claim every bit in 0..64 { has_bit(result.copied, bit) == is_copied(from, to, bit) } by bits
+  claim every bit in 0..64 {
+    has_bit(result.filled_by_sign, bit) == is_filled(from, to, bit)
+  } by bits
+
+  claim every bit in 0..64 {
+    has_bit(result.must_be_zero, bit) == must_be_zero(from, to, bit)
+  } by bits
+
+  claim every bit in 0..64 {
+    has_bit(result.must_match_sign, bit) == must_match_sign(from, to, bit)
+  } by bits
+
   old_bits = low_bits(from.width)
   new_bits = low_bits(to.width)
   old_magnitude = low_bits(from.width - Int(from.is_signed))

@@ -50,3 +50,34 @@ pub spec fn are_apart(fields: [Field]) -> Bool {
     }
   }
 }
+
+// Two layouts of one record, in which the fields correspond in order.
+pub spec fn are_paired(from: Layout, to: Layout) -> Bool {
+  is_sound(from) and is_sound(to) and from.fields.size == to.fields.size
+}
+
+// The field's value is one that its counterpart in `to` can't hold.
+pub spec fn is_misfit(from: Layout, to: Layout, record: [u8], index: Int) -> Bool {
+  from.fields.get(index) is some(field)
+    and to.fields.get(index) is some(new_field)
+    and not fits(value_of(field, record), new_field.format)
+}
+
+pub spec fn has_misfit(from: Layout, to: Layout, record: [u8]) -> Bool {
+  any index in 0..from.fields.size { is_misfit(from, to, record, index) }
+}
+
+pub spec fn has_stray_bits(layout: Layout, record: [u8]) -> Bool {
+  any place: Place {
+    place.byte < layout.size and is_padding(layout, place) and is_set(record, place)
+  }
+}
+
+// Every value that fits is the same number in the new record, whose padding is all zeros.
+pub spec fn is_converted(from: Layout, to: Layout, record: [u8], new_record: [u8]) -> Bool {
+  not has_stray_bits(to, new_record) and every index, field in from.fields {
+    to.fields.get(index) is some(new_field)
+      and (is_misfit(from, to, record, index)
+        or value_of(new_field, new_record) == value_of(field, record))
+  }
+}
