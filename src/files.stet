@@ -2,14 +2,25 @@
 import cores
 import file_changes { Writer }
 import io
+import ./description { Platform, Record }
 import ./engine { Converted }
 import ./findings { Reporter, Tally }
-import ./layout { Layout }
+import ./layout { Layout, lay_out }
+import ./meaning { are_paired }
 import ./printer { Printer }
 import ./program { Program }
 
 // One record, as two platforms lay it out.
-pub data Layouts { record_name: Text, from: Layout, to: Layout }
+pub type Layouts {
+  pub readonly record_name: Text,
+  pub readonly from: Layout,
+  pub readonly to: Layout,
+}
+  claim are_paired(@from, @to)
+
+pub fn Layouts.new(record: Record, from: Platform, to: Platform) -> Layouts {
+  Layouts { record_name: record.name, from: lay_out(record, from), to: lay_out(record, to) }
+}
 
 // These only affect speed and memory. Tests make them small.
 pub data Sizes {

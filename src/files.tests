@@ -1,7 +1,6 @@
 // These convert on several cores, with sizes so small that a file has many batches and stretches.
 import random
 import server/scenarios { check_all_or_nothing, read_file_bytes, run_command, write_file }
-import ./layout { lay_out }
 import ./parser
 import ./plain
 import ./plan
@@ -15,9 +14,7 @@ fn enemy_layouts() -> Layouts {
   description = parser.parse(level) catch _ { panic("the example is sound") }
   record = description.records.values()[0]
   [from, to] = description.platforms.values() else panic("the example has two platforms")
-  (Layouts { record_name: "R", from: lay_out(record, from), to: lay_out(record, to) }) catch _ {
-    panic("the example is sound")
-  }
+  Layouts.new(Record { ..record, name: "R" }, from, to) catch _ { panic("the example is sound") }
 }
 
 fn main() -> u8 {

@@ -132,9 +132,16 @@ pub fn Layout.padding(self) -> List<u8> {
 
 // Returns the layout of `count` records, end to end.
 pub fn Layout.repeat(self, count: Size) -> Layout {
+  claim is_repeat(result, self, count)
+
   var fields = List<Field>()
   for index in 0..count {
-    for field in @fields {
+    invariant fields.size == index * @fields.size and are_copies(fields, self)
+
+    for number, field in @fields {
+      invariant fields.size == index * @fields.size + number and are_copies(fields, self)
+
+      proof division_finds_the_copy(index, @fields.size, number)
       places = field.places.map(place => Place { ..place, byte: index * @size + place.byte })
       fields.push(Field { name: field.name, format: field.format, places })
     }

@@ -5,7 +5,6 @@ import system
 import ./drawing
 import ./files { Layouts }
 import ./findings { Tally }
-import ./layout { lay_out }
 import ./listing
 import ./parser
 import ./plan
@@ -48,11 +47,7 @@ fn load(file: cli.File, selection: Selection) -> Layouts {
   record = choose(description.records, selection.record, "--record")
   from = choose(description.platforms, selection.from, "--from")
   to = choose(description.platforms, selection.to, "--to")
-  (Layouts {
-    record_name: record.name,
-    from: lay_out(record, from),
-    to: lay_out(record, to),
-  }) catch e {
+  Layouts.new(record, from, to) catch e {
     fail Refusal { message: "{file.text()}:{e.line}: {e.problem}" }
   }
 }

@@ -297,3 +297,45 @@ pub proof fn values_are_kept(
     a_step_writes_as_asked(plan, from, to, step, plan.output.locate(place))
   }
 }
+
+// No two steps write the same bit, and no move shifts a bit out of its word.
+pub spec fn is_orderly(steps: [Step]) -> Bool {
+  (every step in steps { step.stays_in_word() }) and every j, b in steps {
+    every a in steps[..j] {
+      every target: WordBit { a.source_for(target) is none or b.source_for(target) is none }
+    }
+  }
+}
+
+pub spec fn Step.stays_in_word(self) -> Bool {
+  if @action is :move(_, _, left_shift) {
+    every bit in 0..64 {
+      if has_bit(@mask, bit) { 0 <= bit + left_shift < 64 }
+    }
+  }
+}
+
+pub proof fn a_plan_is_orderly(plan: Plan, from: Layout, to: Layout) {
+  require are_paired(from, to), is_plan_for(plan, from, to)
+
+  claim is_orderly(plan.steps)
+
+  prove every step in plan.steps {
+    every at in 0..64 {
+      if has_bit(step.mask, at) { is_needed(plan, from, to, step.action, at) }
+    }
+  }
+
+  prove every a in plan.steps {
+    every b in plan.steps {
+      every target: WordBit {
+        if a.source_for(target) is not none and b.source_for(target) is not none {
+          a.action == b.action
+        }
+      }
+    }
+  } by {
+    a_step_writes_as_asked(plan, from, to, a, target)
+    a_step_writes_as_asked(plan, from, to, b, target)
+  }
+}
