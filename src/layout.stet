@@ -3,7 +3,7 @@ import ./description { Member, Platform, Record, Shape, WordBits }
 import ./integers { Format, Width }
 import ./meaning { are_apart, is_padding, is_set, is_sound }
 
-part proofs/layout
+part proofs/groups, proofs/layout
 
 // `bit` is 0 for the least significant bit of the byte.
 pub data Place { byte: Size, bit: BitInByte }

@@ -5,6 +5,12 @@ import ./layout { Field, Layout, Place }
 
 part proofs/meaning
 
+// Records lie end to end, and are counted from 0.
+pub spec fn record_at(bytes: [u8], size: Size, index: Int) -> [u8] {
+  start = min(max(index, 0) * size, bytes.size)
+  bytes[start..min(start + size, bytes.size)]
+}
+
 pub spec fn is_set(record: [u8], place: Place) -> Bool {
   place.byte < record.size and (record[place.byte] >> place.bit) & 1 == 1
 }

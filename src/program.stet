@@ -1,6 +1,6 @@
 // Recasts a plan in the few forms that the engine runs without looking at a step's kind.
-import ./layout { Layout }
-import ./meaning { are_paired }
+import ./layout { Layout, Place }
+import ./meaning { are_paired, has_misfit, has_stray_bits, is_converted, is_set, record_at }
 import ./plan { BitInWord, Framing, Plan, Step, WordBit, has_bit, is_on, is_orderly }
 
 part proofs/program
@@ -67,8 +67,57 @@ pub spec fn Program.sets(self, words: [u64], target: WordBit) -> Bool {
     and has_bit(pair[target.word % 2].built(words), target.bit)
 }
 
+pub spec fn Program.writes(self, words: [u64], new_group: [u8]) -> Bool {
+  every place: Place {
+    if place.byte < @output.size {
+      is_set(new_group, place) == @sets(words, @output.locate(place))
+    }
+  }
+}
+
+// The program finds just the groups that have a faulty record, and converts each of their records.
+pub spec fn is_program_for(program: Program, from: Layout, to: Layout) -> Bool {
+  count = program.group_records
+  count >= 1
+    and program.input.size == count * from.size
+    and program.output.size == count * to.size
+    and program.output_pairs.size == program.output.size.ceil_div(pair_bytes)
+    and every group: List<u8> {
+      every words: List<u64> {
+        if program.input.reads(group, words) { is_right_on(program, from, to, group, words) }
+      }
+    }
+}
+
+pub spec fn is_right_on(
+  program: Program,
+  from: Layout,
+  to: Layout,
+  group: [u8],
+  words: [u64],
+) -> Bool {
+  count = program.group_records
+  program.finds_misfit(words)
+      == (any index in 0..count { has_misfit(from, to, record_at(group, from.size, index)) })
+    and program.finds_stray_bits(words)
+      == (any index in 0..count { has_stray_bits(from, record_at(group, from.size, index)) })
+    and every new_group: List<u8> {
+      if program.writes(words, new_group) {
+        every index in 0..count {
+          is_converted(
+            from,
+            to,
+            record_at(group, from.size, index),
+            record_at(new_group, to.size, index),
+          )
+        }
+      }
+    }
+}
+
 pub fn compile(from: Layout, to: Layout) -> Program {
   proved require are_paired(from, to)
+  claim is_program_for(result, from, to)
 
   group_records = max(1, pair_bytes / max(from.size, to.size))
   (old_group, new_group) = (from.repeat(group_records), to.repeat(group_records))
@@ -76,7 +125,35 @@ pub fn compile(from: Layout, to: Layout) -> Program {
   proof layout.a_repeat_is_sound(new_group, to, group_records)
   group_plan = plan.build(old_group, new_group)
   proof plan.a_plan_is_orderly(group_plan, old_group, new_group)
-  recast(group_plan, group_records)
+  program = recast(group_plan, group_records)
+  prove every group: List<u8> {
+    every words: List<u64> {
+      if program.input.reads(group, words) { is_right_on(program, from, to, group, words) }
+    }
+  } by {
+    plan.a_plan_is_right(group_plan, old_group, new_group, group, words)
+    layout.a_group_has_its_records_misfits(old_group, new_group, from, to, group_records, group)
+    layout.a_group_has_its_records_stray_bits(old_group, from, group_records, group)
+    prove every made: List<u8> {
+      if program.writes(words, made) {
+        every index in 0..group_records {
+          is_converted(
+            from,
+            to,
+            record_at(group, from.size, index),
+            record_at(made, to.size, index),
+          )
+        }
+      }
+    } by {
+      prove group_plan.writes(words, made)
+      layout.a_group_converts_its_records(
+        old_group, new_group, from, to, group_records, group, made,
+      )
+    }
+  }
+
+  program
 }
 
 // The program does just what the plan does, whatever the words.
