@@ -13,9 +13,10 @@ const tile_lanes = tile_rows * 8
 type Row = [u64; 8]
 type Column = [Row; tile_rows]
 
-// The records from `first` up to `end` are that many `groups` in a row, which each failed a check.
-// Unless it `has_misfits`, they only have stray padding.
-pub data Suspects { first: Size, end: Size, groups: Size, has_misfits: Bool }
+// The records from `first` up to `end` are whole groups of `group_records`, though a run's last
+// group may be short. If it `has_misfits`, each group has a value that doesn't fit. Otherwise each
+// has stray padding, and none has such a value.
+pub data Suspects { first: Size, end: Size, group_records: Size, has_misfits: Bool }
 
 // The output for a value that doesn't fit is meaningless, but all the rest is right.
 pub data Converted { output: List<u8>, suspects: List<Suspects> }
@@ -107,9 +108,8 @@ fn add_suspects(
         and last.end == first
         and last.has_misfits == has_misfits {
       last.end = end
-      last.groups += groups
     } else {
-      suspects.push(Suspects { first, end, groups, has_misfits })
+      suspects.push(Suspects { first, end, group_records: program.group_records, has_misfits })
     }
   }
 }

@@ -24,8 +24,12 @@ fn run_both(layouts: [Layout], input: [u8]) -> Outcome {
   group = compiled.group_records
   var groups = expected.suspects.map(index => index / group)
   groups.dedup()
-  expect converted.suspects.flat_map(s => List.filled_by(s.groups, n => s.first / group + n))
-    == groups
+  expect converted.suspects.all(s => s.group_records == group and s.first % group == 0)
+  flagged = converted.suspects.flat_map(s => {
+    List.filled_by((s.end - s.first).ceil_div(group), n => s.first / group + n)
+  })
+
+  expect flagged == groups
   expected
 }
 

@@ -63,18 +63,23 @@ pub fn Reporter.report(
 ) {
   size = @record_size
   for run in suspects {
-    var index = run.first, found = 0
+    // Each group before `explained` has had the kind of finding that it was flagged for.
+    var index = run.first, explained = run.first
     while index < run.end {
       rest = records[index * size..run.end * size]
       number = @tally.records + index
       has_misfit = run.has_misfits and @report_misfits(rest[..size], number, print)
       count = if run.has_misfits { 1 } else { @count_alike(rest) }
       has_stray_bits = @report_stray_bits(rest[..size], number, count, print)
-      if has_misfit or has_stray_bits { found += count }
+      is_explained = if run.has_misfits { has_misfit } else { has_stray_bits }
+      if is_explained and index < explained + run.group_records {
+        explained = (index + count).round_up(run.group_records)
+      }
+
       index += count
     }
 
-    if found < run.groups { panic("the engine flagged a sound group") }
+    if explained < run.end { panic("the engine flagged a sound group") }
   }
 
   @printer.flush(print)

@@ -1,4 +1,6 @@
 import random
+import sim
+import tasks
 import ./layout { lay_out }
 import ./plain
 import ./program
@@ -90,4 +92,36 @@ test "runs of like records are reported as if one by one, while their numbers ca
   batch = convert(world, input, first_record, [1, 64, 1000, 1 << 18][rng.below(4)])
   expect batch.report == plain.report(from, to, input, first_record)
   expect batch.tally.records_with_stray_bits == batch.report.count("padding has")
+}
+
+// Reports one-byte records that are all flagged, in groups of two, and returns whether it panicked.
+// A record of 0x80 has stray bits, and one of 0x08 has a value that doesn't fit.
+fn is_false_alarm(records: List<u8>, has_misfits: Bool) -> Bool {
+  rules = "byte_order = big; bit_order = low_first; word_bits = 8; straddle = no; max_align = 1;"
+  description = parser.parse(
+    "platform p \{ {rules} } platform q \{ {rules} } struct R \{ u8 a : 4 on q u8 : 3; }"
+  )
+
+  layouts = description.platforms.values().map(one => lay_out(description.records.values()[0], one))
+  run = Suspects { first: 0, end: records.size, group_records: 2, has_misfits }
+  sim.allow_panics(1)
+  tasks.isolated(() => {
+    var reporter = Reporter.new("R", layouts[0], layouts[1], Printer.new(64))
+    reporter.report(records, records.size, [run], _ => {})
+    false
+  }) catch tasks.StopReport(_) {
+    true
+  }
+}
+
+test "one group's findings can't cover for another group that was flagged" {
+  (fault, has_misfits) = each((u8(0x80), false), (u8(0x08), true))
+  expect not is_false_alarm([fault, 0, 0, fault, fault], has_misfits)
+  expect is_false_alarm([0, 0, fault, fault], has_misfits)
+  expect is_false_alarm([fault, fault, 0, 0, fault, fault], has_misfits)
+  expect is_false_alarm([fault, fault, fault, fault, 0], has_misfits)
+}
+
+test "stray bits can't cover for a misfit that was flagged" {
+  expect is_false_alarm([0x80, 0x80], true)
 }
