@@ -5,7 +5,9 @@
 // vector.
 import ./integers { low_bits }
 import ./plan { Framing, has_bit }
-import ./program { Match, Move, OutputWord, Program, pair_bytes }
+import ./program { Match, Move, OutputWord, Program, gathered, mismatched, pair_bytes }
+
+part proofs/lanes
 
 const tile_rows = 8
 const tile_lanes = tile_rows * 8
@@ -63,6 +65,8 @@ simd fn run_tiles(
   edit output: [u8],
   edit suspects: List<Suspects>,
 ) {
+  proved require columns.size == word_count(program.input)
+
   for index in 0..count {
     tile = first + index
     load_columns(program.input, input[index * tile_lanes * program.input.size..], edit columns)
@@ -117,10 +121,23 @@ fn add_suspects(
 inline fn zeros() -> Column { [[u64(0); 8]; tile_rows] }
 
 inline fn gather(moves: [Move], columns: [Column]) -> Column {
+  claim every lane in 0..tile_lanes {
+    in_lane(result, lane) == gathered(moves, words_in(columns, lane))
+  }
+
   var bits = zeros()
-  for move in moves {
+  for index, move in moves {
+    invariant every lane in 0..tile_lanes {
+      in_lane(bits, lane) == gathered(moves[..index], words_in(columns, lane))
+    }
+
     source = columns[move.from]
     for row in 0..tile_rows {
+      invariant every lane in 0..tile_lanes {
+        in_lane(bits, lane)
+          == gathered(moves[..index + Int(lane < row * 8)], words_in(columns, lane))
+      }
+
       for k in 0..8 {
         bits[row][k] |= source[row][k].rotate_left(move.turn) & move.mask
       }
@@ -131,8 +148,19 @@ inline fn gather(moves: [Move], columns: [Column]) -> Column {
 }
 
 inline fn build_word(word: OutputWord, columns: [Column]) -> Column {
+  claim every lane in 0..tile_lanes { in_lane(result, lane) == word.built(words_in(columns, lane)) }
+
   var bits = gather(word.moves, columns)
   for row in 0..tile_rows {
+    invariant every lane in 0..tile_lanes {
+      in_lane(bits, lane)
+        == if lane < row * 8 {
+          word.built(words_in(columns, lane))
+        } else {
+          gathered(word.moves, words_in(columns, lane))
+        }
+    }
+
     // Each carry ends at the clear bit above its run, so none leaves the word.
     for k in 0..8 { bits[row][k] = (bits[row][k] +% word.carries) ^ word.carries }
   }
@@ -141,12 +169,34 @@ inline fn build_word(word: OutputWord, columns: [Column]) -> Column {
 }
 
 inline fn add_mismatches(faults: Column, checks: [Match], columns: [Column]) -> Column {
+  claim every lane in 0..tile_lanes {
+    in_lane(result, lane) == in_lane(faults, lane) | mismatched(checks, words_in(columns, lane))
+  }
+
   var bits = faults
-  for check in checks {
+  for index, check in checks {
+    invariant every lane in 0..tile_lanes {
+      in_lane(bits, lane)
+        == in_lane(faults, lane) | mismatched(checks[..index], words_in(columns, lane))
+    }
+
     word = columns[check.word]
     other = columns[check.other]
     for row in 0..tile_rows {
+      invariant every lane in 0..tile_lanes {
+        in_lane(bits, lane)
+          == in_lane(faults, lane)
+            | mismatched(checks[..index + Int(lane < row * 8)], words_in(columns, lane))
+      }
+
       for k in 0..8 {
+        invariant every lane in 0..tile_lanes {
+          in_lane(bits, lane)
+            == in_lane(faults, lane)
+              | mismatched(checks[..index + Int(lane < row * 8 + k)], words_in(columns, lane))
+        }
+
+        proof a_check_adds_its_bits(checks, index, columns, row, k)
         bits[row][k] |= (word[row][k] ^ other[row][k].rotate_left(check.turn)) & check.mask
       }
     }
@@ -156,8 +206,16 @@ inline fn add_mismatches(faults: Column, checks: [Match], columns: [Column]) -> 
 }
 
 inline fn has_any_bit(a: Column, b: Column) -> Bool {
+  claim if not result {
+    every lane in 0..tile_lanes { in_lane(a, lane) == 0 and in_lane(b, lane) == 0 }
+  }
+
   var union = [u64(0); 8]
   for row in 0..tile_rows {
+    invariant every lane in 0..row * 8 {
+      if union[lane % 8] == 0 { in_lane(a, lane) == 0 and in_lane(b, lane) == 0 }
+    }
+
     for k in 0..8 { union[k] |= a[row][k] | b[row][k] }
   }
 
@@ -165,6 +223,8 @@ inline fn has_any_bit(a: Column, b: Column) -> Bool {
 }
 
 inline fn nonzero_in_row(row: Row) -> u64 {
+  claim result < 256 and every k in 0..8 { has_bit(result, k) == (row[k] != 0) }
+
   var lanes: u64 = 0
   for k in 0..8 {
     lanes |= if row[k] != 0 { u64(1) << k } else { 0 }
@@ -175,12 +235,23 @@ inline fn nonzero_in_row(row: Row) -> u64 {
 
 // Returns a bit for each lane.
 inline fn nonzero_lanes(column: Column) -> u64 {
+  claim every lane in 0..tile_lanes { has_bit(result, lane) == (in_lane(column, lane) != 0) }
+
   var lanes: u64 = 0
-  for row in 0..tile_rows { lanes |= nonzero_in_row(column[row]) << (row * 8) }
+  for row in 0..tile_rows {
+    invariant every lane in 0..tile_lanes {
+      has_bit(lanes, lane) == (lane < row * 8 and in_lane(column, lane) != 0)
+    }
+
+    lanes |= nonzero_in_row(column[row]) << (row * 8)
+  }
+
   lanes
 }
 
 inline fn in_order(framing: Framing, words: Row) -> Row {
+  claim every k in 0..8 { result[k] == ordered(framing, words[k]) }
+
   var row = words
   if framing.byte_order is :big {
     for k in 0..8 { row[k] = row[k].swap_bytes() }
@@ -190,10 +261,20 @@ inline fn in_order(framing: Framing, words: Row) -> Row {
 }
 
 inline fn load_columns(framing: Framing, groups: [u8], edit columns: [Column]) {
+  proved require columns.size == word_count(framing)
+  claim every lane in 0..tile_lanes {
+    words_in(columns, lane) == words_at(framing, groups, lane * framing.size)
+  }
+
   if framing.size == pair_bytes {
     load_adjacent_pairs(framing, groups, edit columns)
   } else {
     for pair in 0..columns.size / 2 {
+      invariant every word in 0..pair * 2 {
+        is_loaded(framing, groups, word * 8, columns[word], tile_lanes)
+      }
+
+      proof words_are_alike_in_a_slice(framing, groups, pair * pair_bytes)
       load_pairs(framing, groups[pair * pair_bytes..], edit columns[pair * 2..])
     }
   }
@@ -203,9 +284,14 @@ inline fn load_columns(framing: Framing, groups: [u8], edit columns: [Column]) {
 // the next three are shaped so that each becomes one load, store or shuffle.
 inline fn load_pairs(framing: Framing, bytes: [u8], edit columns: [Column]) {
   require (tile_lanes - 1) * framing.size + pair_bytes <= bytes.size, columns.size >= 2
+  claim is_loaded(framing, bytes, 0, columns[0], tile_lanes)
+  claim is_loaded(framing, bytes, 8, columns[1], tile_lanes)
 
   stride = framing.size
   for row in 0..tile_rows {
+    invariant is_loaded(framing, bytes, 0, columns[0], row * 8)
+    invariant is_loaded(framing, bytes, 8, columns[1], row * 8)
+
     var evens = [u64(0); 8], odds = [u64(0); 8], low = [u64(0); 8], high = [u64(0); 8]
     for quarter in 0..4 {
       at = (row * 8 + quarter * 2) * stride
@@ -228,9 +314,12 @@ inline fn load_pairs(framing: Framing, bytes: [u8], edit columns: [Column]) {
 
 inline fn store_pairs(framing: Framing, low: Column, high: Column, edit bytes: [u8]) {
   require (tile_lanes - 1) * framing.size + pair_bytes <= bytes.size
+  claim is_stored(framing, low, high, old bytes, bytes, tile_lanes)
 
   stride = framing.size
   for row in 0..tile_rows {
+    invariant is_stored(framing, low, high, old bytes, bytes, row * 8)
+
     lows = in_order(framing, low[row])
     highs = in_order(framing, high[row])
     var evens = [u64(0); 8], odds = [u64(0); 8]
@@ -242,19 +331,78 @@ inline fn store_pairs(framing: Framing, low: Column, high: Column, edit bytes: [
       odds[k] = if k % 2 == 0 { lows[k ^ 1] } else { highs[k] }
     }
 
-    for quarter in 0..4 {
-      at = (row * 8 + quarter * 2) * stride
-      for k in 0..2 { bytes.store_le64(at + k * 8, evens[quarter * 2 + k]) }
-      for k in 0..2 { bytes.store_le64(at + stride + k * 8, odds[quarter * 2 + k]) }
+    prove every k in 0..8 {
+      evens[k] == pair_word(framing, low, high, row * 8 + k / 2 * 2, k % 2)
     }
+
+    prove every k in 0..8 {
+      odds[k] == pair_word(framing, low, high, row * 8 + k / 2 * 2 + 1, k % 2)
+    }
+
+    for quarter in 0..4 {
+      invariant is_stored(framing, low, high, old bytes, bytes, row * 8 + quarter * 2)
+
+      at = (row * 8 + quarter * 2) * stride
+      spec before_even = bytes
+      store_quarter(evens, quarter, at, edit bytes)
+      proof a_store_adds_a_lane(
+        framing,
+        low,
+        high,
+        old bytes,
+        before_even,
+        bytes,
+        row * 8 + quarter * 2,
+      )
+      spec before_odd = bytes
+      store_quarter(odds, quarter, at + stride, edit bytes)
+      proof a_store_adds_a_lane(
+        framing,
+        low,
+        high,
+        old bytes,
+        before_odd,
+        bytes,
+        row * 8 + quarter * 2 + 1,
+      )
+    }
+  }
+}
+
+inline fn store_quarter(words: Row, quarter: Int, at: Int, edit bytes: [u8]) {
+  claim 0 <= at and at + pair_bytes <= bytes.size
+  claim bytes.load_le64(at) == words[quarter * 2]
+    and bytes.load_le64(at + 8) == words[quarter * 2 + 1]
+  claim every other in 0..bytes.size {
+    at <= other < at + pair_bytes or bytes[other] == (old bytes)[other]
+  }
+
+  for k in 0..2 {
+    invariant every done in 0..k {
+      0 <= at
+        and at + done * 8 + 8 <= bytes.size
+        and bytes.load_le64(at + done * 8) == words[quarter * 2 + done]
+    }
+
+    invariant every other in 0..bytes.size {
+      at <= other < at + k * 8 or bytes[other] == (old bytes)[other]
+    }
+
+    bytes.store_le64(at + k * 8, words[quarter * 2 + k])
   }
 }
 
 // Groups of exactly one pair can be loaded and stored four at a time.
 inline fn load_adjacent_pairs(framing: Framing, bytes: [u8], edit columns: [Column]) {
   require tile_lanes * pair_bytes <= bytes.size, columns.size >= 2
+  proved require framing.size == pair_bytes
+  claim is_loaded(framing, bytes, 0, columns[0], tile_lanes)
+  claim is_loaded(framing, bytes, 8, columns[1], tile_lanes)
 
   for row in 0..tile_rows {
+    invariant is_loaded(framing, bytes, 0, columns[0], row * 8)
+    invariant is_loaded(framing, bytes, 8, columns[1], row * 8)
+
     var front = [u64(0); 8], back = [u64(0); 8], low = [u64(0); 8], high = [u64(0); 8]
     for k in 0..8 { front[k] = bytes.load_le64(row * 128 + k * 8) }
     for k in 0..8 { back[k] = bytes.load_le64(row * 128 + 64 + k * 8) }
@@ -273,8 +421,12 @@ inline fn load_adjacent_pairs(framing: Framing, bytes: [u8], edit columns: [Colu
 
 inline fn store_adjacent_pairs(framing: Framing, low: Column, high: Column, edit bytes: [u8]) {
   require tile_lanes * pair_bytes <= bytes.size
+  proved require framing.size == pair_bytes
+  claim is_stored(framing, low, high, old bytes, bytes, tile_lanes)
 
   for row in 0..tile_rows {
+    invariant are_adjacent(framing, low, high, bytes, row * 16)
+
     lows = in_order(framing, low[row])
     highs = in_order(framing, high[row])
     var front = [u64(0); 8], back = [u64(0); 8]
@@ -286,7 +438,26 @@ inline fn store_adjacent_pairs(framing: Framing, low: Column, high: Column, edit
       back[k] = if k % 2 == 0 { lows[4 + k / 2] } else { highs[4 + k / 2] }
     }
 
-    for k in 0..8 { bytes.store_le64(row * 128 + k * 8, front[k]) }
-    for k in 0..8 { bytes.store_le64(row * 128 + 64 + k * 8, back[k]) }
+    prove every k in 0..8 {
+      front[k] == pair_word(framing, low, high, row * 8 + k / 2, k % 2)
+    }
+
+    prove every k in 0..8 {
+      back[k] == pair_word(framing, low, high, row * 8 + 4 + k / 2, k % 2)
+    }
+
+    for k in 0..8 {
+      invariant are_adjacent(framing, low, high, bytes, row * 16 + k)
+
+      bytes.store_le64(row * 128 + k * 8, front[k])
+    }
+
+    for k in 0..8 {
+      invariant are_adjacent(framing, low, high, bytes, row * 16 + 8 + k)
+
+      bytes.store_le64(row * 128 + 64 + k * 8, back[k])
+    }
   }
+
+  proof adjacent_words_are_stored(framing, low, high, old bytes, bytes)
 }
