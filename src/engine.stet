@@ -4,10 +4,14 @@
 // column. A move is then decoded once for the whole tile, and takes two instructions for each
 // vector.
 import ./integers { low_bits }
+import ./layout { Layout }
+import ./meaning { are_converted, has_misfit, has_stray_bits, record_at, record_count }
 import ./plan { Framing, has_bit }
-import ./program { Match, Move, OutputWord, Program, gathered, mismatched, pair_bytes }
+import ./program {
+  Match, Move, OutputWord, Program, gathered, is_program_for, mismatched, pair_bytes,
+}
 
-part proofs/lanes
+part proofs/lanes, proofs/tiles
 
 const tile_rows = 8
 const tile_lanes = tile_rows * 8
@@ -23,12 +27,72 @@ pub data Suspects { first: Size, end: Size, group_records: Size, has_misfits: Bo
 // The output for a value that doesn't fit is meaningless, but all the rest is right.
 pub data Converted { output: List<u8>, suspects: List<Suspects> }
 
+pub spec fn is_listed(suspects: [Suspects], record: Int, has_misfits: Bool) -> Bool {
+  any run in suspects {
+    run.first <= record < run.end and run.has_misfits == has_misfits
+  }
+}
+
+// The runs rise, and none overlaps another or reaches past `end`.
+pub spec fn are_in_order(suspects: [Suspects], end: Int) -> Bool {
+  every index, run in suspects {
+    run.first < run.end <= end and every earlier in suspects[..index] { earlier.end <= run.first }
+  }
+}
+
+// No record with a fault is left out.
+pub spec fn cover_the_faults(suspects: [Suspects], from: Layout, to: Layout, input: [u8]) -> Bool {
+  count = record_count(input, from.size)
+  are_in_order(suspects, count) and every index in 0..count {
+    record = record_at(input, from.size, index)
+    is_listed(suspects, index, true)
+      or (not has_misfit(from, to, record)
+        and (is_listed(suspects, index, false) or not has_stray_bits(from, record)))
+  }
+}
+
+// A record is only listed if one in its group has that kind of fault.
+spec fn are_deserved(
+  suspects: [Suspects],
+  group_records: Size,
+  from: Layout,
+  to: Layout,
+  input: [u8],
+) -> Bool {
+  count = record_count(input, from.size)
+  every index in 0..count {
+    every has_misfits: Bool {
+      if is_listed(suspects, index, has_misfits) {
+        group_records > 0 and any other in 0..count {
+          record = record_at(input, from.size, other)
+          other / group_records == index / group_records
+            and if has_misfits {
+              has_misfit(from, to, record)
+            } else {
+              has_stray_bits(from, record)
+            }
+        }
+      }
+    }
+  }
+}
+
 // A run is quickest if it has a multiple of this many records.
 pub fn tile_records(program: Program) -> Size { tile_lanes * program.group_records }
 
 // The output is made in `spare`, whose contents don't matter.
 pub fn run(program: Program, input: [u8], take spare: List<u8>) -> Converted {
   require input.size % program.input_record_size() == 0
+  proved require program.output_pairs.size == program.output.size.ceil_div(pair_bytes)
+  claim every from: Layout {
+    every to: Layout {
+      if is_program_for(program, from, to) {
+        are_converted(from, to, input, result.output)
+          and cover_the_faults(result.suspects, from, to, input)
+          and are_deserved(result.suspects, program.group_records, from, to, input)
+      }
+    }
+  }
 
   records = input.size / program.input_record_size()
   tile_bytes = tile_lanes * program.input.size
@@ -37,16 +101,50 @@ pub fn run(program: Program, input: [u8], take spare: List<u8>) -> Converted {
   var output = spare, suspects = List<Suspects>()
   output.grow_to(bytes_reached(program.output, tiles), 0)
   in_place = max(0, input.size - pair_bytes) / tile_bytes
-  run_tiles(program, input, 0, in_place, edit columns, edit output, edit suspects)
+  whole: ProofOnly<List<u8>> = proof_only(input)
+  run_tiles(program, input, whole, 0, in_place, edit columns, edit output, edit suspects)
 
   // The rest is filled up with records of zeros, which pass every check.
   var padded = List.filled(bytes_reached(program.input, tiles - in_place), u8(0))
   rest = input[in_place * tile_bytes..]
   padded[..rest.size].copy_from(rest)
-  run_tiles(program, padded, in_place, tiles - in_place, edit columns, edit output, edit suspects)
+  proof padding_reads_as_the_input(program.input, input, padded, in_place * tile_bytes)
+  run_tiles(
+    program,
+    padded,
+    whole,
+    in_place,
+    tiles - in_place,
+    edit columns,
+    edit output,
+    edit suspects,
+  )
 
+  spec full_output = output
+  spec full_suspects = suspects
   output.truncate(records * program.output_record_size())
   if edit suspects.last() is some(last) { last.end = min(last.end, records) }
+  prove every from: Layout {
+    every to: Layout {
+      if is_program_for(program, from, to) {
+        are_converted(from, to, input, output)
+          and cover_the_faults(suspects, from, to, input)
+          and are_deserved(suspects, program.group_records, from, to, input)
+      }
+    }
+  } by {
+    prove program.input_record_size() == from.size and program.output_record_size() == to.size
+    prove from.size > 0
+      and input.size == records * from.size
+      and records == record_count(input, from.size)
+    prove input.size <= tiles * tile_lanes * program.group_records * from.size
+    prove records <= tiles * tile_lanes * program.group_records
+    prove records * to.size <= tiles * tile_lanes * program.output.size
+    prove output == full_output[..records * to.size]
+    the_output_is_right(program, from, to, input, tiles * tile_lanes, full_output, output)
+    the_suspects_are_right(program, from, to, input, tiles * tile_lanes, full_suspects, suspects)
+  }
+
   Converted { output, suspects }
 }
 
@@ -55,10 +153,11 @@ fn bytes_reached(framing: Framing, tiles: Size) -> Size {
   tiles * tile_lanes * framing.size + pair_bytes
 }
 
-// `input` starts at the tile `first`, and `output` at the run's first tile.
+// `input` starts at the tile `first`, while `whole` and `output` start at the run's first tile.
 simd fn run_tiles(
   program: Program,
   input: [u8],
+  whole: ProofOnly<List<u8>>,
   first: Size,
   count: Size,
   edit columns: [Column],
@@ -66,28 +165,67 @@ simd fn run_tiles(
   edit suspects: List<Suspects>,
 ) {
   proved require columns.size == word_count(program.input)
+  proved require program.output_pairs.size == program.output.size.ceil_div(pair_bytes),
+    program.group_records > 0
+  proved require every at in 0..input.size {
+    word_at(program.input, input, at)
+      == word_at(program.input, whole, first * tile_lanes * program.input.size + at)
+  }
+
+  proved require has_output(program, whole, output, first * tile_lanes)
+  proved require has_suspects(program, whole, suspects, first * tile_lanes)
+  claim has_output(program, whole, output, (first + count) * tile_lanes)
+  claim has_suspects(program, whole, suspects, (first + count) * tile_lanes)
 
   for index in 0..count {
+    invariant has_output(program, whole, output, (first + index) * tile_lanes)
+    invariant has_suspects(program, whole, suspects, (first + index) * tile_lanes)
+
     tile = first + index
     load_columns(program.input, input[index * tile_lanes * program.input.size..], edit columns)
+    proof a_tile_has_its_groups(program, whole, input, first, index, columns)
 
+    spec earlier_suspects = suspects
     strays = gather(program.padding, columns)
     misfits = add_mismatches(gather(program.must_be_zero, columns), program.must_match, columns)
+    prove every lane in 0..tile_lanes {
+      words = group_words(program, whole, tile * tile_lanes + lane)
+      (in_lane(strays, lane) != 0) == program.finds_stray_bits(words)
+        and (in_lane(misfits, lane) != 0) == program.finds_misfit(words)
+    }
+
     if has_any_bit(strays, misfits) {
       add_suspects(program, tile, nonzero_lanes(strays), nonzero_lanes(misfits), edit suspects)
     }
 
-    // A group's last pair can spill into the next group, so the last pairs have to be stored first.
-    edit groups = output[tile * tile_lanes * program.output.size..]
-    for pair, words in reverse program.output_pairs {
-      low = build_word(words[0], columns)
-      high = build_word(words[1], columns)
-      if program.output.size == pair_bytes {
-        store_adjacent_pairs(program.output, low, high, edit groups)
-      } else {
-        store_pairs(program.output, low, high, edit groups[pair * pair_bytes..])
-      }
+    proof a_tile_adds_its_suspects(
+      program, whole, tile, strays, misfits, earlier_suspects, suspects,
+    )
+
+    spec earlier_output = output
+    store_groups(program, columns, edit output[tile * tile_lanes * program.output.size..])
+    proof a_tile_adds_its_output(program, whole, tile, columns, earlier_output, output)
+  }
+}
+
+// A group's last pair can spill into the next group, so the last pairs have to be stored first.
+inline fn store_groups(program: Program, columns: [Column], edit groups: [u8]) {
+  proved require program.output_pairs.size == program.output.size.ceil_div(pair_bytes)
+  claim has_pairs(program, columns, groups, 0)
+
+  for pair, words in reverse program.output_pairs {
+    invariant has_pairs(program, columns, groups, pair)
+
+    spec before = groups
+    low = build_word(words[0], columns)
+    high = build_word(words[1], columns)
+    if program.output.size == pair_bytes {
+      store_adjacent_pairs(program.output, low, high, edit groups)
+    } else {
+      store_pairs(program.output, low, high, edit groups[pair * pair_bytes..])
     }
+
+    proof a_store_adds_a_pair(program, columns, pair, low, high, before, groups)
   }
 }
 
@@ -98,16 +236,33 @@ fn add_suspects(
   misfits: u64,
   edit suspects: List<Suspects>,
 ) {
+  proved require program.group_records > 0, start_groups(suspects, program.group_records)
+  proved require are_in_order(suspects, tile * tile_lanes * program.group_records)
+  claim has_added(old suspects, suspects, program.group_records, tile, strays, misfits, tile_lanes)
+
   var left = strays | misfits
+  spec var done = 0
   while left != 0 {
+    invariant 0 <= done <= tile_lanes
+    invariant every bit in 0..tile_lanes {
+      has_bit(left, bit) == (bit >= done and (has_bit(strays, bit) or has_bit(misfits, bit)))
+    }
+
+    invariant has_added(old suspects, suspects, program.group_records, tile, strays, misfits, done)
+    decreases tile_lanes - done
+
     lane = left.trailing_zeros()
+    proof the_lowest_bit_is_found(left)
     has_misfits = has_bit(misfits, lane)
     alike = if has_misfits { misfits } else { strays & ~misfits }
     groups = (~(alike >> lane)).trailing_zeros()
+    proof a_run_of_bits_is_found(alike, lane)
+    proof low_bits_are_cleared(left, lane + groups)
     left &= ~low_bits(lane + groups)
 
     first = (tile * tile_lanes + lane) * program.group_records
     end = first + groups * program.group_records
+    spec before = suspects
     if edit suspects.last() is some(last)
         and last.end == first
         and last.has_misfits == has_misfits {
@@ -115,6 +270,27 @@ fn add_suspects(
     } else {
       suspects.push(Suspects { first, end, group_records: program.group_records, has_misfits })
     }
+
+    prove every record in 0..end {
+      every kind: Bool {
+        is_listed(suspects, record, kind)
+          == (is_listed(before, record, kind) or (record >= first and kind == has_misfits))
+      }
+    }
+
+    proof a_run_adds_its_lanes(
+      old suspects,
+      before,
+      suspects,
+      program.group_records,
+      tile,
+      strays,
+      misfits,
+      done,
+      lane,
+      groups,
+    )
+    spec done = lane + groups
   }
 }
 
@@ -262,6 +438,7 @@ inline fn in_order(framing: Framing, words: Row) -> Row {
 
 inline fn load_columns(framing: Framing, groups: [u8], edit columns: [Column]) {
   proved require columns.size == word_count(framing)
+  claim columns.is_empty() or (tile_lanes - 1) * framing.size + columns.size * 8 <= groups.size
   claim every lane in 0..tile_lanes {
     words_in(columns, lane) == words_at(framing, groups, lane * framing.size)
   }
@@ -270,6 +447,7 @@ inline fn load_columns(framing: Framing, groups: [u8], edit columns: [Column]) {
     load_adjacent_pairs(framing, groups, edit columns)
   } else {
     for pair in 0..columns.size / 2 {
+      invariant pair == 0 or (tile_lanes - 1) * framing.size + pair * pair_bytes <= groups.size
       invariant every word in 0..pair * 2 {
         is_loaded(framing, groups, word * 8, columns[word], tile_lanes)
       }

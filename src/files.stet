@@ -8,7 +8,7 @@ import ./findings { Reporter, Tally }
 import ./layout { Layout, lay_out }
 import ./meaning { are_paired }
 import ./printer { Printer }
-import ./program { Program }
+import ./program { Program, is_program_for }
 
 // One record, as two platforms lay it out.
 pub type Layouts {
@@ -36,6 +36,7 @@ pub data ValuesDoNotFit { tally: Tally }
 pub data PartialRecord { input_size: Int, record_size: Size }
 
 type Job { layouts: read Layouts, program: Program, input: io.File, sizes: Sizes }
+  claim is_program_for(@program, @layouts.from, @layouts.to)
 
 // The output gets its name only once every record is converted and every finding is printed.
 pub fn convert(layouts: Layouts, input: Path, output: Path, sizes: Sizes = Sizes {}) -> Tally {

@@ -6,6 +6,10 @@ import ./layout { Field, Layout, Place }
 part proofs/meaning
 
 // Records lie end to end, and are counted from 0.
+pub spec fn record_count(bytes: [u8], size: Size) -> Int {
+  if size == 0 { 0 } else { bytes.size / size }
+}
+
 pub spec fn record_at(bytes: [u8], size: Size, index: Int) -> [u8] {
   start = min(max(index, 0) * size, bytes.size)
   bytes[start..min(start + size, bytes.size)]
@@ -85,5 +89,13 @@ pub spec fn is_converted(from: Layout, to: Layout, record: [u8], new_record: [u8
     to.fields.get(index) is some(new_field)
       and (is_misfit(from, to, record, index)
         or value_of(new_field, new_record) == value_of(field, record))
+  }
+}
+
+// The output has one record for each of the input's, in order, and nothing else.
+pub spec fn are_converted(from: Layout, to: Layout, input: [u8], output: [u8]) -> Bool {
+  count = record_count(input, from.size)
+  input.size == count * from.size and output.size == count * to.size and every index in 0..count {
+    is_converted(from, to, record_at(input, from.size, index), record_at(output, to.size, index))
   }
 }

@@ -100,3 +100,13 @@ pub proof fn a_word_of_the_digits_has_the_value(field: Field, record: [u8], word
     prove word >> bit == Int(has_bit(word, bit)) by bits
   }
 }
+
+pub proof fn an_empty_record_has_no_faults(from: Layout, to: Layout) {
+  claim not has_misfit(from, to, []) and not has_stray_bits(from, [])
+
+  prove every field in from.fields {
+    every format: Format { fits(value_of(field, []), format) }
+  } by {
+    a_value_fits_if_its_high_digits_are_spare(field, [], format)
+  }
+}
