@@ -2,25 +2,11 @@
 import cores
 import file_changes { Writer }
 import io
-import ./description { Platform, Record }
 import ./engine { Converted }
 import ./findings { Reporter, Tally }
-import ./layout { Layout, lay_out }
-import ./meaning { are_paired }
+import ./layout { Layouts }
 import ./printer { Printer }
 import ./program { Program, is_program_for }
-
-// One record, as two platforms lay it out.
-pub type Layouts {
-  pub readonly record_name: Text,
-  pub readonly from: Layout,
-  pub readonly to: Layout,
-}
-  claim are_paired(@from, @to)
-
-pub fn Layouts.new(record: Record, from: Platform, to: Platform) -> Layouts {
-  Layouts { record_name: record.name, from: lay_out(record, from), to: lay_out(record, to) }
-}
 
 // These only affect speed and memory. Tests make them small.
 pub data Sizes {
@@ -69,8 +55,8 @@ pub fn convert(layouts: Layouts, input: Path, output: Path, sizes: Sizes = Sizes
 fn Job.run(self, edit reader: io.Reader, take writer: Writer?) -> Sink {
   claim if succeeds { result.reporter.tally.misfit_values == 0 }
 
-  Layouts { record_name, from, to } = @layouts
-  reporter = Reporter.new(record_name, from, to, Printer.new(@sizes.block_bytes))
+  from = @layouts.from
+  reporter = Reporter.new(@layouts, Printer.new(@sizes.block_bytes))
   var sink = Sink { reporter, writer, block_bytes: @sizes.block_bytes }
   with Spares = Buffers {} {
     if reader.size() is some(size) and size / from.size > @batch_records() {

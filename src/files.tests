@@ -1,6 +1,7 @@
 // These convert on several cores, with sizes so small that a file has many batches and stretches.
 import random
 import server/scenarios { check_all_or_nothing, read_file_bytes, run_command, write_file }
+import ./description { Record }
 import ./parser
 import ./plain
 import ./plan
@@ -46,7 +47,8 @@ test "batches are saved and reported in order, or a misfit saves nothing" (seed:
     if number == misfit { 1 } else if rng.below(40) == 0 { 2 } else { 0 }
   })
 
-  Layouts { from, to, .. } = enemy_layouts()
+  layouts = enemy_layouts()
+  (from, to) = (layouts.from, layouts.to)
   scenarios.run(main, autostart: false, () => {
     write_file("in", input)
     result = run_command("")

@@ -1,25 +1,25 @@
 import random
 import sim
 import tasks
-import ./layout { lay_out }
 import ./plain
 import ./program
 import ./model { World, make_small_world, make_world, pick }
 import ./parser
 
-fn layouts_for(world: World) -> (Layout, Layout) {
-  description = parser.parse(world.text)
+fn layouts_for(text: Str) -> Layouts {
+  description = parser.parse(text)
   record = description.records.values()[0]
   [from, to] = description.platforms.values() else panic("a world has two platforms")
-  (lay_out(record, from), lay_out(record, to))
+  Layouts.new(record, from, to)
 }
 
 data Batch { output: List<u8>, report: Text, tally: Tally }
 
 fn convert(world: World, input: [u8], first_record: Int, block_bytes: Size) -> Batch {
-  (from, to) = layouts_for(world)
+  layouts = layouts_for(world.text)
+  (from, to) = (layouts.from, layouts.to)
   converted = engine.run(program.compile(from, to), input, [])
-  var reporter = Reporter.new("R", from, to, Printer.new(block_bytes)), printed = List<u8>()
+  var reporter = Reporter.new(layouts, Printer.new(block_bytes)), printed = List<u8>()
   reporter.report([], first_record, [], bytes => printed.extend(bytes))
   reporter.report(input, input.size / from.size, converted.suspects, bytes => printed.extend(bytes))
   Batch { output: converted.output, report: printed.utf8_lossy(), tally: reporter.tally }
@@ -76,7 +76,8 @@ test "the report has every value that doesn't fit and every stray bit, and no mo
 test "runs of like records are reported as if one by one, while their numbers carry" (seed: Int) {
   var rng = random.new(seed)
   world = if rng.below(2) == 0 { make_small_world(edit rng) } else { make_world(edit rng) }
-  (from, to) = layouts_for(world)
+  layouts = layouts_for(world.text)
+  (from, to) = (layouts.from, layouts.to)
   var input = List<u8>()
   for _ in 0..3 {
     var record = world.old_side.pack(world.fitting_values(edit rng))
@@ -98,15 +99,14 @@ test "runs of like records are reported as if one by one, while their numbers ca
 // A record of 0x80 has stray bits, and one of 0x08 has a value that doesn't fit.
 fn is_false_alarm(records: List<u8>, has_misfits: Bool) -> Bool {
   rules = "byte_order = big; bit_order = low_first; word_bits = 8; straddle = no; max_align = 1;"
-  description = parser.parse(
+  layouts = layouts_for(
     "platform p \{ {rules} } platform q \{ {rules} } struct R \{ u8 a : 4 on q u8 : 3; }"
   )
 
-  layouts = description.platforms.values().map(one => lay_out(description.records.values()[0], one))
   run = Suspects { first: 0, end: records.size, group_records: 2, has_misfits }
   sim.allow_panics(1)
   tasks.isolated(() => {
-    var reporter = Reporter.new("R", layouts[0], layouts[1], Printer.new(64))
+    var reporter = Reporter.new(layouts, Printer.new(64))
     reporter.report(records, records.size, [run], _ => {})
     false
   }) catch tasks.StopReport(_) {

@@ -1,7 +1,7 @@
 // Works out where a platform's compiler puts each bit of a record.
 import ./description { Member, Platform, Record, Shape, WordBits }
 import ./integers { Format, Width }
-import ./meaning { are_apart, is_padding, is_set, is_sound }
+import ./meaning { are_apart, are_paired, is_padding, is_set, is_sound }
 
 part proofs/groups, proofs/layout
 
@@ -14,6 +14,18 @@ pub data Field { name: Text, format: Format, places: List<Place> } where places.
 
 // Only named members are fields. All other bits are padding.
 pub data Layout { platform: Platform, size: Size, fields: List<Field> }
+
+// One record, as two platforms lay it out.
+pub type Layouts {
+  pub readonly record_name: Text,
+  pub readonly from: Layout,
+  pub readonly to: Layout,
+}
+  claim are_paired(@from, @to)
+
+pub fn Layouts.new(record: Record, from: Platform, to: Platform) -> Layouts {
+  Layouts { record_name: record.name, from: lay_out(record, from), to: lay_out(record, to) }
+}
 
 // A member that the platform's compiler would refuse.
 pub data BadMember { line: Int, problem: Text }

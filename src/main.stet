@@ -3,8 +3,9 @@ import cli
 import io
 import system
 import ./drawing
-import ./files { Layouts }
+import ./files
 import ./findings { Tally }
+import ./layout { Layouts }
 import ./listing
 import ./parser
 import ./plan

@@ -2,7 +2,7 @@
 part of layout
 
 import ../meaning {
-  are_paired, digit, has_misfit, has_stray_bits, is_converted, is_misfit, record_at, value_of,
+  digit, has_misfit, has_stray_bits, is_converted, is_misfit, record_at, value_of,
 }
 
 pub spec fn is_repeat(group: Layout, layout: Layout, count: Size) -> Bool {

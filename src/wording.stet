@@ -1,0 +1,124 @@
+// What `convert` has to print about its input, a record at a time. Like src/meaning.stet, this is
+// only for claims.
+import ./layout { Layout, Layouts, Place }
+import ./meaning { has_misfit, has_stray_bits, is_misfit, is_padding, is_set, record_at, value_of }
+
+part proofs/wording
+
+pub spec data Findings { text: List<u8>, misfit_values: Int, records_with_stray_bits: Int }
+
+pub spec fn no_findings() -> Findings {
+  Findings { text: [], misfit_values: 0, records_with_stray_bits: 0 }
+}
+
+pub spec fn Findings.plus(self, more: Findings) -> Findings {
+  Findings {
+    text: @text + more.text,
+    misfit_values: @misfit_values + more.misfit_values,
+    records_with_stray_bits: @records_with_stray_bits + more.records_with_stray_bits,
+  }
+}
+
+// The findings for the first `count` records of the input, which are numbered from `first_number`.
+pub spec fn findings_in(layouts: Layouts, input: [u8], first_number: Int, count: Int) -> Findings {
+  if count <= 0 { return no_findings() }
+  record = record_at(input, layouts.from.size, count - 1)
+  findings_in(layouts, input, first_number, count - 1)
+    .plus(misfits_in(layouts, record, first_number + count - 1, layouts.from.fields.size))
+    .plus(strays_in(layouts, record, first_number + count - 1))
+}
+
+pub spec fn heading(layouts: Layouts, number: Int) -> [u8] {
+  layouts.record_name.bytes
+    + "["
+    + signed_decimal(number)
+    + "] at offset "
+    + signed_decimal(number * layouts.from.size)
+    + ": "
+}
+
+// There's a line for each value that doesn't fit, among the record's first `fields`.
+pub spec fn misfits_in(layouts: Layouts, record: [u8], number: Int, fields: Int) -> Findings {
+  if fields <= 0 { return no_findings() }
+  earlier = misfits_in(layouts, record, number, fields - 1)
+  if not is_misfit(layouts.from, layouts.to, record, fields - 1) { return earlier }
+  field = layouts.from.fields[fields - 1]
+  line = heading(layouts, number)
+    + field.name
+    + " is "
+    + signed_decimal(value_of(field, record))
+    + ", but "
+    + limits_of(layouts.to, fields - 1)
+    + "\n"
+  earlier.plus(Findings { ..no_findings(), text: line, misfit_values: 1 })
+}
+
+pub spec fn limits_of(layout: Layout, index: Int) -> [u8] {
+  field = layout.fields.get(index) else return []
+  count = 1 << field.format.width
+  lowest = if field.format.is_signed { -count / 2 } else { 0 }
+  layout.platform.name.bytes
+    + " holds only "
+    + signed_decimal(lowest)
+    + " to "
+    + signed_decimal(lowest + count - 1)
+}
+
+// There's one line if any of the record's padding isn't zero.
+pub spec fn strays_in(layouts: Layouts, record: [u8], number: Int) -> Findings {
+  if not has_stray_bits(layouts.from, record) { return no_findings() }
+  line = heading(layouts, number) + stray_list(layouts.from, record, layouts.from.size) + "\n"
+  Findings { ..no_findings(), text: line, records_with_stray_bits: 1 }
+}
+
+// Lists each of the record's first `bytes` that has stray bits.
+pub spec fn stray_list(layout: Layout, record: [u8], bytes: Int) -> [u8] {
+  require bytes <= layout.size
+
+  if bytes <= 0 { return [] }
+  earlier = stray_list(layout, record, bytes - 1)
+  stray = stray_bits(layout, record, bytes - 1)
+  if stray == 0 { return earlier }
+  earlier
+    + (if earlier.is_empty() { "padding has " } else { ", " })
+    + hex_byte(stray)
+    + " in byte "
+    + signed_decimal(bytes - 1)
+}
+
+pub spec fn stray_bits(layout: Layout, record: [u8], byte: Size) -> Int {
+  range_list(0, 8).sum(bit => {
+    place = Place { byte, bit: bit % 8 }
+    if is_padding(layout, place) and is_set(record, place) { 1 << bit } else { 0 }
+  })
+}
+
+pub spec fn hex_byte(byte: Int) -> [u8] {
+  digits = "0123456789abcdef"
+  ['0', 'x', digits[byte.floor_mod(256) / 16], digits[byte.floor_mod(16)]]
+}
+
+// Values are counted as not fitting just if there are some, and so are records with stray bits.
+pub proof fn only_faults_are_counted(layouts: Layouts, input: [u8], first_number: Int, count: Int) {
+  decreases max(count, 0)
+
+  spec found = findings_in(layouts, input, first_number, count)
+  claim found.misfit_values >= 0 and found.records_with_stray_bits >= 0
+  claim (found.misfit_values > 0) == any index in 0..count {
+    has_misfit(layouts.from, layouts.to, record_at(input, layouts.from.size, index))
+  }
+
+  claim (found.records_with_stray_bits > 0) == any index in 0..count {
+    has_stray_bits(layouts.from, record_at(input, layouts.from.size, index))
+  }
+
+  if count > 0 {
+    only_faults_are_counted(layouts, input, first_number, count - 1)
+    only_misfits_are_listed(
+      layouts,
+      record_at(input, layouts.from.size, count - 1),
+      first_number + count - 1,
+      layouts.from.fields.size,
+    )
+  }
+}
