@@ -76,7 +76,7 @@ fn Job.convert_in_order(self, edit reader: io.Reader, edit sink: Sink) {
   while reader.fill(wanted) > 0 {
     records = reader.buffered().first_items(wanted)
     @require_whole_records(reader.position() + records.size)
-    sink.add(@convert_batch(records))
+    sink.add(@convert_batch(reader.position() / @layouts.from.size, records))
     reader.skip(records.size)
   }
 }
@@ -89,27 +89,40 @@ fn Job.convert_in_order(self, edit reader: io.Reader, edit sink: Sink) {
 fn Job.convert_on_cores(self, total: Size, take start: Sink) -> Sink {
   cores.at_most(most_cores)
   step = @batch_records()
-  record_size = @layouts.to.size
   var sink = start, done = 0
   while done < total {
-    lead_end = min(total, done + step)
-    sink.add(@read_batch(done, lead_end))
-    end = min(
-      total,
-      ((lead_end * record_size + 1).round_up(@sizes.stretch_bytes) - 1) / record_size,
-    )
-    firsts = List.filled_by((end - lead_end).ceil_div(step), index => lead_end + index * step)
-    sink = cores.fold(
-      firsts,
-      :in_order,
-      sink,
-      first => @read_batch(first, min(end, first + step)),
-      Sink.add,
-    )
-    done = end
+    stretch = cut_stretch(done, total, step, @layouts.to.size, @sizes.stretch_bytes)
+    sink.add(@read_batch(stretch[0]))
+    sink = cores.fold(stretch[1..], :in_order, sink, span => @read_batch(span), Sink.add)
+    done = stretch[stretch.size - 1].end
   }
 
+  if sink.reporter.tally.records != total { panic("a batch was left out") }
   sink
+}
+
+// The records from `first` up to `end`.
+data Span { first: Size, end: Size }
+
+// Returns the batches from the record `first` to the end of its stretch. Each starts where the one
+// before it ended, so stretch after stretch, they cover each of the `total` records once.
+fn cut_stretch(
+  first: Size,
+  total: Size,
+  step: Size,
+  record_size: Size,
+  stretch_bytes: Size,
+) -> List<Span> {
+  require first < total, step > 0
+  claim result.size > 0 and result[0].first == first and result[result.size - 1].end <= total
+  claim every span in result { span.first < span.end <= span.first + step }
+  claim every index in 1..result.size { result[index].first == result[index - 1].end }
+
+  lead_end = min(total, first + step)
+  end = min(total, ((lead_end * record_size + 1).round_up(stretch_bytes) - 1) / record_size)
+  List.filled_by((end - first).ceil_div(step), index => {
+    Span { first: first + index * step, end: min(end, first + (index + 1) * step) }
+  })
 }
 
 fn Job.batch_records(self) -> Size {
@@ -123,25 +136,27 @@ fn Job.require_whole_records(self, input_size: Int) {
 }
 
 // `input` is only kept if there's something to report.
-data Batch { count: Size, input: List<u8>, converted: Converted }
+data Batch { first: Size, count: Size, input: List<u8>, converted: Converted }
 
 // Like an `io.Reader`, it fails with `busy` if the file has become shorter.
-fn Job.read_batch(self, first: Size, end: Size) -> Batch {
+fn Job.read_batch(self, span: Span) -> Batch {
+  Span { first, end } = span
   size = @layouts.from.size
   @convert_batch(
-    @input.read_exact(first * size, (end - first) * size) else fail @input.error(:busy)
+    first,
+    @input.read_exact(first * size, (end - first) * size) else fail @input.error(:busy),
   )
 }
 
-fn Job.convert_batch(self, records: [u8]) -> Batch {
+fn Job.convert_batch(self, first: Size, records: [u8]) -> Batch {
   converted = engine.run(@program, records, Spares.take_one())
   count = records.size / @layouts.from.size
-  if converted.suspects.is_empty() { return Batch { count, input: [], converted } }
+  if converted.suspects.is_empty() { return Batch { first, count, input: [], converted } }
 
   var input = Spares.take_one()
   input.clear()
   input.extend(records)
-  Batch { count, input, converted }
+  Batch { first, count, input, converted }
 }
 
 // A buffer that's freed on another core isn't reused for some megabytes, so they're passed back.
@@ -155,7 +170,8 @@ fn Buffers.put(edit self, take list: List<u8>) { @lists.push(list) }
 type Sink { reporter: Reporter, writer: Writer?, block_bytes: Size }
 
 fn Sink.add(edit self, take batch: Batch) {
-  Batch { count, input, converted } = take batch
+  Batch { first, count, input, converted } = take batch
+  if first != @reporter.tally.records { panic("a batch came out of turn") }
   @reporter.report(input, count, converted.suspects, bytes => io.write_stdout(bytes))
   if @reporter.tally.misfit_values == 0 { @write(converted.output) }
   Spares.put(converted.output)

@@ -1,5 +1,7 @@
 // These convert on several cores, with sizes so small that a file has many batches and stretches.
 import random
+import sim
+import tasks
 import server/scenarios { check_all_or_nothing, read_file_bytes, run_command, write_file }
 import ./description { Record }
 import ./parser
@@ -68,4 +70,42 @@ test "whatever fails on any core, the output is the old one or the whole new one
     write_file("out", "before")
     check_all_or_nothing("")
   })
+}
+
+test cut_stretch {
+  0, 100, 4, 10, 95  => [Span { first: 0, end: 4 }, Span { first: 4, end: 8 }, Span { first: 8, end: 9 }]
+  9, 15, 4, 10, 95   => [Span { first: 9, end: 13 }, Span { first: 13, end: 15 }]
+  3, 100, 1, 500, 95 => [Span { first: 3, end: 4 }]
+}
+
+// Gives a sink batches of two sound records that start at these, and returns whether it panicked.
+fn is_out_of_turn(firsts: List<Size>) -> Bool {
+  sim.allow_panics(1)
+  tasks.isolated(() => {
+    var sink = Sink {
+      reporter: Reporter.new(enemy_layouts(), Printer.new(64)),
+      writer: none,
+      block_bytes: 64,
+    }
+
+    with Spares = Buffers {} {
+      for first in firsts {
+        sink.add(Batch {
+          first,
+          count: 2,
+          input: [],
+          converted: Converted { output: [], suspects: [] },
+        })
+      }
+    }
+
+    false
+  }) catch tasks.StopReport(_) {
+    true
+  }
+}
+
+test "a batch that's left out, repeated or out of order stops the conversion" {
+  expect not is_out_of_turn([0, 2, 4])
+  expect is_out_of_turn([0, 4]) and is_out_of_turn([0, 2, 2]) and is_out_of_turn([2, 0])
 }
