@@ -28,7 +28,7 @@ pub type Reporter {
   line: Text = "",
   pub readonly layouts: ProofOnly<Layouts>,
 }
-  claim @tally.records >= 0
+  claim @tally.records >= 0 and @tally.misfit_values >= 0
   claim @record_name == @layouts.record_name and @record_size == @layouts.from.size
   claim are_narrowed_in(@narrowed_fields, @layouts)
   claim are_padded_in(@padded_bytes, @layouts.from)

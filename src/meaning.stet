@@ -1,7 +1,7 @@
 // What a record's bytes mean, in the words that the claims use. None of this is built into the
 // program, and it calls none of the program's code, so a slip there can't change it too.
 import ./integers { Format }
-import ./layout { Field, Layout, Place }
+import ./layout { Field, Layout, Layouts, Place }
 
 part proofs/meaning
 
@@ -75,6 +75,13 @@ pub spec fn is_misfit(from: Layout, to: Layout, record: [u8], index: Int) -> Boo
 
 pub spec fn has_misfit(from: Layout, to: Layout, record: [u8]) -> Bool {
   any index in 0..from.fields.size { is_misfit(from, to, record, index) }
+}
+
+pub spec fn have_a_misfit(layouts: Layouts, records: [u8]) -> Bool {
+  size = layouts.from.size
+  any index in 0..record_count(records, size) {
+    has_misfit(layouts.from, layouts.to, record_at(records, size, index))
+  }
 }
 
 pub spec fn has_stray_bits(layout: Layout, record: [u8]) -> Bool {
