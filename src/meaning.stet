@@ -106,3 +106,50 @@ pub spec fn are_converted(from: Layout, to: Layout, input: [u8], output: [u8]) -
     is_converted(from, to, record_at(input, from.size, index), record_at(output, to.size, index))
   }
 }
+
+// Whatever converts a record there and back, no value is refused on the way back, and every named
+// field has its old bits. If the padding was zero, so does the whole record.
+pub proof fn converting_back_restores_the_fields(
+  from: Layout,
+  to: Layout,
+  record: [u8],
+  there: [u8],
+  back: [u8],
+) {
+  require are_paired(from, to), not has_misfit(from, to, record)
+  require is_converted(from, to, record, there), is_converted(to, from, there, back)
+
+  claim not has_misfit(to, from, there)
+  claim every field in from.fields {
+    every place in field.places { is_set(back, place) == is_set(record, place) }
+  }
+
+  claim if record.size == from.size
+      and back.size == from.size
+      and not has_stray_bits(from, record) {
+    back == record
+  }
+
+  prove every index, field in from.fields { not is_misfit(to, from, there, index) } by {
+    prove not is_misfit(from, to, record, index)
+    a_value_fits_if_its_high_digits_are_spare(field, record, field.format)
+  }
+
+  prove every index, field in from.fields {
+    every bit, place in field.places { is_set(back, place) == is_set(record, place) }
+  } by {
+    prove not is_misfit(from, to, record, index) and not is_misfit(to, from, there, index)
+    like_digits_make_like_values(field, record, field, back, 0)
+    prove digit(field, record, bit) == digit(field, back, bit)
+  }
+
+  if record.size == from.size and back.size == from.size and not has_stray_bits(from, record) {
+    prove every byte in 0..from.size { back[byte] == record[byte] } by {
+      prove every bit in 0..8 {
+        is_set(back, Place { byte, bit }) == is_set(record, Place { byte, bit })
+      }
+
+      like_bits_make_like_bytes(back[byte], record[byte])
+    }
+  }
+}

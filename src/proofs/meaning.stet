@@ -110,3 +110,9 @@ pub proof fn an_empty_record_has_no_faults(from: Layout, to: Layout) {
     a_value_fits_if_its_high_digits_are_spare(field, [], format)
   }
 }
+
+proof fn like_bits_make_like_bytes(a: u8, b: u8) {
+  require every bit in 0..8 { has_bit(a, bit) == has_bit(b, bit) }
+
+  claim a == b by bits
+}
