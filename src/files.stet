@@ -32,11 +32,22 @@ type Job { layouts: read Layouts, program: Program, input: io.File, sizes: Sizes
 pub fn convert(layouts: Layouts, input: Path, output: Path, sizes: Sizes = Sizes {}) -> Tally {
   claim if succeeds { result.misfit_values == 0 }
 
+  // It changes no file but the output, which is saved all or nothing.
+  claim never uses files except [files.read, file_changes.save_by_writer, Writer.add]
+  claim before file_changes.save_by_writer(path, _, _) { path == output }
+
   // It only succeeds if every value fits, and it counts the records that have stray bits.
   claim every contents: List<u8> {
     if succeeds and io.holds(input.display(), contents) {
       found = findings_in(layouts, contents, 0, result.records)
       found.misfit_values == 0 and found.records_with_stray_bits == result.records_with_stray_bits
+    }
+  }
+
+  // A value that fits is never the reason that it stops.
+  claim every contents: List<u8> {
+    if fails ValuesDoNotFit(stopped) and io.holds(input.display(), contents) {
+      findings_in(layouts, contents, 0, stopped.tally.records).misfit_values > 0
     }
   }
 
@@ -351,6 +362,9 @@ fn Sink.add(edit self, take batch: Batch) {
 fn Sink.write(edit self, bytes: [u8]) {
   claim identical(@reporter, old @reporter) and (@writer is none) == (old @writer is none)
   claim if succeeds and @writer is not none { @written == old @written + bytes }
+  claim if succeeds and @writer is some(now) and old @writer is some(was) {
+    now.position() == was.position() + bytes.size
+  }
 
   edit writer = @writer else return
   var rest = bytes

@@ -10,6 +10,10 @@ import ./listing
 import ./parser
 import ./plan
 
+// Only a conversion changes a file, and only after its output is found not to be its input.
+claim never uses files except [files.read, files.convert]
+claim before files.convert(_, input, output, _) { io.is_same_file(input, output) returned false }
+
 // Converts records between two compilers' bit-field layouts.
 data Options { command: Command }
 
