@@ -12,6 +12,11 @@ if not shutil.which("gcc") or os.uname().machine != "x86_64":
     sys.exit(0)
 
 STRUCTS = 40
+SMALL_STRUCTS = 15  # These are converted several to a lane.
+
+# The proofs trust the vector instructions that are built. This many records fill a whole tile and
+# part of the next, even if each has one byte, so every lane is compared too.
+RECORDS = 1500
 BIG = "byte_order = big; bit_order = high_first;"
 LITTLE = "byte_order = little; bit_order = low_first;"
 UNITS = "word_bits = declared; straddle = no; max_align = 8;"
@@ -28,29 +33,39 @@ TYPES = {"char": 8, "short": 16, "int": 32, "long long": 64}
 rng = random.Random(2)
 
 
-def random_struct():
-    """Returns a struct's members, and C statements that give a value to each."""
+def random_struct(most_members):
+    """Returns a struct's members, and C statements that give a random value to each."""
     members, assignments = "", ""
-    for index in range(rng.randint(1, 12)):
+    for index in range(rng.randint(1, most_members)):
         name, type_bits = rng.choice(list(TYPES.items()))
         sign = rng.choice(["signed", "unsigned"])
         width = f": {rng.randint(1, type_bits)}" if rng.random() < 0.8 else ""
         members += f"{sign} {name} f{index} {width}; "
-        assignments += f"record.f{index} = {rng.getrandbits(64)}ull; "
+        assignments += f"record.f{index} = noise(); "
     return members, assignments
 
 
 description = "".join(f"platform {name} {{ {rules} }}\n" for name, (rules, _) in PLATFORMS.items())
-source = "#include <stdio.h>\nint main(void) {\n"
-for number in range(STRUCTS):
-    members, assignments = random_struct()
+source = """#include <stdio.h>
+static unsigned long long state;
+static unsigned long long noise(void) {
+    state = state * 6364136223846793005ull + 1442695040888963407ull;
+    return state ^ state >> 32;
+}
+int main(void) {
+"""
+for number in range(STRUCTS + SMALL_STRUCTS):
+    members, assignments = random_struct(12 if number < STRUCTS else 2)
     description += f"struct S{number} {{ {members} }};\n"
     for name, (_, attributes) in PLATFORMS.items():
         source += f"""{{
             static struct __attribute__(({attributes})) {{ {members} }} record;
-            {assignments}
+            state = {number};
             FILE *file = fopen("{name}.{number}", "wb");
-            fwrite(&record, sizeof record, 1, file);
+            for (int n = 0; n < {RECORDS}; n++) {{
+                {assignments}
+                fwrite(&record, sizeof record, 1, file);
+            }}
             fclose(file);
         }}\n"""
 
@@ -59,7 +74,7 @@ Path("structs.c").write_text(source + "}\n")
 subprocess.run(["gcc", "-w", "structs.c", "-o", "structs"], check=True)
 subprocess.run(["./structs"], check=True)
 
-for number in range(STRUCTS):
+for number in range(STRUCTS + SMALL_STRUCTS):
     for old in PLATFORMS:
         new = rng.choice([name for name in PLATFORMS if name != old])
         command = f"convert structs.bits {old}.{number} out --record S{number} --from {old} --to {new}"

@@ -43,10 +43,12 @@ damaged = bytearray(old)
 damaged[30_000_000 + 6 : 30_000_000 + 10] = (65536).to_bytes(4, "big")
 damaged[-5] = 0x80
 Path("damaged").write_bytes(damaged)
-assert repack("convert", LEVEL, "damaged", "unsaved", *FORWARD, code=1).splitlines() == [
+findings = [
     "Enemy[3000000] at offset 30000000: gold is 65536, but heron holds only 0 to 65535",
     "Enemy[5002099] at offset 50020990: padding has 0x80 in byte 5",
 ]
+assert repack("convert", LEVEL, "damaged", "unsaved", *FORWARD, code=1).splitlines() == findings
+assert repack("convert", LEVEL, "/dev/stdin", "unsaved", *FORWARD, stdin=damaged, code=1).splitlines() == findings
 assert repack("convert", LEVEL, "damaged", "/dev/null", *FORWARD, code=1).count("\n") == 2
 assert repack("convert", LEVEL, "old", "/dev/null", *FORWARD) == ""
 assert sorted(os.listdir()) == ["back", "damaged", "new", "old"]
