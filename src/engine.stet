@@ -108,7 +108,6 @@ pub fn run(program: Program, input: [u8], take spare: List<u8>) -> Converted {
   var padded = List.filled(bytes_reached(program.input, tiles - in_place), u8(0))
   rest = input[in_place * tile_bytes..]
   padded[..rest.size].copy_from(rest)
-  proof padding_reads_as_the_input(program.input, input, padded, in_place * tile_bytes)
   run_tiles(
     program,
     padded,
@@ -140,7 +139,6 @@ pub fn run(program: Program, input: [u8], take spare: List<u8>) -> Converted {
     prove input.size <= tiles * tile_lanes * program.group_records * from.size
     prove records <= tiles * tile_lanes * program.group_records
     prove records * to.size <= tiles * tile_lanes * program.output.size
-    prove output == full_output[..records * to.size]
     the_output_is_right(program, from, to, input, tiles * tile_lanes, full_output, output)
     the_suspects_are_right(program, from, to, input, tiles * tile_lanes, full_suspects, suspects)
   }
@@ -178,6 +176,7 @@ simd fn run_tiles(
   claim has_suspects(program, whole, suspects, (first + count) * tile_lanes)
 
   for index in 0..count {
+    // The groups of the earlier tiles are converted, and those that failed a check are listed.
     invariant has_output(program, whole, output, (first + index) * tile_lanes)
     invariant has_suspects(program, whole, suspects, (first + index) * tile_lanes)
 
@@ -188,12 +187,6 @@ simd fn run_tiles(
     spec earlier_suspects = suspects
     strays = gather(program.padding, columns)
     misfits = add_mismatches(gather(program.must_be_zero, columns), program.must_match, columns)
-    prove every lane in 0..tile_lanes {
-      words = group_words(program, whole, tile * tile_lanes + lane)
-      (in_lane(strays, lane) != 0) == program.finds_stray_bits(words)
-        and (in_lane(misfits, lane) != 0) == program.finds_misfit(words)
-    }
-
     if has_any_bit(strays, misfits) {
       add_suspects(program, tile, nonzero_lanes(strays), nonzero_lanes(misfits), edit suspects)
     }
@@ -202,9 +195,7 @@ simd fn run_tiles(
       program, whole, tile, strays, misfits, earlier_suspects, suspects,
     )
 
-    spec earlier_output = output
     store_groups(program, columns, edit output[tile * tile_lanes * program.output.size..])
-    proof a_tile_adds_its_output(program, whole, tile, columns, earlier_output, output)
   }
 }
 
@@ -214,6 +205,7 @@ inline fn store_groups(program: Program, columns: [Column], edit groups: [u8]) {
   claim has_pairs(program, columns, groups, 0)
 
   for pair, words in reverse program.output_pairs {
+    // A pair that doesn't spill leaves the later ones alone, and covers what the last one spilled.
     invariant has_pairs(program, columns, groups, pair)
 
     spec before = groups
@@ -248,7 +240,6 @@ fn add_suspects(
       has_bit(left, bit) == (bit >= done and (has_bit(strays, bit) or has_bit(misfits, bit)))
     }
 
-    invariant has_added(old suspects, suspects, program.group_records, tile, strays, misfits, done)
     decreases tile_lanes - done
 
     lane = left.trailing_zeros()
@@ -257,7 +248,6 @@ fn add_suspects(
     alike = if has_misfits { misfits } else { strays & ~misfits }
     groups = (~(alike >> lane)).trailing_zeros()
     proof a_run_of_bits_is_found(alike, lane)
-    proof low_bits_are_cleared(left, lane + groups)
     left &= ~low_bits(lane + groups)
 
     first = (tile * tile_lanes + lane) * program.group_records
@@ -269,13 +259,6 @@ fn add_suspects(
       last.end = end
     } else {
       suspects.push(Suspects { first, end, group_records: program.group_records, has_misfits })
-    }
-
-    prove every record in 0..end {
-      every kind: Bool {
-        is_listed(suspects, record, kind)
-          == (is_listed(before, record, kind) or (record >= first and kind == has_misfits))
-      }
     }
 
     proof a_run_adds_its_lanes(
@@ -303,10 +286,6 @@ inline fn gather(moves: [Move], columns: [Column]) -> Column {
 
   var bits = zeros()
   for index, move in moves {
-    invariant every lane in 0..tile_lanes {
-      in_lane(bits, lane) == gathered(moves[..index], words_in(columns, lane))
-    }
-
     source = columns[move.from]
     for row in 0..tile_rows {
       invariant every lane in 0..tile_lanes {
@@ -328,15 +307,6 @@ inline fn build_word(word: OutputWord, columns: [Column]) -> Column {
 
   var bits = gather(word.moves, columns)
   for row in 0..tile_rows {
-    invariant every lane in 0..tile_lanes {
-      in_lane(bits, lane)
-        == if lane < row * 8 {
-          word.built(words_in(columns, lane))
-        } else {
-          gathered(word.moves, words_in(columns, lane))
-        }
-    }
-
     // Each carry ends at the clear bit above its run, so none leaves the word.
     for k in 0..8 { bits[row][k] = (bits[row][k] +% word.carries) ^ word.carries }
   }
@@ -351,20 +321,9 @@ inline fn add_mismatches(faults: Column, checks: [Match], columns: [Column]) -> 
 
   var bits = faults
   for index, check in checks {
-    invariant every lane in 0..tile_lanes {
-      in_lane(bits, lane)
-        == in_lane(faults, lane) | mismatched(checks[..index], words_in(columns, lane))
-    }
-
     word = columns[check.word]
     other = columns[check.other]
     for row in 0..tile_rows {
-      invariant every lane in 0..tile_lanes {
-        in_lane(bits, lane)
-          == in_lane(faults, lane)
-            | mismatched(checks[..index + Int(lane < row * 8)], words_in(columns, lane))
-      }
-
       for k in 0..8 {
         invariant every lane in 0..tile_lanes {
           in_lane(bits, lane)
@@ -414,13 +373,7 @@ inline fn nonzero_lanes(column: Column) -> u64 {
   claim every lane in 0..tile_lanes { has_bit(result, lane) == (in_lane(column, lane) != 0) }
 
   var lanes: u64 = 0
-  for row in 0..tile_rows {
-    invariant every lane in 0..tile_lanes {
-      has_bit(lanes, lane) == (lane < row * 8 and in_lane(column, lane) != 0)
-    }
-
-    lanes |= nonzero_in_row(column[row]) << (row * 8)
-  }
+  for row in 0..tile_rows { lanes |= nonzero_in_row(column[row]) << (row * 8) }
 
   lanes
 }
@@ -467,9 +420,6 @@ inline fn load_pairs(framing: Framing, bytes: [u8], edit columns: [Column]) {
 
   stride = framing.size
   for row in 0..tile_rows {
-    invariant is_loaded(framing, bytes, 0, columns[0], row * 8)
-    invariant is_loaded(framing, bytes, 8, columns[1], row * 8)
-
     var evens = [u64(0); 8], odds = [u64(0); 8], low = [u64(0); 8], high = [u64(0); 8]
     for quarter in 0..4 {
       at = (row * 8 + quarter * 2) * stride
@@ -496,8 +446,6 @@ inline fn store_pairs(framing: Framing, low: Column, high: Column, edit bytes: [
 
   stride = framing.size
   for row in 0..tile_rows {
-    invariant is_stored(framing, low, high, old bytes, bytes, row * 8)
-
     lows = in_order(framing, low[row])
     highs = in_order(framing, high[row])
     var evens = [u64(0); 8], odds = [u64(0); 8]
@@ -509,17 +457,7 @@ inline fn store_pairs(framing: Framing, low: Column, high: Column, edit bytes: [
       odds[k] = if k % 2 == 0 { lows[k ^ 1] } else { highs[k] }
     }
 
-    prove every k in 0..8 {
-      evens[k] == pair_word(framing, low, high, row * 8 + k / 2 * 2, k % 2)
-    }
-
-    prove every k in 0..8 {
-      odds[k] == pair_word(framing, low, high, row * 8 + k / 2 * 2 + 1, k % 2)
-    }
-
     for quarter in 0..4 {
-      invariant is_stored(framing, low, high, old bytes, bytes, row * 8 + quarter * 2)
-
       at = (row * 8 + quarter * 2) * stride
       spec before_even = bytes
       store_quarter(evens, quarter, at, edit bytes)
@@ -555,19 +493,7 @@ inline fn store_quarter(words: Row, quarter: Int, at: Int, edit bytes: [u8]) {
     at <= other < at + pair_bytes or bytes[other] == (old bytes)[other]
   }
 
-  for k in 0..2 {
-    invariant every done in 0..k {
-      0 <= at
-        and at + done * 8 + 8 <= bytes.size
-        and bytes.load_le64(at + done * 8) == words[quarter * 2 + done]
-    }
-
-    invariant every other in 0..bytes.size {
-      at <= other < at + k * 8 or bytes[other] == (old bytes)[other]
-    }
-
-    bytes.store_le64(at + k * 8, words[quarter * 2 + k])
-  }
+  for k in 0..2 { bytes.store_le64(at + k * 8, words[quarter * 2 + k]) }
 }
 
 // Groups of exactly one pair can be loaded and stored four at a time.
@@ -603,8 +529,6 @@ inline fn store_adjacent_pairs(framing: Framing, low: Column, high: Column, edit
   claim is_stored(framing, low, high, old bytes, bytes, tile_lanes)
 
   for row in 0..tile_rows {
-    invariant are_adjacent(framing, low, high, bytes, row * 16)
-
     lows = in_order(framing, low[row])
     highs = in_order(framing, high[row])
     var front = [u64(0); 8], back = [u64(0); 8]

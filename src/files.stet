@@ -109,10 +109,7 @@ fn Job.convert_all(self, edit reader: io.Reader, take writer: Writer?) -> Sink {
   from = @layouts.from
   reporter = Reporter.new(@layouts, Printer.new(@sizes.block_bytes))
   var sink = Sink { reporter, writer, block_bytes: @sizes.block_bytes }
-  prove every contents: List<u8> { sink.has_handled(@layouts, contents) } by {
-    prove are_converted(from, @layouts.to, contents[..0], [])
-    prove findings_in(@layouts, contents, 0, 0) == wording.no_findings()
-  }
+  prove every contents: List<u8> { sink.has_handled(@layouts, contents) }
 
   with Spares = Buffers {} {
     if reader.size() is some(size) and size / from.size > @batch_records() {
@@ -342,13 +339,7 @@ fn Sink.add(edit self, take batch: Batch) {
       }
     }
   } by {
-    spec size = layouts.from.size
-    spec records = contents[first * size..(first + count) * size]
-    prove @reporter.found()
-      == (old @reporter).found().plus(findings_in(layouts, records, first, count))
     findings_join(layouts, contents, first, count)
-    wording.only_faults_are_counted(layouts, contents, 0, first)
-    wording.only_faults_are_counted(layouts, records, first, count)
     if @writer is not none and @reporter.tally.misfit_values == 0 {
       conversions_join(layouts, contents, first, count, old @written, converted.output)
     }
@@ -369,8 +360,6 @@ fn Sink.write(edit self, bytes: [u8]) {
   edit writer = @writer else return
   var rest = bytes
   while not rest.is_empty() {
-    invariant @written + rest == old @written + bytes
-
     piece = rest.first_items(@block_bytes - writer.position() % @block_bytes)
     writer.add(piece)
     @written = proof_only(@written + piece)

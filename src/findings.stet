@@ -133,7 +133,6 @@ pub fn Reporter.report(
 
   size = @record_size
   for run_number, run in suspects {
-    invariant @is_same_batch(old self)
     invariant every input: List<u8> {
       if is_batch(@layouts, input, records, batch_records, suspects) {
         @has_reported(old self, input, end_of(suspects, run_number))
@@ -215,7 +214,6 @@ fn Reporter.report_misfits(
 
   var is_found = false
   for index, narrowed in @narrowed_fields {
-    invariant @is_same_batch(old self) and identical(@narrowed_fields, old @narrowed_fields)
     invariant @found() == (old self).found()
       .plus(listed_misfits(@narrowed_fields[..index], @layouts, record, number))
 
@@ -236,8 +234,9 @@ fn read_value(field: Field, record: [u8]) -> i128 {
 
   var bits: u64 = 0
   for bit, place in field.places {
-    invariant i128(bits) < i128(1) << bit
+    // The word has the field's bits so far, and nothing above them.
     invariant every k in 0..bit { has_bit(bits, k) == is_set(record, field.places[k]) }
+    invariant i128(bits) < i128(1) << bit
 
     bits |= u64((record[place.byte] >> place.bit) & 1) << bit
   }
@@ -291,16 +290,8 @@ simd fn end_of_alike_spans(padding: [u8], records: [u8]) -> Size {
     decreases records.size - end
 
     var changed: u8 = 0
-    for at in 0..padding.size {
-      invariant if changed == 0 {
-        every done in 0..at { (first[done] ^ next[done]) & padding[done] == 0 }
-      }
-
-      changed |= (first[at] ^ next[at]) & padding[at]
-    }
-
+    for at in 0..padding.size { changed |= (first[at] ^ next[at]) & padding[at] }
     if changed != 0 { break }
-    proof a_like_span_is_added(padding, records, end)
     end += padding.size
   }
 
@@ -381,7 +372,6 @@ fn describe_padding(edit line: Text, padded_bytes: [PaddedByte], record: [u8]) {
 
   var is_first = true
   for index, byte in padded_bytes {
-    invariant line == (old line).bytes + listed_strays(padded_bytes[..index], record)
     invariant is_first == listed_strays(padded_bytes[..index], record).is_empty()
 
     stray = record[byte.at] & byte.mask

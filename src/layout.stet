@@ -95,12 +95,6 @@ pub fn lay_out(record: Record, platform: Platform) -> Layout {
     }
 
     invariant fields.size == record.members[..index].count(each => each.name is not none)
-    invariant every done in 0..index {
-      if record.members[done].name is not none {
-        number = record.members[..done].count(earlier => earlier.name is not none)
-        fields.get(number) is some(field) and is_declared_by(field, record.members[done], platform)
-      }
-    }
 
     places = packer.add(member)
     if member.name is some(name) {
@@ -121,7 +115,6 @@ pub fn Layout.padding(self) -> List<u8> {
 
   var masks = List.filled(@size, u8(0xff))
   for index, field in @fields {
-    invariant masks.size == @size
     invariant every other: Place {
       if other.byte < @size {
         is_set(masks, other) == every done in @fields[..index] { not done.places.has(other) }
@@ -130,7 +123,6 @@ pub fn Layout.padding(self) -> List<u8> {
 
     spec before = masks
     for bit, place in field.places {
-      invariant masks.size == @size
       invariant every other: Place {
         is_set(masks, other) == (is_set(before, other) and not field.places[..bit].has(other))
       }
@@ -150,10 +142,7 @@ pub fn Layout.repeat(self, count: Size) -> Layout {
   for index in 0..count {
     invariant fields.size == index * @fields.size and are_copies(fields, self)
 
-    for number, field in @fields {
-      invariant fields.size == index * @fields.size + number and are_copies(fields, self)
-
-      proof division_finds_the_copy(index, @fields.size, number)
+    for field in @fields {
       places = field.places.map(place => Place { ..place, byte: index * @size + place.byte })
       fields.push(Field { name: field.name, format: field.format, places })
     }
@@ -227,7 +216,6 @@ fn Packer.take_bits(edit self, count: Width) -> List<Place> {
   var places = List<Place>()
   for taken in 0..count {
     invariant has_taken(old self, self, places) and places.size == taken
-    invariant @word_bits == old @word_bits
     invariant if count <= old @free_bits {
       @size == old @size and @free_bits == old @free_bits - taken and every index, place in places {
         @size - @word_bits / 8 <= place.byte < @size

@@ -131,7 +131,6 @@ pub proof fn converting_back_restores_the_fields(
   }
 
   prove every index, field in from.fields { not is_misfit(to, from, there, index) } by {
-    prove not is_misfit(from, to, record, index)
     a_value_fits_if_its_high_digits_are_spare(field, record, field.format)
   }
 
@@ -148,8 +147,6 @@ pub proof fn converting_back_restores_the_fields(
       prove every bit in 0..8 {
         is_set(back, Place { byte, bit }) == is_set(record, Place { byte, bit })
       }
-
-      like_bits_make_like_bytes(back[byte], record[byte])
     }
   }
 }

@@ -182,7 +182,6 @@ fn Builder.add_field(edit self, from: Field, to: Field) {
   masks = carry(from.format, to.format)
   sign = @input.locate(from.places[from.format.width - 1])
   for bit, place in from.places {
-    invariant @input == old @input and @output == old @output
     invariant every action: Action {
       every at in 0..64 {
         @has(action, at)
@@ -206,7 +205,6 @@ fn Builder.add_field(edit self, from: Field, to: Field) {
 
   spec unfilled = self
   for bit, place in to.places {
-    invariant @input == old @input and @output == old @output
     invariant every action: Action {
       every at in 0..64 {
         @has(action, at)
@@ -225,8 +223,6 @@ fn Builder.add_padding(edit self, padding: [u8]) {
   claim @has_added_padding(old self, padding, 8 * padding.size)
 
   for byte, mask in padding {
-    invariant @has_added_padding(old self, padding, 8 * byte)
-
     for bit in 0..8 {
       invariant @has_added_padding(old self, padding, 8 * byte + bit)
 

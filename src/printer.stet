@@ -94,7 +94,6 @@ pub fn Printer.add_copies(
   }
 
   if count <= 1 {
-    prove copies(line, counters, 1) == line by { prove stepped(line, counters, 0) == line }
     @add(line, print)
     return 1
   }

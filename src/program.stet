@@ -121,6 +121,8 @@ pub fn compile(from: Layout, to: Layout) -> Program {
 
   group_records = max(1, pair_bytes / max(from.size, to.size))
   (old_group, new_group) = (from.repeat(group_records), to.repeat(group_records))
+
+  // A plan can take each group as one large record, since its fields lie apart too.
   proof layout.a_repeat_is_sound(old_group, from, group_records)
   proof layout.a_repeat_is_sound(new_group, to, group_records)
   group_plan = plan.build(old_group, new_group)
@@ -180,10 +182,6 @@ fn recast(plan: Plan, group_records: Size) -> Program {
     List.filled_by(output.size.ceil_div(pair_bytes), _ => [OutputWord {}, OutputWord {}])
   var program = Program { group_records, input, output, output_pairs }
   for index, step in steps {
-    invariant program.input == input
-      and program.output == output
-      and program.group_records == group_records
-    invariant program.output_pairs.size == output.size.ceil_div(pair_bytes)
     invariant every words: List<u64> {
       program.finds_misfit(words) == any done in steps[..index] { done.finds_misfit(words) }
     }
@@ -273,9 +271,7 @@ fn Program.add(edit self, step: Step) {
     :check_padding(from) => @padding.push(Move { from, turn: 0, mask })
   }
 
-  prove every words: List<u64> { masked_check_is_exact(words, step) } by {
-    masking_checks_each_bit(words, step)
-  }
+  prove every words: List<u64> { masked_check_is_exact(words, step) }
 }
 
 fn OutputWord.add_move(edit self, move: Move) {
@@ -304,7 +300,6 @@ fn OutputWord.add_fill(edit self, sign: WordBit, mask: u64) {
   }
 
   for bit in 0..64 {
-    invariant every at in 0..64 { is_wired(@moves, @carries, @sources, at) }
     invariant every at in 0..64 {
       @sources[at] == if at < bit and has_bit(mask, at) { some(sign) } else { (old @sources)[at] }
     }
@@ -339,15 +334,9 @@ fn Program.add_sign_check(edit self, sign: WordBit, word: Size, mask: u64) {
     mismatches_are_compared_bits(@must_match, words)
     mismatches_are_compared_bits(old @must_match, words)
     a_chain_ends_at_the_sign(words, sign, word, mask, 0)
-    prove every bit in 0..64 {
-      if has_bit(mask, bit) {
-        compares(@must_match, WordBit { word, bit }, next_in_chain(sign, word, mask, bit))
-      }
-    }
   }
 
   for bit in 0..64 {
-    invariant identical(self, Program { ..old self, must_match: @must_match })
     invariant every a: WordBit {
       every b: WordBit {
         compares(@must_match, a, b)

@@ -12,8 +12,6 @@ proof fn a_batch_has_the_files_record(
 
   claim record_at(contents[first * size..(first + count) * size], size, index)
     == record_at(contents, size, first + index)
-
-  prove (index + 1) * size <= count * size
 }
 
 proof fn findings_join(layouts: Layouts, contents: [u8], first: Size, count: Size) {
@@ -24,12 +22,6 @@ proof fn findings_join(layouts: Layouts, contents: [u8], first: Size, count: Siz
   spec records = contents[first * size..(first + count) * size]
   claim findings_in(layouts, contents, 0, first + count)
     == findings_in(layouts, contents, 0, first).plus(findings_in(layouts, records, first, count))
-
-  prove every index in 0..count {
-    record_at(records, size, index) == record_at(contents, size, first + index)
-  } by {
-    a_batch_has_the_files_record(contents, size, first, count, index)
-  }
 
   prove every done in 0..count + 1 {
     findings_in(layouts, contents, 0, first + done)
@@ -66,20 +58,9 @@ proof fn conversions_join(
     )
   } by {
     if index < first {
-      a_batch_has_the_files_record(whole, from.size, 0, first, index)
-      a_batch_has_the_files_record(joined, to.size, 0, first, index)
-      prove record_at(whole, from.size, index)
-        == record_at(contents[..first * from.size], from.size, index)
       prove record_at(joined, to.size, index) == record_at(written, to.size, index)
     } else {
       a_batch_has_the_files_record(whole, from.size, first, count, index - first)
-      a_batch_has_the_files_record(joined, to.size, first, count, index - first)
-      prove record_at(whole, from.size, index) == record_at(
-        contents[first * from.size..(first + count) * from.size],
-        from.size,
-        index - first,
-      )
-      prove record_at(joined, to.size, index) == record_at(output, to.size, index - first)
     }
   }
 }

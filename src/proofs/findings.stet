@@ -31,10 +31,6 @@ proof fn a_gap_has_no_findings(
   claim findings_in(layouts, input, first_number, end)
     == findings_in(layouts, input, first_number, end_of(suspects, run))
 
-  prove every index in end_of(suspects, run)..end {
-    not is_listed(suspects, index, true) and not is_listed(suspects, index, false)
-  }
-
   wording.sound_records_add_nothing(layouts, input, first_number, end_of(suspects, run), end)
 }
 
@@ -82,7 +78,6 @@ proof fn a_run_has_its_findings(
     run.has_misfits or not is_listed(suspects, index, true)
   }
 
-  wording.only_misfits_are_listed(layouts, record, first_number + start, layouts.from.fields.size)
   wording.like_records_add_like_strays(layouts, input, first_number, start, count)
 }
 
@@ -181,14 +176,6 @@ proof fn picked_bytes_are_the_padding(bytes: [PaddedByte], masks: [u8], layout: 
   } by {
     wording.a_mask_picks_the_stray_bits(layout, masks, record, byte.at)
   }
-
-  prove every record: List<u8> {
-    every place: Place {
-      if place.byte < layout.size and is_padding(layout, place) and is_set(record, place) {
-        (record.get(place.byte) else 0) & masks[place.byte] != 0
-      }
-    }
-  }
 }
 
 spec fn is_span_of(span: [u8], bytes: [PaddedByte], size: Size) -> Bool {
@@ -214,12 +201,6 @@ spec fn are_like_spans(span: [u8], records: [u8], end: Int) -> Bool {
   }
 }
 
-proof fn a_remainder_restarts(start: Int, size: Int, at: Int) {
-  require start >= 0, size > 0, start % size == 0, start <= at < start + size
-
-  claim at % size == at - start and (start + size) % size == 0
-}
-
 proof fn a_like_record_is_added(bytes: [PaddedByte], size: Size, records: [u8], end: Int) {
   require are_alike(bytes, size, records, end),
     0 <= end < records.size,
@@ -232,30 +213,6 @@ proof fn a_like_record_is_added(bytes: [PaddedByte], size: Size, records: [u8], 
   }
 
   claim are_alike(bytes, size, records, end + size) and (end + size) % size == 0
-
-  prove every at in end..end + size { at % size == at - end } by {
-    a_remainder_restarts(end, size, at)
-  }
-}
-
-proof fn a_like_span_is_added(span: [u8], records: [u8], end: Int) {
-  require are_like_spans(span, records, end), end + span.size <= records.size
-  require every at, mask in span { (records[at] ^ records[end + at]) & mask == 0 }
-
-  claim are_like_spans(span, records, end + span.size)
-
-  prove every at in end..end + span.size { at % span.size == at - end } by {
-    a_remainder_restarts(end, span.size, at)
-  }
-}
-
-proof fn remainders_nest(number: Int, span: Int, size: Int) {
-  require number >= 0, span > 0, size > 0, span % size == 0
-
-  claim number % span % size == number % size
-
-  prove number
-    == (number / span * (span / size) + number % span / size) * size + number % span % size
 }
 
 proof fn like_spans_have_like_records(
@@ -271,15 +228,10 @@ proof fn like_spans_have_like_records(
 
   claim are_alike(bytes, size, records, end) and end % size == 0
 
-  remainders_nest(end, span.size, size)
   prove every byte in bytes {
     every at in span.size..end {
       if at % size == byte.at { (records[at] ^ records[at % size]) & byte.mask == 0 }
     }
-  } by {
-    remainders_nest(at, span.size, size)
-    prove (records[at % span.size] ^ records[at % size]) & byte.mask == 0
-    prove (records[at % span.size] ^ records[at]) & byte.mask == 0
   }
 }
 
@@ -290,18 +242,6 @@ proof fn like_bytes_are_like_padding(bytes: [PaddedByte], layout: Layout, record
 
   claim every index in 0..end / size {
     have_like_padding(layout, records[..size], record_at(records, size, index))
-  }
-
-  prove every index in 0..end / size {
-    every place: Place {
-      if place.byte < size and is_padding(layout, place) {
-        is_set(records[..size], place) == is_set(record_at(records, size, index), place)
-      }
-    }
-  } by {
-    spec at = index * size + place.byte
-    prove at < end and at % size == place.byte
-    prove has_bit(records[at], place.bit) == has_bit(records[place.byte], place.bit)
   }
 }
 

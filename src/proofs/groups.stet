@@ -28,48 +28,10 @@ spec fn is_shifted(shifted: Field, field: Field, bytes: Int) -> Bool {
   }
 }
 
-proof fn division_finds_the_copy(index: Int, size: Int, offset: Int) {
-  require index >= 0, 0 <= offset < size
-
-  claim (index * size + offset) / size == index and (index * size + offset) % size == offset
-}
-
-// Each field of the group lies in its own record.
-proof fn a_copy_is_in_its_record(group: Layout, layout: Layout, count: Size, index: Int) {
-  require is_sound(layout), is_repeat(group, layout, count), 0 <= index < group.fields.size
-
-  claim layout.fields.size > 0 and 0 <= index / layout.fields.size < count
-  claim every place in group.fields[index].places {
-    place.byte < group.size
-      and layout.size > 0
-      and place.byte / layout.size == index / layout.fields.size
-  }
-
-  spec field = layout.fields[index % layout.fields.size]
-  prove every bit, place in group.fields[index].places {
-    place.byte < group.size
-      and layout.size > 0
-      and place.byte / layout.size == index / layout.fields.size
-  } by {
-    division_finds_the_copy(index / layout.fields.size, layout.size, field.places[bit].byte)
-  }
-}
-
 pub proof fn a_repeat_is_sound(group: Layout, layout: Layout, count: Size) {
   require is_sound(layout), is_repeat(group, layout, count)
 
   claim is_sound(group)
-
-  prove every index, field in group.fields {
-    every place in field.places {
-      place.byte < group.size
-        and layout.size > 0
-        and layout.fields.size > 0
-        and place.byte / layout.size == index / layout.fields.size
-    }
-  } by {
-    a_copy_is_in_its_record(group, layout, count, index)
-  }
 }
 
 proof fn a_record_has_its_groups_bits(
@@ -100,15 +62,9 @@ proof fn a_copy_has_its_records_value(
     and value_of(shifted, bytes)
       == value_of(layout.fields[number], record_at(bytes, layout.size, index))
 
-  division_finds_the_copy(index, layout.fields.size, number)
   spec field = layout.fields[number]
   spec shifted = group.fields[index * layout.fields.size + number]
   spec record = record_at(bytes, layout.size, index)
-  prove every bit, place in field.places {
-    is_set(record, place) == is_set(bytes, shifted.places[bit])
-  } by {
-    a_record_has_its_groups_bits(bytes, layout.size, index, place, shifted.places[bit])
-  }
 
   meaning.like_digits_make_like_values(shifted, bytes, field, record, 0)
 }
@@ -130,7 +86,6 @@ proof fn a_copy_is_a_misfit_with_its_record(
     == is_misfit(from, to, record_at(bytes, from.size, index), number)
 
   a_copy_has_its_records_value(old_group, from, count, bytes, index, number)
-  a_copy_has_its_records_value(new_group, to, count, bytes, index, number)
 }
 
 pub proof fn a_group_has_its_records_misfits(
@@ -162,7 +117,6 @@ pub proof fn a_group_has_its_records_misfits(
       any index in 0..count { has_misfit(from, to, record_at(bytes, from.size, index)) }
     }
   } by {
-    a_copy_is_in_its_record(old_group, from, count, at)
     a_copy_is_a_misfit_with_its_record(
       old_group,
       new_group,
@@ -173,7 +127,6 @@ pub proof fn a_group_has_its_records_misfits(
       at / fields,
       at % fields,
     )
-    prove has_misfit(from, to, record_at(bytes, from.size, at / fields))
   }
 }
 
@@ -190,7 +143,6 @@ proof fn a_group_has_its_records_padding(
 
   claim is_padding(group, shifted) == is_padding(layout, place)
 
-  division_finds_the_copy(index, layout.size, place.byte)
   prove every number, field in layout.fields {
     every bit, used in field.places {
       if used == place { not is_padding(group, shifted) }
@@ -198,16 +150,6 @@ proof fn a_group_has_its_records_padding(
   } by {
     a_copy_has_its_records_value(group, layout, count, [], index, number)
     prove group.fields[index * layout.fields.size + number].places[bit] == shifted
-  }
-
-  prove every at, field in group.fields {
-    every bit, used in field.places {
-      if used == shifted { not is_padding(layout, place) }
-    }
-  } by {
-    a_copy_is_in_its_record(group, layout, count, at)
-    prove at / layout.fields.size == index
-    prove layout.fields[at % layout.fields.size].places[bit] == place
   }
 }
 
@@ -231,10 +173,8 @@ pub proof fn a_group_has_its_records_stray_bits(
       }
     }
   } by {
-    prove index * layout.size + place.byte < group.size
     spec shifted = Place { byte: index * layout.size + place.byte, bit: place.bit }
     a_group_has_its_records_padding(group, layout, count, index, place, shifted)
-    a_record_has_its_groups_bits(bytes, layout.size, index, place, shifted)
   }
 
   prove every shifted: Place {
@@ -246,7 +186,6 @@ pub proof fn a_group_has_its_records_stray_bits(
     spec place = Place { byte: shifted.byte % layout.size, bit: shifted.bit }
     a_group_has_its_records_padding(group, layout, count, index, place, shifted)
     a_record_has_its_groups_bits(bytes, layout.size, index, place, shifted)
-    prove has_stray_bits(layout, record_at(bytes, layout.size, index))
   }
 }
 
@@ -276,6 +215,5 @@ pub proof fn a_group_converts_its_records(
   } by {
     a_copy_has_its_records_value(old_group, from, count, bytes, index, number)
     a_copy_has_its_records_value(new_group, to, count, new_bytes, index, number)
-    a_copy_is_a_misfit_with_its_record(old_group, new_group, from, to, count, bytes, index, number)
   }
 }

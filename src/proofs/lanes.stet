@@ -160,8 +160,6 @@ proof fn adjacent_words_are_stored(
     }
   } by {
     spec word = lane * 2 + at / 8
-    prove word * 8 + 8 <= after.size
-      and after.load_le64(word * 8) == pair_word(framing, low, high, word / 2, word % 2)
     loaded_word_has_bytes(after, word * 8)
   }
 }

@@ -23,13 +23,6 @@ spec fn upper_value(field: Field, record: [u8], bit: Int) -> Int {
   }
 }
 
-proof fn upper_value_halves(field: Field, record: [u8], bit: Int) {
-  require bit >= 0
-
-  claim upper_value(field, record, bit)
-    == Int(digit(field, record, bit)) + 2 * upper_value(field, record, bit + 1)
-}
-
 proof fn upper_value_has_the_sign(field: Field, record: [u8], bit: Int) {
   require bit >= 0
   decreases 64 - bit
@@ -38,10 +31,7 @@ proof fn upper_value_has_the_sign(field: Field, record: [u8], bit: Int) {
   claim (-1 <= upper_value(field, record, bit) <= 0)
     == every k in bit..64 { digit(field, record, k) == is_negative(field, record) }
 
-  if bit < 64 {
-    upper_value_halves(field, record, bit)
-    upper_value_has_the_sign(field, record, bit + 1)
-  }
+  if bit < 64 { upper_value_has_the_sign(field, record, bit + 1) }
 }
 
 proof fn value_splits(field: Field, record: [u8], bit: Int, count: Int) {
@@ -51,10 +41,7 @@ proof fn value_splits(field: Field, record: [u8], bit: Int, count: Int) {
   claim (-(1 << count) <= upper_value(field, record, bit) < 1 << count)
     == (-1 <= upper_value(field, record, bit + count) <= 0)
 
-  if count > 0 {
-    upper_value_halves(field, record, bit)
-    value_splits(field, record, bit + 1, count - 1)
-  }
+  if count > 0 { value_splits(field, record, bit + 1, count - 1) }
 }
 
 pub proof fn a_value_fits_if_its_high_digits_are_spare(field: Field, record: [u8], format: Format) {
@@ -77,11 +64,7 @@ pub proof fn like_digits_make_like_values(a: Field, in_a: [u8], b: Field, in_b: 
   claim (upper_value(a, in_a, bit) == upper_value(b, in_b, bit))
     == every k in bit..65 { digit(a, in_a, k) == digit(b, in_b, k) }
 
-  if bit < 64 {
-    upper_value_halves(a, in_a, bit)
-    upper_value_halves(b, in_b, bit)
-    like_digits_make_like_values(a, in_a, b, in_b, bit + 1)
-  }
+  if bit < 64 { like_digits_make_like_values(a, in_a, b, in_b, bit + 1) }
 }
 
 pub proof fn a_word_of_the_digits_has_the_value(field: Field, record: [u8], word: u64, bit: Int) {
@@ -103,16 +86,4 @@ pub proof fn a_word_of_the_digits_has_the_value(field: Field, record: [u8], word
 
 pub proof fn an_empty_record_has_no_faults(from: Layout, to: Layout) {
   claim not has_misfit(from, to, []) and not has_stray_bits(from, [])
-
-  prove every field in from.fields {
-    every format: Format { fits(value_of(field, []), format) }
-  } by {
-    a_value_fits_if_its_high_digits_are_spare(field, [], format)
-  }
-}
-
-proof fn like_bits_make_like_bytes(a: u8, b: u8) {
-  require every bit in 0..8 { has_bit(a, bit) == has_bit(b, bit) }
-
-  claim a == b by bits
 }

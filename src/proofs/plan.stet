@@ -97,12 +97,6 @@ proof fn stray_bits_are_found(plan: Plan, from: Layout, to: Layout, record: [u8]
       plan.has(:check_padding(plan.input.locate(place).word), plan.input.locate(place).bit)
     }
   }
-
-  prove every step in plan.steps {
-    every at in 0..64 {
-      if has_bit(step.mask, at) { is_needed(plan, from, to, step.action, at) }
-    }
-  }
 }
 
 // The field fails one of the checks on this bit.
@@ -117,9 +111,6 @@ proof fn a_misfit_fails_a_check(from: Field, to: Field, record: [u8]) {
     == not any bit in 0..64 { fails_at(from, to, record, bit) }
 
   meaning.a_value_fits_if_its_high_digits_are_spare(from, record, to.format)
-  prove if is_negative(from, record) and not to.format.is_signed {
-    fails_at(from, to, record, from.format.width - 1)
-  }
 }
 
 proof fn misfits_are_found(plan: Plan, from: Layout, to: Layout, record: [u8], words: [u64]) {
@@ -148,19 +139,6 @@ proof fn misfits_are_found(plan: Plan, from: Layout, to: Layout, record: [u8], w
     }
 
     prove asks_for(plan.input, plan.output, field, to.fields[index], bit, action, source.bit)
-    prove plan.has(action, source.bit)
-  }
-
-  prove every step in plan.steps {
-    every at in 0..64 {
-      if has_bit(step.mask, at) { is_needed(plan, from, to, step.action, at) }
-    }
-  }
-
-  prove if plan.finds_misfit(words) {
-    any index, field in from.fields {
-      any bit in 0..64 { fails_at(field, to.fields[index], record, bit) }
-    }
   }
 }
 
@@ -201,7 +179,6 @@ proof fn a_step_writes_as_asked(plan: Plan, from: Layout, to: Layout, step: Step
   }
 
   prove plan.has(step.action, at)
-  prove is_needed(plan, from, to, step.action, at)
 }
 
 proof fn a_digit_is_written(
@@ -224,7 +201,6 @@ proof fn a_digit_is_written(
   claim plan.sets(words, target) == (is_written and digit(field, record, bit))
 
   spec source = plan.input.locate(field.places[min(bit, field.format.width - 1)])
-  prove if is_written { is_on(words, source) == digit(field, record, bit) }
   prove every step in plan.steps {
     if step.source_for(target) is not none { is_written and step.source_for(target) == source }
   } by {
@@ -234,8 +210,6 @@ proof fn a_digit_is_written(
   if is_written {
     spec writer = writer_of(plan, field, new_field, bit)
     prove asks_for(plan.input, plan.output, field, new_field, bit, writer.0, writer.1)
-    prove plan.has(writer.0, writer.1)
-    prove any step in plan.steps { step.source_for(target) == source }
   }
 }
 
@@ -250,10 +224,6 @@ proof fn a_value_is_kept(from: Field, to: Field, record: [u8], new_record: [u8])
   claim value_of(to, new_record) == value_of(from, record)
 
   meaning.a_value_fits_if_its_high_digits_are_spare(from, record, to.format)
-  prove every bit in 0..to.format.width { digit(to, new_record, bit) == digit(from, record, bit) }
-  prove is_negative(to, new_record) == is_negative(from, record) by {
-    prove digit(to, new_record, to.format.width - 1) == digit(from, record, to.format.width - 1)
-  }
 
   meaning.like_digits_make_like_values(from, record, to, new_record, 0)
 }
@@ -319,12 +289,6 @@ pub proof fn a_plan_is_orderly(plan: Plan, from: Layout, to: Layout) {
   require are_paired(from, to), is_plan_for(plan, from, to)
 
   claim is_orderly(plan.steps)
-
-  prove every step in plan.steps {
-    every at in 0..64 {
-      if has_bit(step.mask, at) { is_needed(plan, from, to, step.action, at) }
-    }
-  }
 
   prove every a in plan.steps {
     every b in plan.steps {

@@ -108,9 +108,6 @@ proof fn a_decimal_ends_in_four_digits(high: Int, low: Int) {
   }
 
   prove decimal(number) == decimal(number / 10) + [u8(48 + low % 10)]
-  prove decimal(number / 10) == decimal(number / 100) + [u8(48 + low / 10 % 10)]
-  prove decimal(number / 100) == decimal(number / 1000) + [u8(48 + low / 100 % 10)]
-  prove decimal(number / 1000) == front + [u8(48 + low / 1000 % 10)]
 }
 
 proof fn a_stamped_line_has_stepped(line: [u8], counters: [Counter; 2], steps: Int) {
@@ -139,6 +136,5 @@ proof fn stamping_makes_copies(line: [u8], counters: [Counter; 2], count: Int, o
   if count > 0 {
     stamping_makes_copies(line, counters, count - 1, out)
     a_stamped_line_has_stepped(line, counters, count - 1)
-    prove out[(count - 1) * line.size..count * line.size] == stepped(line, counters, count - 1)
   }
 }

@@ -55,14 +55,6 @@ proof fn rotation_moves_bits(word: u64, turn: BitInWord) {
   } by bits
 }
 
-proof fn a_nonzero_word_has_a_bit(word: u64) {
-  claim (word != 0) == any bit in 0..64 { has_bit(word, bit) }
-
-  prove if word != 0 {
-    word.trailing_zeros() < 64 and has_bit(word, word.trailing_zeros())
-  } by bits
-}
-
 proof fn gathering_copies_bits(moves: [Move], words: [u64], bit: BitInWord) {
   claim has_bit(gathered(moves, words), bit) == any move in moves {
     has_bit(move.mask, bit) and is_on(words, move.source_for(bit))
@@ -93,12 +85,6 @@ proof fn a_word_copies_its_sources(word: OutputWord, words: [u64], bit: BitInWor
   claim has_bit(word.built(words), bit)
     == (word.sources[bit] is some(source) and is_on(words, source))
 
-  prove every at in 1..64 {
-    not (has_bit(word.carries, at - 1) and has_bit(gathered(word.moves, words), at))
-  } by {
-    gathering_copies_bits(word.moves, words, at)
-  }
-
   carries_copy_upward(gathered(word.moves, words), word.carries, bit)
   gathering_copies_bits(word.moves, words, bit)
   if bit > 0 { a_word_copies_its_sources(word, words, bit - 1) }
@@ -109,14 +95,6 @@ spec fn masked_check_is_exact(words: [u64], step: Step) -> Bool {
     (turned(words, word, 0) & step.mask != 0) == any bit in 0..64 {
       has_bit(step.mask, bit) and is_on(words, WordBit { word, bit })
     }
-  }
-}
-
-proof fn masking_checks_each_bit(words: [u64], step: Step) {
-  claim masked_check_is_exact(words, step)
-
-  if step.action is :check_zero(word) | :check_padding(word) {
-    a_nonzero_word_has_a_bit(turned(words, word, 0) & step.mask)
   }
 }
 
@@ -149,7 +127,6 @@ proof fn mismatches_are_compared_bits(checks: [Match], words: [u64]) {
     }
   }
 
-  a_nonzero_word_has_a_bit(mismatched(checks, words))
   prove every bit in 0..64 {
     has_bit(mismatched(checks, words), bit) == any check in checks {
       has_bit(check.mask, bit)
@@ -157,14 +134,6 @@ proof fn mismatches_are_compared_bits(checks: [Match], words: [u64]) {
     }
   } by {
     a_mismatch_is_a_pair_of_bits(checks, words, bit)
-  }
-
-  prove every check in checks {
-    every bit in 0..64 {
-      if has_bit(check.mask, bit) {
-        compares(checks, WordBit { word: check.word, bit }, check.other_for(bit))
-      }
-    }
   }
 }
 

@@ -55,19 +55,6 @@ spec fn has_suspects(program: Program, input: [u8], suspects: [Suspects], groups
     }
 }
 
-proof fn padding_reads_as_the_input(framing: Framing, input: [u8], padded: [u8], start: Int) {
-  require 0 <= start <= input.size, padded.size >= input.size - start
-  require every at, byte in padded { byte == byte_at(input, start + at) }
-
-  claim every at in 0..padded.size {
-    word_at(framing, padded, at) == word_at(framing, input, start + at)
-  }
-
-  prove every at in 0..padded.size {
-    little_word_at(padded, at) == little_word_at(input, start + at)
-  }
-}
-
 proof fn a_tile_has_its_groups(
   program: Program,
   whole: [u8],
@@ -96,12 +83,6 @@ proof fn a_tile_has_its_groups(
   }
 
   words_are_alike_in_a_slice(program.input, input, index * tile_lanes * size)
-  prove every lane in 0..tile_lanes {
-    every word in 0..columns.size {
-      word_at(program.input, input[index * tile_lanes * size..], lane * size + word * 8)
-        == word_at(program.input, whole, ((first + index) * tile_lanes + lane) * size + word * 8)
-    }
-  }
 }
 
 // Each group in the tile has its pairs from `first_pair` on.
@@ -149,46 +130,6 @@ proof fn a_store_adds_a_pair(
     if at - start < pair_bytes {
       prove byte_at(after[start..], lane * size + (at - start))
         == pair_byte(program.output, low, high, lane, at - start)
-    } else {
-      prove byte_at(after[start..], lane * size + (at - start))
-        == byte_at(before[start..], lane * size + (at - start))
-    }
-  }
-}
-
-proof fn a_tile_adds_its_output(
-  program: Program,
-  input: [u8],
-  tile: Int,
-  columns: [Column],
-  before: [u8],
-  after: [u8],
-) {
-  spec size = program.output.size
-  spec start = tile * tile_lanes * size
-
-  require tile >= 0, has_output(program, input, before, tile * tile_lanes)
-  require start <= before.size, after.size == before.size, after[..start] == before[..start]
-  require has_pairs(program, columns, after[start..], 0)
-  require every lane in 0..tile_lanes {
-    words_in(columns, lane) == group_words(program, input, tile * tile_lanes + lane)
-  }
-
-  claim has_output(program, input, after, (tile + 1) * tile_lanes)
-
-  prove every group in 0..(tile + 1) * tile_lanes {
-    every at in 0..size {
-      byte_at(after, group * size + at)
-        == output_byte(program, group_words(program, input, group), at)
-    }
-  } by {
-    spec lane = group - tile * tile_lanes
-    if lane >= 0 {
-      prove byte_at(after[start..], lane * size + at)
-        == output_byte(program, words_in(columns, lane), at)
-    } else {
-      prove group * size + at < start
-      prove byte_at(after, group * size + at) == byte_at(before, group * size + at)
     }
   }
 }
@@ -233,14 +174,6 @@ proof fn a_run_of_bits_is_found(word: u64, low: Int) {
   claim 0 < count <= 64 - low by bits
   claim every bit in 0..64 {
     if low <= bit < low + count { has_bit(word, bit) }
-  } by bits
-}
-
-proof fn low_bits_are_cleared(word: u64, count: Int) {
-  require 0 <= count <= 64
-
-  claim every bit in 0..64 {
-    has_bit(word & ~low_bits(count), bit) == (bit >= count and has_bit(word, bit))
   } by bits
 }
 
@@ -352,8 +285,6 @@ proof fn a_group_is_read(program: Program, from: Layout, to: Layout, input: [u8]
       place,
     )
   }
-
-  prove program.input.reads(bytes, words)
 }
 
 proof fn a_record_is_in_its_group(
@@ -368,9 +299,6 @@ proof fn a_record_is_in_its_group(
 
   claim record_at(record_at(bytes, group_size, group), size, index)
     == record_at(bytes, size, group * count + index)
-
-  prove index * size + size <= group_size
-  prove (group * count + index) * size == group * group_size + index * size
 }
 
 proof fn the_output_is_right(
@@ -461,14 +389,6 @@ proof fn a_flag_is_for_a_record(
   } by {
     a_record_is_in_its_group(input, from.size, count, program.input.size, group, index)
   }
-
-  prove every index in 0..records {
-    if index / count == group {
-      record_at(bytes, from.size, index % count) == record_at(input, from.size, index)
-    }
-  } by {
-    a_record_is_in_its_group(input, from.size, count, program.input.size, group, index % count)
-  }
 }
 
 proof fn the_suspects_are_right(
@@ -515,13 +435,6 @@ proof fn the_suspects_are_right(
 
   prove every run in full { run.first < records } by {
     prove is_listed(full, run.first, run.has_misfits)
-    prove run.first % count == 0
-  }
-
-  prove every record in 0..records {
-    every kind: Bool {
-      is_listed(suspects, record, kind) == is_listed(full, record, kind)
-    }
   }
 
   prove every index in 0..records {

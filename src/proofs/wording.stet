@@ -103,10 +103,7 @@ proof fn like_padding_is_listed_alike(layout: Layout, a: [u8], b: [u8], bytes: I
 
   claim stray_list(layout, a, bytes) == stray_list(layout, b, bytes)
 
-  if bytes > 0 {
-    like_padding_is_listed_alike(layout, a, b, bytes - 1)
-    prove stray_bits(layout, a, bytes - 1) == stray_bits(layout, b, bytes - 1)
-  }
+  if bytes > 0 { like_padding_is_listed_alike(layout, a, b, bytes - 1) }
 }
 
 // The masks are those of the layout's padding.
