@@ -76,7 +76,7 @@ pub fn convert(layouts: Layouts, input: Path, output: Path, sizes: Sizes = Sizes
 }
 
 fn Job.run(self, edit reader: io.Reader, take writer: Writer?) -> Sink {
-  proved require reader.name == @input.name and reader.position() == 0
+  proved require @is_ready(reader)
   claim if succeeds { result.reporter.tally.misfit_values == 0 }
   claim every contents: List<u8> {
     if succeeds and io.holds(@input.name, contents) {
@@ -91,14 +91,20 @@ fn Job.run(self, edit reader: io.Reader, take writer: Writer?) -> Sink {
   sink
 }
 
+// The reader is at the start of the input, which has whole records if its size is known.
+spec fn Job.is_ready(self, reader: io.Reader) -> Bool {
+  reader.name == @input.name
+    and reader.position() == 0
+    and if reader.size() is some(size) { @layouts.from.size > 0 and size % @layouts.from.size == 0 }
+}
+
 // The records reach to the end of the input, or to the size that a file had when it was opened.
 spec fn has_read_all(reader: io.Reader, contents: [u8], records: Int, record_size: Size) -> Bool {
-  records * record_size == min(contents.size, reader.end)
-    or (reader.size() is some(size) and record_size > 0 and records == size / record_size)
+  records * record_size == min(contents.size, reader.end) or reader.size() == records * record_size
 }
 
 fn Job.convert_all(self, edit reader: io.Reader, take writer: Writer?) -> Sink {
-  proved require reader.name == @input.name and reader.position() == 0
+  proved require @is_ready(reader)
   claim every contents: List<u8> {
     if succeeds and io.holds(@input.name, contents) {
       result.has_handled(@layouts, contents)

@@ -64,6 +64,13 @@ test "batches are saved and reported in order, or a misfit saves nothing" (seed:
   })
 }
 
+test "a partial record is refused, even after many batches" with scenarios {
+  scenarios.run(main, autostart: false, () => {
+    write_file("in", concat([enemies(420, _ => 0), [0]]))
+    expect run_command("").exit_code == 2 and read_file_bytes("out") is none
+  })
+}
+
 test "whatever fails on any core, the output is the old one or the whole new one" with scenarios {
   scenarios.run(main, autostart: false, () => {
     write_file("in", enemies(420, _ => 0))
