@@ -63,3 +63,21 @@ test "a key can't be mistaken for another field's name" {
   fields = "u8 hidden : 1; u8 A : 6; u8 shade : 2; u8 C0 : 3;"
   expect_true_drawing("platform p \{ {rules} } platform q \{ {rules} } struct R \{ {fields} }")
 }
+
+test "the legend gives the values that fit both sides, for just the fields that may not" (
+  seed: Int,
+) {
+  var rng = random.new(seed)
+  world = make_world(edit rng)
+  description = parser.parse(world.text)
+  layouts = description.platforms.values().map(one => lay_out(description.records.values()[0], one))
+  drawing = draw("R", layouts[0], layouts[1])
+  rows = drawing.lines().last_items(layouts[0].fields.size).list()
+  for index, range in world.old_side.ranges() {
+    new_range = world.new_side.ranges()[index]
+    both = (max(range.lowest, new_range.lowest), min(range.highest, new_range.highest))
+    note = rows[index].cut_text("only ").1 else ""
+    expect note
+      == if both == (range.lowest, range.highest) { "" } else { "{both.0} to {both.1} will fit" }
+  }
+}
