@@ -123,23 +123,52 @@ and `u8` to `u64` and `s8` to `s64`. There are no arrays, unions or nested struc
 
 ## What's proved and what's tested
 
-**Proved,** for every pair of widths from 1 to 64, either sign and every value, of the masks that say
-which of one field's bits to copy, check and fill with its sign (src/integers.stet):
-- The checks pass exactly the values that fit the new field.
-- A value that passes is the same number afterward, even if it's negative.
-- Carrying it back passes too, and restores the field's bits.
+The claims are written in the terms of [src/meaning.stet](src/meaning.stet), which says what a
+record's bytes mean, and [src/wording.stet](src/wording.stet), which says what's printed about them.
+Neither calls the program's code. `stet prove --list-claims` lists the claims, and src/proofs/ has
+their lemmas.
 
-It's also proved that a file's conversion doesn't succeed if it has counted a value that doesn't fit.
+**Proved,** for any platforms, record and input, of the code that `convert` really runs: the plan, its
+recasting as rotations, the vector engine, the stamping of findings, and the batches.
+- If a conversion succeeds, it has written one record for each of the input's, in order. Every field
+  has the same value as before, even if it's negative, and the padding is zero.
+- Such a record has no value that's too wide to convert back, and converting it back restores the bits
+  of every named field. If its padding was zero, the whole record is restored.
+- A conversion only succeeds if every value fits, and only says that some don't if that's so. Nothing
+  is written from a batch that has such a value, or from any after it.
+- The findings are exactly one line for each value that doesn't fit, and one for each record whose
+  padding isn't zero, in order, with the right record number, offset, value and bytes.
+- Every bit of a record is in just one named field, or else is padding, and no field reaches outside
+  the record. A field that may not straddle is one run of bits, in bytes that have the size and
+  alignment of its word. A record is refused just if a member is wider than its type, or than a word
+  that it can't straddle.
+- No file is changed but the output, and that only after it's found not to be the input.
 
-**Only tested:** the definitions of a field's range and value that those proofs use, the layouts,
-turning the masks into a plan, running the plan, and finding and reporting misfits and stray padding.
-They're compared with a plain model on generated platforms and records, there and back, and drawings
-are read back to see that they show the same places. The vector engine, the fast printing of findings
-and the work on two cores are also compared with plain versions (src/plain.tests).
-Conversions are also compared with gcc's own structs, for four sets of rules that gcc can follow, and
-run on five million records. A simulation of kills, power cuts and failing disks tests that the
-output is all or nothing.
+**Where the proofs stop.**
+- They start from a parsed description, and end at the bytes that are handed to the output's writer
+  and to the function that prints. They suppose that the input doesn't change while it's read.
+- They don't say that a run ends without a panic, or what it has printed if a read or a write fails.
+- They don't say which word a field goes in or where in it, or what size and sign a type has. Values
+  are proved to be kept between whatever places the layouts give.
+- They trust Stet's compiler and library, including the vector instructions that it builds, and that
+  work on two cores gives a plain loop's result.
 
-**Checked at run time:** the engine flags a record, or a group of small ones, and those are read again
-field by field. The program panics if a run of them has fewer faulty records than it had flags.
-Indexes and arithmetic that aren't proved safe are guarded.
+**Checked at run time,** with a panic and nothing saved if a check fails:
+- Each batch starts where the last one ended, and the batches from two cores reach the end of the
+  file. The claims about a whole file rest on these checks. It's proved that the batches of a stretch
+  are cut with no gap or overlap.
+- The engine flags a record, or a group of small ones, and those are read again field by field. Each
+  flagged group has to have a finding of its own, of the kind that it was flagged for. Records that
+  aren't flagged aren't read again, since it's proved that the engine misses none.
+- Indexes and arithmetic that aren't proved safe are guarded.
+
+**Only tested:**
+- Parsing, and that fields are where the platform's rules put them. Conversions are compared with a
+  plain model on generated platforms and records, there and back, and with gcc's own structs, for
+  four sets of rules that gcc can follow.
+- The drawing and the plan's listing, which tests read back.
+- The summary, the exit codes, and that the output can't be the description.
+- That the output is all or nothing, in a simulation of kills, power cuts and failing disks.
+- That the built program finishes, and saves and prints what it should, on five million records, from
+  a file and from a pipe. The engine and the findings are also compared with plain versions
+  (src/plain.tests).
