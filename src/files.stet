@@ -32,6 +32,13 @@ type Job { layouts: read Layouts, program: Program, input: io.File, sizes: Sizes
 pub fn convert(layouts: Layouts, input: Path, output: Path, sizes: Sizes = Sizes {}) -> Tally {
   claim if succeeds { result.misfit_values == 0 }
 
+  // It can't succeed without going through the whole input (see `Job.run`), and saving the output.
+  claim if succeeds {
+    any Job.run(_, _, _) returned sink { sink.reporter.tally == result }
+  }
+
+  claim if succeeds and output.display() != "/dev/null" { file_changes.save_by_writer returned _ }
+
   // It changes no file but the output, which is saved all or nothing.
   claim never uses files except [files.read, file_changes.save_by_writer, Writer.add]
   claim before file_changes.save_by_writer(path, _, _) { path == output }
