@@ -116,3 +116,35 @@ test "a batch that's left out, repeated or out of order stops the conversion" {
   expect not is_out_of_turn([0, 2, 4])
   expect is_out_of_turn([0, 4]) and is_out_of_turn([0, 2, 2]) and is_out_of_turn([2, 0])
 }
+
+// Changes the input in place, as a copy or an export does.
+fn change_input(contents: [u8]) {
+  _ = tasks.sleep(1s)  // So the file's time shows it.
+  write_file("in", contents)
+}
+
+// 64 records are one batch, which is read in order. The others are read on two cores.
+test "however the input changes meanwhile, what's saved is one whole version of it" with scenarios {
+  count = each(64, 150)
+  first = enemies(count, _ => 0)
+  second = enemies(each(count - 30, count, count + 100), _ => 2)
+  layouts = enemy_layouts()
+  steps = plan.build(layouts.from, layouts.to)
+  scenarios.run(main, autostart: false, () => {
+    write_file("in", first)
+    write_file("out", "before")
+    operation = each(1..=24)
+    (result, change) =
+      sim.pause_at_file_operation(operation, 1m, () => run_command(""), _ => change_input(second))
+
+    if operation == 24 { expect change is none }  // So no operation was left out.
+    if result.exit_code == 0 {
+      version = if result.stdout.is_empty() { first } else { second }
+      expect read_file_bytes("out") == plain.run(steps, version).output
+      expect result.stdout == plain.report(layouts.from, layouts.to, version, 0)
+    } else {
+      expect change is not none and result.exit_code == 2
+      expect read_file_bytes("out") == copy "before".bytes
+    }
+  })
+}
