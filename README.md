@@ -76,7 +76,7 @@ check a file without saving anything, give `/dev/null` as the output.
 |-|-|-|
 | 0 | Converted | saved |
 | 1 | Some values don't fit | left as it was |
-| 2 | A mistake in the command or the description, a partial record, or a failed read or write | left as it was |
+| 2 | A mistake in the command or the description, a partial record, an input that changed meanwhile, or a failed read or write | left as it was |
 | 3 | Converted, but some padding wasn't zero | saved, with zero padding |
 
 A large file is converted on two cores, about as fast as the disk takes the output. A whole game of

@@ -25,7 +25,13 @@ const most_cores = 2
 pub data ValuesDoNotFit { tally: Tally }
 pub data PartialRecord { input_size: Int, record_size: Size }
 
-type Job { layouts: read Layouts, program: Program, input: io.File, sizes: Sizes }
+type Job {
+  layouts: read Layouts,
+  program: Program,
+  input: io.File,
+  input_at_start: io.Stat,  // from before anything else was asked of it, even its size
+  sizes: Sizes,
+}
   claim is_program_for(@program, @layouts.from, @layouts.to)
 
 // The output gets its name only once every record is converted and every finding is printed.
@@ -58,10 +64,13 @@ pub fn convert(layouts: Layouts, input: Path, output: Path, sizes: Sizes = Sizes
     }
   }
 
+  file = io.open(input)
+  input_at_start = file.stat()
   job = Job {
     layouts,
     program: program.compile(layouts.from, layouts.to),
-    input: io.open(input),
+    input: file,
+    input_at_start,
     sizes,
   }
 
@@ -93,6 +102,7 @@ fn Job.run(self, edit reader: io.Reader, take writer: Writer?) -> Sink {
   }
 
   sink = @convert_all(edit reader, writer)
+  @require_unchanged_input()
   tally = sink.reporter.tally
   if tally.misfit_values != 0 { fail ValuesDoNotFit { tally } }
   sink
@@ -232,6 +242,13 @@ fn Job.batch_records(self) -> Size {
 fn Job.require_whole_records(self, input_size: Int) {
   record_size = @layouts.from.size
   if input_size % record_size != 0 { fail PartialRecord { input_size, record_size } }
+}
+
+// Otherwise the output could be part old and part new, or lack the records that were added.
+fn Job.require_unchanged_input(self) {
+  if @input_at_start.kind is :file and @input.stat() != @input_at_start {
+    fail @input.error(:changed)
+  }
 }
 
 // `input` is only kept if there's something to report.
