@@ -96,3 +96,8 @@ test "an unknown rule lists the known ones" {
   expect error_in(`platform q { endian = big; }`)
     .starts_with("2:14: expected one of: byte_order bit_order")
 }
+
+test "a comment ends at an old Mac's line end" {
+  expect members("u16 a : 4; // speed\ru16 b : 4;\ru16 c : 8;").map(member => member.name else "")
+    == ["a", "b", "c"]
+}
