@@ -1,3 +1,5 @@
+import random
+
 const rules =
   "byte_order = big; bit_order = low_first; word_bits = 16; straddle = no; max_align = 2;"
 
@@ -100,4 +102,29 @@ test "an unknown rule lists the known ones" {
 test "a comment ends at an old Mac's line end" {
   expect members("u16 a : 4; // speed\ru16 b : 4;\ru16 c : 8;").map(member => member.name else "")
     == ["a", "b", "c"]
+}
+
+const line_ends: List<Text> = ["\n", "\r\n", "\r"]
+
+// These look like code, or like the start or the end of another comment.
+const remarks: List<Text> = ["", "u8 x;", "};", "// more", "/* open", "żółć", `C:\levels\1`, "* /"]
+
+test "comments and line ends change no member, or the line that it's on" (seed: Int) {
+  var rng = random.new(seed), bare = "", dressed = ""
+  for index in 0..=rng.below(8) {
+    member = "u16 f{index} : {1 + rng.below(16)};"
+    remark = remarks[rng.below(remarks.size)]
+    line_end = line_ends[rng.below(line_ends.size)]
+    bare.add("{member}\n \n")
+    dressed.add(match rng.below(4) {
+      0 => "{member}{line_end} "
+      1 => "{member} //{remark}{line_end} "
+      2 => "/*{remark}*/{member}{line_end} //{remark}"
+      else => "{member} /*{remark}{line_end}{remark}*/"
+    })
+
+    dressed.add(line_ends[rng.below(line_ends.size)])
+  }
+
+  expect members(dressed) == members(bare)
 }
