@@ -29,6 +29,7 @@
 - A field that's wider than its type, or than a word that it can't straddle, is refused, but only
   when a command uses that record on that platform.
 - A struct needs at least one named field. Names are ASCII, and comments may be in any code page.
+- A description's lines may end in LF, CR LF or CR, in any mix.
 - An empty input converts to an empty output. One that ends in a partial record is refused.
 - The output can't be the input or the description, or a pipe, since it's saved all or nothing. The
   input can be a pipe.

@@ -16,7 +16,8 @@ const keywords: List<Text> = [
 type Parser { scanner: Scanner, lines: scan.LineIndex }
 
 pub fn parse(file_text: Str) -> Description {
-  text = file_text.trim_prefix(byte_order_mark)
+  // As in C, a line may end in CR alone, but a Scanner only knows LF.
+  text = file_text.trim_prefix(byte_order_mark).replace("\r\n", "\n").replace("\r", "\n")
   scanner = scan.new(text, scan.Comments { line: "//", open: "/*", close: "*/" })
   var parser = Parser { scanner, lines: scan.LineIndex.new(text) }
   var platforms = Map<Text, Platform>(), records = Map<Text, Record>()
