@@ -30,6 +30,8 @@
   when a command uses that record on that platform.
 - A struct needs at least one named field. Names are ASCII, and comments may be in any code page.
 - A description's lines may end in LF, CR LF or CR, in any mix.
+- A `//` comment that ends in a backslash is refused, unless the next line is blank or another `//`
+  comment. C would take that line into the comment, but in Shift JIS it depends on the compiler.
 - An empty input converts to an empty output. One that ends in a partial record is refused.
 - The output can't be the input or the description, or a pipe, since it's saved all or nothing. The
   input can be a pipe.

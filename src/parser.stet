@@ -18,6 +18,7 @@ type Parser { scanner: Scanner, lines: scan.LineIndex }
 pub fn parse(file_text: Str) -> Description {
   // As in C, a line may end in CR alone, but a Scanner only knows LF.
   text = file_text.trim_prefix(byte_order_mark).replace("\r\n", "\n").replace("\r", "\n")
+  refuse_run_on_comments(text)
   scanner = scan.new(text, scan.Comments { line: "//", open: "/*", close: "*/" })
   var parser = Parser { scanner, lines: scan.LineIndex.new(text) }
   var platforms = Map<Text, Platform>(), records = Map<Text, Record>()
@@ -36,6 +37,25 @@ pub fn parse(file_text: Str) -> Description {
   }
 
   Description { platforms, records }
+}
+
+// In C, a `//` comment that ends in a backslash takes in the next line. But in Shift JIS that byte
+// may be half of a character, so if the line has code, we can't tell whether the compiler saw it.
+fn refuse_run_on_comments(text: Str) {
+  var scanner = scan.new(text, scan.Comments { open: "/*", close: "*/" })
+  while scanner.skip_to_token() is not none {
+    at = scanner.offset()
+    if not scanner.eat("//") {
+      _ = scanner.next()
+    } else if scanner.eat_until('\n').trim_end().ends_with("\\") {
+      next_line = (scanner.rest.split('\n').get(1) else "").trim()
+      if next_line.is_empty() or next_line.starts_with("//") { continue }
+      fail scanner.error_at(
+        at,
+        "this comment ends in a backslash, so C would take the next line as part of it",
+      )
+    }
+  }
 }
 
 table Rule         | choices: Str           | default: Str? {
