@@ -19,3 +19,10 @@ Path("in").write_bytes(sound * 200_000)
 _, summary = running.communicate()
 assert running.returncode == 2, summary
 assert Path("out").read_text() == "before"
+
+# The findings are sent to the input, as by `>> in`.
+Path("in").write_bytes(dirty)
+with open("in", "ab") as findings:
+    result = subprocess.run([*CONVERT, "in", "out"], stdout=findings, stderr=subprocess.PIPE)
+assert Path("in").read_bytes() == dirty
+assert result.returncode == 2, result.stderr
