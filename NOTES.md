@@ -35,6 +35,8 @@
 - An empty input converts to an empty output. One that ends in a partial record is refused.
 - The output can't be the input or the description, or a pipe, since it's saved all or nothing. The
   input can be a pipe.
+- A conversion is refused if standard output is redirected to the description, the input or the
+  output. Standard error isn't checked, since the refusal would go there too.
 - If an input file's size or time changes while it's read, nothing is saved. A file that's only
   renamed or replaced by another is converted as it was.
 - If the findings can't be printed, as after `| head`, nothing is saved.

@@ -84,6 +84,11 @@ fn stray_bits_note(tally: Tally) -> Text {
   }
 }
 
+// Whether standard output is redirected to this file. A terminal or /dev/null may well be shared.
+fn is_printed_to(file: cli.File) -> Bool {
+  io.stat(file.path())?.kind is some(:file) and io.is_same_file(file.path(), "/dev/stdout")
+}
+
 fn run(command: Command) -> u8 {
   match command {
     :layout(description, selection) => {
@@ -100,6 +105,10 @@ fn run(command: Command) -> u8 {
       if io.is_same_file(input.path(), output.path())
           or io.is_same_file(description.path(), output.path()) {
         fail Refusal { message: "the output would replace an input" }
+      }
+
+      if is_printed_to(description) or is_printed_to(input) or is_printed_to(output) {
+        fail Refusal { message: "the findings would be printed into an input or the output" }
       }
 
       convert(load(description, selection), input, output)
