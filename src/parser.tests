@@ -134,3 +134,7 @@ test "a member that a comment may run on into is refused" {
   expect error_in("struct R \{ u8 a; // see C:\\levels\\\nu8 b;\nu8 c; }")
     == "2:18: this comment ends in a backslash, so C would take the next line as part of it"
 }
+
+test "padding that's const isn't read as a field called const" {
+  expect error_in("struct R \{ u8 a; unsigned const : 3; }") == "2:27: expected a name"
+}
