@@ -138,3 +138,16 @@ test "a member that a comment may run on into is refused" {
 test "padding that's const isn't read as a field called const" {
   expect error_in("struct R \{ u8 a; unsigned const : 3; }") == "2:27: expected a name"
 }
+
+// The words that can be part of an integer member's type in C, with Microsoft's and gcc's own.
+const type_words: List<Text> = [
+  "", "_Atomic", "_Bool", "__int8", "__int16", "__int32", "__int64", "__int128", "char", "const",
+  "int", "long", "short", "signed", "unsigned", "volatile",
+]
+
+test "however padding's type is spelled, it's padding or it's refused" {
+  spelling =
+    "{each("u8", "int", "long", "signed", "unsigned")} {each(type_words)} {each(type_words)}"
+  description = parse("struct R \{ u8 a; {spelling} : 3; }") catch _ { return }
+  expect description.records.values()[0].members[1].name is none
+}
