@@ -29,6 +29,7 @@
 - A field that's wider than its type, or than a word that it can't straddle, is refused, but only
   when a command uses that record on that platform.
 - A struct needs at least one named field. Names are ASCII, and comments may be in any code page.
+- A word of a C type, such as `const`, `volatile` or `__int64`, can't be a name.
 - A description's lines may end in LF, CR LF or CR, in any mix.
 - A `//` comment that ends in a backslash is refused, unless the next line is blank or another `//`
   comment. C would take that line into the comment, but in Shift JIS it depends on the compiler.

@@ -8,9 +8,11 @@ import ./description {
 const word_chars = ascii_set_where(c => c is 'a'..='z' | 'A'..='Z' | '0'..='9' | '_')
 const byte_order_mark = "\u{feff}"
 
-// These can't be names, so that `long double;` isn't read as a field that's called double.
+// These can't be names, so that `long double;` isn't read as a field that's called double, or the
+// padding `unsigned const : 3;` as one that's called const.
 const keywords: List<Text> = [
-  "char", "double", "float", "int", "long", "short", "signed", "struct", "unsigned",
+  "_Atomic", "_Bool", "__int8", "__int16", "__int32", "__int64", "__int128", "char", "const",
+  "double", "float", "int", "long", "short", "signed", "struct", "unsigned", "volatile",
 ]
 
 type Parser { scanner: Scanner, lines: scan.LineIndex }
