@@ -24,6 +24,10 @@ pub type Layouts {
   claim are_paired(@from, @to)
 
 pub fn Layouts.new(record: Record, from: Platform, to: Platform) -> Layouts {
+  claim if succeeds { result.record_name == record.name }
+  claim if succeeds { is_layout_of(result.from, record, from) }
+  claim if succeeds { is_layout_of(result.to, record, to) }
+
   Layouts { record_name: record.name, from: lay_out(record, from), to: lay_out(record, to) }
 }
 
@@ -34,6 +38,18 @@ spec fn is_too_wide(shape: Shape, platform: Platform) -> Bool {
   width = shape.width else return false
   width > platform.type_bits(shape)
     or (not platform.may_straddle and platform.word_bits is some(bits) and width > bits)
+}
+
+// There's one field for each named member, in order, as this platform declares it.
+spec fn is_layout_of(layout: Layout, record: Record, platform: Platform) -> Bool {
+  layout.platform == platform
+    and layout.fields.size == record.members.count(member => member.name is not none)
+    and every index, member in record.members {
+      if member.name is not none {
+        number = record.members[..index].count(earlier => earlier.name is not none)
+        layout.fields.get(number) is some(field) and is_declared_by(field, member, platform)
+      }
+    }
 }
 
 // The field has the member's name, sign and width. Unless it's a bit field that may straddle, it
@@ -73,19 +89,7 @@ spec fn significance(place: Place, end: Int, bits: WordBits, platform: Platform)
 
 pub fn lay_out(record: Record, platform: Platform) -> Layout {
   claim fails == any member in record.members { is_too_wide(member.shape_on(platform), platform) }
-  claim if succeeds { result.platform == platform and is_sound(result) }
-  claim if succeeds {
-    result.fields.size == record.members.count(member => member.name is not none)
-  }
-
-  claim if succeeds {
-    every index, member in record.members {
-      if member.name is not none {
-        number = record.members[..index].count(earlier => earlier.name is not none)
-        result.fields.get(number) is some(field) and is_declared_by(field, member, platform)
-      }
-    }
-  }
+  claim if succeeds { is_sound(result) and is_layout_of(result, record, platform) }
 
   var packer = Packer { platform }, fields = List<Field>()
   for index, member in record.members {
