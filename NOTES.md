@@ -9,6 +9,16 @@
 - **"Stops the conversion", but also "lists any values".** The first value that doesn't fit stops
   the writing, and nothing is saved. The rest of the input is still read, to list the others.
 - **What's in a data file?** Here it's records of one kind, end to end, with no header.
+- **Does either compiler let a bit field share a word with an ordinary member?** Here it never does,
+  since that rule has no one meaning when bit order and byte order disagree. But System V compilers
+  allow it: `unsigned char tag; unsigned level : 4;` takes 4 bytes in gcc, and 8 here with
+  `word_bits = declared`. A wrong size is only noticed if it doesn't divide the file's.
+- **Should a width of 0 align the next member?** Here it only ends the current word. So
+  `unsigned char a : 3; unsigned : 0; unsigned char b : 3;` has b in byte 1 with
+  `word_bits = declared`, and gcc has it in byte 4. Padding with a width can stand in.
+- **Should an empty input be refused?** Here it converts to an empty output. So if the program that
+  feeds a pipe dies before it writes, or between two records, a good output is replaced by a shorter
+  one, and the exit code is 0.
 
 ## Rules that must always hold
 1. Every field keeps its numeric value, including negative ones.
@@ -20,10 +30,7 @@
 6. I never get half an output file, and my input is never changed.
 
 ## Other rules
-- A bit field never shares a word with an ordinary member, though it can in System V compilers. That
-  rule has no one meaning when bit order and byte order disagree. `word_bits = 8` with straddling
-  and `max_align = 1` gives a packed stream.
-- A width of 0 only ends the current word. It adds no alignment of its own.
+- `word_bits = 8` with straddling and `max_align = 1` gives a packed stream.
 - A plain `char` bit field is unsigned if either `plain_char` or `plain_bit_fields` says so.
 - A negative value doesn't fit an unsigned field, even one of the same width.
 - A field that's wider than its type, or than a word that it can't straddle, is refused, but only
@@ -33,7 +40,8 @@
 - A description's lines may end in LF, CR LF or CR, in any mix.
 - A `//` comment that ends in a backslash is refused, unless the next line is blank or another `//`
   comment. C would take that line into the comment, but in Shift JIS it depends on the compiler.
-- An empty input converts to an empty output. One that ends in a partial record is refused.
+- An input that ends in a partial record is refused. A file's findings then aren't listed, and nor
+  are those in the last 64 KB or so of a pipe.
 - The output can't be the input or the description, or a pipe, since it's saved all or nothing. The
   input can be a pipe.
 - A conversion is refused if standard output is redirected to the description, the input or the
@@ -43,4 +51,5 @@
 - If the findings can't be printed, as after `| head`, nothing is saved.
 - Findings are printed in order, but a write may end in the middle of a line, so two runs that go at
   once shouldn't share an output for them.
-- If a pipe ends in a partial record, the findings in its last 64 KB or so aren't listed.
+- A run that's interrupted leaves a hidden file beside the output, which the next conversion to that
+  output removes.

@@ -79,6 +79,8 @@ check a file without saving anything, give `/dev/null` as the output.
 | 2 | A mistake in the command or the description, a partial record, an input that changed meanwhile, or a failed read or write | left as it was |
 | 3 | Converted, but some padding wasn't zero | saved, with zero padding |
 
+If the disk fails at the very end of a save, the code is 2, but the output may be the whole new one.
+
 A large file is converted on two cores, about as fast as the disk takes the output. A whole game of
 235 million records (1.2 GB), in 30 files, goes there and back in about 2.9 s and 5 MB of memory,
 with 23 million findings listed. Just writing and syncing as many bytes takes 2.6 s.
@@ -123,7 +125,7 @@ and `u8` to `u64` and `s8` to `s64`. There are no arrays, unions or nested struc
 
 ## What's proved and what's tested
 
-The claims are written in the terms of [src/meaning.stet](src/meaning.stet), which says what a
+The claims about values and findings use the terms of [src/meaning.stet](src/meaning.stet), which says what a
 record's bytes mean, and [src/wording.stet](src/wording.stet), which says what's printed about them.
 Neither calls the program's code. `stet prove --list-claims` lists the claims, and src/proofs/ has
 their lemmas.
@@ -134,20 +136,24 @@ recasting as rotations, the vector engine, the stamping of findings, and the bat
   has the same value as before, even if it's negative, and the padding is zero.
 - Such a record has no value that's too wide to convert back, and converting it back restores the bits
   of every named field. If its padding was zero, the whole record is restored.
-- A conversion only succeeds if every value fits, and only says that some don't if that's so. Nothing
-  is written from a batch that has such a value, or from any after it.
-- The findings are exactly one line for each value that doesn't fit, and one for each record whose
-  padding isn't zero, in order, with the right record number, offset, value and bytes.
+- A conversion only succeeds if every value fits, and only says that some don't if that's so. Neither
+  the first record with such a value nor any after it is written.
+- If a conversion gets to the end of its input, the findings are exactly one line for each value that
+  doesn't fit, and one for each record whose padding isn't zero, in order, with the right record
+  number, offset, value and bytes.
 - Every bit of a record is in just one named field, or else is padding, and no field reaches outside
   the record. A field that may not straddle is one run of bits, in bytes that have the size and
   alignment of its word. A record is refused just if a member is wider than its type, or than a word
   that it can't straddle.
-- No file is changed but the output, and that only after it's found not to be the input.
+- Apart from what's printed, no file is changed but the output, and that only after it's found not to
+  be the input.
 
 **Where the proofs stop.**
-- They start from a parsed description, and end at the bytes that are handed to the output's writer
-  and to the function that prints. They suppose that the input doesn't change while it's read.
-- They don't say that a run ends without a panic, or what it has printed if a read or a write fails.
+- They start from a parsed record and two platforms, and end at the bytes that are handed to the
+  output's writer and to the function that prints.
+- They suppose that the input doesn't change while it's read. A conversion fails if the file's size
+  or time has changed, but it can't see an edit that keeps both.
+- They don't say that a run ends without a panic, or what it has printed if it exits with 2.
 - They don't say which word a field goes in or where in it, or what size and sign a type has. Values
   are proved to be kept between whatever places the layouts give.
 - They trust Stet's compiler and library, including the vector instructions that it builds, and that
@@ -165,9 +171,14 @@ recasting as rotations, the vector engine, the stamping of findings, and the bat
 **Only tested:**
 - Parsing, and that fields are where the platform's rules put them. Conversions are compared with a
   plain model on generated platforms and records, there and back, and with gcc's own structs, for
-  four sets of rules that gcc can follow.
+  four sets of rules that gcc can follow. Those structs have no unnamed padding. Comments are
+  compared with gcc's reading of them.
+- That `--record`, `--from` and `--to` choose the right record and platforms.
 - The drawing and the plan's listing, which tests read back.
-- The summary, the exit codes, and that the output can't be the description.
+- The summary, the exit codes, that the output can't be the description, and that the findings can't
+  be printed into any of the conversion's files.
+- That nothing is saved from an input that changes, in a simulation that changes it before each file
+  operation.
 - That the output is all or nothing, in a simulation of kills, power cuts and failing disks.
 - That the built program finishes, and saves and prints what it should, on five million records, from
   a file and from a pipe. The engine and the findings are also compared with plain versions
