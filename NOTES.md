@@ -1,24 +1,7 @@
 # Notes
 
 ## Open questions
-- **Does nonzero padding stop a conversion?** SPEC.md only says that it's reported. Here the output
-  is saved with zero padding, and the exit code is 3, so that a build script can't miss it.
-- **How can a value be too wide, if both compilers get the same records?** Here a field can be
-  declared differently for one platform, and platforms can differ in the size of `int` and `long`
-  and in the sign of a plain bit field.
-- **"Stops the conversion", but also "lists any values".** The first value that doesn't fit stops
-  the writing, and nothing is saved. The rest of the input is still read, to list the others.
-- **What's in a data file?** Here it's records of one kind, end to end, with no header.
-- **Does either compiler let a bit field share a word with an ordinary member?** Here it never does,
-  since that rule has no one meaning when bit order and byte order disagree. But System V compilers
-  allow it: `unsigned char tag; unsigned level : 4;` takes 4 bytes in gcc, and 8 here with
-  `word_bits = declared`. A wrong size is only noticed if it doesn't divide the file's.
-- **Should a width of 0 align the next member?** Here it only ends the current word. So
-  `unsigned char a : 3; unsigned : 0; unsigned char b : 3;` has b in byte 1 with
-  `word_bits = declared`, and gcc has it in byte 4. Padding with a width can stand in.
-- **Should an empty input be refused?** Here it converts to an empty output. So if the program that
-  feeds a pipe dies before it writes, or between two records, a good output is replaced by a shorter
-  one, and the exit code is 0.
+None.
 
 ## Rules that must always hold
 1. Every field keeps its numeric value, including negative ones.
@@ -28,6 +11,9 @@
 4. Nonzero bits in padding are always reported.
 5. Fields are where my platform's rules put them, and the drawing shows those same places.
 6. I never get half an output file, and my input is never changed.
+7. A pipe that gives nothing never changes my output.
+
+Rules 1 to 5 hold whether or not a platform shares words.
 
 ## Other rules
 - `word_bits = 8` with straddling and `max_align = 1` gives a packed stream.
@@ -35,6 +21,9 @@
 - A negative value doesn't fit an unsigned field, even one of the same width.
 - A field that's wider than its type, or than a word that it can't straddle, is refused, but only
   when a command uses that record on that platform.
+- A platform with `share_words = yes` and rules that don't go with it is refused, even if the
+  command doesn't use that platform.
+- After a value that doesn't fit, the rest of the input is still read, to list all the others.
 - A struct needs at least one named field. Names are ASCII, and comments may be in any code page.
 - A word of a C type, such as `const`, `volatile` or `__int64`, can't be a name.
 - A description's lines may end in LF, CR LF or CR, in any mix.
