@@ -63,6 +63,12 @@ test "unnamed members are padding, and a width of 0 ends the word" {
   expect lay_out(Record { name: "R", members }, little).padding() == [0xf3, 0xff, 0xfe, 0xff]
 }
 
+test "a width of 0 moves on to where a word of its own type would start" {
+  members: List<Member> = [member(8, 3), member(32, 0, none), member(8, 3)]
+  expect sketch(Platform { ..little, word_bits: none }, members)
+    == ".....Aaa ........ ........ ........ .....Bbb ........ ........ ........"
+}
+
 test "the platform chooses the sign of plain chars and bit fields" {
   char = Shape { sign: :plain, size: :fixed(8), width: none }
   int = Shape { ..char, size: :int }
