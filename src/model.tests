@@ -37,20 +37,28 @@ fn make_world_of(edit rng: Rng, max_members: Int, types: [Text]) -> World {
   var old_side = Side { machine: make_machine(edit rng), slots: [] }
   var new_side = Side { machine: make_machine(edit rng), slots: [] }
   var text = old_side.machine.text("old") + new_side.machine.text("new") + "struct R \{\n"
-  for index in 0..=rng.below(max_members) {
-    name: Text? = if index > 0 and rng.below(6) == 0 { none } else { "f{index}" }
+  count = 1 + rng.below(max_members)
+  always_named = rng.below(count)
+  for index in 0..count {
+    name: Text? = if index != always_named and rng.below(4) == 0 { none } else { "f{index}" }
     var type_name = types[rng.below(types.size)]
-    var width: Int? = if name is none or rng.below(4) > 0 { rng.below(64) } else { none }
+    var width = choose_width(edit rng, name)
     text.add("{type_name} {name else ""}{old_side.add(name, type_name, width)}")
     if rng.below(3) == 0 {
       type_name = types[rng.below(types.size)]
-      width = if name is none or rng.below(4) > 0 { rng.below(64) } else { none }
+      width = choose_width(edit rng, name)
     }
 
     text.add(" on new {type_name}{new_side.add(name, type_name, width)};\n")
   }
 
   World { text: text + "}", old_side, new_side }
+}
+
+// Half of all padding has a width of 0.
+fn choose_width(edit rng: Rng, name: Text?) -> Int? {
+  if name is none and rng.below(2) == 0 { return 0 }
+  if name is none or rng.below(4) > 0 { rng.below(64) } else { none }
 }
 
 fn make_machine(edit rng: Rng) -> Machine {
@@ -121,22 +129,24 @@ pub fn pick(edit rng: Rng, lowest: i128, highest: i128) -> i128 {
   if rng.below(2) == 0 { lowest + offset } else { highest - offset }
 }
 
-type Word { bits: Int, used: Int = 0, value: i128 = 0 }
+// A word that takes no room only aligns.
+type Word { bits: Int, used: Int = 0, value: i128 = 0, takes_room: Bool = true }
 
 // Returns a record that has these values in its named fields, and zeros in its padding.
 pub fn Side.pack(self, values: [i128]) -> List<u8> {
   var words = List<Word>(), next_value = 0
-  for slot in @slots {
+  for index, slot in @slots {
     value = if slot.name is none { 0 } else { values[next_value] }
     next_value += Int(slot.name is not none)
     width = slot.width else slot.type_bits
     unsigned = if value < 0 { value + two_to(width) } else { value }
+    word_bits = @machine.word_bits else slot.type_bits
     if slot.width is none {
       words.push(Word { bits: width, used: width, value: unsigned })
     } else if width > 0 {
-      @machine.add_bit_field(edit words, @machine.word_bits else slot.type_bits, width, unsigned)
-    } else if edit words.last() is some(last) {
-      last.used = last.bits
+      @machine.add_bit_field(edit words, word_bits, width, unsigned)
+    } else if index > 0 and @slots[index - 1].width is some(before) and before > 0 {
+      words.push(Word { bits: word_bits, used: word_bits, takes_room: false })
     }
   }
 
@@ -145,6 +155,7 @@ pub fn Side.pack(self, values: [i128]) -> List<u8> {
     align = min(word.bits / 8, @machine.max_align)
     record_align = max(record_align, align)
     while bytes.size % align != 0 { bytes.push(0) }
+    if not word.takes_room { continue }
     digits = List.filled_by(word.bits / 8, i => u8(word.value / two_to(8 * i) % 256))
     bytes.extend(if @machine.is_big { digits.reversed() } else { digits })
   }

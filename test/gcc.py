@@ -13,6 +13,7 @@ if not shutil.which("gcc") or os.uname().machine != "x86_64":
 
 STRUCTS = 40
 SMALL_STRUCTS = 15  # These are converted several to a lane.
+PADDED_STRUCTS = 200  # These have unnamed members, many with a width of 0.
 
 # The proofs trust the vector instructions that are built. This many records fill a whole tile and
 # part of the next, even if each has one byte, so every lane is compared too.
@@ -32,18 +33,31 @@ PLATFORMS = {
 TYPES = {"char": 8, "short": 16, "int": 32, "long long": 64}
 rng = random.Random(2)
 
+# Even in a packed struct, gcc aligns a width of 0 to its type, which no stream of bytes does.
+UNPACKED = [name for name, (_, attributes) in PLATFORMS.items() if "packed" not in attributes]
 
-def random_struct(most_members):
+
+def random_padding():
+    """Returns up to three unnamed members."""
+    types = rng.choices(list(TYPES.items()), k=rng.choice([0, 0, 1, 1, 2, 3]))
+    return "".join(f"{name} : {rng.choice([0, rng.randint(1, bits)])}; " for name, bits in types)
+
+
+def random_struct(most_members, padding=lambda: ""):
     """Returns a struct's members, and C statements that give a random value to each."""
-    members, assignments = "", ""
+    members, assignments = padding(), ""
     for index in range(rng.randint(1, most_members)):
         name, type_bits = rng.choice(list(TYPES.items()))
         sign = rng.choice(["signed", "unsigned"])
         width = f": {rng.randint(1, type_bits)}" if rng.random() < 0.8 else ""
-        members += f"{sign} {name} f{index} {width}; "
+        members += f"{sign} {name} f{index} {width}; {padding()}"
         assignments += f"record.f{index} = noise(); "
     return members, assignments
 
+
+structs = [(*random_struct(12), PLATFORMS) for _ in range(STRUCTS)]
+structs += [(*random_struct(2), PLATFORMS) for _ in range(SMALL_STRUCTS)]
+structs += [(*random_struct(4, random_padding), UNPACKED) for _ in range(PADDED_STRUCTS)]
 
 description = "".join(f"platform {name} {{ {rules} }}\n" for name, (rules, _) in PLATFORMS.items())
 source = """#include <stdio.h>
@@ -54,10 +68,10 @@ static unsigned long long noise(void) {
 }
 int main(void) {
 """
-for number in range(STRUCTS + SMALL_STRUCTS):
-    members, assignments = random_struct(12 if number < STRUCTS else 2)
+for number, (members, assignments, platforms) in enumerate(structs):
     description += f"struct S{number} {{ {members} }};\n"
-    for name, (_, attributes) in PLATFORMS.items():
+    for name in platforms:
+        _, attributes = PLATFORMS[name]
         source += f"""{{
             static struct __attribute__(({attributes})) {{ {members} }} record;
             state = {number};
@@ -74,9 +88,10 @@ Path("structs.c").write_text(source + "}\n")
 subprocess.run(["gcc", "-w", "structs.c", "-o", "structs"], check=True)
 subprocess.run(["./structs"], check=True)
 
-for number in range(STRUCTS + SMALL_STRUCTS):
-    for old in PLATFORMS:
-        new = rng.choice([name for name in PLATFORMS if name != old])
+for number, (members, _, platforms) in enumerate(structs):
+    for old in platforms:
+        new = rng.choice([name for name in platforms if name != old])
         command = f"convert structs.bits {old}.{number} out --record S{number} --from {old} --to {new}"
-        subprocess.run([os.environ["PROGRAM"], *command.split()], check=True, capture_output=True)
-        assert Path("out").read_bytes() == Path(f"{new}.{number}").read_bytes(), command
+        result = subprocess.run([os.environ["PROGRAM"], *command.split()], capture_output=True)
+        assert result.returncode == 0, (command, members, result.stderr)
+        assert Path("out").read_bytes() == Path(f"{new}.{number}").read_bytes(), (command, members)
