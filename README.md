@@ -115,13 +115,17 @@ Records and comments are written as in C, with one member to each declaration:
       short x;                         // an ordinary member, which never shares a word
       unsigned locked : 1;             // a bit field
       u8 : 3;                          // padding
-      u8 : 0;                          // ends the current word
+      u32 : 0;                         // ends the current word, and aligns what follows
       s16 angle : 10 on heron s8 : 8;  // declared differently for one platform, described above
     };
 
 The types are `char`, `short`, `int`, `long` and `long long`, with or without `signed` or `unsigned`,
 and `u8` to `u64` and `s8` to `s64`. There are no arrays, unions or nested structs. To carry over a
 `float`, declare it as `u32`.
+
+Directly after a bit field of nonzero width, named or not, a width of 0 ends that word. It also moves
+on to where a new word for its own type would start, and that word's alignment counts toward the
+record's. The word itself takes no room. Anywhere else, a width of 0 does nothing.
 
 ## What's proved and what's tested
 
@@ -171,8 +175,8 @@ recasting as rotations, the vector engine, the stamping of findings, and the bat
 **Only tested:**
 - Parsing, and that fields are where the platform's rules put them. Conversions are compared with a
   plain model on generated platforms and records, there and back, and with gcc's own structs, for
-  four sets of rules that gcc can follow. Those structs have no unnamed padding. Comments are
-  compared with gcc's reading of them.
+  four sets of rules that gcc can follow. The structs have unnamed padding and widths of 0 too,
+  unless they're packed. Comments are compared with gcc's reading of them.
 - That `--record`, `--from` and `--to` choose the right record and platforms.
 - The drawing and the plan's listing, which tests read back.
 - The summary, the exit codes, that the output can't be the description, and that the findings can't

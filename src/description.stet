@@ -34,7 +34,7 @@ pub data Member {
   shape_by_platform: Map<Text, Shape> = Map(),
 }
 
-// A member's type, and its width if it's a bit field. A width of 0 ends the current word.
+// A member's type, and its width if it's a bit field. A width of 0 only aligns what follows.
 pub data Shape { sign: Sign, size: TypeSize, width: Size? }
 
 pub type Sign = signed | unsigned | plain

@@ -162,6 +162,7 @@ type Packer {
   alignment: Int = 1,
   word_bits: WordBits = 8,
   free_bits: Size = 0,
+  is_after_bit_field: Bool = false,  // The last member was a bit field of nonzero width.
 }
 
 fn Packer.add(edit self, member: Member) -> List<Place> {
@@ -174,6 +175,7 @@ fn Packer.add(edit self, member: Member) -> List<Place> {
   type_bits = @platform.type_bits(shape)
   width = shape.width else {
     // An ordinary member has a word to itself.
+    @is_after_bit_field = false
     @start_word(type_bits)
     return @take_bits(type_bits)
   }
@@ -186,10 +188,12 @@ fn Packer.add(edit self, member: Member) -> List<Place> {
   }
 
   if width == 0 {
-    @free_bits = 0
+    if @is_after_bit_field { @align_for(word_bits) }
+    @is_after_bit_field = false
     return []
   }
 
+  @is_after_bit_field = true
   has_room = @free_bits >= width or (@free_bits > 0 and @platform.may_straddle)
   if word_bits != @word_bits or not has_room { @start_word(word_bits) }
   @take_bits(width)
@@ -204,11 +208,18 @@ fn Packer.start_word(edit self, bits: WordBits) {
   proved require is_tidy(self)
   claim has_taken(old self, self, []) and @word_bits == bits and @free_bits == bits
 
-  alignment = min(bits / 8, @platform.max_align)
-  @alignment = max(@alignment, alignment)
-  @size = @size.round_up(alignment) + bits / 8
+  @align_for(bits)
+  @size += bits / 8
   @word_bits = bits
   @free_bits = bits
+}
+
+// Ends the last word, and moves on to where one of this size would start.
+fn Packer.align_for(edit self, bits: WordBits) {
+  alignment = min(bits / 8, @platform.max_align)
+  @alignment = max(@alignment, alignment)
+  @size = @size.round_up(alignment)
+  @free_bits = 0
 }
 
 // Takes the next free bits, going on to new words as needed.

@@ -69,6 +69,16 @@ test "a width of 0 moves on to where a word of its own type would start" {
     == ".....Aaa ........ ........ ........ .....Bbb ........ ........ ........"
 }
 
+test "a width of 0 only aligns directly after a bit field, and its word takes no room" {
+  declared = Platform { ..little, word_bits: none }
+  zero = member(32, 0, none)
+  expect sketch(declared, [member(8, 8), zero]) == "Aaaaaaaa ........ ........ ........"
+  expect sketch(declared, [zero, member(8), zero, member(8, 1)]) == "Aaaaaaaa .......B"
+  expect sketch(declared, [member(8, 1), member(8, 0, none), zero, member(8, 1)])
+    == ".......A .......B"
+  expect sketch(little, [member(8, 1), zero, member(8)]) == ".......A ........ Bbbbbbbb ........"
+}
+
 test "the platform chooses the sign of plain chars and bit fields" {
   char = Shape { sign: :plain, size: :fixed(8), width: none }
   int = Shape { ..char, size: :int }
