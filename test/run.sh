@@ -26,5 +26,11 @@ expect_text out 'heron, 12 bytes'
 expect_exit 2 "$PROGRAM" layout missing --from kestrel --to heron
 expect_text err 'no such file or folder'
 
+# The pipe's writer dies before it writes anything.
+echo good > saved
+false | expect_exit 2 "$PROGRAM" convert "$level" /dev/stdin saved --from kestrel --to heron
+expect_text err empty
+expect_text saved good
+
 expect_exit 0 "$PROGRAM" --help
 expect_text out usage
