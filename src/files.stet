@@ -45,6 +45,11 @@ pub fn convert(layouts: Layouts, input: Path, output: Path, sizes: Sizes = Sizes
 
   claim if succeeds and output.display() != "/dev/null" { file_changes.save_by_writer returned _ }
 
+  // Only an ordinary file can convert to nothing. A pipe that gives nothing has lost its writer.
+  claim if succeeds and result.records == 0 {
+    any io.File.stat(file) returned stat { file.name == input.display() and stat.kind is :file }
+  }
+
   // It changes no file but the output, which is saved all or nothing.
   claim never uses files except [files.read, file_changes.save_by_writer, Writer.add]
   claim before file_changes.save_by_writer(path, _, _) { path == output }
