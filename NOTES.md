@@ -31,8 +31,8 @@ Rules 1 to 5 hold whether or not a platform shares words.
   comment. C would take that line into the comment, but in Shift JIS it depends on the compiler.
 - An input that ends in a partial record is refused. A file's findings then aren't listed, and nor
   are those in the last 64 KB or so of a pipe.
-- The output can't be the input or the description, or a pipe, since it's saved all or nothing. The
-  input can be a pipe.
+- The output can't be the input or the description, or a pipe, since it's saved all or nothing.
+- An empty pipe or device is refused even if the output is `/dev/null`.
 - A conversion is refused if standard output is redirected to the description, the input or the
   output. Standard error isn't checked, since the refusal would go there too.
 - If an input file's size or time changes while it's read, nothing is saved. A file that's only

@@ -76,10 +76,15 @@ check a file without saving anything, give `/dev/null` as the output.
 |-|-|-|
 | 0 | Converted | saved |
 | 1 | Some values don't fit | left as it was |
-| 2 | A mistake in the command or the description, a partial record, an input that changed meanwhile, or a failed read or write | left as it was |
+| 2 | A mistake in the command or the description, a partial record, an empty pipe, an input that changed meanwhile, or a failed read or write | left as it was |
 | 3 | Converted, but some padding wasn't zero | saved, with zero padding |
 
 If the disk fails at the very end of a save, the code is 2, but the output may be the whole new one.
+
+The input can be a pipe, such as `/dev/stdin`. An input that gives no bytes is refused, unless it's an
+ordinary file, which converts to an empty output. **A pipe that's cut between two records looks
+whole,** so if its writer dies there, a shorter output is saved with no warning. Where that matters,
+write to a file first, and convert it only if the writer succeeded.
 
 A large file is converted on two cores, about as fast as the disk takes the output. A whole game of
 235 million records (1.2 GB), in 30 files, goes there and back in about 2.9 s and 5 MB of memory,
@@ -145,6 +150,7 @@ recasting as rotations, the vector engine, the stamping of findings, and the bat
 - If a conversion gets to the end of its input, the findings are exactly one line for each value that
   doesn't fit, and one for each record whose padding isn't zero, in order, with the right record
   number, offset, value and bytes.
+- A conversion only succeeds with no records if its input is an ordinary file.
 - Every bit of a record is in just one named field, or else is padding, and no field reaches outside
   the record. A field that may not straddle is one run of bits, in bytes that have the size and
   alignment of its word. A record is refused just if a member is wider than its type, or than a word
@@ -183,6 +189,7 @@ recasting as rotations, the vector engine, the stamping of findings, and the bat
   be printed into any of the conversion's files.
 - That nothing is saved from an input that changes, in a simulation that changes it before each file
   operation.
+- That an empty pipe or device leaves the output as it was, and that an empty file is converted.
 - That the output is all or nothing, in a simulation of kills, power cuts and failing disks.
 - That the built program finishes, and saves and prints what it should, on five million records, from
   a file and from a pipe. The engine and the findings are also compared with plain versions

@@ -24,6 +24,7 @@ const most_cores = 2
 
 pub data ValuesDoNotFit { tally: Tally }
 pub data PartialRecord { input_size: Int, record_size: Size }
+pub data EmptyStream {}
 
 type Job {
   layouts: read Layouts,
@@ -109,6 +110,7 @@ fn Job.run(self, edit reader: io.Reader, take writer: Writer?) -> Sink {
   sink = @convert_all(edit reader, writer)
   @require_unchanged_input()
   tally = sink.reporter.tally
+  if tally.records == 0 and @input_at_start.kind is not :file { fail EmptyStream {} }
   if tally.misfit_values != 0 { fail ValuesDoNotFit { tally } }
   sink
 }

@@ -130,6 +130,7 @@ fn main() -> u8 {
         size = "the input's size, {partial.input_size}"
         report(exit_failed, "{size}, isn't a multiple of the record's, {partial.record_size}")
       }
+      files.EmptyStream(_) => report(exit_failed, "the input is empty, and isn't an ordinary file")
       files.ValuesDoNotFit(stopped) => {
         values = stopped.tally.misfit_values.with_noun("value doesn't", "values don't")
         report(exit_does_not_fit, "nothing was saved: {values} fit{stray_bits_note(stopped.tally)}")
