@@ -113,11 +113,12 @@ padding differs from record to record, at about 10 million a second.
 | `long_bits` | `32` (default), `64` | The size of `long` |
 | `plain_char` | `signed` (default), `unsigned` | The sign of a `char` that doesn't give one |
 | `plain_bit_fields` | `signed` (default), `unsigned` | The sign of a bit field that doesn't give one, as in `int x : 3` |
+| `share_words` | `yes`, `no` (default) | Whether members of any kind and size can share a word, by the rules [below](#shared-words). `yes` needs `word_bits = declared`, and either `little` with `low_first` or `big` with `high_first` |
 
 Records and comments are written as in C, with one member to each declaration:
 
     struct Door {
-      short x;                         // an ordinary member, which never shares a word
+      short x;                         // an ordinary member
       unsigned locked : 1;             // a bit field
       u8 : 3;                          // padding
       u32 : 0;                         // ends the current word, and aligns what follows
@@ -128,9 +129,24 @@ The types are `char`, `short`, `int`, `long` and `long long`, with or without `s
 and `u8` to `u64` and `s8` to `s64`. There are no arrays, unions or nested structs. To carry over a
 `float`, declare it as `u32`.
 
-Directly after a bit field of nonzero width, named or not, a width of 0 ends that word. It also moves
-on to where a new word for its own type would start, and that word's alignment counts toward the
-record's. The word itself takes no room. Anywhere else, a width of 0 does nothing.
+With `share_words = no`, an ordinary member has a word to itself. Directly after a bit field of
+nonzero width, named or not, a width of 0 ends that word. It also moves on to where a new word for its
+own type would start, and that word's alignment counts toward the record's. The word itself takes no
+room. Anywhere else, a width of 0 does nothing.
+
+### Shared words
+
+With `share_words = yes`, `unsigned char tag; unsigned level : 4;` takes 4 bytes, with level in byte 1.
+A record's bits are taken in order, byte by byte, from the end that `bit_order` names. A type's
+alignment is its size, up to `max_align`.
+- A bit field starts at the next free bit, whatever came before it. With `straddle = no`, it must lie
+  within a stretch that has its type's size and starts at a multiple of its type's alignment. If it
+  wouldn't, it starts at the next such multiple.
+- An ordinary member starts at the first multiple of its alignment that's at or after the next free
+  bit, even inside such a stretch.
+- A width of 0 moves on to that same place for its type, whatever came before it.
+- Only named members count toward the record's alignment. Its size covers all members, and any move by
+  a width of 0, and is rounded up to that alignment.
 
 ## What's proved and what's tested
 

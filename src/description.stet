@@ -22,6 +22,12 @@ pub data Platform {
   long_bits: WordBits = 32,
   is_plain_char_signed: Bool = true,
   is_plain_bit_field_signed: Bool = true,
+  shares_words: Bool = false,
+} where not shares_words or can_share_words(byte_order, bit_order, word_bits)
+
+// Words of different sizes can only overlap if they all fill a record's bits in the same order.
+pub fn can_share_words(byte_order: ByteOrder, bit_order: BitOrder, word_bits: WordBits?) -> Bool {
+  word_bits is none and (byte_order is :little) == (bit_order is :low_first)
 }
 
 pub data Record { name: Text, members: List<Member> }

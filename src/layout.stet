@@ -1,5 +1,5 @@
 // Works out where a platform's compiler puts each bit of a record.
-import ./description { Member, Platform, Record, Shape, WordBits }
+import ./description { Alignment, Member, Platform, Record, Shape, WordBits }
 import ./integers { Format, Width }
 import ./meaning { are_apart, are_paired, is_padding, is_set, is_sound }
 
@@ -155,7 +155,8 @@ pub fn Layout.repeat(self, count: Size) -> Layout {
   Layout { platform: @platform, size: count * @size, fields }
 }
 
-// A record is a series of words, of which only the last can take more bits.
+// A record is a series of words, of which only the last can take more bits. If the platform shares
+// words, these are single bytes, whatever the members' types.
 type Packer {
   platform: Platform,
   size: Size = 0,
@@ -173,6 +174,37 @@ fn Packer.add(edit self, member: Member) -> List<Place> {
 
   shape = member.shape_on(@platform)
   type_bits = @platform.type_bits(shape)
+  if shape.width is some(width) {
+    if width > type_bits { @refuse(member, "its type has only {type_bits} bits") }
+    if @platform.word_bits is some(word_bits) and width > word_bits and not @platform.may_straddle {
+      @refuse(member, "it can't straddle words of {word_bits} bits")
+    }
+  }
+
+  if @platform.shares_words {
+    @add_shared(shape, is_named: member.name is not none)
+  } else {
+    @add_unshared(shape)
+  }
+}
+
+fn Packer.add_shared(edit self, shape: Shape, is_named: Bool) -> List<Place> {
+  type_bits = @platform.type_bits(shape)
+  alignment = min(type_bits / 8, @platform.max_align)
+  if is_named { @alignment = max(@alignment, alignment) }
+
+  // Of the aligned stretches that have the next free bit, the last has the most room after it.
+  room = type_bits - (8 * @size - @free_bits) % (8 * alignment)
+  width = shape.width else type_bits
+  if shape.width is none or width == 0 or (width > room and not @platform.may_straddle) {
+    @skip_to(alignment)
+  }
+
+  if width == 0 { [] } else { @take_bits(width) }
+}
+
+fn Packer.add_unshared(edit self, shape: Shape) -> List<Place> {
+  type_bits = @platform.type_bits(shape)
   width = shape.width else {
     // An ordinary member has a word to itself.
     @is_after_bit_field = false
@@ -181,12 +213,6 @@ fn Packer.add(edit self, member: Member) -> List<Place> {
   }
 
   word_bits = @platform.word_bits else type_bits
-  if width > type_bits { @refuse(member, "its type has only {type_bits} bits") }
-
-  if width > word_bits and not @platform.may_straddle {
-    @refuse(member, "it can't straddle words of {word_bits} bits")
-  }
-
   if width == 0 {
     if @is_after_bit_field { @align_for(word_bits) }
     @is_after_bit_field = false
@@ -214,10 +240,15 @@ fn Packer.start_word(edit self, bits: WordBits) {
   @free_bits = bits
 }
 
-// Ends the last word, and moves on to where one of this size would start.
+// Moves on to where a word of this size would start, and aligns the record for it.
 fn Packer.align_for(edit self, bits: WordBits) {
   alignment = min(bits / 8, @platform.max_align)
   @alignment = max(@alignment, alignment)
+  @skip_to(alignment)
+}
+
+// Ends the last word, and pads the record to a multiple of this many bytes.
+fn Packer.skip_to(edit self, alignment: Alignment) {
   @size = @size.round_up(alignment)
   @free_bits = 0
 }

@@ -79,6 +79,39 @@ test "a width of 0 only aligns directly after a bit field, and its word takes no
   expect sketch(little, [member(8, 1), zero, member(8)]) == ".......A ........ Bbbbbbbb ........"
 }
 
+const sharing = Platform { ..little, word_bits: none, shares_words: true }
+
+test "with shared words, a bit field starts at the next free bit, whatever came before it" {
+  members: List<Member> = [member(8), member(32, 10), member(8, 3)]
+  expect sketch(sharing, members) == "Aaaaaaaa bbbbbbbb ...CccBb ........"
+  expect sketch(Platform { ..sharing, byte_order: :big, bit_order: :high_first }, members)
+    == "Aaaaaaaa Bbbbbbbb bbCcc... ........"
+}
+
+test "with shared words, a bit field stays in an aligned stretch, unless it may straddle" {
+  members: List<Member> = [member(8), member(16, 9)]
+  expect sketch(sharing, [member(8), member(16, 8)]) == "Aaaaaaaa Bbbbbbbb"
+  expect sketch(sharing, members) == "Aaaaaaaa ........ bbbbbbbb .......B"
+  expect sketch(Platform { ..sharing, may_straddle: true }, members)
+    == "Aaaaaaaa bbbbbbbb .......B ........"
+
+  // Here the stretch starts at byte 1, and may reach past the end of the record.
+  expect sketch(Platform { ..sharing, max_align: 1 }, members) == "Aaaaaaaa bbbbbbbb .......B"
+  expect sketch(Platform { ..sharing, max_align: 1 }, [member(32, 3)]) == ".....Aaa"
+}
+
+test "with shared words, an ordinary member is aligned, even inside a bit field's stretch" {
+  expect sketch(sharing, [member(32, 3), member(16)]) == ".....Aaa ........ bbbbbbbb Bbbbbbbb"
+}
+
+test "with shared words, unnamed members take room, but don't align the record" {
+  zero = member(32, 0, none)
+  expect sketch(sharing, [member(8), member(32, 9, none)]) == "Aaaaaaaa ........ ........"
+  expect sketch(sharing, [zero, member(8), zero]) == "Aaaaaaaa ........ ........ ........"
+  expect sketch(sharing, [member(8), member(16, 0, none), member(8)])
+    == "Aaaaaaaa ........ Bbbbbbbb"
+}
+
 test "the platform chooses the sign of plain chars and bit fields" {
   char = Shape { sign: :plain, size: :fixed(8), width: none }
   int = Shape { ..char, size: :int }
@@ -91,7 +124,7 @@ test "the platform chooses the sign of plain chars and bit fields" {
 }
 
 test "a field that's wider than its type or its word is refused" {
-  expect sketch(little, [member(8, 9)]) fails BadMember {
+  expect sketch(each(little, sharing), [member(8, 9)]) fails BadMember {
     line: 7,
     problem: "x is too wide on p: its type has only 8 bits",
   }

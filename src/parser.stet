@@ -2,7 +2,7 @@
 import scan { Scanner }
 import ./description {
   Alignment, BitOrder, ByteOrder, Description, Member, Platform, Record, Shape, Sign, TypeSize,
-  WordBits,
+  WordBits, can_share_words,
 }
 
 const word_chars = ascii_set_where(c => c is 'a'..='z' | 'A'..='Z' | '0'..='9' | '_')
@@ -70,25 +70,45 @@ table Rule         | choices: Str           | default: Str? {
   long_bits        | "32 64"                | "32"
   plain_char       | "signed unsigned"      | "signed"
   plain_bit_fields | "signed unsigned"      | "signed"
+  share_words      | "yes no"               | "no"
 }
 
 fn Parser.platform(edit self, name: Str) -> Platform {
+  at = @scanner.offset()
   choices = @rule_choices()
+  byte_order: ByteOrder = if choice(choices, :byte_order) == "big" { :big } else { :little }
+  bit_order: BitOrder = if choice(choices, :bit_order) == "high_first" {
+    :high_first
+  } else {
+    :low_first
+  }
+
+  word_bits: WordBits? = if choice(choices, :word_bits) == "declared" {
+    none
+  } else {
+    number(choices, :word_bits)
+  }
+
+  shares_words = choice(choices, :share_words) == "yes"
+  if shares_words and not can_share_words(byte_order, bit_order, word_bits) {
+    fail @scanner.error_at(
+      at,
+      "share_words = yes needs word_bits = declared, and either little with low_first or big with high_first",
+    )
+  }
+
   Platform {
     name,
-    byte_order: if choice(choices, :byte_order) == "big" { :big } else { :little },
-    bit_order: if choice(choices, :bit_order) == "high_first" { :high_first } else { :low_first },
-    word_bits: if choice(choices, :word_bits) == "declared" {
-      none
-    } else {
-      number(choices, :word_bits)
-    },
+    byte_order,
+    bit_order,
+    word_bits,
     may_straddle: choice(choices, :straddle) == "yes",
     max_align: number(choices, :max_align),
     int_bits: number(choices, :int_bits),
     long_bits: number(choices, :long_bits),
     is_plain_char_signed: choice(choices, :plain_char) == "signed",
     is_plain_bit_field_signed: choice(choices, :plain_bit_fields) == "signed",
+    shares_words,
   }
 }
 

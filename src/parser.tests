@@ -94,6 +94,24 @@ test error_in {
   `struct R { u8 a;`                             => "2:17: expected an integer type, such as u8, s16 or unsigned long"
 }
 
+test "words can only be shared if they're declared, and filled in the order of their bytes" {
+  orders = (each("little", "big"), each("low_first", "high_first"))
+  word_bits = each("declared", "8", "16", "32", "64")
+  share_words = each("yes", "no")
+  text = """
+    platform q \{
+      share_words = {share_words}; byte_order = {orders.0}; bit_order = {orders.1};
+      word_bits = {word_bits}; straddle = no; max_align = 4;
+    }
+    """
+  is_one_order = orders == ("little", "low_first") or orders == ("big", "high_first")
+  if share_words == "no" or (word_bits == "declared" and is_one_order) {
+    expect parse(text).platforms.values()[0].shares_words == (share_words == "yes")
+  } else {
+    expect error_in(text).starts_with("2:11: share_words = yes needs word_bits = declared")
+  }
+}
+
 test "an unknown rule lists the known ones" {
   expect error_in(`platform q { endian = big; }`)
     .starts_with("2:14: expected one of: byte_order bit_order")
