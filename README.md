@@ -148,6 +148,11 @@ alignment is its size, up to `max_align`.
 - Only named members count toward the record's alignment. Its size covers all members, and any move by
   a width of 0, and is rounded up to that alignment.
 
+With `word_bits = declared`, `max_align = 8` and `straddle = no`, `share_words = yes` matches gcc's
+default on x86-64, and `no` matches its `ms_struct`, unnamed padding and widths of 0 included. gcc is
+`little` and `low_first` there, with `long_bits = 64` on Linux. **Other compilers may treat unnamed
+members differently,** so check the drawing's size and places against your own compiler's.
+
 ## What's proved and what's tested
 
 The claims about values and findings use the terms of [src/meaning.stet](src/meaning.stet), which says what a
@@ -197,7 +202,7 @@ recasting as rotations, the vector engine, the stamping of findings, and the bat
 **Only tested:**
 - Parsing, and that fields are where the platform's rules put them. Conversions are compared with a
   plain model on generated platforms and records, there and back, and with gcc's own structs, for
-  four sets of rules that gcc can follow. The structs have unnamed padding and widths of 0 too,
+  six sets of rules that gcc can follow. The structs have unnamed padding and widths of 0 too,
   unless they're packed. Comments are compared with gcc's reading of them.
 - That `--record`, `--from` and `--to` choose the right record and platforms.
 - The drawing and the plan's listing, which tests read back.

@@ -12,6 +12,7 @@ data Machine {
   long_bits: Int,
   is_char_signed: Bool,
   is_field_signed: Bool,
+  shares_words: Bool = false,
 }
 
 // A member as one machine sees it.
@@ -62,7 +63,7 @@ fn choose_width(edit rng: Rng, name: Text?) -> Int? {
 }
 
 fn make_machine(edit rng: Rng) -> Machine {
-  Machine {
+  machine = Machine {
     is_big: rng.below(2) == 0,
     is_high_first: rng.below(2) == 0,
     word_bits: if rng.below(4) == 0 { none } else { 8 << rng.below(4) },
@@ -73,6 +74,9 @@ fn make_machine(edit rng: Rng) -> Machine {
     is_char_signed: rng.below(2) == 0,
     is_field_signed: rng.below(2) == 0,
   }
+
+  if rng.below(3) > 0 { return machine }
+  Machine { ..machine, shares_words: true, word_bits: none, is_high_first: machine.is_big }
 }
 
 fn Machine.text(self, name: Str) -> Text {
@@ -85,6 +89,7 @@ fn Machine.text(self, name: Str) -> Text {
       max_align = {@max_align}; int_bits = {@int_bits}; long_bits = {@long_bits};
       plain_char = {if @is_char_signed { "signed" } else { "unsigned" }};
       plain_bit_fields = {if @is_field_signed { "signed" } else { "unsigned" }};
+      share_words = {if @shares_words { "yes" } else { "no" }};
     }
 
     """
@@ -134,12 +139,51 @@ type Word { bits: Int, used: Int = 0, value: i128 = 0, takes_room: Bool = true }
 
 // Returns a record that has these values in its named fields, and zeros in its padding.
 pub fn Side.pack(self, values: [i128]) -> List<u8> {
-  var words = List<Word>(), next_value = 0
-  for index, slot in @slots {
+  var numbers = List<i128>(), next_value = 0
+  for slot in @slots {
     value = if slot.name is none { 0 } else { values[next_value] }
     next_value += Int(slot.name is not none)
+    numbers.push(if value < 0 { value + two_to(slot.width else slot.type_bits) } else { value })
+  }
+
+  if @machine.shares_words { @pack_bits(numbers) } else { @pack_words(numbers) }
+}
+
+// `numbers` has the bits of each member, named or not.
+fn Side.pack_bits(self, numbers: [i128]) -> List<u8> {
+  var digits = List<u8>(), record_align = 8
+  for index, slot in @slots {
+    align = min(slot.type_bits, 8 * @machine.max_align)
+    if slot.name is not none { record_align = max(record_align, align) }
+    while not @machine.may_start(slot, digits.size, align) { digits.push(0) }
+    own = List.filled_by(slot.width else slot.type_bits, i => u8(numbers[index] / two_to(i) % 2))
+    digits.extend(if @machine.is_high_first { own.reversed() } else { own })
+  }
+
+  while digits.size % record_align != 0 { digits.push(0) }
+  var bytes = List.filled(digits.size / 8, u8(0))
+  for at, digit in digits {
+    bytes[at / 8] += digit << (if @machine.is_high_first { 7 - at % 8 } else { at % 8 })
+  }
+
+  bytes
+}
+
+// `at` and `align` are in bits.
+fn Machine.may_start(self, slot: Slot, at: Int, align: Int) -> Bool {
+  if slot.width is not some(width) or width == 0 { return at % align == 0 }
+  for stretch in 0..=at by align {
+    if at + width <= stretch + slot.type_bits { return true }
+  }
+
+  @straddles
+}
+
+fn Side.pack_words(self, numbers: [i128]) -> List<u8> {
+  var words = List<Word>()
+  for index, slot in @slots {
     width = slot.width else slot.type_bits
-    unsigned = if value < 0 { value + two_to(width) } else { value }
+    unsigned = numbers[index]
     word_bits = @machine.word_bits else slot.type_bits
     if slot.width is none {
       words.push(Word { bits: width, used: width, value: unsigned })

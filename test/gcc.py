@@ -21,12 +21,15 @@ RECORDS = 1500
 BIG = "byte_order = big; bit_order = high_first;"
 LITTLE = "byte_order = little; bit_order = low_first;"
 UNITS = "word_bits = declared; straddle = no; max_align = 8;"
+SHARED = UNITS + "share_words = yes;"
 STREAM = "word_bits = 8; straddle = yes; max_align = 1;"
 
 # Each platform's rules, and the attributes that mean the same to gcc.
 PLATFORMS = {
     "big_units": (BIG + UNITS, 'ms_struct, scalar_storage_order("big-endian")'),
     "little_units": (LITTLE + UNITS, "ms_struct"),
+    "big_shared": (BIG + SHARED, 'scalar_storage_order("big-endian")'),
+    "little_shared": (LITTLE + SHARED, ""),
     "big_stream": (BIG + STREAM, 'packed, scalar_storage_order("big-endian")'),
     "little_stream": (LITTLE + STREAM, "packed"),
 }
