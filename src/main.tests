@@ -132,6 +132,7 @@ test "convert goes there and back" with scenarios {
 test "an empty file has no records" with scenarios {
   with_tool(() => {
     write_file("in", "")
+    if each(true, false) { write_file("out", "before") }
     expect run_command(convert_in) == CommandResult { stderr: "repack: converted 0 records\n" }
     expect read_file_bytes("out")?.size == 0
   })
@@ -164,6 +165,162 @@ test "nonzero padding is reported, and the record is still converted" with scena
     }
 
     expect read_file_bytes("out") == new_enemy
+  })
+}
+
+// Writes a description of the platforms old and new, whose words are of their declared types.
+fn describe(old_rules: Str, new_rules: Str, record: Str) {
+  write_file(
+    "d.bits",
+    """
+      platform old \{ byte_order = big; bit_order = high_first; word_bits = declared; {old_rules} }
+      platform new \{ byte_order = little; bit_order = low_first; word_bits = declared; {new_rules} }
+      {record}
+      """,
+  )
+}
+
+const draw_described = "layout d.bits --from old --to new"
+
+test "a width of 0 aligns the record too, unless words are shared" with scenarios {
+  with_tool(() => {
+    describe(
+      "straddle = no; max_align = 4;",
+      "straddle = no; max_align = 4; share_words = yes;",
+      `struct Gap { unsigned char a : 3; unsigned : 0; unsigned char b : 3; };`,
+    )
+
+    expect run_command(draw_described) == CommandResult {
+      stdout: """
+        Gap
+              old, 8 bytes                       new, 5 bytes
+        byte   7   6   5   4   3   2   1   0      7   6   5   4   3   2   1   0
+           0  |a          |...................|  |...................|a          |
+           1  |...............................|  |...............................|
+           2  |...............................|  |...............................|
+           3  |...............................|  |...............................|
+           4  |b          |...................|  |...................|b          |
+           5  |...............................|
+           6  |...............................|
+           7  |...............................|
+
+        key  field  old         new
+        A    a      unsigned 3  unsigned 3
+        B    b      unsigned 3  unsigned 3
+
+        """,
+    }
+  })
+}
+
+test "layout draws members that share a word" with scenarios {
+  with_tool(() => {
+    describe(
+      "straddle = no; max_align = 4; share_words = no;",
+      "straddle = no; max_align = 4; share_words = yes;",
+      `struct Item { unsigned char tag; unsigned level : 4; signed char tilt : 6; unsigned char count; };`,
+    )
+
+    expect run_command(draw_described) == CommandResult {
+      stdout: """
+        Item
+              old, 12 bytes                      new, 4 bytes
+        byte   7   6   5   4   3   2   1   0      7   6   5   4   3   2   1   0
+           0  |tag                            |  |tag                            |
+           1  |...............................|  |...............|level          |
+           2  |...............................|  |.......|tilt                   |
+           3  |...............................|  |count                          |
+           4  |level          |...............|
+           5  |...............................|
+           6  |...............................|
+           7  |...............................|
+           8  |tilt                   |.......|
+           9  |count                          |
+          10  |...............................|
+          11  |...............................|
+
+        key  field  old         new
+        A    tag    unsigned 8  unsigned 8
+        B    level  unsigned 4  unsigned 4
+        C    tilt   signed 6    signed 6
+        D    count  unsigned 8  unsigned 8
+
+        """,
+    }
+  })
+}
+
+test "layout draws shared words that are larger than their alignment" with scenarios {
+  with_tool(() => {
+    describe(
+      "straddle = no; max_align = 2; share_words = yes;",
+      "straddle = yes; max_align = 2; share_words = yes;",
+      `struct Path { u8 kind; s32 x : 12; s32 y : 20; s32 z : 26; u8 on_foot : 1; };`,
+    )
+
+    expect run_command(draw_described) == CommandResult {
+      stdout: """
+        Path
+              old, 10 bytes                      new, 10 bytes
+        byte   7   6   5   4   3   2   1   0      7   6   5   4   3   2   1   0
+           0  |kind                           |  |kind                           |
+           1  |x 11:4                         |  |x 7:0                          |
+           2  |x 3:0          |y 19:16        |  |y 3:0          |x 11:8         |
+           3  |y 15:8                         |  |y 11:4                         |
+           4  |y 7:0                          |  |y 19:12                        |
+           5  |...............................|  |z 7:0                          |
+           6  |z 25:18                        |  |z 15:8                         |
+           7  |z 17:10                        |  |z 23:16                        |
+           8  |z 9:2                          |  |...................|E  |z 25:24|
+           9  |z 1:0  |E  |...................|  |...............................|
+
+        key  field    old         new
+        A    kind     unsigned 8  unsigned 8
+        B    x        signed 12   signed 12
+        C    y        signed 20   signed 20
+        D    z        signed 26   signed 26
+        E    on_foot  unsigned 1  unsigned 1
+
+        """,
+    }
+  })
+}
+
+test "misfits and stray bits are found in shared words" with scenarios {
+  with_tool(() => {
+    describe(
+      "straddle = no; max_align = 4; share_words = yes;",
+      "straddle = no; max_align = 4;",
+      `struct Door { u8 id; u32 : 0; s16 angle : 10 on new s16 : 8; u8 key : 3; };`,
+    )
+
+    write_file("in", "A012\txB345@!")
+    expect run_command("convert d.bits in out --from old --to new") == CommandResult {
+      exit_code: 1,
+      stdout: """
+        Door[0] at offset 0: padding has 0x30 in byte 1, 0x31 in byte 2, 0x32 in byte 3
+        Door[1] at offset 6: angle is 256, but new holds only -128 to 127
+        Door[1] at offset 6: padding has 0x33 in byte 1, 0x34 in byte 2, 0x35 in byte 3, 0x01 in byte 5
+
+        """,
+      stderr: "repack: nothing was saved: 1 value doesn't fit; nonzero padding in 2 records\n",
+    }
+
+    expect read_file_bytes("out") is none
+  })
+}
+
+test "a platform that can't share words is refused, even if it isn't used" with scenarios {
+  with_tool(() => {
+    rules = each(
+      "bit_order = low_first; word_bits = 32;",
+      "bit_order = high_first; word_bits = declared;",
+    )
+    rest = "byte_order = little; straddle = no; max_align = 4; share_words = yes;"
+    write_file("owl", concat(["platform owl \{ {rules} {rest} }\n", level]))
+    expect run_command("layout owl --from kestrel --to {each("owl", "heron")}") == refused(
+      "owl:1:13: share_words = yes needs word_bits = declared, and either little with low_first or big with high_first"
+    )
   })
 }
 
