@@ -160,8 +160,9 @@ record's bytes mean, and [src/wording.stet](src/wording.stet), which says what's
 Neither calls the program's code. `stet prove --list-claims` lists the claims, and src/proofs/ has
 their lemmas.
 
-**Proved,** for any platforms, record and input, of the code that `convert` really runs: the plan, its
-recasting as rotations, the vector engine, the stamping of findings, and the batches.
+**Proved,** for any record, input and platforms, with shared words or without, of the code that
+`convert` really runs: the plan, its recasting as rotations, the vector engine, the stamping of
+findings, and the batches.
 - If a conversion succeeds, it has written one record for each of the input's, in order. Every field
   has the same value as before, even if it's negative, and the padding is zero.
 - Such a record has no value that's too wide to convert back, and converting it back restores the bits
@@ -174,8 +175,8 @@ recasting as rotations, the vector engine, the stamping of findings, and the bat
 - A conversion only succeeds with no records if its input is an ordinary file.
 - Every bit of a record is in just one named field, or else is padding, and no field reaches outside
   the record. A field that may not straddle is one run of bits, in bytes that have the size and
-  alignment of its word. A record is refused just if a member is wider than its type, or than a word
-  that it can't straddle.
+  alignment of its word, or with shared words, of its type. A record is refused just if a member is
+  wider than its type, or than a word that it can't straddle.
 - Apart from what's printed, no file is changed but the output, and that only after it's found not to
   be the input.
 

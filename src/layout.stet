@@ -67,7 +67,7 @@ spec fn has_shape(places: [Place], shape: Shape, platform: Platform) -> Bool {
   places.size == (shape.width else type_bits)
     and (places.is_empty()
       or (shape.width is not none and platform.may_straddle)
-      or any end: Size { is_in_word(places, end, word_bits, platform) })
+      or any end: Int { is_in_word(places, end, word_bits, platform) })
 }
 
 // The places are a rising run of bits in the word that ends just before the byte `end`.
@@ -189,6 +189,9 @@ fn Packer.add(edit self, member: Member) -> List<Place> {
 }
 
 fn Packer.add_shared(edit self, shape: Shape, is_named: Bool) -> List<Place> {
+  proved require is_tidy(self), @platform.shares_words, not is_too_wide(shape, @platform)
+  claim has_taken(old self, self, result) and has_shape(result, shape, @platform)
+
   type_bits = @platform.type_bits(shape)
   alignment = min(type_bits / 8, @platform.max_align)
   if is_named { @alignment = max(@alignment, alignment) }
@@ -200,10 +203,22 @@ fn Packer.add_shared(edit self, shape: Shape, is_named: Bool) -> List<Place> {
     @skip_to(alignment)
   }
 
-  if width == 0 { [] } else { @take_bits(width) }
+  if width == 0 { return [] }
+  spec first = 8 * @size - @free_bits
+  places = @take_bits(width)
+  prove if shape.width is none or not @platform.may_straddle {
+    is_in_word(places, first / (8 * alignment) * alignment + type_bits / 8, type_bits, @platform)
+  } by {
+    a_run_is_in_its_stretch(places, first, type_bits, @platform)
+  }
+
+  places
 }
 
 fn Packer.add_unshared(edit self, shape: Shape) -> List<Place> {
+  proved require is_tidy(self), not @platform.shares_words, not is_too_wide(shape, @platform)
+  claim has_taken(old self, self, result) and has_shape(result, shape, @platform)
+
   type_bits = @platform.type_bits(shape)
   width = shape.width else {
     // An ordinary member has a word to itself.
@@ -231,8 +246,9 @@ fn Packer.refuse(self, member: Member, reason: Str) -> never {
 }
 
 fn Packer.start_word(edit self, bits: WordBits) {
-  proved require is_tidy(self)
+  proved require is_tidy(self), bits == 8 or not @platform.shares_words
   claim has_taken(old self, self, []) and @word_bits == bits and @free_bits == bits
+  claim if bits == 8 { @size == old @size + 1 }
 
   @align_for(bits)
   @size += bits / 8
@@ -258,6 +274,7 @@ fn Packer.take_bits(edit self, count: Width) -> List<Place> {
   proved require is_tidy(self)
   claim has_taken(old self, self, result) and result.size == count
   claim if count <= old @free_bits { is_in_word(result, @size, old @word_bits, @platform) }
+  claim if @platform.shares_words { is_run_from(result, old (8 * @size - @free_bits), @platform) }
 
   var places = List<Place>()
   for taken in 0..count {
@@ -267,6 +284,13 @@ fn Packer.take_bits(edit self, count: Width) -> List<Place> {
         @size - @word_bits / 8 <= place.byte < @size
           and turn_of(self, place) == @word_bits - old @free_bits + index
       }
+    }
+
+    invariant if @platform.shares_words {
+      8 * @size - @free_bits == old (8 * @size - @free_bits) + taken
+        and every index, place in places {
+          turn_in_record(place, @platform) == old (8 * @size - @free_bits) + index
+        }
     }
 
     if @free_bits == 0 { @start_word(@word_bits) }

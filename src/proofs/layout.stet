@@ -6,6 +6,7 @@ spec fn is_tidy(packer: Packer) -> Bool {
   bytes = packer.word_bits / 8
   packer.free_bits <= packer.word_bits
     and packer.alignment >= 1
+    and (not packer.platform.shares_words or packer.word_bits == 8)
     and (packer.free_bits == 0
       or (packer.size >= bytes
         and (packer.size - bytes) % min(bytes, packer.platform.max_align) == 0))
@@ -15,6 +16,29 @@ spec fn is_tidy(packer: Packer) -> Bool {
 spec fn turn_of(packer: Packer, place: Place) -> Int {
   bit = significance(place, packer.size, packer.word_bits, packer.platform)
   if packer.platform.bit_order is :low_first { bit } else { packer.word_bits - 1 - bit }
+}
+
+// With shared words, how many bits of the whole record are filled before this one.
+spec fn turn_in_record(place: Place, platform: Platform) -> Int {
+  8 * place.byte + if platform.bit_order is :low_first { place.bit } else { 7 - place.bit }
+}
+
+// The places are the bits of the record from `first` on, with the least significant listed first.
+spec fn is_run_from(places: [Place], first: Int, platform: Platform) -> Bool {
+  every index, place in places {
+    turn_in_record(place, platform)
+      == first + if platform.bit_order is :low_first { index } else { places.size - 1 - index }
+  }
+}
+
+// Such a run is in any aligned word that has room for it.
+proof fn a_run_is_in_its_stretch(places: [Place], first: Int, bits: WordBits, platform: Platform) {
+  spec alignment = min(bits / 8, platform.max_align)
+
+  require platform.shares_words, first >= 0, is_run_from(places, first, platform)
+  require first % (8 * alignment) + places.size <= bits
+
+  claim is_in_word(places, first / (8 * alignment) * alignment + bits / 8, bits, platform)
 }
 
 // The place has been handed out or passed over.
