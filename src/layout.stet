@@ -206,10 +206,10 @@ fn Packer.add_shared(edit self, shape: Shape, is_named: Bool) -> List<Place> {
   if width == 0 { return [] }
   spec first = 8 * @size - @free_bits
   places = @take_bits(width)
+
+  // The word that holds the member is the last aligned stretch that has its first bit.
   prove if shape.width is none or not @platform.may_straddle {
     is_in_word(places, first / (8 * alignment) * alignment + type_bits / 8, type_bits, @platform)
-  } by {
-    a_run_is_in_its_stretch(places, first, type_bits, @platform)
   }
 
   places

@@ -31,16 +31,6 @@ spec fn is_run_from(places: [Place], first: Int, platform: Platform) -> Bool {
   }
 }
 
-// Such a run is in any aligned word that has room for it.
-proof fn a_run_is_in_its_stretch(places: [Place], first: Int, bits: WordBits, platform: Platform) {
-  spec alignment = min(bits / 8, platform.max_align)
-
-  require platform.shares_words, first >= 0, is_run_from(places, first, platform)
-  require first % (8 * alignment) + places.size <= bits
-
-  claim is_in_word(places, first / (8 * alignment) * alignment + bits / 8, bits, platform)
-}
-
 // The place has been handed out or passed over.
 spec fn is_used(packer: Packer, place: Place) -> Bool {
   place.byte < packer.size
