@@ -33,6 +33,8 @@ Rules 1 to 5 hold whether or not a platform shares words.
   are those in the last 64 KB or so of a pipe.
 - The output can't be the input or the description, or a pipe, since it's saved all or nothing.
 - An empty pipe or device is refused even if the output is `/dev/null`.
+- A named pipe is read once it has a writer. If its writer left without writing before repack opened
+  it, as can happen with `/dev/stdin < fifo`, repack waits for another, and the output stays as it was.
 - A conversion is refused if standard output is redirected to the description, the input or the
   output. Standard error isn't checked, since the refusal would go there too.
 - If an input file's size or time changes while it's read, nothing is saved. A file that's only
