@@ -12,15 +12,20 @@ None.
 5. Fields are where my platform's rules put them, and the drawing shows those same places.
 6. I never get half an output file, and my input is never changed.
 7. A pipe that gives nothing never changes my output.
+8. Every byte of my input is in just one record or gap, or else nothing is saved.
+9. Read by its own counts, the new file has the same records in each part, with the same values, and
+   converting back restores them.
+10. Misfits and nonzero padding in any part or gap are reported at their true offsets.
 
-Rules 1 to 5 hold whether or not a platform shares words.
+Rules 1 to 5 hold whether or not a platform shares words, and all of them hold with `--file`.
 
 ## Other rules
 - `word_bits = 8` with straddling and `max_align = 1` gives a packed stream.
 - A plain `char` bit field is unsigned if either `plain_char` or `plain_bit_fields` says so.
 - A negative value doesn't fit an unsigned field, even one of the same width.
 - A field that's wider than its type, or than a word that it can't straddle, is refused, but only
-  when a command uses that record on that platform.
+  when a command uses that record on that platform. `--file` uses the struct of every part, even an
+  empty one.
 - A platform with `share_words = yes` and rules that don't go with it is refused, even if the
   command doesn't use that platform.
 - After a value that doesn't fit, the rest of the input is still read, to list all the others.
@@ -29,8 +34,14 @@ Rules 1 to 5 hold whether or not a platform shares words.
 - A description's lines may end in LF, CR LF or CR, in any mix.
 - A `//` comment that ends in a backslash is refused, unless the next line is blank or another `//`
   comment. C would take that line into the comment, but in Shift JIS it depends on the compiler.
-- An input that ends in a partial record is refused. A file's findings then aren't listed, and nor
-  are those in the last 64 KB or so of a pipe.
+- An array's length or a number in a count can't have a leading zero, which C would read as octal.
+  A number in a count may be of any size.
+- A table is never a one-record part, even if its count is 1, so its fields can't be terms.
+- A negative term is refused even if the product isn't negative.
+- The gap before an `aligned` part has to be in the input, even if that part is empty and the last.
+- The summary counts the records of all parts together, and nonzero gaps apart from records.
+- An input that ends in a partial record, or doesn't match its parts, is refused. A file's findings
+  then aren't listed. A pipe's are, up to the last 64 KB or so of the part that's at fault.
 - The output can't be the input or the description, or a pipe, since it's saved all or nothing.
 - An empty pipe or device is refused even if the output is `/dev/null`.
 - A named pipe is read once it has a writer. If its writer left without writing before repack opened
