@@ -123,11 +123,15 @@ Records and comments are written as in C, with one member to each declaration:
       u8 : 3;                          // padding
       u32 : 0;                         // ends the current word, and aligns what follows
       s16 angle : 10 on heron s8 : 8;  // declared differently for one platform, described above
+      u8 name[16] on heron u16;        // an array
     };
 
 The types are `char`, `short`, `int`, `long` and `long long`, with or without `signed` or `unsigned`,
-and `u8` to `u64` and `s8` to `s64`. There are no arrays, unions or nested structs. To carry over a
-`float`, declare it as `u32`.
+and `u8` to `u64` and `s8` to `s64`. There are no unions or nested structs. To carry over a `float`,
+declare it as `u32`.
+
+An array is that many ordinary members, called `name[0]` and so on in drawings, plans and findings.
+Its length is decimal, from 1 to 65536. `on` changes each element's type, and it can't have a width.
 
 With `share_words = no`, an ordinary member has a word to itself. Directly after a bit field of
 nonzero width, named or not, a width of 0 ends that word. It also moves on to where a new word for its

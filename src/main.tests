@@ -286,6 +286,43 @@ test "layout draws shared words that are larger than their alignment" with scena
   })
 }
 
+test "layout draws each element of an array" with scenarios {
+  with_tool(() => {
+    chest = `struct Chest { u8 open : 1; u16 loot[2] on heron u32; char tag[1]; };`
+    write_file("chest", concat([level, chest]))
+    expect run_command("layout chest {forward} --record Chest") == CommandResult {
+      stdout: """
+        Chest
+              kestrel, 8 bytes                   heron, 16 bytes
+        byte   7   6   5   4   3   2   1   0      7   6   5   4   3   2   1   0
+           0  |A  |...........................|  |...........................|A  |
+           1  |...............................|  |...............................|
+           2  |loot[0] 15:8                   |  |...............................|
+           3  |loot[0] 7:0                    |  |...............................|
+           4  |loot[1] 15:8                   |  |loot[0] 7:0                    |
+           5  |loot[1] 7:0                    |  |loot[0] 15:8                   |
+           6  |tag[0]                         |  |loot[0] 23:16                  |
+           7  |...............................|  |loot[0] 31:24                  |
+           8                                     |loot[1] 7:0                    |
+           9                                     |loot[1] 15:8                   |
+          10                                     |loot[1] 23:16                  |
+          11                                     |loot[1] 31:24                  |
+          12                                     |tag[0]                         |
+          13                                     |...............................|
+          14                                     |...............................|
+          15                                     |...............................|
+
+        key  field    kestrel      heron
+        A    open     unsigned 1   unsigned 1
+        B    loot[0]  unsigned 16  unsigned 32
+        C    loot[1]  unsigned 16  unsigned 32
+        D    tag[0]   signed 8     signed 8
+
+        """,
+    }
+  })
+}
+
 test "misfits and stray bits are found in shared words" with scenarios {
   with_tool(() => {
     describe(

@@ -43,6 +43,18 @@ fn make_world_of(edit rng: Rng, max_members: Int, types: [Text]) -> World {
   for index in 0..count {
     name: Text? = if index != always_named and rng.below(4) == 0 { none } else { "f{index}" }
     var type_name = types[rng.below(types.size)]
+    if name is some(array) and rng.below(10) == 0 {
+      length = 1 + rng.below(3)
+      new_type = types[rng.below(types.size)]
+      text.add("{type_name} {array}[{length}] on new {new_type};\n")
+      for element in 0..length {
+        _ = old_side.add("{array}[{element}]", type_name, none)
+        _ = new_side.add("{array}[{element}]", new_type, none)
+      }
+
+      continue
+    }
+
     var width = choose_width(edit rng, name)
     text.add("{type_name} {name else ""}{old_side.add(name, type_name, width)}")
     if rng.below(3) == 0 {

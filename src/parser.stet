@@ -7,6 +7,7 @@ import ./description {
 
 const word_chars = ascii_set_where(c => c is 'a'..='z' | 'A'..='Z' | '0'..='9' | '_')
 const byte_order_mark = "\u{feff}"
+const max_array_length = 65536
 
 // These can't be names, so that `long double;` isn't read as a field that's called double, or the
 // padding `unsigned const : 3;` as one that's called const.
@@ -155,9 +156,13 @@ fn Parser.record(edit self, name: Str, platforms: Map<Text, Platform>) -> Record
   var members = List<Member>(), names = Set<Text>()
   @scanner.expect_token("\{")
   while @scanner.skip_to_token() != '}' {
-    member = @member(names, platforms)
+    (member, length) = @member(names, platforms)
     if member.name is some(field_name) { names.add(field_name) }
-    members.push(member)
+    if member.name is some(array) and length is some(count) {
+      for index in 0..count { members.push(Member { ..member, name: "{array}[{index}]" }) }
+    } else {
+      members.push(member)
+    }
   }
 
   if names.is_empty() { fail @scanner.error("{name} has no named fields") }
@@ -165,13 +170,16 @@ fn Parser.record(edit self, name: Str, platforms: Map<Text, Platform>) -> Record
   Record { name, members }
 }
 
-// Reads `TYPE [NAME] [: WIDTH]`, any number of `on PLATFORM TYPE [: WIDTH]`, and a semicolon.
-fn Parser.member(edit self, names: Set<Text>, platforms: Map<Text, Platform>) -> Member {
+// Reads `TYPE [NAME] [: WIDTH]`, any number of `on PLATFORM TYPE [: WIDTH]`, and a semicolon. If
+// the name is followed by an array's length, that's returned too.
+fn Parser.member(edit self, names: Set<Text>, platforms: Map<Text, Platform>) -> (Member, Size?) {
   line = @lines.line_at(@scanner.offset())
   (sign, size) = @integer_type()
   is_named = @scanner.skip_to_token() != ':'
   name: Text? = if is_named { @new_name(taken => names.has(taken)) } else { none }
-  var member = Member { name, line, shape: Shape { sign, size, width: @width(is_named) } }
+  length = @array_length()
+  is_array = length is not none
+  var member = Member { name, line, shape: Shape { sign, size, width: @width(is_named, is_array) } }
   while @eat("on") {
     (platform, at) = @word()
     if not platforms.has(platform) {
@@ -186,12 +194,23 @@ fn Parser.member(edit self, names: Set<Text>, platforms: Map<Text, Platform>) ->
     member.shape_by_platform[platform] = Shape {
       sign: own_sign,
       size: own_size,
-      width: @width(is_named),
+      width: @width(is_named, is_array),
     }
   }
 
   @scanner.expect_token(";")
-  member
+  (member, length)
+}
+
+fn Parser.array_length(edit self) -> Size? {
+  if not @scanner.eat_token("[") { return none }
+  (digits, at) = @word()
+  if digits.parse_digits_max(10, max_array_length) is not some(length) or digits.starts_with("0") {
+    fail @scanner.error_at(at, "expected a length from 1 to {max_array_length}, in decimal")
+  }
+
+  @scanner.expect_token("]")
+  length
 }
 
 fn Parser.integer_type(edit self) -> (Sign, TypeSize) {
@@ -218,11 +237,13 @@ fn Parser.integer_type(edit self) -> (Sign, TypeSize) {
   (sign, size)
 }
 
-fn Parser.width(edit self, is_named: Bool) -> Size? {
+fn Parser.width(edit self, is_named: Bool, is_array: Bool) -> Size? {
   if not @scanner.eat_token(":") {
     if is_named { return none }
     fail @scanner.error("padding needs a width")
   }
+
+  if is_array { fail @scanner.error("an array can't have a width") }
 
   // C would read a leading zero as octal.
   (digits, at) = @word()

@@ -75,6 +75,19 @@ test "bit fields, padding, and a platform's own declaration" {
   ]
 }
 
+test "an array is that many ordinary members" {
+  elements = members("u8 a[3] on p s16;")
+  expect elements.map(member => member.name else "") == ["a[0]", "a[1]", "a[2]"]
+  expect elements.all(member => Member { ..member, name: "a" } == members("u8 a on p s16;")[0])
+  expect members("u8 a [ 65536 ];").size == 65536
+}
+
+test "an array's length is a decimal number from 1 to 65536" {
+  length = each("", "0", "65537", "010", "0x10", "-1", "n", "99999999999999999999999")
+  expect error_in("struct R \{ u8 a[{length}]; }")
+    == "2:17: expected a length from 1 to 65536, in decimal"
+}
+
 test error_in {
   `union U {}`                                   => "2:1: expected platform or struct"
   `platform p {}`                                => "2:10: p is declared twice"
@@ -91,6 +104,11 @@ test error_in {
   `struct R { u8 a on q u8; }`                   => "2:20: expected a platform that's described above"
   `struct R { u8 a on p u8 on p u8; }`           => "2:28: p is given twice"
   `struct R { u8 a; u8 : 1 on p u8; }`           => "2:32: padding needs a width"
+  `struct R { u8 a[2]; u8 a; }`                  => "2:24: a is declared twice"
+  `struct R { u8 a[2] : 3; }`                    => "2:21: an array can't have a width"
+  `struct R { u8 a[2] on p u8 : 3; }`            => "2:29: an array can't have a width"
+  `struct R { u8 a[2][2]; }`                     => "2:19: expected `;`"
+  `struct R { u8 [2]; }`                         => "2:15: expected a name"
   `struct R { u8 a;`                             => "2:17: expected an integer type, such as u8, s16 or unsigned long"
 }
 
