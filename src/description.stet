@@ -1,7 +1,11 @@
-// The platforms and records that the programmer describes.
+// The platforms, records and files that the programmer describes.
 import ./integers { Width }
 
-pub data Description { platforms: Map<Text, Platform>, records: Map<Text, Record> }
+pub data Description {
+  platforms: Map<Text, Platform>,
+  records: Map<Text, Record>,
+  files: Map<Text, List<Part>>,
+}
 
 pub type ByteOrder = little | big
 
@@ -45,6 +49,18 @@ pub data Shape { sign: Sign, size: TypeSize, width: Size? }
 
 pub type Sign = signed | unsigned | plain
 pub type TypeSize = fixed(WordBits) | int | long
+
+pub data Part { name: Text, record_name: Text, count: Count, is_aligned: Bool }
+
+// How many records a part has. `rest` is as many as the input has left.
+pub type Count = one | product(List<Term>) | rest
+
+// A field is one of an earlier one-record part. Only named members are counted, as in a Layout.
+pub type Term = number(Records) | field(part_index: Size, field_index: Size)
+
+// No input has this many records, so it can stand for any larger number.
+pub const too_many = Size.largest() + 1
+pub type Records = Int where 0 <= it <= too_many
 
 pub fn Member.shape_on(self, platform: Platform) -> Shape {
   @shape_by_platform.get(platform.name) else @shape

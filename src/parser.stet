@@ -1,8 +1,8 @@
 // Reads a description file. README.md has the syntax.
 import scan { Scanner }
 import ./description {
-  Alignment, BitOrder, ByteOrder, Description, Member, Platform, Record, Shape, Sign, TypeSize,
-  WordBits, can_share_words,
+  Alignment, BitOrder, ByteOrder, Count, Description, Member, Part, Platform, Record, Shape, Sign,
+  Term, TypeSize, WordBits, can_share_words, too_many,
 }
 
 const word_chars = ascii_set_where(c => c is 'a'..='z' | 'A'..='Z' | '0'..='9' | '_')
@@ -25,6 +25,7 @@ pub fn parse(file_text: Str) -> Description {
   scanner = scan.new(text, scan.Comments { line: "//", open: "/*", close: "*/" })
   var parser = Parser { scanner, lines: scan.LineIndex.new(text) }
   var platforms = Map<Text, Platform>(), records = Map<Text, Record>()
+  var files = Map<Text, List<Part>>()
   while parser.scanner.skip_to_token() is not none {
     if parser.eat("platform") {
       name = parser.new_name(taken => platforms.has(taken))
@@ -32,14 +33,17 @@ pub fn parse(file_text: Str) -> Description {
     } else if parser.eat("struct") {
       name = parser.new_name(taken => records.has(taken))
       records[name] = parser.record(name, platforms)
+    } else if parser.eat("file") {
+      name = parser.new_name(taken => files.has(taken))
+      files[name] = parser.parts(name, records)
     } else {
-      fail parser.scanner.error("expected platform or struct")
+      fail parser.scanner.error("expected platform, struct or file")
     }
 
     _ = parser.scanner.eat_token(";")
   }
 
-  Description { platforms, records }
+  Description { platforms, records, files }
 }
 
 // In C, a `//` comment that ends in a backslash takes in the next line. But in Shift JIS that byte
@@ -256,6 +260,59 @@ fn Parser.width(edit self, is_named: Bool, is_array: Bool) -> Size? {
   }
 
   width
+}
+
+// Reads a file's block, in which each part is `STRUCT NAME [COUNT] [aligned];`.
+fn Parser.parts(edit self, file_name: Str, records: Map<Text, Record>) -> List<Part> {
+  var parts = List<Part>()
+  @scanner.expect_token("\{")
+  while @scanner.skip_to_token() != '}' {
+    (record_name, at) = @word()
+    if not records.has(record_name) {
+      fail @scanner.error_at(at, "expected a struct that's described above")
+    }
+
+    name = @new_name(taken => parts.any(earlier => earlier.name == taken))
+    count = @count(parts, records)
+    parts.push(Part { name, record_name, count, is_aligned: @eat("aligned") })
+    @scanner.expect_token(";")
+    if count is :rest and @scanner.skip_to_token() is some(next) and next != '}' {
+      fail @scanner.error_at(at, "only the last part may have empty brackets")
+    }
+  }
+
+  if parts.is_empty() { fail @scanner.error("{file_name} has no parts") }
+  @scanner.expect_token("}")
+  parts
+}
+
+fn Parser.count(edit self, earlier: [Part], records: Map<Text, Record>) -> Count {
+  if not @scanner.eat_token("[") { return :one }
+  if @scanner.eat_token("]") { return :rest }
+  var terms: List<Term> = [@term(earlier, records)]
+  while @scanner.eat_token("*") { terms.push(@term(earlier, records)) }
+  @scanner.expect_token("]")
+  :product(terms)
+}
+
+fn Parser.term(edit self, earlier: [Part], records: Map<Text, Record>) -> Term {
+  (word, at) = @word()
+  if word == "0" or (word.get(0) is some('1'..='9') and word.bytes.all(c => c.is_digit())) {
+    return :number(word.parse_digits_max(10, too_many) else too_many)
+  }
+
+  part_index = earlier.find_where(each => each.name == word and each.count is :one)
+    else fail @scanner.error_at(at, "expected a decimal number, or an earlier part of one record")
+
+  @scanner.expect_token(".")
+  (name, name_at) = @word()
+  record = records.get(earlier[part_index].record_name) else panic("a part's struct is described")
+
+  // An array's members all have brackets in their names, so no word can name one.
+  field_index = record.members.filter_map(member => member.name).find(name)
+    else fail @scanner.error_at(name_at, "expected a field of {record.name} that isn't an array")
+
+  :field(part_index, field_index)
 }
 
 fn Parser.new_name(edit self, is_taken: fn(Str) -> Bool) -> Text {

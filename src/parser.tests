@@ -89,7 +89,7 @@ test "an array's length is a decimal number from 1 to 65536" {
 }
 
 test error_in {
-  `union U {}`                                   => "2:1: expected platform or struct"
+  `union U {}`                                   => "2:1: expected platform, struct or file"
   `platform p {}`                                => "2:10: p is declared twice"
   `platform q {}`                                => "2:13: the platform needs byte_order"
   `platform q { straddle = maybe; }`             => "2:25: expected one of: yes no"
@@ -186,4 +186,63 @@ test "however padding's type is spelled, it's padding or it's refused" {
     "{each("u8", "int", "long", "signed", "unsigned")} {each(type_words)} {each(type_words)}"
   description = parse("struct R \{ u8 a; {spelling} : 3; }") catch _ { return }
   expect description.records.values()[0].members[1].name is none
+}
+
+const structs = "struct H \{ u8 tag[2]; u8 : 4; u8 w : 4; s8 h; }; struct T \{ u8 a; };"
+
+fn parts(text: Str) -> List<Part> { parse("{structs} file F \{ {text} };").files.values()[0] }
+
+test "a file's parts, and their counts" {
+  tiles = Part { name: "tiles", record_name: "T", count: :one, is_aligned: false }
+  expect parts("T one; H head aligned; T tiles[head.w * 2 * head . h]; T rest[] aligned;") == [
+    Part { ..tiles, name: "one" },
+    Part { name: "head", record_name: "H", count: :one, is_aligned: true },
+    Part { ..tiles, count: :product([:field(1, 2), :number(2), :field(1, 3)]) },
+    Part { ..tiles, name: "rest", count: :rest, is_aligned: true },
+  ]
+}
+
+test "a number in a count may be of any size" {
+  expect parts("T t[0 * 4294967296 * {"9".repeat(50)}];")[0].count
+    == :product([:number(0), :number(1 << 32), :number(too_many)])
+}
+
+test "file and aligned are still names" {
+  text = `
+    struct file { u8 file; u8 aligned; }
+    struct aligned { u8 on; }
+    file file { file aligned; aligned file[aligned.aligned] aligned; }
+    `
+  expect parse(text).files.values()[0] == [
+    Part { name: "aligned", record_name: "file", count: :one, is_aligned: false },
+    Part {
+      name: "file",
+      record_name: "aligned",
+      count: :product([:field(0, 1)]),
+      is_aligned: true,
+    },
+  ]
+}
+
+fn error_in_file(text: Str) -> Text { error_in("{structs} file F \{\n{text} }") }
+
+test error_in_file {
+  ""                         => "3:2: F has no parts"
+  "T t; } file F \{ T t;"    => "3:13: F is declared twice"
+  "T t; H t;"                => "3:8: t is declared twice"
+  "u8 t;"                    => "3:1: expected a struct that's described above"
+  "U u; } struct U \{ u8 a;" => "3:1: expected a struct that's described above"
+  "T t[];\nH h;"             => "3:1: only the last part may have empty brackets"
+  "T t aligned[2];"          => "3:12: expected `;`"
+  "T t[2 + 2];"              => "3:7: expected `]`"
+  "H h; T t[h];"             => "3:11: expected `.`"
+  "H h; T t[h.depth];"       => "3:12: expected a field of H that isn't an array"
+  "H h; T t[h.tag];"         => "3:12: expected a field of H that isn't an array"
+  "H h; T t[h.tag[0]];"      => "3:12: expected a field of H that isn't an array"
+}
+
+test "a term is a decimal number, or in an earlier part of one record" {
+  term = each("", "-1", "010", "0x10", "2u", "w", "later.w", "t.a", "listed.w")
+  expect error_in_file("H head; H listed[1]; T t[2 * {term}]; H later;")
+    == "3:30: expected a decimal number, or an earlier part of one record"
 }
