@@ -2,8 +2,8 @@
 import io
 import ./engine { Suspects, cover_the_faults }
 import ./integers { Format }
-import ./layout { Field, Layouts }
-import ./meaning { is_set, record_at, value_of }
+import ./layout { Field, Layouts, read_value }
+import ./meaning { record_at, value_of }
 import ./printer { Counter, Printer }
 import ./wording { Findings, findings_in, heading, like_strays, misfits_in, no_findings }
 
@@ -227,22 +227,6 @@ fn Reporter.report_misfits(
   }
 
   is_found
-}
-
-fn read_value(field: Field, record: [u8]) -> i128 {
-  claim result == value_of(field, record)
-
-  var bits: u64 = 0
-  for bit, place in field.places {
-    // The word has the field's bits so far, and nothing above them.
-    invariant every k in 0..bit { has_bit(bits, k) == is_set(record, field.places[k]) }
-    invariant i128(bits) < i128(1) << bit
-
-    bits |= u64((record[place.byte] >> place.bit) & 1) << bit
-  }
-
-  proof meaning.a_word_of_the_digits_has_the_value(field, record, bits, 0)
-  field.format.value(bits)
 }
 
 // Returns how many records in a row, from the first, have the same bits in their padding. Once a

@@ -1,7 +1,7 @@
 // Works out where a platform's compiler puts each bit of a record.
 import ./description { Alignment, Member, Platform, Record, Shape, WordBits }
 import ./integers { Format, Width }
-import ./meaning { are_apart, are_paired, is_padding, is_set, is_sound }
+import ./meaning { are_apart, are_paired, is_padding, is_set, is_sound, value_of }
 
 part proofs/groups, proofs/layout
 
@@ -13,7 +13,7 @@ pub type BitInByte = Int where 0 <= it < 8
 pub data Field { name: Text, format: Format, places: List<Place> } where places.size == format.width
 
 // Only named members are fields. All other bits are padding.
-pub data Layout { platform: Platform, size: Size, fields: List<Field> }
+pub data Layout { platform: Platform, size: Size, alignment: Alignment, fields: List<Field> }
 
 // One record, as two platforms lay it out.
 pub type Layouts {
@@ -107,7 +107,24 @@ pub fn lay_out(record: Record, platform: Platform) -> Layout {
     }
   }
 
-  Layout { platform, size: packer.size.round_up(packer.alignment), fields }
+  alignment = packer.alignment
+  Layout { platform, size: packer.size.round_up(alignment), alignment, fields }
+}
+
+pub fn read_value(field: Field, record: [u8]) -> i128 {
+  claim result == value_of(field, record)
+
+  var bits: u64 = 0
+  for bit, place in field.places {
+    // The word has the field's bits so far, and nothing above them.
+    invariant every k in 0..bit { has_bit(bits, k) == is_set(record, field.places[k]) }
+    invariant i128(bits) < i128(1) << bit
+
+    bits |= u64((record[place.byte] >> place.bit) & 1) << bit
+  }
+
+  proof meaning.a_word_of_the_digits_has_the_value(field, record, bits, 0)
+  field.format.value(bits)
 }
 
 // Returns the padding bits of each byte.
@@ -152,7 +169,7 @@ pub fn Layout.repeat(self, count: Size) -> Layout {
     }
   }
 
-  Layout { platform: @platform, size: count * @size, fields }
+  Layout { platform: @platform, size: count * @size, alignment: @alignment, fields }
 }
 
 // A record is a series of words, of which only the last can take more bits. If the platform shares
@@ -160,7 +177,7 @@ pub fn Layout.repeat(self, count: Size) -> Layout {
 type Packer {
   platform: Platform,
   size: Size = 0,
-  alignment: Int = 1,
+  alignment: Alignment = 1,
   word_bits: WordBits = 8,
   free_bits: Size = 0,
   is_after_bit_field: Bool = false,  // The last member was a bit field of nonzero width.

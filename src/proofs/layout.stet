@@ -5,7 +5,6 @@ part of layout
 spec fn is_tidy(packer: Packer) -> Bool {
   bytes = packer.word_bits / 8
   packer.free_bits <= packer.word_bits
-    and packer.alignment >= 1
     and (not packer.platform.shares_words or packer.word_bits == 8)
     and (packer.free_bits == 0
       or (packer.size >= bytes

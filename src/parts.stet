@@ -1,0 +1,61 @@
+// Works out where each part of a file starts, and how many records it has.
+import ./description { Count, Part, Platform, Record, Records, Term, too_many }
+import ./layout { Layout, Layouts, read_value }
+
+// One part, as two platforms lay it out. Its `layouts` have the part's name, as findings do.
+pub data PartLayouts { layouts: Layouts, count: Count, is_aligned: Bool }
+
+pub fn PartLayouts.new(part: Part, record: Record, from: Platform, to: Platform) -> PartLayouts {
+  layouts = Layouts.new(Record { ..record, name: part.name }, from, to)
+  PartLayouts { layouts, count: part.count, is_aligned: part.is_aligned }
+}
+
+// Plain records, end to end, are a file of just this part.
+pub fn PartLayouts.whole_input(take layouts: Layouts) -> PartLayouts {
+  PartLayouts { layouts, count: :rest, is_aligned: false }
+}
+
+pub fn PartLayouts.name(self) -> Str { @layouts.record_name }
+
+// Where it starts in the input and in the output, if the part before it ends at `end`.
+pub fn PartLayouts.old_start(self, end: Size) -> Size { @start_after(end, @layouts.from) }
+pub fn PartLayouts.new_start(self, end: Size) -> Size { @start_after(end, @layouts.to) }
+
+fn PartLayouts.start_after(self, end: Size, layout: Layout) -> Size {
+  if @is_aligned { end.round_up(layout.alignment) } else { end }
+}
+
+pub data NegativeTerm { part: Text, term: Text, value: i128 }
+
+// Returns the count of the part at `index`, or none if it takes the rest of the input. `headers`
+// has an item for each earlier part, which is its bytes in the input if it's one record.
+pub fn count_at(parts: [PartLayouts], index: Size, headers: [List<u8>]) -> Records? {
+  match parts[index].count {
+    :one => 1
+    :rest => none
+    :product(terms) => {
+      var product: Records = 1
+      for term in terms {
+        value = term_value(term, parts[index].name(), parts, headers)
+        product = Int(min(value * product, too_many))
+      }
+
+      product
+    }
+  }
+}
+
+fn term_value(term: Term, part: Str, parts: [PartLayouts], headers: [List<u8>]) -> i128 {
+  match term {
+    :number(number) => number
+    :field(part_index, field_index) => {
+      field = parts[part_index].layouts.from.fields[field_index]
+      value = read_value(field, headers[part_index])
+      if value < 0 {
+        fail NegativeTerm { part, term: "{parts[part_index].name()}.{field.name}", value }
+      }
+
+      value
+    }
+  }
+}

@@ -1,0 +1,54 @@
+import ./parser
+
+const level: Str = embed "../examples/level.bits"
+
+// Lays out the parts of a file that's described after the example's platforms.
+fn parts_of(structs: Str, block: Str) -> List<PartLayouts> {
+  description = parser.parse("{level} {structs} file F \{ {block} }")
+  [from, to] = description.platforms.values() else panic("the example has two platforms")
+  description.files.values()[0].map(part => {
+    record = description.records.get(part.record_name) else panic("it's described")
+    PartLayouts.new(part, record, from, to)
+  })
+}
+
+fn starts(members: Str, aligned: Str, end: Size) -> (Size, Size) {
+  part = parts_of("struct R \{ {members} }", "R r {aligned};")[0]
+  (part.old_start(end), part.new_start(end))
+}
+
+test starts {
+  "u32 a;", "", 5                    => (5, 5)
+  "u32 a;", "aligned", 0             => (0, 0)
+  "u32 a;", "aligned", 5             => (6, 8)
+  "u32 a;", "aligned", 8             => (8, 8)
+  "u8 a[4];", "aligned", 5           => (5, 5)
+  "u8 a : 1;", "aligned", 5          => (6, 5)
+  "u8 a : 1; u32 : 0;", "aligned", 5 => (6, 8)
+}
+
+// In the header, which is big-endian, `most` is the largest u64.
+fn count_for(brackets: Str) -> Records? {
+  header = "struct H \{ u8 zero; s16 wide on heron s8; s8 debt; u64 most; }"
+  parts = parts_of(header, "Enemy first[2]; H head; Enemy foes{brackets};")
+  count_at(parts, 2, [[], concat([[0, 1, 2, 0xfe, 0xfe, 0], List.filled(8, u8(0xff))])])
+}
+
+test "a count is the product of its terms, even if they won't fit their new fields" {
+  expect count_for("") == 1 and count_for("[]") is none
+  expect count_for("[head.wide]") == 0x02fe
+  expect count_for("[3 * head.wide * head.wide]") == 3 * 0x02fe * 0x02fe
+}
+
+test "a count that's too large for any input doesn't wrap, and 0 still cancels it" {
+  expect count_for("[head.most]") == too_many
+  expect count_for("[4294967296 * 4294967296]") == too_many
+  expect count_for("[head.most * head.most * head.most]") == too_many
+  expect count_for("[head.most * head.most * head.most * head.zero]") == 0
+}
+
+test "a negative term is refused, whatever it's multiplied by" {
+  expect count_for(
+    each("[head.debt]", "[head.debt * head.debt]", "[0 * head.debt]")
+  ) fails NegativeTerm { part: "foes", term: "head.debt", value: -2 }
+}
