@@ -58,7 +58,7 @@ pub fn convert(layouts: Layouts, input: Path, output: Path, sizes: Sizes = Sizes
   // It only succeeds if every value fits, and it counts the records that have stray bits.
   claim every contents: List<u8> {
     if succeeds and io.holds(input.display(), contents) {
-      found = findings_in(layouts, contents, 0, result.records)
+      found = findings_in(layouts, 0, contents, 0, result.records)
       found.misfit_values == 0 and found.records_with_stray_bits == result.records_with_stray_bits
     }
   }
@@ -66,7 +66,7 @@ pub fn convert(layouts: Layouts, input: Path, output: Path, sizes: Sizes = Sizes
   // A value that fits is never the reason that it stops.
   claim every contents: List<u8> {
     if fails ValuesDoNotFit(stopped) and io.holds(input.display(), contents) {
-      findings_in(layouts, contents, 0, stopped.tally.records).misfit_values > 0
+      findings_in(layouts, 0, contents, 0, stopped.tally.records).misfit_values > 0
     }
   }
 
@@ -137,7 +137,7 @@ fn Job.convert_all(self, edit reader: io.Reader, take writer: Writer?) -> Sink {
   }
 
   from = @layouts.from
-  reporter = Reporter.new(@layouts, Printer.new(@sizes.block_bytes))
+  reporter = Reporter.new(@layouts, 0, Printer.new(@sizes.block_bytes))
   var sink = Sink { reporter, writer, block_bytes: @sizes.block_bytes }
   prove every contents: List<u8> { sink.has_handled(@layouts, contents) }
 
@@ -325,7 +325,7 @@ spec fn Sink.has_handled(self, layouts: Layouts, contents: [u8]) -> Bool {
   count = @reporter.tally.records
   identical(@reporter.layouts, layouts)
     and 0 <= count * layouts.from.size <= contents.size
-    and @reporter.found() == findings_in(layouts, contents, 0, count)
+    and @reporter.found() == findings_in(layouts, 0, contents, 0, count)
     and @reporter.printed() == @reporter.found().text
     and if @writer is not none and @reporter.tally.misfit_values == 0 {
       are_converted(layouts.from, layouts.to, contents[..count * layouts.from.size], @written)
@@ -365,7 +365,13 @@ fn Sink.add(edit self, take batch: Batch) {
         >= old @reporter.tally.misfit_values + Int(have_a_misfit(old @reporter.layouts, records))
     }
   } by {
-    wording.only_faults_are_counted(old @reporter.layouts, records, first, count)
+    wording.only_faults_are_counted(
+      old @reporter.layouts,
+      old @reporter.origin,
+      records,
+      first,
+      count,
+    )
   }
 
   if @reporter.tally.misfit_values == 0 { @write(converted.output) }

@@ -90,7 +90,7 @@ fn is_out_of_turn(firsts: List<Size>) -> Bool {
   sim.allow_panics(1)
   tasks.isolated(() => {
     var sink = Sink {
-      reporter: Reporter.new(enemy_layouts(), Printer.new(64)),
+      reporter: Reporter.new(enemy_layouts(), 0, Printer.new(64)),
       writer: none,
       block_bytes: 64,
     }

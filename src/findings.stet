@@ -19,6 +19,7 @@ const span_bytes = 256
 
 pub type Reporter {
   pub readonly tally: Tally = Tally {},
+  pub readonly origin: Size,  // the offset of record 0 in the whole file
   record_name: Text,
   record_size: Size,
   padded_bytes: List<PaddedByte>,
@@ -30,7 +31,7 @@ pub type Reporter {
 }
   claim @tally.records >= 0 and @tally.misfit_values >= 0
   claim @record_name == @layouts.record_name and @record_size == @layouts.from.size
-  claim are_narrowed_in(@narrowed_fields, @layouts)
+  claim are_narrowed_in(@narrowed_fields, @layouts, @origin)
   claim are_padded_in(@padded_bytes, @layouts.from)
   claim is_span_of(@span_padding, @padded_bytes, @record_size)
 
@@ -45,8 +46,8 @@ pub spec fn Reporter.found(self) -> Findings {
 
 pub spec fn Reporter.printed(self) -> [u8] { @printer.sent }
 
-pub fn Reporter.new(layouts: Layouts, take printer: Printer) -> Reporter {
-  claim identical(result.layouts, layouts) and result.tally.records == 0
+pub fn Reporter.new(layouts: Layouts, origin: Size, take printer: Printer) -> Reporter {
+  claim identical(result.layouts, layouts) and result.origin == origin and result.tally.records == 0
   claim result.found() == Findings { ..no_findings(), text: printer.text() }
     and result.printed() == printer.sent
 
@@ -71,7 +72,7 @@ pub fn Reporter.new(layouts: Layouts, take printer: Printer) -> Reporter {
   }
 
   for index, field in from.fields {
-    invariant list_the_misfits(narrowed_fields, layouts, index)
+    invariant list_the_misfits(narrowed_fields, layouts, origin, index)
 
     prove every record: List<u8> { meaning.fits(value_of(field, record), field.format) } by {
       meaning.a_value_fits_if_its_high_digits_are_spare(field, record, field.format)
@@ -86,6 +87,7 @@ pub fn Reporter.new(layouts: Layouts, take printer: Printer) -> Reporter {
   span_padding = List.filled_by(span_bytes.round_up(from.size), at => padding[at % from.size])
   proof picked_bytes_are_the_padding(padded_bytes, padding, from)
   Reporter {
+    origin,
     record_name,
     record_size: from.size,
     padded_bytes,
@@ -119,15 +121,15 @@ pub fn Reporter.report(
   suspects: [Suspects],
   print: fn([u8]) fails io.Error,
 ) {
-  claim identical(@layouts, old @layouts)
+  claim identical(@layouts, old @layouts) and @origin == old @origin
   claim if succeeds {
     @tally.records == old @tally.records + batch_records and @printed() == @found().text
   }
 
   claim every input: List<u8> {
     if succeeds and is_batch(@layouts, input, records, batch_records, suspects) {
-      @found()
-        == (old self).found().plus(findings_in(@layouts, input, old @tally.records, batch_records))
+      @found() == (old self).found()
+        .plus(findings_in(@layouts, @origin, input, old @tally.records, batch_records))
     }
   }
 
@@ -144,7 +146,7 @@ pub fn Reporter.report(
         @has_reported(old self, input, run.first)
       }
     } by {
-      a_gap_has_no_findings(@layouts, input, suspects, @tally.records, run_number)
+      a_gap_has_no_findings(@layouts, @origin, input, suspects, @tally.records, run_number)
     }
 
     // Each group before `explained` has had the kind of finding that it was flagged for.
@@ -169,11 +171,13 @@ pub fn Reporter.report(
         }
       } by {
         prove rest[..size] == record_at(input, size, index)
-        a_run_has_its_findings(@layouts, input, suspects, @tally.records, run_number, index, count)
+        a_run_has_its_findings(
+          @layouts, @origin, input, suspects, @tally.records, run_number, index, count,
+        )
         prove @found()
           == before
-            .plus(misfits_in(@layouts, rest[..size], number, @layouts.from.fields.size))
-            .plus(like_strays(@layouts, rest[..size], number, count))
+            .plus(misfits_in(@layouts, @origin, rest[..size], number, @layouts.from.fields.size))
+            .plus(like_strays(@layouts, @origin, rest[..size], number, count))
       }
 
       is_explained = if run.has_misfits { has_misfit } else { has_stray_bits }
@@ -192,7 +196,7 @@ pub fn Reporter.report(
       @has_reported(old self, input, batch_records)
     }
   } by {
-    a_gap_has_no_findings(@layouts, input, suspects, @tally.records, suspects.size)
+    a_gap_has_no_findings(@layouts, @origin, input, suspects, @tally.records, suspects.size)
   }
 
   @printer.flush(print)
@@ -208,18 +212,18 @@ fn Reporter.report_misfits(
 ) -> Bool {
   claim @is_same_batch(old self)
   claim if succeeds {
-    @found()
-      == (old self).found().plus(misfits_in(@layouts, record, number, @layouts.from.fields.size))
+    @found() == (old self).found()
+      .plus(misfits_in(@layouts, @origin, record, number, @layouts.from.fields.size))
   }
 
   var is_found = false
   for index, narrowed in @narrowed_fields {
     invariant @found() == (old self).found()
-      .plus(listed_misfits(@narrowed_fields[..index], @layouts, record, number))
+      .plus(listed_misfits(@narrowed_fields[..index], @layouts, @origin, record, number))
 
     value = read_value(narrowed.field, record)
     if narrowed.new_format.holds(value) { continue }
-    _ = start_line(edit @line, @record_name, number, @record_size)
+    _ = start_line(edit @line, @record_name, @origin, number, @record_size)
     @line.add("{narrowed.field.name} is {value}, but {narrowed.limits}\n")
     @printer.add(@line, print)
     @tally.misfit_values += 1
@@ -293,10 +297,10 @@ fn Reporter.report_stray_bits(
   proved require first_number >= 0
   claim @is_same_batch(old self)
   claim if succeeds {
-    @found() == (old self).found().plus(like_strays(@layouts, record, first_number, count))
+    @found() == (old self).found().plus(like_strays(@layouts, @origin, record, first_number, count))
   }
 
-  proof like_strays_are_counted(@layouts, record, first_number, count)
+  proof like_strays_are_counted(@layouts, @origin, record, first_number, count)
   if @padded_bytes.all(byte => record[byte.at] & byte.mask == 0) { return false }
 
   var done = 0
@@ -304,14 +308,15 @@ fn Reporter.report_stray_bits(
     invariant @is_same_batch(old self) and @tally == old @tally and 0 <= done <= count
     invariant meaning.has_stray_bits(@layouts.from, record)
     invariant @printer.text()
-      == (old @printer).text() + like_strays(@layouts, record, first_number, done).text
+      == (old @printer).text() + like_strays(@layouts, @origin, record, first_number, done).text
 
     spec earlier = done
-    counters = start_line(edit @line, @record_name, first_number + done, @record_size)
+    counters = start_line(edit @line, @record_name, @origin, first_number + done, @record_size)
     describe_padding(edit @line, @padded_bytes, record)
     done += @printer.add_copies(@line, counters, count - done, print)
     proof copies_are_like_strays(
       @layouts,
+      @origin,
       record,
       @line.bytes,
       counters,
@@ -326,17 +331,23 @@ fn Reporter.report_stray_bits(
 }
 
 // Returns the two numbers in the line that go up from one record to the next.
-fn start_line(edit line: Text, record_name: Str, number: Int, record_size: Size) -> [Counter; 2] {
+fn start_line(
+  edit line: Text,
+  record_name: Str,
+  origin: Size,
+  number: Int,
+  record_size: Size,
+) -> [Counter; 2] {
   claim line
     == record_name.bytes
       + "["
       + signed_decimal(number)
       + "] at offset "
-      + signed_decimal(number * record_size)
+      + signed_decimal(origin + number * record_size)
       + ": "
-  claim counts_records(result, record_name.size, number, record_size)
+  claim counts_records(result, record_name.size, origin, number, record_size)
 
-  offset = number * record_size
+  offset = origin + number * record_size
   line.clear()
   line.add("{record_name}[{number}")
   number_end = line.size

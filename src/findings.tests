@@ -15,11 +15,11 @@ fn layouts_for(text: Str) -> Layouts {
 
 data Batch { output: List<u8>, report: Text, tally: Tally }
 
-fn convert(world: World, input: [u8], first_record: Int, block_bytes: Size) -> Batch {
+fn convert(world: World, input: [u8], origin: Size, first_record: Int, block_bytes: Size) -> Batch {
   layouts = layouts_for(world.text)
   (from, to) = (layouts.from, layouts.to)
   converted = engine.run(program.compile(from, to), input, [])
-  var reporter = Reporter.new(layouts, Printer.new(block_bytes)), printed = List<u8>()
+  var reporter = Reporter.new(layouts, origin, Printer.new(block_bytes)), printed = List<u8>()
   reporter.report([], first_record, [], bytes => printed.extend(bytes))
   reporter.report(input, input.size / from.size, converted.suspects, bytes => printed.extend(bytes))
   Batch { output: converted.output, report: printed.utf8_lossy(), tally: reporter.tally }
@@ -30,6 +30,7 @@ test "the report has every value that doesn't fit and every stray bit, and no mo
   world = if rng.below(2) == 0 { make_small_world(edit rng) } else { make_world(edit rng) }
   padding = world.old_side.padding()
   new_ranges = world.new_side.ranges()
+  origin = [0, rng.below(1 << 40)][rng.below(2)]
   first_record = rng.below(1 << 40)
   var input = List<u8>()
   var output = List<u8>()
@@ -37,7 +38,7 @@ test "the report has every value that doesn't fit and every stray bit, and no mo
   var tally = Tally { records: first_record + 70 }
   is_wild = rng.below(2) == 0
   for number in first_record..first_record + 70 {
-    start = "R[{number}] at offset {number * padding.size}:"
+    start = "R[{number}] at offset {origin + number * padding.size}:"
     var values = world.fitting_values(edit rng)
     output.extend(world.new_side.pack(values))
     for field, range in world.old_side.ranges() {
@@ -68,7 +69,7 @@ test "the report has every value that doesn't fit and every stray bit, and no mo
     input.extend(record)
   }
 
-  batch = convert(world, input, first_record, 1 + rng.below(5000))
+  batch = convert(world, input, origin, first_record, 1 + rng.below(5000))
   expect batch.report == report and batch.tally == tally
   if not is_wild { expect batch.output == output }
 }
@@ -88,10 +89,12 @@ test "runs of like records are reported as if one by one, while their numbers ca
   }
 
   // Either the records' numbers or their offsets reach a power of ten.
-  carry = Int(10).pow(2 + rng.below(9)) / [1, from.size][rng.below(2)]
+  origin = [0, rng.below(100), rng.below(20_000)][rng.below(3)]
+  power = Int(10).pow(2 + rng.below(9))
+  carry = [power, (power - origin) / from.size][rng.below(2)]
   first_record = max(0, carry - rng.below(100))
-  batch = convert(world, input, first_record, [1, 64, 1000, 1 << 18][rng.below(4)])
-  expect batch.report == plain.report(from, to, input, first_record)
+  batch = convert(world, input, origin, first_record, [1, 64, 1000, 1 << 18][rng.below(4)])
+  expect batch.report == plain.report(from, to, input, first_record, origin)
   expect batch.tally.records_with_stray_bits == batch.report.count("padding has")
 }
 
@@ -106,7 +109,7 @@ fn is_false_alarm(records: List<u8>, has_misfits: Bool) -> Bool {
   run = Suspects { first: 0, end: records.size, group_records: 2, has_misfits }
   sim.allow_panics(1)
   tasks.isolated(() => {
-    var reporter = Reporter.new(layouts, Printer.new(64))
+    var reporter = Reporter.new(layouts, 0, Printer.new(64))
     reporter.report(records, records.size, [run], _ => {})
     false
   }) catch tasks.StopReport(_) {

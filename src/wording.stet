@@ -20,30 +20,43 @@ pub spec fn Findings.plus(self, more: Findings) -> Findings {
 }
 
 // The findings for the first `count` records of the input, which are numbered from `first_number`.
-pub spec fn findings_in(layouts: Layouts, input: [u8], first_number: Int, count: Int) -> Findings {
+// `origin` is the offset of record 0 in the whole file.
+pub spec fn findings_in(
+  layouts: Layouts,
+  origin: Int,
+  input: [u8],
+  first_number: Int,
+  count: Int,
+) -> Findings {
   if count <= 0 { return no_findings() }
   record = record_at(input, layouts.from.size, count - 1)
-  findings_in(layouts, input, first_number, count - 1)
-    .plus(misfits_in(layouts, record, first_number + count - 1, layouts.from.fields.size))
-    .plus(strays_in(layouts, record, first_number + count - 1))
+  findings_in(layouts, origin, input, first_number, count - 1)
+    .plus(misfits_in(layouts, origin, record, first_number + count - 1, layouts.from.fields.size))
+    .plus(strays_in(layouts, origin, record, first_number + count - 1))
 }
 
-pub spec fn heading(layouts: Layouts, number: Int) -> [u8] {
+pub spec fn heading(layouts: Layouts, origin: Int, number: Int) -> [u8] {
   layouts.record_name.bytes
     + "["
     + signed_decimal(number)
     + "] at offset "
-    + signed_decimal(number * layouts.from.size)
+    + signed_decimal(origin + number * layouts.from.size)
     + ": "
 }
 
 // There's a line for each value that doesn't fit, among the record's first `fields`.
-pub spec fn misfits_in(layouts: Layouts, record: [u8], number: Int, fields: Int) -> Findings {
+pub spec fn misfits_in(
+  layouts: Layouts,
+  origin: Int,
+  record: [u8],
+  number: Int,
+  fields: Int,
+) -> Findings {
   if fields <= 0 { return no_findings() }
-  earlier = misfits_in(layouts, record, number, fields - 1)
+  earlier = misfits_in(layouts, origin, record, number, fields - 1)
   if not is_misfit(layouts.from, layouts.to, record, fields - 1) { return earlier }
   field = layouts.from.fields[fields - 1]
-  line = heading(layouts, number)
+  line = heading(layouts, origin, number)
     + field.name
     + " is "
     + signed_decimal(value_of(field, record))
@@ -65,9 +78,10 @@ pub spec fn limits_of(layout: Layout, index: Int) -> [u8] {
 }
 
 // There's one line if any of the record's padding isn't zero.
-pub spec fn strays_in(layouts: Layouts, record: [u8], number: Int) -> Findings {
+pub spec fn strays_in(layouts: Layouts, origin: Int, record: [u8], number: Int) -> Findings {
   if not has_stray_bits(layouts.from, record) { return no_findings() }
-  line = heading(layouts, number) + stray_list(layouts.from, record, layouts.from.size) + "\n"
+  line =
+    heading(layouts, origin, number) + stray_list(layouts.from, record, layouts.from.size) + "\n"
   Findings { ..no_findings(), text: line, records_with_stray_bits: 1 }
 }
 
@@ -99,10 +113,16 @@ pub spec fn hex_byte(byte: Int) -> [u8] {
 }
 
 // Values are counted as not fitting just if there are some, and so are records with stray bits.
-pub proof fn only_faults_are_counted(layouts: Layouts, input: [u8], first_number: Int, count: Int) {
+pub proof fn only_faults_are_counted(
+  layouts: Layouts,
+  origin: Int,
+  input: [u8],
+  first_number: Int,
+  count: Int,
+) {
   decreases max(count, 0)
 
-  spec found = findings_in(layouts, input, first_number, count)
+  spec found = findings_in(layouts, origin, input, first_number, count)
   claim found.misfit_values >= 0 and found.records_with_stray_bits >= 0
   claim (found.misfit_values > 0) == any index in 0..count {
     has_misfit(layouts.from, layouts.to, record_at(input, layouts.from.size, index))
@@ -113,9 +133,10 @@ pub proof fn only_faults_are_counted(layouts: Layouts, input: [u8], first_number
   }
 
   if count > 0 {
-    only_faults_are_counted(layouts, input, first_number, count - 1)
+    only_faults_are_counted(layouts, origin, input, first_number, count - 1)
     only_misfits_are_listed(
       layouts,
+      origin,
       record_at(input, layouts.from.size, count - 1),
       first_number + count - 1,
       layouts.from.fields.size,

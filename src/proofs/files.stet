@@ -20,12 +20,14 @@ proof fn findings_join(layouts: Layouts, contents: [u8], first: Size, count: Siz
   require (first + count) * size <= contents.size
 
   spec records = contents[first * size..(first + count) * size]
-  claim findings_in(layouts, contents, 0, first + count)
-    == findings_in(layouts, contents, 0, first).plus(findings_in(layouts, records, first, count))
+  claim findings_in(layouts, 0, contents, 0, first + count)
+    == findings_in(layouts, 0, contents, 0, first)
+      .plus(findings_in(layouts, 0, records, first, count))
 
   prove every done in 0..count + 1 {
-    findings_in(layouts, contents, 0, first + done)
-      == findings_in(layouts, contents, 0, first).plus(findings_in(layouts, records, first, done))
+    findings_in(layouts, 0, contents, 0, first + done)
+      == findings_in(layouts, 0, contents, 0, first)
+        .plus(findings_in(layouts, 0, records, first, done))
   }
 }
 

@@ -8,11 +8,13 @@ import ../printer { copies, shows, stepped }
 import ../wording { are_masks_of, have_like_padding, hex_byte, stray_list, strays_in }
 
 spec fn Reporter.is_same_batch(self, before: Reporter) -> Bool {
-  identical(@layouts, before.layouts) and @tally.records == before.tally.records
+  identical(@layouts, before.layouts)
+    and @origin == before.origin
+    and @tally.records == before.tally.records
 }
 
 spec fn Reporter.has_reported(self, before: Reporter, input: [u8], count: Int) -> Bool {
-  @found() == before.found().plus(findings_in(@layouts, input, @tally.records, count))
+  @found() == before.found().plus(findings_in(@layouts, @origin, input, @tally.records, count))
 }
 
 spec fn end_of(suspects: [Suspects], runs: Int) -> Int { suspects.get(runs - 1)?.end else 0 }
@@ -20,6 +22,7 @@ spec fn end_of(suspects: [Suspects], runs: Int) -> Int { suspects.get(runs - 1)?
 // The records before a run, or after the last one.
 proof fn a_gap_has_no_findings(
   layouts: Layouts,
+  origin: Int,
   input: [u8],
   suspects: [Suspects],
   first_number: Int,
@@ -28,14 +31,22 @@ proof fn a_gap_has_no_findings(
   require cover_the_faults(suspects, layouts.from, layouts.to, input), 0 <= run <= suspects.size
 
   spec end = suspects.get(run)?.first else meaning.record_count(input, layouts.from.size)
-  claim findings_in(layouts, input, first_number, end)
-    == findings_in(layouts, input, first_number, end_of(suspects, run))
+  claim findings_in(layouts, origin, input, first_number, end)
+    == findings_in(layouts, origin, input, first_number, end_of(suspects, run))
 
-  wording.sound_records_add_nothing(layouts, input, first_number, end_of(suspects, run), end)
+  wording.sound_records_add_nothing(
+    layouts,
+    origin,
+    input,
+    first_number,
+    end_of(suspects, run),
+    end,
+  )
 }
 
 proof fn a_run_has_its_findings(
   layouts: Layouts,
+  origin: Int,
   input: [u8],
   suspects: [Suspects],
   first_number: Int,
@@ -63,12 +74,12 @@ proof fn a_run_has_its_findings(
     }
   }
 
-  spec misfits = misfits_in(layouts, record, first_number + start, layouts.from.fields.size)
+  spec misfits = misfits_in(layouts, origin, record, first_number + start, layouts.from.fields.size)
   claim start + count <= run.end and (run.has_misfits or misfits == no_findings())
-  claim findings_in(layouts, input, first_number, start + count)
-    == findings_in(layouts, input, first_number, start)
+  claim findings_in(layouts, origin, input, first_number, start + count)
+    == findings_in(layouts, origin, input, first_number, start)
       .plus(misfits)
-      .plus(like_strays(layouts, record, first_number + start, count))
+      .plus(like_strays(layouts, origin, record, first_number + start, count))
 
   prove every index in start..start + count {
     record_at(input, size, index) == record_at(rest, size, index - start)
@@ -78,20 +89,21 @@ proof fn a_run_has_its_findings(
     run.has_misfits or not is_listed(suspects, index, true)
   }
 
-  wording.like_records_add_like_strays(layouts, input, first_number, start, count)
+  wording.like_records_add_like_strays(layouts, origin, input, first_number, start, count)
 }
 
 spec fn listed_misfits(
   fields: [NarrowedField],
   layouts: Layouts,
+  origin: Int,
   record: [u8],
   number: Int,
 ) -> Findings {
   narrowed = fields.last() else return no_findings()
-  earlier = listed_misfits(fields[..fields.size - 1], layouts, record, number)
+  earlier = listed_misfits(fields[..fields.size - 1], layouts, origin, record, number)
   value = value_of(narrowed.field, record)
   if fits(value, narrowed.new_format) { return earlier }
-  line = heading(layouts, number)
+  line = heading(layouts, origin, number)
     + narrowed.field.name
     + " is "
     + signed_decimal(value)
@@ -101,16 +113,22 @@ spec fn listed_misfits(
   earlier.plus(Findings { ..no_findings(), text: line, misfit_values: 1 })
 }
 
-spec fn list_the_misfits(fields: [NarrowedField], layouts: Layouts, count: Int) -> Bool {
+spec fn list_the_misfits(
+  fields: [NarrowedField],
+  layouts: Layouts,
+  origin: Int,
+  count: Int,
+) -> Bool {
   every record: List<u8> {
     every number: Int {
-      listed_misfits(fields, layouts, record, number) == misfits_in(layouts, record, number, count)
+      listed_misfits(fields, layouts, origin, record, number)
+        == misfits_in(layouts, origin, record, number, count)
     }
   }
 }
 
-spec fn are_narrowed_in(fields: [NarrowedField], layouts: Layouts) -> Bool {
-  list_the_misfits(fields, layouts, layouts.from.fields.size)
+spec fn are_narrowed_in(fields: [NarrowedField], layouts: Layouts, origin: Int) -> Bool {
+  list_the_misfits(fields, layouts, origin, layouts.from.fields.size)
 }
 
 spec fn listed_strays(bytes: [PaddedByte], record: [u8]) -> [u8] {
@@ -246,19 +264,31 @@ proof fn like_bytes_are_like_padding(bytes: [PaddedByte], layout: Layout, record
 }
 
 // The counters are those of a line's heading.
-spec fn counts_records(counters: [Counter; 2], name_size: Int, number: Int, size: Size) -> Bool {
+spec fn counts_records(
+  counters: [Counter; 2],
+  name_size: Int,
+  origin: Int,
+  number: Int,
+  size: Size,
+) -> Bool {
   counters[0].value == number
     and counters[0].step == 1
     and counters[0].start() == name_size + 1
-    and counters[1].value == number * size
+    and counters[1].value == origin + number * size
     and counters[1].step == size
     and counters[1].start() == counters[0].end + 12
 }
 
-proof fn like_strays_are_counted(layouts: Layouts, record: [u8], first_number: Int, count: Size) {
+proof fn like_strays_are_counted(
+  layouts: Layouts,
+  origin: Int,
+  record: [u8],
+  first_number: Int,
+  count: Size,
+) {
   decreases count
 
-  spec found = like_strays(layouts, record, first_number, count)
+  spec found = like_strays(layouts, origin, record, first_number, count)
   claim if has_stray_bits(layouts.from, record) {
     found.misfit_values == 0 and found.records_with_stray_bits == count
   } else {
@@ -266,12 +296,13 @@ proof fn like_strays_are_counted(layouts: Layouts, record: [u8], first_number: I
   }
 
   if count > 0 {
-    like_strays_are_counted(layouts, record, first_number, count - 1)
+    like_strays_are_counted(layouts, origin, record, first_number, count - 1)
   }
 }
 
 proof fn copies_are_like_strays(
   layouts: Layouts,
+  origin: Int,
   record: [u8],
   line: [u8],
   counters: [Counter; 2],
@@ -282,19 +313,19 @@ proof fn copies_are_like_strays(
   spec number = first_number + done
 
   require done >= 0, count >= 0, has_stray_bits(layouts.from, record), shows(line, counters)
-  require line == strays_in(layouts, record, number).text
-  require counts_records(counters, layouts.record_name.size, number, layouts.from.size)
+  require line == strays_in(layouts, origin, record, number).text
+  require counts_records(counters, layouts.record_name.size, origin, number, layouts.from.size)
   decreases count
 
-  claim like_strays(layouts, record, first_number, done + count).text
-    == like_strays(layouts, record, first_number, done).text + copies(line, counters, count)
+  claim like_strays(layouts, origin, record, first_number, done + count).text
+    == like_strays(layouts, origin, record, first_number, done).text + copies(line, counters, count)
 
   if count > 0 {
-    copies_are_like_strays(layouts, record, line, counters, first_number, done, count - 1)
+    copies_are_like_strays(layouts, origin, record, line, counters, first_number, done, count - 1)
     spec tail = stray_list(layouts.from, record, layouts.from.size) + "\n"
     prove line[..counters[0].start()] == layouts.record_name.bytes + "["
     prove line[counters[0].end..counters[1].start()] == "] at offset "
     prove line[counters[1].end..] == ": " + tail
-    prove stepped(line, counters, count - 1) == heading(layouts, number + count - 1) + tail
+    prove stepped(line, counters, count - 1) == heading(layouts, origin, number + count - 1) + tail
   }
 }

@@ -1,10 +1,16 @@
 // How the findings for some records follow from those for fewer.
 part of wording
 
-pub proof fn only_misfits_are_listed(layouts: Layouts, record: [u8], number: Int, fields: Int) {
+pub proof fn only_misfits_are_listed(
+  layouts: Layouts,
+  origin: Int,
+  record: [u8],
+  number: Int,
+  fields: Int,
+) {
   decreases max(fields, 0)
 
-  spec found = misfits_in(layouts, record, number, fields)
+  spec found = misfits_in(layouts, origin, record, number, fields)
   claim found.records_with_stray_bits == 0
   claim if any index in 0..fields { is_misfit(layouts.from, layouts.to, record, index) } {
     found.misfit_values > 0
@@ -12,11 +18,14 @@ pub proof fn only_misfits_are_listed(layouts: Layouts, record: [u8], number: Int
     found == no_findings()
   }
 
-  if fields > 0 { only_misfits_are_listed(layouts, record, number, fields - 1) }
+  if fields > 0 {
+    only_misfits_are_listed(layouts, origin, record, number, fields - 1)
+  }
 }
 
 pub proof fn sound_records_add_nothing(
   layouts: Layouts,
+  origin: Int,
   input: [u8],
   first_number: Int,
   start: Int,
@@ -30,13 +39,14 @@ pub proof fn sound_records_add_nothing(
 
   decreases end
 
-  claim findings_in(layouts, input, first_number, end)
-    == findings_in(layouts, input, first_number, start)
+  claim findings_in(layouts, origin, input, first_number, end)
+    == findings_in(layouts, origin, input, first_number, start)
 
   if end > start {
-    sound_records_add_nothing(layouts, input, first_number, start, end - 1)
+    sound_records_add_nothing(layouts, origin, input, first_number, start, end - 1)
     only_misfits_are_listed(
       layouts,
+      origin,
       record_at(input, layouts.from.size, end - 1),
       first_number + end - 1,
       layouts.from.fields.size,
@@ -45,14 +55,21 @@ pub proof fn sound_records_add_nothing(
 }
 
 // The findings for `count` records that are all like this one, and have no misfits.
-pub spec fn like_strays(layouts: Layouts, record: [u8], first_number: Int, count: Int) -> Findings {
+pub spec fn like_strays(
+  layouts: Layouts,
+  origin: Int,
+  record: [u8],
+  first_number: Int,
+  count: Int,
+) -> Findings {
   if count <= 0 { return no_findings() }
-  like_strays(layouts, record, first_number, count - 1)
-    .plus(strays_in(layouts, record, first_number + count - 1))
+  like_strays(layouts, origin, record, first_number, count - 1)
+    .plus(strays_in(layouts, origin, record, first_number + count - 1))
 }
 
 pub proof fn like_records_add_like_strays(
   layouts: Layouts,
+  origin: Int,
   input: [u8],
   first_number: Int,
   start: Int,
@@ -69,23 +86,24 @@ pub proof fn like_records_add_like_strays(
 
   decreases count
 
-  claim findings_in(layouts, input, first_number, start + count)
-    == findings_in(layouts, input, first_number, start)
-      .plus(misfits_in(layouts, record, first_number + start, layouts.from.fields.size))
-      .plus(like_strays(layouts, record, first_number + start, count))
+  claim findings_in(layouts, origin, input, first_number, start + count)
+    == findings_in(layouts, origin, input, first_number, start)
+      .plus(misfits_in(layouts, origin, record, first_number + start, layouts.from.fields.size))
+      .plus(like_strays(layouts, origin, record, first_number + start, count))
 
   if count > 1 {
     spec other = record_at(input, layouts.from.size, start + count - 1)
-    like_records_add_like_strays(layouts, input, first_number, start, count - 1)
+    like_records_add_like_strays(layouts, origin, input, first_number, start, count - 1)
     only_misfits_are_listed(
       layouts,
+      origin,
       other,
       first_number + start + count - 1,
       layouts.from.fields.size,
     )
     like_padding_is_listed_alike(layouts.from, record, other, layouts.from.size)
-    prove strays_in(layouts, other, first_number + start + count - 1)
-      == strays_in(layouts, record, first_number + start + count - 1)
+    prove strays_in(layouts, origin, other, first_number + start + count - 1)
+      == strays_in(layouts, origin, record, first_number + start + count - 1)
   }
 }
 
