@@ -9,7 +9,21 @@ import ./wording { Findings, findings_in, heading, like_strays, misfits_in, no_f
 
 part proofs/findings
 
-pub data Tally { records: Int = 0, misfit_values: Int = 0, records_with_stray_bits: Int = 0 }
+pub data Tally {
+  records: Int = 0,
+  misfit_values: Int = 0,
+  records_with_stray_bits: Int = 0,
+  gaps_with_stray_bits: Int = 0,
+}
+
+pub spec fn Tally.with_text(self, text: [u8]) -> Findings {
+  Findings {
+    text,
+    misfit_values: @misfit_values,
+    records_with_stray_bits: @records_with_stray_bits,
+    gaps_with_stray_bits: @gaps_with_stray_bits,
+  }
+}
 
 // `label` and `limits` are the parts of a finding that are the same for every record.
 type PaddedByte { at: Size, mask: u8, label: Text }
@@ -36,13 +50,7 @@ pub type Reporter {
   claim is_span_of(@span_padding, @padded_bytes, @record_size)
 
 // What it has found so far, and how much of that it has printed.
-pub spec fn Reporter.found(self) -> Findings {
-  Findings {
-    text: @printer.text(),
-    misfit_values: @tally.misfit_values,
-    records_with_stray_bits: @tally.records_with_stray_bits,
-  }
-}
+pub spec fn Reporter.found(self) -> Findings { @tally.with_text(@printer.text()) }
 
 pub spec fn Reporter.printed(self) -> [u8] { @printer.sent }
 
@@ -358,6 +366,23 @@ fn start_line(
     Counter { end: number_end, value: number, step: 1 },
     Counter { end: offset_end, value: offset, step: record_size },
   ]
+}
+
+// Returns the finding for the gap before a part, unless it's all zeros.
+pub fn describe_gap(part: Str, offset: Size, gap: [u8]) -> Text? {
+  claim wording.strays_in_gap(part, offset, gap)
+    == if result is some(line) {
+      Findings { ..no_findings(), text: line, gaps_with_stray_bits: 1 }
+    } else {
+      no_findings()
+    }
+
+  if gap.all(byte => byte == 0) { return none }
+  padded_bytes =
+    List.filled_by(gap.size, at => PaddedByte { at, mask: 0xff, label: " in byte {at}" })
+  var line = "before {part} at offset {offset}: "
+  describe_padding(edit line, padded_bytes, gap)
+  line
 }
 
 const hex_bytes: List<Text> = List.filled_by(256, byte => "0x{byte.hex(2)}")

@@ -128,3 +128,10 @@ test "one group's findings can't cover for another group that was flagged" {
 test "stray bits can't cover for a misfit that was flagged" {
   expect is_false_alarm([0x80, 0x80], true)
 }
+
+test describe_gap {
+  "doors", 9, []        => none
+  "doors", 9, [0, 0, 0] => none
+  "doors", 9, [0x41]    => "before doors at offset 9: padding has 0x41 in byte 0\n"
+  "t", 13, [0, 0xcd, 1] => "before t at offset 13: padding has 0xcd in byte 1, 0x01 in byte 2\n"
+}

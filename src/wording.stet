@@ -5,10 +5,15 @@ import ./meaning { has_misfit, has_stray_bits, is_misfit, is_padding, is_set, re
 
 part proofs/wording
 
-pub spec data Findings { text: List<u8>, misfit_values: Int, records_with_stray_bits: Int }
+pub spec data Findings {
+  text: List<u8>,
+  misfit_values: Int,
+  records_with_stray_bits: Int,
+  gaps_with_stray_bits: Int,
+}
 
 pub spec fn no_findings() -> Findings {
-  Findings { text: [], misfit_values: 0, records_with_stray_bits: 0 }
+  Findings { text: [], misfit_values: 0, records_with_stray_bits: 0, gaps_with_stray_bits: 0 }
 }
 
 pub spec fn Findings.plus(self, more: Findings) -> Findings {
@@ -16,6 +21,7 @@ pub spec fn Findings.plus(self, more: Findings) -> Findings {
     text: @text + more.text,
     misfit_values: @misfit_values + more.misfit_values,
     records_with_stray_bits: @records_with_stray_bits + more.records_with_stray_bits,
+    gaps_with_stray_bits: @gaps_with_stray_bits + more.gaps_with_stray_bits,
   }
 }
 
@@ -105,6 +111,25 @@ pub spec fn stray_bits(layout: Layout, record: [u8], byte: Size) -> Int {
     place = Place { byte, bit: bit % 8 }
     if is_padding(layout, place) and is_set(record, place) { 1 << bit } else { 0 }
   })
+}
+
+// There's one line if any byte of the gap before a part isn't zero.
+pub spec fn strays_in_gap(part: [u8], offset: Int, gap: [u8]) -> Findings {
+  if every byte in gap { byte == 0 } { return no_findings() }
+  line =
+    "before ".bytes + part + " at offset " + signed_decimal(offset) + ": " + gap_list(gap) + "\n"
+  Findings { ..no_findings(), text: line, gaps_with_stray_bits: 1 }
+}
+
+pub spec fn gap_list(gap: [u8]) -> [u8] {
+  stray = gap.last() else return []
+  earlier = gap_list(gap[..gap.size - 1])
+  if stray == 0 { return earlier }
+  earlier
+    + (if earlier.is_empty() { "padding has " } else { ", " })
+    + hex_byte(stray)
+    + " in byte "
+    + signed_decimal(gap.size - 1)
 }
 
 pub spec fn hex_byte(byte: Int) -> [u8] {
