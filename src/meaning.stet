@@ -1,7 +1,10 @@
-// What a record's bytes mean, in the words that the claims use. None of this is built into the
-// program, and it calls none of the program's code, so a slip there can't change it too.
+// What the bytes of a record or a file mean, in the words that the claims use. None of this is
+// built into the program, and it calls none of the program's code, so a slip there can't change it
+// too.
+import ./description { Term }
 import ./integers { Format }
 import ./layout { Field, Layout, Layouts, Place }
+import ./parts { PartLayouts }
 
 part proofs/meaning
 
@@ -105,6 +108,91 @@ pub spec fn are_converted(from: Layout, to: Layout, input: [u8], output: [u8]) -
   input.size == count * from.size and output.size == count * to.size and every index in 0..count {
     is_converted(from, to, record_at(input, from.size, index), record_at(output, to.size, index))
   }
+}
+
+// Which of a conversion's two platforms a file is for.
+pub type Side = from | to
+
+pub spec fn layout_on(part: PartLayouts, side: Side) -> Layout {
+  if side is :from { part.layouts.from } else { part.layouts.to }
+}
+
+// An aligned part starts at the first multiple of its alignment that's at or after `end`.
+pub spec fn start_after(end: Int, part: PartLayouts, side: Side) -> Int {
+  if part.is_aligned { end + (-end).floor_mod(layout_on(part, side).alignment) } else { end }
+}
+
+// A part's gap lies from `gap` up to `start`, and its `count` records from there up to `end`.
+// `headers` has an item for it and each part before it, which is that part's bytes if it's one
+// record.
+pub spec data Extent { gap: Int, start: Int, count: Int, end: Int, headers: [[u8]] }
+
+// Reads a file by its own counts, as far as the part at `index`. Each gap starts where the part
+// before it ends. It's none if a term is negative, or the file ends before that part does.
+pub spec fn extent_of(parts: [PartLayouts], side: Side, file: [u8], index: Int) -> Extent? {
+  claim if result is some(extent) { 0 <= extent.gap <= extent.start <= extent.end <= file.size }
+
+  if index < 0 {
+    return Extent { gap: 0, start: 0, count: 0, end: 0, headers: [] }
+  }
+
+  before = try extent_of(parts, side, file, index - 1)
+  part = try parts.get(index)
+  start = start_after(before.end, part, side)
+  size = layout_on(part, side).size
+  if start > file.size { return none }
+  count = match part.count {
+    :one => 1
+    :product(terms) => try product_of(terms, parts, side, before.headers)
+    :rest => record_count(file[start..], size)
+  }
+
+  end = start + count * size
+  if end > file.size { return none }
+  header = if part.count is :one { file[start..end] } else { [] }
+  Extent { gap: before.end, start, count, end, headers: before.headers + [header] }
+}
+
+pub spec fn product_of(terms: [Term], parts: [PartLayouts], side: Side, headers: [[u8]]) -> Int? {
+  claim if result is some(product) { product >= 0 }
+
+  term = terms.last() else return 1
+  value = try value_of_term(term, parts, side, headers)
+  if value < 0 { return none }
+  value * (try product_of(terms[..terms.size - 1], parts, side, headers))
+}
+
+pub spec fn value_of_term(term: Term, parts: [PartLayouts], side: Side, headers: [[u8]]) -> Int? {
+  match term {
+    :number(number) => number
+    :field(part_index, field_index) => {
+      field = try layout_on(try parts.get(part_index), side).fields.get(field_index)
+      value_of(field, try headers.get(part_index))
+    }
+  }
+}
+
+// Every byte of the file is in just one record or gap.
+pub spec fn is_whole(parts: [PartLayouts], side: Side, file: [u8]) -> Bool {
+  extent_of(parts, side, file, parts.size - 1) is some(last) and last.end == file.size
+}
+
+// Read by its own counts, the output has the same records in each part as the input, with the same
+// values. Its gaps are zeros, and it has nothing else.
+pub spec fn is_file_converted(parts: [PartLayouts], input: [u8], output: [u8]) -> Bool {
+  is_whole(parts, :from, input)
+    and is_whole(parts, :to, output)
+    and every index in 0..parts.size { is_part_converted(parts, input, output, index) }
+}
+
+pub spec fn is_part_converted(parts: [PartLayouts], input: [u8], output: [u8], index: Int) -> Bool {
+  layouts = parts.get(index)?.layouts else return false
+  old_part = extent_of(parts, :from, input, index) else return false
+  new_part = extent_of(parts, :to, output, index) else return false
+  records = input[old_part.start..old_part.end]
+  (every byte in output[new_part.gap..new_part.start] { byte == 0 })
+    and not have_a_misfit(layouts, records)
+    and are_converted(layouts.from, layouts.to, records, output[new_part.start..new_part.end])
 }
 
 // Whatever converts a record there and back, no value is refused on the way back, and every named

@@ -1,6 +1,7 @@
 // Works out where each part of a file starts, and how many records it has.
 import ./description { Count, Part, Platform, Record, Records, Term, too_many }
 import ./layout { Layout, Layouts, read_value }
+import ./meaning { product_of }
 
 // One part, as two platforms lay it out. Its `layouts` have the part's name, as findings do.
 pub data PartLayouts { layouts: Layouts, count: Count, is_aligned: Bool }
@@ -18,8 +19,17 @@ pub fn PartLayouts.whole_input(take layouts: Layouts) -> PartLayouts {
 pub fn PartLayouts.name(self) -> Str { @layouts.record_name }
 
 // Where it starts in the input and in the output, if the part before it ends at `end`.
-pub fn PartLayouts.old_start(self, end: Size) -> Size { @start_after(end, @layouts.from) }
-pub fn PartLayouts.new_start(self, end: Size) -> Size { @start_after(end, @layouts.to) }
+pub fn PartLayouts.old_start(self, end: Size) -> Size {
+  claim result == meaning.start_after(end, self, :from)
+
+  @start_after(end, @layouts.from)
+}
+
+pub fn PartLayouts.new_start(self, end: Size) -> Size {
+  claim result == meaning.start_after(end, self, :to)
+
+  @start_after(end, @layouts.to)
+}
 
 fn PartLayouts.start_after(self, end: Size, layout: Layout) -> Size {
   if @is_aligned { end.round_up(layout.alignment) } else { end }
@@ -30,6 +40,13 @@ pub data NegativeTerm { part: Text, term: Text, value: i128 }
 // Returns the count of the part at `index`, or none if it takes the rest of the input. `headers`
 // has an item for each earlier part, which is its bytes in the input if it's one record.
 pub fn count_at(parts: [PartLayouts], index: Size, headers: [List<u8>]) -> Records? {
+  claim if parts.get(index)?.count is some(:product(terms)) {
+    match product_of(terms, parts, :from, headers) {
+      some(product) => succeeds and result == min(product, too_many)
+      none => fails
+    }
+  }
+
   match parts[index].count {
     :one => 1
     :rest => none

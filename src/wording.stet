@@ -1,7 +1,10 @@
 // What `convert` has to print about its input, a record at a time. Like src/meaning.stet, this is
 // only for claims.
 import ./layout { Layout, Layouts, Place }
-import ./meaning { has_misfit, has_stray_bits, is_misfit, is_padding, is_set, record_at, value_of }
+import ./meaning {
+  extent_of, has_misfit, has_stray_bits, is_misfit, is_padding, is_set, record_at, value_of,
+}
+import ./parts { PartLayouts }
 
 part proofs/wording
 
@@ -23,6 +26,17 @@ pub spec fn Findings.plus(self, more: Findings) -> Findings {
     records_with_stray_bits: @records_with_stray_bits + more.records_with_stray_bits,
     gaps_with_stray_bits: @gaps_with_stray_bits + more.gaps_with_stray_bits,
   }
+}
+
+// The findings for the first `count` parts of the input, and the gaps before them.
+pub spec fn findings_in_parts(parts: [PartLayouts], input: [u8], count: Int) -> Findings {
+  if count <= 0 { return no_findings() }
+  earlier = findings_in_parts(parts, input, count - 1)
+  layouts = parts.get(count - 1)?.layouts else return earlier
+  extent = extent_of(parts, :from, input, count - 1) else return earlier
+  earlier
+    .plus(strays_in_gap(layouts.record_name, extent.gap, input[extent.gap..extent.start]))
+    .plus(findings_in(layouts, extent.start, input[extent.start..], 0, extent.count))
 }
 
 // The findings for the first `count` records of the input, which are numbered from `first_number`.
