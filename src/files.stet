@@ -1,14 +1,16 @@
-// Converts a whole file, a batch at a time, and prints the findings as it goes.
+// Converts a whole file, a part and a batch at a time, and prints the findings as it goes.
 import cores
 import file_changes { Writer }
 import io
+import ./description { Records, too_many }
 import ./engine { Converted }
 import ./findings { Reporter, Tally }
 import ./layout { Layouts }
-import ./meaning { are_converted, have_a_misfit, record_at }
+import ./meaning { are_converted, extent_of, have_a_misfit, is_file_converted, is_whole, record_at }
+import ./parts { PartLayouts, count_at, only_the_last_takes_the_rest }
 import ./printer { Printer }
 import ./program { Program, is_program_for }
-import ./wording { findings_in }
+import ./wording { findings_in, findings_in_parts }
 
 part proofs/files
 
@@ -23,25 +25,26 @@ pub data Sizes {
 const most_cores = 2
 
 pub data ValuesDoNotFit { tally: Tally }
-pub data PartialRecord { input_size: Int, record_size: Size }
+pub data CutShort { part: Text, input_size: Int }
+pub data LeftOver { part: Text, end: Int }
 pub data EmptyStream {}
 
-type Job {
-  layouts: read Layouts,
-  program: Program,
+type Conversion {
+  parts: [PartLayouts],
   input: io.File,
   input_at_start: io.Stat,  // from before anything else was asked of it, even its size
   sizes: Sizes,
 }
-  claim is_program_for(@program, @layouts.from, @layouts.to)
 
 // The output gets its name only once every record is converted and every finding is printed.
-pub fn convert(layouts: Layouts, input: Path, output: Path, sizes: Sizes = Sizes {}) -> Tally {
+pub fn convert(parts: [PartLayouts], input: Path, output: Path, sizes: Sizes = Sizes {}) -> Tally {
+  require not parts.is_empty(), only_the_last_takes_the_rest(parts)
   claim if succeeds { result.misfit_values == 0 }
 
-  // It can't succeed without going through the whole input (see `Job.run`), and saving the output.
+  // It can't succeed without going through the whole input (see `Conversion.run`), and saving the
+  // output.
   claim if succeeds {
-    any Job.run(_, _, _) returned sink { sink.reporter.tally == result }
+    any Conversion.run(_, _, _) returned progress { progress.tally == result }
   }
 
   claim if succeeds and output.display() != "/dev/null" { file_changes.save_by_writer returned _ }
@@ -55,130 +58,282 @@ pub fn convert(layouts: Layouts, input: Path, output: Path, sizes: Sizes = Sizes
   claim never uses files except [files.read, file_changes.save_by_writer, Writer.add]
   claim before file_changes.save_by_writer(path, _, _) { path == output }
 
-  // It only succeeds if every value fits, and it counts the records that have stray bits.
+  // It only succeeds if the parts take up the whole input and every value fits, and it counts the
+  // records and gaps that have stray bits.
   claim every contents: List<u8> {
     if succeeds and io.holds(input.display(), contents) {
-      found = findings_in(layouts, 0, contents, 0, result.records)
-      found.misfit_values == 0 and found.records_with_stray_bits == result.records_with_stray_bits
+      found = findings_in_parts(parts, contents, parts.size)
+      is_whole(parts, :from, contents) and found == result.with_text(found.text)
     }
   }
 
   // A value that fits is never the reason that it stops.
   claim every contents: List<u8> {
-    if fails ValuesDoNotFit(stopped) and io.holds(input.display(), contents) {
-      findings_in(layouts, 0, contents, 0, stopped.tally.records).misfit_values > 0
+    if fails ValuesDoNotFit(_) and io.holds(input.display(), contents) {
+      findings_in_parts(parts, contents, parts.size).misfit_values > 0
     }
   }
 
   file = io.open(input)
   input_at_start = file.stat()
-  job = Job {
-    layouts,
-    program: program.compile(layouts.from, layouts.to),
-    input: file,
-    input_at_start,
-    sizes,
-  }
-
-  var reader = job.input.reader(), tally = Tally {}
+  conversion = Conversion { parts, input: file, input_at_start, sizes }
+  var reader = conversion.input.reader(), tally = Tally {}
 
   // A wrong size often means a wrong platform, so say so before reporting a file full of nonsense.
-  if reader.size() is some(size) { job.require_whole_records(size) }
+  if reader.size() is some(size) { conversion.require_size(size) }
 
   // This is the one path that can be saved to, but has no Writer.
-  if output.display() == "/dev/null" { return job.run(edit reader, none).reporter.tally }
+  if output.display() == "/dev/null" { return conversion.run(edit reader, none).tally }
 
   file_changes.save_by_writer(output, out => {
-    sink = job.run(edit reader, out.take())
-    tally = sink.reporter.tally
-    out = take sink.writer else panic("the sink keeps its writer")
+    progress = conversion.run(edit reader, out.take())
+    tally = progress.tally
+    out = take progress.writer else panic("the writer is handed back")
   })
 
   tally
 }
 
-fn Job.run(self, edit reader: io.Reader, take writer: Writer?) -> Sink {
-  proved require @is_ready(reader)
-  claim if succeeds { result.reporter.tally.misfit_values == 0 }
+// Fails unless the parts take up just this many bytes. It reads only the parts of one record.
+fn Conversion.require_size(self, input_size: Size) {
+  var headers = List<List<u8>>(), end: Size = 0
+  for index, part in @parts {
+    size = part.layouts.from.size
+    start = part.old_start(end)
+    count = count_at(@parts, index, headers) else (input_size - start).ceil_div(size)
+    if start > input_size or count > (input_size - start) / size {
+      fail CutShort { part: part.name(), input_size }
+    }
+
+    end = start + count * size
+    headers.push(@input.read_exact(start, part.header_size()) else fail @input.error(:busy))
+  }
+
+  if end < input_size { fail LeftOver { part: @parts[@parts.size - 1].name(), end } }
+}
+
+fn Conversion.run(self, edit reader: io.Reader, take writer: Writer?) -> Progress {
+  proved require @is_at(reader, 0)
+  proved require only_the_last_takes_the_rest(@parts)
+  claim if succeeds { result.tally.misfit_values == 0 }
   claim every contents: List<u8> {
     if succeeds and io.holds(@input.name, contents) {
-      result.has_handled(@layouts, contents)
-        and has_read_all(old reader, contents, result.reporter.tally.records, @layouts.from.size)
+      result.has_handled(@parts, contents, @parts.size)
+        and is_whole(@parts, :from, contents)
+        and (result.writer is none or is_file_converted(@parts, contents, result.written))
     }
   }
 
-  sink = @convert_all(edit reader, writer)
+  progress = @convert_all(edit reader, writer)
   @require_unchanged_input()
-  tally = sink.reporter.tally
+  tally = progress.tally
   if tally.records == 0 and @input_at_start.kind is not :file { fail EmptyStream {} }
   if tally.misfit_values != 0 { fail ValuesDoNotFit { tally } }
-  sink
+  progress
 }
 
-// The reader is at the start of the input, which has whole records if its size is known.
-spec fn Job.is_ready(self, reader: io.Reader) -> Bool {
-  reader.name == @input.name
-    and reader.position() == 0
-    and if reader.size() is some(size) { @layouts.from.size > 0 and size % @layouts.from.size == 0 }
+spec fn Conversion.is_at(self, reader: io.Reader, offset: Int) -> Bool {
+  reader.name == @input.name and reader.end == Size.largest() and reader.position() == offset
 }
 
-// The records reach to the end of the input, or to the size that a file had when it was opened.
-spec fn has_read_all(reader: io.Reader, contents: [u8], records: Int, record_size: Size) -> Bool {
-  records * record_size == min(contents.size, reader.end) or reader.size() == records * record_size
+// Otherwise the output could be part old and part new, or lack the records that were added.
+fn Conversion.require_unchanged_input(self) {
+  if @input_at_start.kind is :file and @input.stat() != @input_at_start {
+    fail @input.error(:changed)
+  }
 }
 
-fn Job.convert_all(self, edit reader: io.Reader, take writer: Writer?) -> Sink {
-  proved require @is_ready(reader)
+// What has come of the parts so far.
+type Progress {
+  writer: Writer?,
+  tally: Tally = Tally {},
+  headers: List<List<u8>> = [],  // as `count_at` takes them
+  new_end: Size = 0,             // where the parts end in the output
+  printed: ProofOnly<List<u8>> = proof_only([]),
+  written: ProofOnly<List<u8>> = proof_only([]),
+}
+
+// For the first `count` parts and their gaps, just their findings have been printed and counted. If
+// every value fits, just their conversions have been written.
+spec fn Progress.has_handled(self, parts: [PartLayouts], contents: [u8], count: Int) -> Bool {
+  extent_of(parts, :from, contents, count - 1) is some(last)
+    and @headers == last.headers
+    and @tally.with_text(@printed) == findings_in_parts(parts, contents, count)
+    and if @writer is not none and @tally.misfit_values == 0 {
+      @new_end == @written.size and have_been_written(parts, contents, @written, count)
+    }
+}
+
+fn Conversion.convert_all(self, edit reader: io.Reader, take writer: Writer?) -> Progress {
+  proved require @is_at(reader, 0)
   claim every contents: List<u8> {
     if succeeds and io.holds(@input.name, contents) {
-      result.has_handled(@layouts, contents)
-        and has_read_all(old reader, contents, result.reporter.tally.records, @layouts.from.size)
+      result.has_handled(@parts, contents, @parts.size) and is_whole(@parts, :from, contents)
     }
   }
 
-  from = @layouts.from
-  reporter = Reporter.new(@layouts, 0, Printer.new(@sizes.block_bytes))
-  var sink = Sink { reporter, writer, block_bytes: @sizes.block_bytes }
-  prove every contents: List<u8> { sink.has_handled(@layouts, contents) }
+  var progress = Progress { writer }
+  for index in 0..@parts.size { @convert_part(index, edit reader, edit progress) }
+  if reader.fill(1) > 0 {
+    fail LeftOver { part: @parts[@parts.size - 1].name(), end: reader.position() }
+  }
 
-  with Spares = Buffers {} {
-    if reader.size() is some(size) and size / from.size > @batch_records() {
-      sink = @convert_on_cores(size / from.size, sink)
-    } else {
-      @convert_in_order(edit reader, edit sink)
+  progress
+}
+
+fn Conversion.convert_part(self, index: Size, edit reader: io.Reader, edit progress: Progress) {
+  part = @parts[index]
+  layouts = part.layouts
+  count = count_at(@parts, index, progress.headers)
+  end = reader.position()
+  origin = part.old_start(end)
+  progress.add_gap(part, end, peek(edit reader, origin - end, part))
+  reader.skip(origin - end)
+  progress.headers.push(peek(edit reader, part.header_size(), part))
+
+  job = Job {
+    layouts,
+    program: program.compile(layouts.from, layouts.to),
+    input: @input,
+    origin,
+    new_origin: progress.new_end,
+    sizes: @sizes,
+  }
+
+  // Nothing more is written once a value doesn't fit.
+  writer = if progress.tally.misfit_values == 0 { progress.writer.take() } else { none }
+  sink = job.convert_up_to(count else too_many, edit reader, writer)
+  if count is some(wanted) and sink.reporter.tally.records < wanted {
+    fail CutShort { part: part.name(), input_size: reader.position() }
+  }
+
+  progress.add_records(sink, layouts.to.size)
+}
+
+// Returns the next bytes, which this part needs, and leaves them in the reader.
+fn peek(edit reader: io.Reader, size: Size, part: PartLayouts) -> List<u8> {
+  available = reader.fill(size)
+  if available < size {
+    fail CutShort { part: part.name(), input_size: reader.position() + available }
+  }
+
+  reader.buffered()[..size]
+}
+
+fn Progress.add_gap(edit self, part: PartLayouts, offset: Size, gap: [u8]) {
+  if findings.describe_gap(part.name(), offset, gap) is some(line) {
+    io.write_stdout(line)
+    @printed = proof_only(@printed + line.bytes)
+    @tally.gaps_with_stray_bits += 1
+  }
+
+  zeros = List.filled(part.new_start(@new_end) - @new_end, u8(0))
+  @new_end += zeros.size
+  if @tally.misfit_values == 0 and edit @writer is some(writer) {
+    writer.add(zeros)
+    @written = proof_only(@written + zeros)
+  }
+}
+
+fn Progress.add_records(edit self, take sink: Sink, new_record_size: Size) {
+  found = sink.reporter.tally
+  @printed = proof_only(@printed + sink.reporter.printed())
+  if @tally.misfit_values == 0 {
+    @written = proof_only(@written + sink.written)
+    @writer = take sink.writer
+  }
+
+  @new_end += found.records * new_record_size
+  @tally.records += found.records
+  @tally.misfit_values += found.misfit_values
+  @tally.records_with_stray_bits += found.records_with_stray_bits
+}
+
+// The conversion of one part's records, which start at `origin` in the input and at `new_origin` in
+// the output.
+type Job {
+  layouts: read Layouts,
+  program: Program,
+  input: read io.File,
+  origin: Size,
+  new_origin: Size,
+  sizes: Sizes,
+}
+  claim is_program_for(@program, @layouts.from, @layouts.to)
+
+// The reader is just after the records that the sink has counted.
+spec fn Job.is_after(self, reader: io.Reader, sink: Sink) -> Bool {
+  reader.name == @input.name
+    and reader.end == Size.largest()
+    and reader.position() == @origin + sink.reporter.tally.records * @layouts.from.size
+}
+
+// Converts `most` records, or all that the input has left if that's fewer.
+fn Job.convert_up_to(self, most: Records, edit reader: io.Reader, take writer: Writer?) -> Sink {
+  proved require reader.name == @input.name and reader.end == Size.largest()
+  proved require reader.position() == @origin
+  claim if succeeds {
+    @is_after(reader, result) and result.reporter.tally.records <= most
+  }
+
+  claim every contents: List<u8> {
+    if succeeds and io.holds(@input.name, contents) and @origin <= contents.size {
+      result.has_handled(@layouts, @origin, contents)
+        and (result.reporter.tally.records == most or reader.position() == contents.size)
     }
+  }
+
+  size = @layouts.from.size
+  reporter = Reporter.new(@layouts, @origin, Printer.new(@sizes.block_bytes))
+  var sink = Sink { reporter, writer, block_bytes: @sizes.block_bytes }
+  with Spares = Buffers {} {
+    // A pipe can only be read in order.
+    in_file = min(most, ((reader.size() else @origin) - @origin) / size)
+    if in_file > @batch_records() {
+      sink = @convert_on_cores(in_file, sink)
+      if not reader.seek(@origin + in_file * size) { fail @input.error(:busy) }
+    }
+
+    @convert_in_order(most, edit reader, edit sink)
   }
 
   sink
 }
 
-fn Job.convert_in_order(self, edit reader: io.Reader, edit sink: Sink) {
-  proved require reader.name == @input.name and reader.position() == 0
-  proved require @layouts.from.size > 0 and sink.reporter.tally.records == 0
+fn Job.convert_in_order(self, most: Records, edit reader: io.Reader, edit sink: Sink) {
+  proved require @layouts.from.size > 0 and @is_after(reader, sink)
+  proved require sink.reporter.tally.records <= most
+  claim if succeeds {
+    @is_after(reader, sink) and sink.reporter.tally.records <= most
+  }
+
   claim every contents: List<u8> {
-    if succeeds and io.holds(@input.name, contents) and (old sink).has_handled(@layouts, contents) {
-      sink.has_handled(@layouts, contents)
-        and sink.reporter.tally.records * @layouts.from.size == min(contents.size, old reader.end)
+    if succeeds
+        and io.holds(@input.name, contents)
+        and (old sink).has_handled(@layouts, @origin, contents) {
+      sink.has_handled(@layouts, @origin, contents)
+        and (sink.reporter.tally.records == most or reader.position() == contents.size)
     }
   }
 
-  wanted = @batch_records() * @layouts.from.size
-  while reader.fill(wanted) > 0 {
-    invariant reader.name == @input.name and reader.end == old reader.end
-    invariant reader.position() == sink.reporter.tally.records * @layouts.from.size
+  size = @layouts.from.size
+  while sink.reporter.tally.records < most {
+    invariant @is_after(reader, sink) and sink.reporter.tally.records <= most
     invariant every contents: List<u8> {
-      if io.holds(@input.name, contents) { reader.position() <= min(contents.size, reader.end) }
-    }
-
-    invariant every contents: List<u8> {
-      if io.holds(@input.name, contents) and (old sink).has_handled(@layouts, contents) {
-        sink.has_handled(@layouts, contents)
+      if io.holds(@input.name, contents) and (old sink).has_handled(@layouts, @origin, contents) {
+        sink.has_handled(@layouts, @origin, contents) and reader.position() <= contents.size
       }
     }
 
+    done = sink.reporter.tally.records
+    wanted = min(@batch_records(), most - done) * size
+    if reader.fill(wanted) == 0 { return }
     records = reader.buffered().first_items(wanted)
-    @require_whole_records(reader.position() + records.size)
-    sink.add(@convert_batch(reader.position() / @layouts.from.size, records))
+    if records.size % size != 0 {
+      fail CutShort { part: @layouts.record_name, input_size: reader.position() + records.size }
+    }
+
+    sink.add(@convert_batch(done, records))
     reader.skip(records.size)
   }
 }
@@ -191,8 +346,10 @@ fn Job.convert_in_order(self, edit reader: io.Reader, edit sink: Sink) {
 fn Job.convert_on_cores(self, total: Size, take start: Sink) -> Sink {
   claim if succeeds { result.reporter.tally.records == total }
   claim every contents: List<u8> {
-    if succeeds and io.holds(@input.name, contents) and start.has_handled(@layouts, contents) {
-      result.has_handled(@layouts, contents)
+    if succeeds
+        and io.holds(@input.name, contents)
+        and start.has_handled(@layouts, @origin, contents) {
+      result.has_handled(@layouts, @origin, contents)
     }
   }
 
@@ -202,12 +359,12 @@ fn Job.convert_on_cores(self, total: Size, take start: Sink) -> Sink {
   var sink = start, done = 0
   while done < total {
     invariant every contents: List<u8> {
-      if io.holds(@input.name, contents) and first_sink.has_handled(@layouts, contents) {
-        sink.has_handled(@layouts, contents)
+      if io.holds(@input.name, contents) and first_sink.has_handled(@layouts, @origin, contents) {
+        sink.has_handled(@layouts, @origin, contents)
       }
     }
 
-    stretch = cut_stretch(done, total, step, @layouts.to.size, @sizes.stretch_bytes)
+    stretch = cut_stretch(done, total, step, @layouts.to.size, @sizes.stretch_bytes, @new_origin)
     sink.add(@read_batch(stretch[0]))
     sink = cores.fold(stretch[1..], :in_order, sink, span => @read_batch(span), Sink.add)
     done = stretch[stretch.size - 1].end
@@ -228,6 +385,7 @@ fn cut_stretch(
   step: Size,
   record_size: Size,
   stretch_bytes: Size,
+  new_origin: Size,
 ) -> List<Span> {
   require first < total, step > 0
   claim result.size > 0 and result[0].first == first and result[result.size - 1].end <= total
@@ -235,7 +393,8 @@ fn cut_stretch(
   claim every index in 1..result.size { result[index].first == result[index - 1].end }
 
   lead_end = min(total, first + step)
-  end = min(total, ((lead_end * record_size + 1).round_up(stretch_bytes) - 1) / record_size)
+  boundary = (new_origin + lead_end * record_size + 1).round_up(stretch_bytes)
+  end = min(total, (boundary - new_origin - 1) / record_size)
   List.filled_by((end - first).ceil_div(step), index => {
     Span { first: first + index * step, end: min(end, first + (index + 1) * step) }
   })
@@ -244,18 +403,6 @@ fn cut_stretch(
 fn Job.batch_records(self) -> Size {
   tile = engine.tile_records(@program)
   max(1, @sizes.batch_bytes / (tile * max(@layouts.from.size, @layouts.to.size))) * tile
-}
-
-fn Job.require_whole_records(self, input_size: Int) {
-  record_size = @layouts.from.size
-  if input_size % record_size != 0 { fail PartialRecord { input_size, record_size } }
-}
-
-// Otherwise the output could be part old and part new, or lack the records that were added.
-fn Job.require_unchanged_input(self) {
-  if @input_at_start.kind is :file and @input.stat() != @input_at_start {
-    fail @input.error(:changed)
-  }
 }
 
 // `input` is only kept if there's something to report.
@@ -267,25 +414,25 @@ spec fn Batch.is_of(self, layouts: Layouts, records: [u8]) -> Bool {
     and are_converted(layouts.from, layouts.to, records, @converted.output)
 }
 
-spec fn Batch.is_in(self, layouts: Layouts, contents: [u8]) -> Bool {
+spec fn Batch.is_in(self, layouts: Layouts, origin: Size, contents: [u8]) -> Bool {
   opaque
 
   size = layouts.from.size
-  (@first + @count) * size <= contents.size
-    and @is_of(layouts, contents[@first * size..(@first + @count) * size])
+  origin + (@first + @count) * size <= contents.size
+    and @is_of(layouts, contents[origin..][@first * size..(@first + @count) * size])
 }
 
 // Like an `io.Reader`, it fails with `busy` if the file has become shorter.
 fn Job.read_batch(self, span: Span) -> Batch {
   claim every contents: List<u8> {
-    if succeeds and io.holds(@input.name, contents) { result.is_in(@layouts, contents) }
+    if succeeds and io.holds(@input.name, contents) { result.is_in(@layouts, @origin, contents) }
   }
 
   Span { first, end } = span
   size = @layouts.from.size
   @convert_batch(
     first,
-    @input.read_exact(first * size, (end - first) * size) else fail @input.error(:busy),
+    @input.read_exact(@origin + first * size, (end - first) * size) else fail @input.error(:busy),
   )
 }
 
@@ -317,18 +464,24 @@ type Sink {
   written: ProofOnly<List<u8>> = proof_only([]),  // all that the writer was given
 }
 
-// For as many records as it has counted from the start of the file, the sink has printed and
+// For as many records as it has counted from `origin` in the file, the sink has printed and
 // counted just their findings. If every value fits, it has written just their conversions.
-spec fn Sink.has_handled(self, layouts: Layouts, contents: [u8]) -> Bool {
+spec fn Sink.has_handled(self, layouts: Layouts, origin: Size, contents: [u8]) -> Bool {
   opaque
 
   count = @reporter.tally.records
   identical(@reporter.layouts, layouts)
-    and 0 <= count * layouts.from.size <= contents.size
-    and @reporter.found() == findings_in(layouts, 0, contents, 0, count)
+    and @reporter.origin == origin
+    and 0 <= count * layouts.from.size <= contents.size - origin
+    and @reporter.found() == findings_in(layouts, origin, contents[origin..], 0, count)
     and @reporter.printed() == @reporter.found().text
     and if @writer is not none and @reporter.tally.misfit_values == 0 {
-      are_converted(layouts.from, layouts.to, contents[..count * layouts.from.size], @written)
+      are_converted(
+        layouts.from,
+        layouts.to,
+        contents[origin..][..count * layouts.from.size],
+        @written,
+      )
     }
 }
 
@@ -339,8 +492,10 @@ fn Sink.add(edit self, take batch: Batch) {
 
   claim every layouts: Layouts {
     every contents: List<u8> {
-      if succeeds and (old self).has_handled(layouts, contents) and batch.is_in(layouts, contents) {
-        @has_handled(layouts, contents)
+      if succeeds
+          and (old self).has_handled(layouts, old @reporter.origin, contents)
+          and batch.is_in(layouts, old @reporter.origin, contents) {
+        @has_handled(layouts, old @reporter.origin, contents)
       }
     }
   }
@@ -377,14 +532,22 @@ fn Sink.add(edit self, take batch: Batch) {
   if @reporter.tally.misfit_values == 0 { @write(converted.output) }
   prove every layouts: Layouts {
     every contents: List<u8> {
-      if (old self).has_handled(layouts, contents) and given.is_in(layouts, contents) {
-        @has_handled(layouts, contents)
+      if (old self).has_handled(layouts, old @reporter.origin, contents)
+          and given.is_in(layouts, old @reporter.origin, contents) {
+        @has_handled(layouts, old @reporter.origin, contents)
       }
     }
   } by {
-    findings_join(layouts, contents, first, count)
+    findings_join(layouts, @reporter.origin, contents[@reporter.origin..], first, count)
     if @writer is not none and @reporter.tally.misfit_values == 0 {
-      conversions_join(layouts, contents, first, count, old @written, converted.output)
+      conversions_join(
+        layouts,
+        contents[@reporter.origin..],
+        first,
+        count,
+        old @written,
+        converted.output,
+      )
     }
   }
 

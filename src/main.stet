@@ -8,6 +8,7 @@ import ./findings { Tally }
 import ./layout { Layouts }
 import ./listing
 import ./parser
+import ./parts { PartLayouts }
 import ./plan
 
 // Only a conversion changes a file, and only after its output is found not to be its input.
@@ -69,7 +70,13 @@ fn choose<T: Copy>(choices: Map<Text, T>, name: Text?, option: Str) -> T {
 }
 
 fn convert(layouts: Layouts, input: cli.File, output: cli.File) -> u8 {
-  tally = files.convert(layouts, input.path(), output.path())
+  record_size = layouts.from.size
+  whole = [PartLayouts.whole_input(layouts)]
+  tally = files.convert(whole, input.path(), output.path()) catch files.CutShort(cut) {
+    size = "the input's size, {cut.input_size}"
+    fail Refusal { message: "{size}, isn't a multiple of the record's, {record_size}" }
+  }
+
   converted = "converted {tally.records.with_noun("record", "records")}"
   if tally.records_with_stray_bits == 0 { return report(0, converted) }
   report(exit_stray_bits, "{converted}{stray_bits_note(tally)}")
@@ -126,9 +133,15 @@ fn main() -> u8 {
     match e {
       Refusal(refusal) => report(exit_failed, refusal.message)
       io.Error(error) => report(exit_failed, error.unquoted())
-      files.PartialRecord(partial) => {
-        size = "the input's size, {partial.input_size}"
-        report(exit_failed, "{size}, isn't a multiple of the record's, {partial.record_size}")
+      files.LeftOver(left) => {
+        report(
+          exit_failed,
+          "the input has bytes left over after {left.part}, from offset {left.end}",
+        )
+      }
+      parts.NegativeTerm(negative) => {
+        term = "{negative.term} is {negative.value}"
+        report(exit_failed, "the count of {negative.part} has a negative term: {term}")
       }
       files.EmptyStream(_) => report(exit_failed, "the input is empty, and isn't an ordinary file")
       files.ValuesDoNotFit(stopped) => {

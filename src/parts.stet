@@ -35,6 +35,15 @@ fn PartLayouts.start_after(self, end: Size, layout: Layout) -> Size {
   if @is_aligned { end.round_up(layout.alignment) } else { end }
 }
 
+// How many of its bytes a later part's count may need.
+pub fn PartLayouts.header_size(self) -> Size {
+  if @count is :one { @layouts.from.size } else { 0 }
+}
+
+pub fn only_the_last_takes_the_rest(parts: [PartLayouts]) -> Bool {
+  every index in 0..parts.size - 1 { parts[index].count is not :rest }
+}
+
 pub data NegativeTerm { part: Text, term: Text, value: i128 }
 
 // Returns the count of the part at `index`, or none if it takes the rest of the input. `headers`

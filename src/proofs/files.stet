@@ -14,20 +14,20 @@ proof fn a_batch_has_the_files_record(
     == record_at(contents, size, first + index)
 }
 
-proof fn findings_join(layouts: Layouts, contents: [u8], first: Size, count: Size) {
+proof fn findings_join(layouts: Layouts, origin: Int, contents: [u8], first: Size, count: Size) {
   spec size = layouts.from.size
 
   require (first + count) * size <= contents.size
 
   spec records = contents[first * size..(first + count) * size]
-  claim findings_in(layouts, 0, contents, 0, first + count)
-    == findings_in(layouts, 0, contents, 0, first)
-      .plus(findings_in(layouts, 0, records, first, count))
+  claim findings_in(layouts, origin, contents, 0, first + count)
+    == findings_in(layouts, origin, contents, 0, first)
+      .plus(findings_in(layouts, origin, records, first, count))
 
   prove every done in 0..count + 1 {
-    findings_in(layouts, 0, contents, 0, first + done)
-      == findings_in(layouts, 0, contents, 0, first)
-        .plus(findings_in(layouts, 0, records, first, done))
+    findings_in(layouts, origin, contents, 0, first + done)
+      == findings_in(layouts, origin, contents, 0, first)
+        .plus(findings_in(layouts, origin, records, first, done))
   }
 }
 
@@ -65,4 +65,28 @@ proof fn conversions_join(
       a_batch_has_the_files_record(whole, from.size, first, count, index - first)
     }
   }
+}
+
+// Where the first `count` parts of the input end once they're converted.
+spec fn new_end_of(parts: [PartLayouts], input: [u8], count: Int) -> Int {
+  if count <= 0 { return 0 }
+  part = parts.get(count - 1) else return 0
+  extent = extent_of(parts, :from, input, count - 1) else return 0
+  meaning.start_after(new_end_of(parts, input, count - 1), part, :to)
+    + extent.count * part.layouts.to.size
+}
+
+// The output is the first `count` parts of the input, converted, and each after its gap of zeros.
+spec fn have_been_written(parts: [PartLayouts], input: [u8], output: [u8], count: Int) -> Bool {
+  if count <= 0 { return output.is_empty() }
+  part = parts.get(count - 1) else return false
+  extent = extent_of(parts, :from, input, count - 1) else return false
+  records = input[extent.start..extent.end]
+  gap = new_end_of(parts, input, count - 1)
+  start = meaning.start_after(gap, part, :to)
+  0 <= gap <= start <= output.size
+    and have_been_written(parts, input, output[..gap], count - 1)
+    and (every byte in output[gap..start] { byte == 0 })
+    and not have_a_misfit(part.layouts, records)
+    and are_converted(part.layouts.from, part.layouts.to, records, output[start..])
 }
