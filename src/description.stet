@@ -62,6 +62,10 @@ pub type Term = number(Records) | field(part_index: Size, field_index: Size)
 pub const too_many = Size.largest() + 1
 pub type Records = Int where 0 <= it <= too_many
 
+pub fn Description.record_of(self, part: Part) -> read Record {
+  @records.get(part.record_name) else panic("a part's struct is described above it")
+}
+
 pub fn Member.shape_on(self, platform: Platform) -> Shape {
   @shape_by_platform.get(platform.name) else @shape
 }

@@ -2,6 +2,7 @@
 import cli
 import io
 import system
+import ./description { Description }
 import ./drawing
 import ./files
 import ./findings { Tally }
@@ -22,7 +23,7 @@ type Command =
   | layout(description: cli.File, Selection)  // draw both layouts side by side
   | plan(description: cli.File, Selection)    // print the shifts and masks that convert a record
   // convert a file of records, and list what can't be carried over
-  | convert(description: cli.File, input: cli.File, output: cli.File, Selection)
+  | convert(description: cli.File, input: cli.File, output: cli.File, ConvertSelection)
 
 data Selection {
   from: Text,     // the platform that the records come from
@@ -30,10 +31,21 @@ data Selection {
   record: Text?,  // which struct, if the description has several
 }
 
+data ConvertSelection {
+  from: Text,     // the platform that the records come from
+  to: Text,       // the platform that they're for
+  record: Text?,  // which struct, if the description has several
+  file: Text?,    // which of the description's files the input is, if it isn't plain records
+} where record is none or file is none, "--file can't go with --record"
+
 Options is cli.Cli { command as "COMMAND" }
 
 Selection is cli.Cli {
   from as "--from PLATFORM", to as "--to PLATFORM", record as "--record NAME"
+}
+
+ConvertSelection is cli.Cli {
+  from as "--from PLATFORM", to as "--to PLATFORM", record as "--record NAME", file as "--file NAME"
 }
 
 const exit_does_not_fit: u8 = 1
@@ -43,19 +55,34 @@ const exit_stray_bits: u8 = 3
 // A mistake in what the command was given.
 type Refusal { message: Text }
 
-fn load(file: cli.File, selection: Selection) -> Layouts {
+fn read_description(file: cli.File) -> Description {
   // Only comments can have anything but ASCII, so any old code page will do.
   text = io.read(file.path()).utf8_lossy()
-  description = parser.parse(text) catch e {
+  parser.parse(text) catch e {
     fail Refusal { message: "{file.text()}:{e.line}:{e.column}: {e.message}" }
   }
+}
 
+fn load(file: cli.File, selection: Selection) -> Layouts {
+  description = read_description(file)
   record = choose(description.records, selection.record, "--record")
   from = choose(description.platforms, selection.from, "--from")
   to = choose(description.platforms, selection.to, "--to")
-  Layouts.new(record, from, to) catch e {
-    fail Refusal { message: "{file.text()}:{e.line}: {e.problem}" }
+  Layouts.new(record, from, to) catch e { fail bad_member(file, e) }
+}
+
+fn load_parts(file: cli.File, selection: ConvertSelection) -> List<PartLayouts> {
+  description = read_description(file)
+  described = choose(description.files, selection.file, "--file")
+  from = choose(description.platforms, selection.from, "--from")
+  to = choose(description.platforms, selection.to, "--to")
+  described.map(part => PartLayouts.new(part, description.record_of(part), from, to)) catch e {
+    fail bad_member(file, e)
   }
+}
+
+fn bad_member(file: cli.File, member: layout.BadMember) -> Refusal {
+  Refusal { message: "{file.text()}:{member.line}: {member.problem}" }
 }
 
 // The name may be left out if there's only one choice.
@@ -69,25 +96,29 @@ fn choose<T: Copy>(choices: Map<Text, T>, name: Text?, option: Str) -> T {
   fail Refusal { message: "{option} has to be one of: {choices.keys().join(" ")}" }
 }
 
-fn convert(layouts: Layouts, input: cli.File, output: cli.File) -> u8 {
+fn convert_records(take layouts: Layouts, input: cli.File, output: cli.File) -> u8 {
   record_size = layouts.from.size
-  whole = [PartLayouts.whole_input(layouts)]
-  tally = files.convert(whole, input.path(), output.path()) catch files.CutShort(cut) {
+  convert([PartLayouts.whole_input(layouts)], input, output) catch files.CutShort(cut) {
     size = "the input's size, {cut.input_size}"
     fail Refusal { message: "{size}, isn't a multiple of the record's, {record_size}" }
   }
+}
 
+fn convert(file_parts: [PartLayouts], input: cli.File, output: cli.File) -> u8 {
+  tally = files.convert(file_parts, input.path(), output.path())
   converted = "converted {tally.records.with_noun("record", "records")}"
-  if tally.records_with_stray_bits == 0 { return report(0, converted) }
+  if tally.records_with_stray_bits + tally.gaps_with_stray_bits == 0 { return report(0, converted) }
   report(exit_stray_bits, "{converted}{stray_bits_note(tally)}")
 }
 
 fn stray_bits_note(tally: Tally) -> Text {
-  count = tally.records_with_stray_bits
-  if count == 0 {
-    ""
-  } else {
-    "; nonzero padding in {count.with_noun("record", "records")}"
+  records = tally.records_with_stray_bits.with_noun("record", "records")
+  gaps = tally.gaps_with_stray_bits.with_noun("gap", "gaps")
+  match (tally.records_with_stray_bits, tally.gaps_with_stray_bits) {
+    (0, 0) => ""
+    (_, 0) => "; nonzero padding in {records}"
+    (0, _) => "; nonzero padding in {gaps}"
+    else => "; nonzero padding in {records} and {gaps}"
   }
 }
 
@@ -118,7 +149,12 @@ fn run(command: Command) -> u8 {
         fail Refusal { message: "the findings would be printed into an input or the output" }
       }
 
-      convert(load(description, selection), input, output)
+      ConvertSelection { from, to, record, file } = selection
+      if file is none {
+        convert_records(load(description, Selection { from, to, record }), input, output)
+      } else {
+        convert(load_parts(description, selection), input, output)
+      }
     }
   }
 }
@@ -133,6 +169,10 @@ fn main() -> u8 {
     match e {
       Refusal(refusal) => report(exit_failed, refusal.message)
       io.Error(error) => report(exit_failed, error.unquoted())
+      files.CutShort(cut) => {
+        size = if cut.input_size == 0 { "it's empty" } else { "its size is {cut.input_size}" }
+        report(exit_failed, "the input ends before {cut.part} does: {size}")
+      }
       files.LeftOver(left) => {
         report(
           exit_failed,

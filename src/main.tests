@@ -1,4 +1,5 @@
 // These tests run the real main on a simulated machine.
+import codec
 import tasks
 import server/scenarios {
   CommandResult, check_all_or_nothing, check_concurrent, read_file_bytes, run_command,
@@ -408,10 +409,177 @@ test "two conversions to one output act as if one ran after the other" with scen
 
 // A parser that stopped making progress would run into the limits.
 test "a damaged description doesn't hang the parser" (position: u16, new_byte: u8?) {
-  var bytes = copy level
+  var bytes = copy (if each(true, false) { level } else { whole.bytes })
   index = Int(position) % bytes.size
   if new_byte is some(byte) { bytes[index] = byte } else { bytes.truncate(index) }
   _ = tasks.isolated(limits: tasks.Limits { cpu: :total(1s), memory: 1 << 28 }, () => {
     parser.parse(bytes.utf8_lossy()).records.size catch _ { 0 }
+  })
+}
+
+const whole: Str = embed "../examples/whole.bits"
+const whole_level: [u8] = embed "../examples/whole.bin"
+const troubled_level: [u8] = embed "../examples/whole_trouble.bin"
+
+fn hex(text: Str) -> List<u8> { codec.from_hex(text.replace(" ", "")) else panic("it's hex") }
+
+fn with_level(scene: fn()) {
+  with_tool(() => {
+    write_file("d.bits", whole)
+    scene()
+  })
+}
+
+// The simulated machine can't name a pipe, so test/levels.py tries those.
+fn convert_file(input: [u8], name: Str = "Level") -> CommandResult {
+  write_file("in", input)
+  run_command("convert d.bits in out {forward} --file {name}")
+}
+
+test "a whole level goes there and back" with scenarios {
+  with_level(() => {
+    expect convert_file(whole_level) == CommandResult { stderr: "repack: converted 6 records\n" }
+    expect read_file_bytes("out")
+      == hex("4c56020102 04150108 000000 c3ef000064010000 a100000007000000 0307")
+    expect run_command("convert d.bits out back --from heron --to kestrel --file Level").exit_code
+      == 0
+    expect read_file_bytes("back") == copy whole_level
+  })
+}
+
+test "a converted level is read at its own offsets" with scenarios {
+  with_level(() => {
+    heron = whole.cut_text("platform heron").1?.cut('}').0 else panic("heron is described")
+    look = "platform look {heron} }"
+      + whole
+        .replace("image : 10", "image : 10 on look u16 : 8")
+        .replace("x : 11", "x : 11 on look unsigned : 11")
+        .replace("heron u16", "heron u16 on look u8")
+        .replace("heron s8 : 4", "heron s8 : 4 on look s8 : 3")
+    write_file("look.bits", look)
+    expect convert_file(whole_level).exit_code == 0
+    expect run_command("convert look.bits out /dev/null --from heron --to look --file Level")
+      == CommandResult {
+        exit_code: 1,
+        stdout: """
+          tiles[0] at offset 5: image is 260, but look holds only 0 to 255
+          enemies[0] at offset 12: x is -130, but look holds only 0 to 2047
+          enemies[0] at offset 12: gold is 356, but look holds only 0 to 255
+          doors[0] at offset 28: lock is 7, but look holds only -4 to 3
+
+          """,
+        stderr: "repack: nothing was saved: 4 values don't fit\n",
+      }
+  })
+}
+
+test "the findings of every part and gap come in the input's order" with scenarios {
+  with_level(() => {
+    expect convert_file(troubled_level) == CommandResult {
+      exit_code: 1,
+      stdout: """
+        tiles[1] at offset 7: padding has 0x05 in byte 1
+        before enemies at offset 9: padding has 0x41 in byte 0
+        enemies[1] at offset 16: gold is 70000, but heron holds only 0 to 65535
+        doors[1] at offset 24: lock is 8, but heron holds only -8 to 7
+
+        """,
+      stderr: "repack: nothing was saved: 2 values don't fit; nonzero padding in 1 record and 1 gap\n",
+    }
+
+    expect read_file_bytes("out") is none
+  })
+}
+
+test "even an empty part is aligned, and its gap is reported and written as zeros" with scenarios {
+  with_level(() => {
+    expect convert_file(hex("4c56050000 7f")) == CommandResult {
+      exit_code: 3,
+      stdout: "before enemies at offset 5: padding has 0x7f in byte 0\n",
+      stderr: "repack: converted 1 record; nonzero padding in 1 gap\n",
+    }
+
+    expect read_file_bytes("out") == hex("4c56050000 000000")
+  })
+}
+
+test "a count that doesn't fit is a misfit, and its table is still checked" with scenarios {
+  with_level(() => {
+    write_file("d.bits", whole.replace("enemy_count;", "enemy_count on heron u8 : 1;"))
+    expect convert_file(hex("4c56000002 00 000000000000 000000011170")) == CommandResult {
+      exit_code: 1,
+      stdout: """
+        head[0] at offset 0: enemy_count is 2, but heron holds only 0 to 1
+        enemies[1] at offset 12: gold is 70000, but heron holds only 0 to 65535
+
+        """,
+      stderr: "repack: nothing was saved: 2 values don't fit\n",
+    }
+  })
+}
+
+test "an input that doesn't match its parts is refused, and a file lists no findings"
+    with scenarios {
+  with_level(() => {
+    arena = "file Arena \{ Header head; Door spawns[2 * head.height]; };"
+    vast = "file Vast \{ Header head; Door doors[head.width * 18446744073709551616]; };"
+    write_file("d.bits", whole + arena + vast)
+    write_file("out", "before")
+    (name, input, message) = each(
+      ("Level", "", "the input ends before head does: it's empty"),
+      ("Level", "4c56", "the input ends before head does: its size is 2"),
+      ("Level", "4c56020102 41280055", "the input ends before enemies does: its size is 9"),
+      ("Level", "4c56000000", "the input ends before enemies does: its size is 5"),
+      (
+        "Level",
+        "4c56020102 41280055 00 1f7e00000164",
+        "the input ends before enemies does: its size is 16",
+      ),
+      ("Level", "4c56000000 7f 030703", "the input ends before doors does: its size is 9"),
+      ("Level", "4c56ffff00 4128", "the count of tiles has a negative term: head.width is -1"),
+      (
+        "Arena",
+        "4c56000100 01010202 0303",
+        "the input has bytes left over after spawns, from offset 9",
+      ),
+      ("Vast", "4c56010000", "the input ends before doors does: its size is 5"),
+    )
+
+    expect convert_file(hex(input), name) == refused(message)
+    expect read_file_bytes("out") == copy "before".bytes
+  })
+}
+
+test "a file's mistakes are refused whatever the command" with scenarios {
+  with_level(() => {
+    write_file("d.bits", whole + "file Late \{\n  Tile tiles[head.width];\n  Header head;\n};\n")
+    command = each(
+      "convert d.bits in out --file Level",
+      "layout d.bits --record Tile",
+      "plan d.bits --record Tile",
+    )
+    expect run_command("{command} {forward}")
+      == refused("d.bits:49:14: expected a decimal number, or an earlier part of one record")
+  })
+}
+
+test "--file has to name a file, and is only for convert, without --record" with scenarios {
+  with_level(() => {
+    expect convert_file(whole_level, "Tile") == refused("--file has to be one of: Level")
+    both = convert_file(whole_level, "Level --record Tile")
+    expect both.exit_code == 2 and both.stderr.contains("--file can't go with --record")
+    drawn = run_command("{each("layout", "plan")} d.bits {forward} --file Level")
+    expect drawn.exit_code == 2 and drawn.stderr.contains("--file")
+    expect run_command("convert d.bits in out {forward}")
+      == refused("--record has to be one of: Header Tile Enemy Door")
+    expect read_file_bytes("out") is none
+  })
+}
+
+test "whatever fails in any part, the output is the old one or the whole new one" with scenarios {
+  with_level(() => {
+    write_file("in", whole_level)
+    write_file("out", "before")
+    check_all_or_nothing("convert d.bits in out {forward} --file Level")
   })
 }

@@ -6,10 +6,8 @@ const level: Str = embed "../examples/level.bits"
 fn parts_of(structs: Str, block: Str) -> List<PartLayouts> {
   description = parser.parse("{level} {structs} file F \{ {block} }")
   [from, to] = description.platforms.values() else panic("the example has two platforms")
-  description.files.values()[0].map(part => {
-    record = description.records.get(part.record_name) else panic("it's described")
-    PartLayouts.new(part, record, from, to)
-  })
+  description.files.values()[0]
+    .map(part => PartLayouts.new(part, description.record_of(part), from, to))
 }
 
 fn starts(members: Str, aligned: Str, end: Size) -> (Size, Size) {
