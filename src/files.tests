@@ -2,8 +2,11 @@
 import random
 import sim
 import tasks
-import server/scenarios { check_all_or_nothing, read_file_bytes, run_command, write_file }
+import server/scenarios {
+  CommandResult, check_all_or_nothing, read_file, read_file_bytes, run_command, write_file,
+}
 import ./description { Record }
+import ./model { make_level }
 import ./parser
 import ./plain
 import ./plan
@@ -20,9 +23,23 @@ fn enemy_layouts() -> Layouts {
   Layouts.new(Record { ..record, name: "R" }, from, to) catch _ { panic("the example is sound") }
 }
 
+fn described_parts(from_name: Str, to_name: Str) -> List<PartLayouts> {
+  description = parser.parse(io.read_text("d.bits"))
+  from = description.platforms.get(from_name) else panic("it's described")
+  to = description.platforms.get(to_name) else panic("it's described")
+  description.files.values()[0]
+    .map(part => PartLayouts.new(part, description.record_of(part), from, to))
+}
+
+// With no operands, it converts plain enemies. Given two platforms, it converts the file in d.bits.
 fn main() -> u8 {
   sizes = Sizes { batch_bytes: 1, block_bytes: 500, stretch_bytes: 4000 }
-  _ = convert([PartLayouts.whole_input(enemy_layouts())], "in", "out", sizes) catch e {
+  file_parts = match Env.args() {
+    [from, to] => described_parts(from, to) catch _ { panic("the description is sound") }
+    else => [PartLayouts.whole_input(enemy_layouts())]
+  }
+
+  _ = convert(file_parts, "in", "out", sizes) catch e {
     return if e is ValuesDoNotFit(_) { 1 } else { 2 }
   }
 
@@ -146,6 +163,77 @@ test "however the input changes meanwhile, what's saved is one whole version of 
     } else {
       expect change is not none and result.exit_code == 2
       expect read_file_bytes("out") == copy "before".bytes
+    }
+  })
+}
+
+test "a whole file is converted and reported as the model says, and converts back" (seed: Int)
+    with scenarios {
+  var rng = random.new(seed)
+  made = make_level(edit rng)
+  scenarios.run(main, autostart: false, () => {
+    write_file("d.bits", made.text)
+    write_file("in", made.input)
+    result = run_command("old new")
+    expect result.stdout == made.findings
+    if made.has_misfits {
+      expect result.exit_code == 1 and read_file_bytes("out") is none
+    } else {
+      expect result.exit_code == 0 and read_file_bytes("out") == made.output
+      write_file("in", made.output)
+      expect run_command("new old") == CommandResult {}
+      expect read_file_bytes("out") == made.clean
+    }
+  })
+}
+
+test "a file with fewer or more bytes than its counts say is refused, with no findings" (seed: Int)
+    with scenarios {
+  var rng = random.new(seed), made = make_level(edit rng)
+  while made.takes_rest or made.input.is_empty() { made = make_level(edit rng) }
+  size = made.input.size
+  var input = copy made.input
+  input.grow_by(100, 0)
+  input.truncate([size - 1, size + 1, rng.below(size), size + 1 + rng.below(100)][rng.below(4)])
+  scenarios.run(main, autostart: false, () => {
+    write_file("d.bits", made.text)
+    write_file("in", input)
+    expect run_command("old new") == CommandResult { exit_code: 2 }
+    expect read_file_bytes("out") is none
+  })
+}
+
+// The first byte counts the first table, so the two versions are as long, but are cut differently.
+test "if a count changes meanwhile, what's saved is one whole version of the input" with scenarios {
+  file = `struct Byte { u8 value; }; file F { Byte head; Enemy enemies[head.value]; Byte rest[]; };`
+  versions = [
+    concat([[150], enemies(150, _ => 0)]),
+    concat([[each(u8(0), 70, 255)], enemies(150, _ => 0)]),
+  ]
+  scenarios.run(main, autostart: false, () => {
+    write_file("d.bits", level + file)
+    outputs = versions.map(version => {
+      write_file("out", "before")
+      write_file("in", version)
+      _ = run_command("kestrel heron")
+      read_file_bytes("out")
+    })
+
+    write_file("in", versions[0])
+    write_file("out", "before")
+    operation = each(1..=32)
+    (result, change) = sim.pause_at_file_operation(
+      operation,
+      1m,
+      () => run_command("kestrel heron"),
+      _ => change_input(versions[1]),
+    )
+
+    if operation == 32 { expect change is none }  // So no operation was left out.
+    if result.exit_code == 0 {
+      expect outputs.has(read_file_bytes("out")) and read_file("out") != "before"
+    } else {
+      expect change is not none and result.exit_code == 2 and read_file("out") == "before"
     }
   })
 }

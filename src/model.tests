@@ -35,9 +35,23 @@ pub fn make_world(edit rng: Rng) -> World { make_world_of(edit rng, 14, type_nam
 pub fn make_small_world(edit rng: Rng) -> World { make_world_of(edit rng, 4, type_names[..4]) }
 
 fn make_world_of(edit rng: Rng, max_members: Int, types: [Text]) -> World {
-  var old_side = Side { machine: make_machine(edit rng), slots: [] }
-  var new_side = Side { machine: make_machine(edit rng), slots: [] }
-  var text = old_side.machine.text("old") + new_side.machine.text("new") + "struct R \{\n"
+  (old_machine, new_machine) = (make_machine(edit rng), make_machine(edit rng))
+  world = make_struct(edit rng, "R", old_machine, new_machine, max_members, types)
+  World { ..world, text: old_machine.text("old") + new_machine.text("new") + world.text }
+}
+
+// The result's text describes just the struct.
+fn make_struct(
+  edit rng: Rng,
+  struct_name: Str,
+  old_machine: Machine,
+  new_machine: Machine,
+  max_members: Int,
+  types: [Text],
+) -> World {
+  var old_side = Side { machine: old_machine, slots: [] }
+  var new_side = Side { machine: new_machine, slots: [] }
+  var text = "struct {struct_name} \{\n"
   count = 1 + rng.below(max_members)
   always_named = rng.below(count)
   for index in 0..count {
@@ -249,4 +263,164 @@ pub fn World.fitting_values(self, edit rng: Rng) -> List<i128> {
   }
 
   values
+}
+
+// A struct's alignment is what its size is rounded up to, so it's how far the size jumps as single
+// bytes are added.
+fn Side.alignment(self) -> Int {
+  var longer = copy self
+  size = @padding().size
+  while longer.padding().size == size { _ = longer.add("byte", "u8", none) }
+  longer.padding().size - size
+}
+
+// `text` describes the platforms old and new, and the file F. `clean` is the input with zero
+// padding. `output` only means something if there are no misfits.
+pub data Level {
+  text: Text,
+  input: List<u8> = [],
+  clean: List<u8> = [],
+  output: List<u8> = [],
+  findings: Text = "",
+  has_misfits: Bool = false,
+  takes_rest: Bool = false,
+}
+
+// A term, and the value that it stands for.
+data Term { text: Text, value: Int }
+
+pub fn make_level(edit rng: Rng) -> Level {
+  (old_machine, new_machine) = (make_machine(edit rng), make_machine(edit rng))
+  var level = Level { text: old_machine.text("old") + new_machine.text("new") }, block = ""
+  var terms = [0, 1, 2, 3, 70, 400].list().map(value => Term { text: "{value}", value })
+  is_wild = rng.below(3) == 0
+  last = rng.below(6)
+  for index in 0..=last {
+    name = "p{index}"
+    world = make_struct(edit rng, "S{index}", old_machine, new_machine, 4, type_names)
+    is_aligned = rng.below(2) == 0
+    if is_aligned { level.add_gap(edit rng, name, world) }
+
+    // A table repeats a few records, since they're slow to pack.
+    kinds = List.filled_by(5, _ => world.make_sample(edit rng, is_wild))
+    level.takes_rest = index == last and rng.below(3) == 0
+    (brackets, count) = if level.takes_rest {
+      ("[]", rng.below([3, 400][rng.below(2)]))
+    } else if rng.below(2) == 0 {
+      make_product(edit rng, terms)
+    } else {
+      ("", 1)
+    }
+
+    for number in 0..count {
+      sample = kinds[if number == 0 { 0 } else { rng.below(kinds.size) }]
+      level.add_record("{name}[{number}]", sample)
+    }
+
+    for field, range in world.old_side.ranges() {
+      value = kinds[0].values[field]
+      if brackets.is_empty() and not range.name.contains("[") and 0 <= value <= 400 {
+        terms.push(Term { text: "{name}.{range.name}", value: Int(value) })
+      }
+    }
+
+    level.text.add(world.text)
+    block.add("S{index} {name}{brackets} {if is_aligned { "aligned" } else { "" }};\n")
+  }
+
+  level.text.add("file F \{ {block} }")
+  level
+}
+
+// It favors the latest terms, which are fields.
+fn make_product(edit rng: Rng, terms: [Term]) -> (Text, Int) {
+  var chosen = List<Text>(), count = 1
+  for _ in 0..=rng.below(3) {
+    term = terms[max(rng.below(terms.size), rng.below(terms.size))]
+    if count * term.value > 1200 { continue }
+    chosen.push(term.text)
+    count *= term.value
+  }
+
+  ("[{chosen.join(" * ")}]", count)
+}
+
+// One record, and what's said about it after each finding's heading.
+data Sample {
+  values: List<i128>,
+  input: List<u8>,
+  clean: List<u8>,
+  output: List<u8>,
+  misfits: List<Text>,
+  strays: Text?,
+}
+
+// Half of its values are small, to serve as counts. Only a wild one has values that may not fit.
+fn World.make_sample(self, edit rng: Rng, is_wild: Bool) -> Sample {
+  var values = @fitting_values(edit rng), misfits = List<Text>()
+  for field, range in @old_side.ranges() {
+    limits = @new_side.ranges()[field]
+    if rng.below(2) == 0 {
+      values[field] = min(min(range.highest, limits.highest), rng.below(20))
+    }
+
+    if is_wild and rng.below(4) == 0 { values[field] = pick(edit rng, range.lowest, range.highest) }
+    if limits.lowest <= values[field] <= limits.highest { continue }
+    misfits.push(
+      "{range.name} is {values[field]}, but new holds only {limits.lowest} to {limits.highest}"
+    )
+  }
+
+  clean = @old_side.pack(values)
+  noise = make_noise(edit rng, @old_side.padding())
+  input = List.filled_by(clean.size, at => clean[at] | noise[at])
+  Sample {
+    values,
+    input,
+    clean,
+    output: if misfits.is_empty() { @new_side.pack(values) } else { [] },
+    misfits,
+    strays: list_strays(noise),
+  }
+}
+
+fn make_noise(edit rng: Rng, masks: [u8]) -> List<u8> {
+  masks.map(mask => if rng.below(4) == 0 { u8(rng.below(256)) & mask } else { 0 })
+}
+
+fn list_strays(noise: [u8]) -> Text? {
+  var strays = List<Text>()
+  for byte, stray in noise {
+    if stray != 0 { strays.push("0x{stray.hex(2)} in byte {byte}") }
+  }
+
+  if strays.is_empty() { none } else { "padding has {strays.join(", ")}" }
+}
+
+fn Level.add_gap(edit self, edit rng: Rng, name: Str, world: World) {
+  var masks = List<u8>()
+  while @clean.size % world.old_side.alignment() != 0 {
+    @clean.push(0)
+    masks.push(0xff)
+  }
+
+  noise = make_noise(edit rng, masks)
+  if list_strays(noise) is some(strays) {
+    @findings.add("before {name} at offset {@input.size}: {strays}\n")
+  }
+
+  @input.extend(noise)
+  while @output.size % world.new_side.alignment() != 0 { @output.push(0) }
+}
+
+fn Level.add_record(edit self, name: Str, sample: Sample) {
+  for misfit in sample.misfits {
+    @findings.add("{name} at offset {@input.size}: {misfit}\n")
+    @has_misfits = true
+  }
+
+  if sample.strays is some(strays) { @findings.add("{name} at offset {@input.size}: {strays}\n") }
+  @input.extend(sample.input)
+  @clean.extend(sample.clean)
+  @output.extend(sample.output)
 }
