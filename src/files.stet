@@ -148,7 +148,8 @@ type Progress {
   writer: Writer?,
   tally: Tally = Tally {},
   headers: List<List<u8>> = [],  // as `count_at` takes them
-  new_end: Size = 0,             // where the parts end in the output
+  printed_bytes: Int = 0,
+  new_end: Size = 0,  // where the parts end in the output
   printed: ProofOnly<List<u8>> = proof_only([]),
   written: ProofOnly<List<u8>> = proof_only([]),
 }
@@ -197,6 +198,7 @@ fn Conversion.convert_part(self, index: Size, edit reader: io.Reader, edit progr
     input: @input,
     origin,
     new_origin: progress.new_end,
+    printed_bytes: progress.printed_bytes,
     sizes: @sizes,
   }
 
@@ -224,6 +226,7 @@ fn Progress.add_gap(edit self, part: PartLayouts, offset: Size, gap: [u8]) {
   if findings.describe_gap(part.name(), offset, gap) is some(line) {
     io.write_stdout(line)
     @printed = proof_only(@printed + line.bytes)
+    @printed_bytes += line.size
     @tally.gaps_with_stray_bits += 1
   }
 
@@ -238,6 +241,7 @@ fn Progress.add_gap(edit self, part: PartLayouts, offset: Size, gap: [u8]) {
 fn Progress.add_records(edit self, take sink: Sink, new_record_size: Size) {
   found = sink.reporter.tally
   @printed = proof_only(@printed + sink.reporter.printed())
+  @printed_bytes = sink.reporter.printer.printed
   if @tally.misfit_values == 0 {
     @written = proof_only(@written + sink.written)
     @writer = take sink.writer
@@ -257,6 +261,7 @@ type Job {
   input: read io.File,
   origin: Size,
   new_origin: Size,
+  printed_bytes: Int,  // by the earlier parts
   sizes: Sizes,
 }
   claim is_program_for(@program, @layouts.from, @layouts.to)
@@ -284,7 +289,7 @@ fn Job.convert_up_to(self, most: Records, edit reader: io.Reader, take writer: W
   }
 
   size = @layouts.from.size
-  reporter = Reporter.new(@layouts, @origin, Printer.new(@sizes.block_bytes))
+  reporter = Reporter.new(@layouts, @origin, Printer.new(@sizes.block_bytes, @printed_bytes))
   var sink = Sink { reporter, writer, block_bytes: @sizes.block_bytes }
   with Spares = Buffers {} {
     // A pipe can only be read in order.

@@ -39,7 +39,7 @@ pub type Reporter {
   padded_bytes: List<PaddedByte>,
   span_padding: List<u8>,  // the padding bits of a *span*, which is some records in a row
   narrowed_fields: List<NarrowedField>,
-  printer: Printer,
+  pub readonly printer: Printer,
   line: Text = "",
   pub readonly layouts: ProofOnly<Layouts>,
 }

@@ -13,15 +13,17 @@ pub type Printer {
   block_bytes: Size,
   buffer: List<u8> = [],
   used: Size = 0,
-  printed: Int = 0,
+  pub readonly printed: Int,
   pub readonly sent: ProofOnly<List<u8>> = proof_only([]),
 }
   claim @used <= @buffer.size
 
-pub fn Printer.new(block_bytes: Size) -> Printer {
+// `printed` is how many bytes went before this printer's, so that its blocks still end where they
+// should.
+pub fn Printer.new(block_bytes: Size, printed: Int = 0) -> Printer {
   claim result.text() == [] and result.sent == []
 
-  Printer { block_bytes }
+  Printer { block_bytes, printed }
 }
 
 // All that has been added, whether or not it has been printed yet.
