@@ -118,8 +118,7 @@ fn Conversion.run(self, edit reader: io.Reader, take writer: Writer?) -> Progres
   claim if succeeds { result.tally.misfit_values == 0 }
   claim every contents: List<u8> {
     if succeeds and io.holds(@input.name, contents) {
-      result.has_handled(@parts, contents, @parts.size)
-        and is_whole(@parts, :from, contents)
+      result.has_handled(@parts, contents, @parts.size, contents.size)
         and (result.writer is none or is_file_converted(@parts, contents, result.written))
     }
   }
@@ -129,6 +128,15 @@ fn Conversion.run(self, edit reader: io.Reader, take writer: Writer?) -> Progres
   tally = progress.tally
   if tally.records == 0 and @input_at_start.kind is not :file { fail EmptyStream {} }
   if tally.misfit_values != 0 { fail ValuesDoNotFit { tally } }
+  prove every contents: List<u8> {
+    if io.holds(@input.name, contents) and progress.writer is not none {
+      is_file_converted(@parts, contents, progress.written)
+    }
+  } by {
+    prove progress.written[..progress.new_end] == progress.written
+    written_parts_read_back(@parts, contents, progress.written, @parts.size)
+  }
+
   progress
 }
 
@@ -154,14 +162,25 @@ type Progress {
   written: ProofOnly<List<u8>> = proof_only([]),
 }
 
-// For the first `count` parts and their gaps, just their findings have been printed and counted. If
-// every value fits, just their conversions have been written.
-spec fn Progress.has_handled(self, parts: [PartLayouts], contents: [u8], count: Int) -> Bool {
+// For the first `count` parts and their gaps, which reach to `end`, just their findings have been
+// printed and counted. If every value fits, just their conversions have been written.
+spec fn Progress.has_handled(
+  self,
+  parts: [PartLayouts],
+  contents: [u8],
+  count: Int,
+  end: Int,
+) -> Bool {
   extent_of(parts, :from, contents, count - 1) is some(last)
+    and last.end == end
+    and @tally.records == meaning.records_in(parts, :from, contents, count)
+    and @tally.misfit_values >= 0
     and @headers == last.headers
     and @tally.with_text(@printed) == findings_in_parts(parts, contents, count)
     and if @writer is not none and @tally.misfit_values == 0 {
-      @new_end == @written.size and have_been_written(parts, contents, @written, count)
+      @new_end == @written.size
+        and @new_end == new_end_of(parts, contents, count)
+        and have_been_written(parts, contents, @written, count)
     }
 }
 
@@ -169,12 +188,22 @@ fn Conversion.convert_all(self, edit reader: io.Reader, take writer: Writer?) ->
   proved require @is_at(reader, 0)
   claim every contents: List<u8> {
     if succeeds and io.holds(@input.name, contents) {
-      result.has_handled(@parts, contents, @parts.size) and is_whole(@parts, :from, contents)
+      result.has_handled(@parts, contents, @parts.size, contents.size)
     }
   }
 
   var progress = Progress { writer }
-  for index in 0..@parts.size { @convert_part(index, edit reader, edit progress) }
+  for index in 0..@parts.size {
+    invariant @is_at(reader, reader.position())
+    invariant every contents: List<u8> {
+      if io.holds(@input.name, contents) {
+        progress.has_handled(@parts, contents, index, reader.position())
+      }
+    }
+
+    @convert_part(index, edit reader, edit progress)
+  }
+
   if reader.fill(1) > 0 {
     fail LeftOver { part: @parts[@parts.size - 1].name(), end: reader.position() }
   }
@@ -183,13 +212,27 @@ fn Conversion.convert_all(self, edit reader: io.Reader, take writer: Writer?) ->
 }
 
 fn Conversion.convert_part(self, index: Size, edit reader: io.Reader, edit progress: Progress) {
+  proved require @is_at(reader, reader.position())
+  claim if succeeds { @is_at(reader, reader.position()) }
+  claim every contents: List<u8> {
+    if succeeds
+        and io.holds(@input.name, contents)
+        and (old progress).has_handled(@parts, contents, index, (old reader).position()) {
+      progress.has_handled(@parts, contents, index + 1, reader.position())
+    }
+  }
+
+  // Nothing is written after a part that has a value that doesn't fit.
+  claim if old progress.tally.misfit_values > 0 { progress.written == old progress.written }
+
   part = @parts[index]
   layouts = part.layouts
   count = count_at(@parts, index, progress.headers)
   end = reader.position()
   origin = part.old_start(end)
-  progress.add_gap(part, end, peek(edit reader, origin - end, part))
-  reader.skip(origin - end)
+  gap = peek(edit reader, origin - end, part)
+  reader.skip(gap.size)
+  progress.add_gap(part, end, gap)
   progress.headers.push(peek(edit reader, part.header_size(), part))
 
   job = Job {
@@ -202,18 +245,61 @@ fn Conversion.convert_part(self, index: Size, edit reader: io.Reader, edit progr
     sizes: @sizes,
   }
 
-  // Nothing more is written once a value doesn't fit.
   writer = if progress.tally.misfit_values == 0 { progress.writer.take() } else { none }
   sink = job.convert_up_to(count else too_many, edit reader, writer)
   if count is some(wanted) and sink.reporter.tally.records < wanted {
     fail CutShort { part: part.name(), input_size: reader.position() }
   }
 
+  spec filled = sink
   progress.add_records(sink, layouts.to.size)
+  prove every contents: List<u8> {
+    if io.holds(@input.name, contents)
+        and (old progress).has_handled(@parts, contents, index, end) {
+      progress.has_handled(@parts, contents, index + 1, reader.position())
+    }
+  } by {
+    spec records = filled.reporter.tally.records
+    prove origin <= contents.size and gap == contents[end..origin]
+    prove filled.has_handled(layouts, origin, contents)
+    prove reader.position() == origin + records * layouts.from.size <= contents.size
+    prove if part.count is :rest {
+      meaning.record_count(contents[origin..], layouts.from.size) == records
+    }
+
+    prove if part.count is :product(terms) {
+      product_of(terms, @parts, :from, (old progress).headers) == records
+    }
+
+    prove extent_of(@parts, :from, contents, index) is some(extent)
+      and extent.gap == end
+      and extent.start == origin
+      and extent.count == records
+      and extent.end == reader.position()
+      and progress.headers == extent.headers
+    wording.only_faults_are_counted(layouts, origin, contents[origin..], 0, records)
+    prove progress.tally.with_text(progress.printed)
+      == findings_in_parts(@parts, contents, index + 1)
+    if progress.writer is not none and progress.tally.misfit_values == 0 {
+      spec zeros = repeated_byte(0, job.new_origin - old progress.new_end)
+      prove progress.written == old progress.written + zeros + filled.written
+      prove contents[origin..][..records * layouts.from.size] == contents[origin..reader.position()]
+      a_part_is_added(@parts, contents, index, old progress.written, zeros, filled.written)
+    }
+  }
 }
 
 // Returns the next bytes, which this part needs, and leaves them in the reader.
 fn peek(edit reader: io.Reader, size: Size, part: PartLayouts) -> List<u8> {
+  claim reader.name == old reader.name and reader.end == old reader.end
+  claim reader.position() == (old reader).position()
+  claim every contents: List<u8> {
+    at = reader.position()
+    if succeeds and io.holds(reader.name, contents) and at <= contents.size {
+      at + size <= contents.size and result == contents[at..at + size]
+    }
+  }
+
   available = reader.fill(size)
   if available < size {
     fail CutShort { part: part.name(), input_size: reader.position() + available }
@@ -281,6 +367,7 @@ fn Job.convert_up_to(self, most: Records, edit reader: io.Reader, take writer: W
     @is_after(reader, result) and result.reporter.tally.records <= most
   }
 
+  claim if succeeds { (result.writer is none) == (writer is none) }
   claim every contents: List<u8> {
     if succeeds and io.holds(@input.name, contents) and @origin <= contents.size {
       result.has_handled(@layouts, @origin, contents)
@@ -312,6 +399,7 @@ fn Job.convert_in_order(self, most: Records, edit reader: io.Reader, edit sink: 
     @is_after(reader, sink) and sink.reporter.tally.records <= most
   }
 
+  claim if succeeds { (sink.writer is none) == (old sink.writer is none) }
   claim every contents: List<u8> {
     if succeeds
         and io.holds(@input.name, contents)
@@ -350,6 +438,7 @@ fn Job.convert_in_order(self, most: Records, edit reader: io.Reader, edit sink: 
 // in stretches of that size, and the batch that leads from one into the next isn't part of a fold.
 fn Job.convert_on_cores(self, total: Size, take start: Sink) -> Sink {
   claim if succeeds { result.reporter.tally.records == total }
+  claim if succeeds { (result.writer is none) == (start.writer is none) }
   claim every contents: List<u8> {
     if succeeds
         and io.holds(@input.name, contents)
@@ -491,6 +580,7 @@ spec fn Sink.has_handled(self, layouts: Layouts, origin: Size, contents: [u8]) -
 }
 
 fn Sink.add(edit self, take batch: Batch) {
+  claim (@writer is none) == (old @writer is none)
   claim if succeeds {
     @reporter.tally.records == old @reporter.tally.records + batch.count
   }

@@ -382,6 +382,7 @@ pub fn describe_gap(part: Str, offset: Size, gap: [u8]) -> Text? {
     List.filled_by(gap.size, at => PaddedByte { at, mask: 0xff, label: " in byte {at}" })
   var line = "before {part} at offset {offset}: "
   describe_padding(edit line, padded_bytes, gap)
+  proof a_gap_is_listed(padded_bytes, gap, gap.size)
   line
 }
 

@@ -153,6 +153,12 @@ pub spec fn extent_of(parts: [PartLayouts], side: Side, file: [u8], index: Int) 
   Extent { gap: before.end, start, count, end, headers: before.headers + [header] }
 }
 
+// How many records the first `count` parts have in all.
+pub spec fn records_in(parts: [PartLayouts], side: Side, file: [u8], count: Int) -> Int {
+  if count <= 0 { return 0 }
+  records_in(parts, side, file, count - 1) + (extent_of(parts, side, file, count - 1)?.count else 0)
+}
+
 pub spec fn product_of(terms: [Term], parts: [PartLayouts], side: Side, headers: [[u8]]) -> Int? {
   claim if result is some(product) { product >= 0 }
 

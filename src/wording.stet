@@ -163,6 +163,7 @@ pub proof fn only_faults_are_counted(
 
   spec found = findings_in(layouts, origin, input, first_number, count)
   claim found.misfit_values >= 0 and found.records_with_stray_bits >= 0
+  claim found.gaps_with_stray_bits == 0
   claim (found.misfit_values > 0) == any index in 0..count {
     has_misfit(layouts.from, layouts.to, record_at(input, layouts.from.size, index))
   }

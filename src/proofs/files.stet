@@ -1,6 +1,10 @@
 // What's true of the records so far, and of the next batch, is true of them together.
 part of files
 
+import ../description { Term }
+import ../layout { Field }
+import ../meaning { is_part_converted, product_of, value_of }
+
 proof fn a_batch_has_the_files_record(
   contents: [u8],
   size: Size,
@@ -78,15 +82,166 @@ spec fn new_end_of(parts: [PartLayouts], input: [u8], count: Int) -> Int {
 
 // The output is the first `count` parts of the input, converted, and each after its gap of zeros.
 spec fn have_been_written(parts: [PartLayouts], input: [u8], output: [u8], count: Int) -> Bool {
+  decreases max(count, 0)
+
   if count <= 0 { return output.is_empty() }
   part = parts.get(count - 1) else return false
   extent = extent_of(parts, :from, input, count - 1) else return false
   records = input[extent.start..extent.end]
   gap = new_end_of(parts, input, count - 1)
   start = meaning.start_after(gap, part, :to)
-  0 <= gap <= start <= output.size
+  part.layouts.from.size > 0
+    and 0 <= gap <= start <= output.size
     and have_been_written(parts, input, output[..gap], count - 1)
     and (every byte in output[gap..start] { byte == 0 })
     and not have_a_misfit(part.layouts, records)
     and are_converted(part.layouts.from, part.layouts.to, records, output[start..])
+}
+
+proof fn a_part_is_added(
+  parts: [PartLayouts],
+  input: [u8],
+  index: Size,
+  earlier: [u8],
+  zeros: [u8],
+  output: [u8],
+) {
+  require index < parts.size
+
+  spec part = parts[index]
+  spec layouts = part.layouts
+
+  require layouts.from.size > 0, have_been_written(parts, input, earlier, index)
+  require earlier.size == new_end_of(parts, input, index)
+  require earlier.size + zeros.size == meaning.start_after(earlier.size, part, :to)
+  require every byte in zeros { byte == 0 }
+  require extent_of(parts, :from, input, index) is some(extent)
+    and findings_in(layouts, extent.start, input[extent.start..], 0, extent.count).misfit_values
+      == 0
+    and are_converted(layouts.from, layouts.to, input[extent.start..extent.end], output)
+
+  spec joined = earlier + zeros + output
+  claim have_been_written(parts, input, joined, index + 1)
+  claim joined.size == new_end_of(parts, input, index + 1)
+
+  if extent_of(parts, :from, input, index) is some(extent) {
+    spec size = layouts.from.size
+    spec records = input[extent.start..extent.end]
+    prove extent.count >= 0 and records.size == extent.count * size
+    prove meaning.record_count(records, size) == extent.count
+    wording.only_faults_are_counted(layouts, extent.start, input[extent.start..], 0, extent.count)
+    prove every number in 0..extent.count {
+      record_at(records, size, number) == record_at(input[extent.start..], size, number)
+    } by {
+      a_batch_has_the_files_record(input[extent.start..], size, 0, extent.count, number)
+    }
+
+    prove not have_a_misfit(layouts, records)
+    prove joined[..earlier.size] == earlier
+    prove joined[earlier.size..earlier.size + zeros.size] == zeros
+    prove joined[earlier.size + zeros.size..] == output
+  }
+}
+
+// Each field has the same value in both records.
+spec fn have_like_values(layouts: Layouts, record: [u8], new_record: [u8]) -> Bool {
+  every index, field in layouts.from.fields {
+    layouts.to.fields.get(index) is some(new_field)
+      and value_of(new_field, new_record) == value_of(field, record)
+  }
+}
+
+spec fn are_like_headers(parts: [PartLayouts], headers: [[u8]], new_headers: [[u8]]) -> Bool {
+  headers.size == new_headers.size <= parts.size and every index in 0..headers.size {
+    have_like_values(parts[index].layouts, headers[index], new_headers[index])
+  }
+}
+
+proof fn like_headers_give_like_counts(
+  terms: [Term],
+  parts: [PartLayouts],
+  headers: [[u8]],
+  new_headers: [[u8]],
+) {
+  require are_like_headers(parts, headers, new_headers)
+  decreases terms.size
+
+  claim product_of(terms, parts, :to, new_headers) == product_of(terms, parts, :from, headers)
+
+  if terms.last() is some(term) {
+    like_headers_give_like_counts(terms[..terms.size - 1], parts, headers, new_headers)
+    prove meaning.value_of_term(term, parts, :to, new_headers)
+      == meaning.value_of_term(term, parts, :from, headers)
+  }
+}
+
+// The output's own counts are the input's, so they lead to where each part was written.
+proof fn written_parts_read_back(parts: [PartLayouts], input: [u8], output: [u8], count: Int) {
+  spec end = new_end_of(parts, input, count)
+
+  require 0 <= count <= parts.size, 0 <= end <= output.size
+  require have_been_written(parts, input, output[..end], count)
+  require every index in 0..count {
+    if parts[index].count is :rest { index == count - 1 and end == output.size }
+  }
+
+  decreases count
+
+  claim extent_of(parts, :from, input, count - 1) is some(old_part)
+    and extent_of(parts, :to, output, count - 1) is some(new_part)
+    and new_part.end == end
+    and old_part.headers.size == count
+    and are_like_headers(parts, old_part.headers, new_part.headers)
+  claim every index in 0..count { is_part_converted(parts, input, output, index) }
+
+  if count > 0 and extent_of(parts, :from, input, count - 1) is some(old_part) {
+    spec part = parts[count - 1]
+    spec layouts = part.layouts
+    spec gap = new_end_of(parts, input, count - 1)
+    spec start = meaning.start_after(gap, part, :to)
+    spec records = input[old_part.start..old_part.end]
+    prove 0 <= gap <= start <= end and end == start + old_part.count * layouts.to.size
+    prove output[..end][..gap] == output[..gap]
+    prove output[..end][gap..start] == output[gap..start]
+    prove output[..end][start..] == output[start..end]
+    written_parts_read_back(parts, input, output, count - 1)
+    if extent_of(parts, :from, input, count - 2) is some(old_before)
+        and extent_of(parts, :to, output, count - 2) is some(new_before) {
+      if part.count is :product(terms) {
+        like_headers_give_like_counts(terms, parts, old_before.headers, new_before.headers)
+      }
+
+      spec header = if part.count is :one { records } else { [] }
+      spec new_header = if part.count is :one { output[start..end] } else { [] }
+      prove old_part.headers == old_before.headers + [header]
+      prove extent_of(parts, :to, output, count - 1) is some(new_part)
+        and new_part.gap == gap
+        and new_part.start == start
+        and new_part.end == end
+        and new_part.headers == new_before.headers + [new_header]
+      if part.count is :one {
+        one_record_keeps_its_values(layouts, header, new_header)
+      } else {
+        no_bytes_have_like_values(layouts)
+      }
+
+      prove is_part_converted(parts, input, output, count - 1)
+    }
+  }
+}
+
+proof fn one_record_keeps_its_values(layouts: Layouts, record: [u8], new_record: [u8]) {
+  require record.size == layouts.from.size > 0, not have_a_misfit(layouts, record)
+  require are_converted(layouts.from, layouts.to, record, new_record)
+
+  claim have_like_values(layouts, record, new_record)
+
+  prove record_at(record, layouts.from.size, 0) == record
+  prove record_at(new_record, layouts.to.size, 0) == new_record
+}
+
+proof fn no_bytes_have_like_values(layouts: Layouts) {
+  claim have_like_values(layouts, [], [])
+
+  prove every field: Field { value_of(field, []) == 0 } by { meaning.no_bytes_are_zero(field, 0) }
 }

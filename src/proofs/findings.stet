@@ -290,7 +290,7 @@ proof fn like_strays_are_counted(
 
   spec found = like_strays(layouts, origin, record, first_number, count)
   claim if has_stray_bits(layouts.from, record) {
-    found.misfit_values == 0 and found.records_with_stray_bits == count
+    found == Findings { ..no_findings(), text: found.text, records_with_stray_bits: count }
   } else {
     found == no_findings()
   }
@@ -328,4 +328,18 @@ proof fn copies_are_like_strays(
     prove line[counters[1].end..] == ": " + tail
     prove stepped(line, counters, count - 1) == heading(layouts, origin, number + count - 1) + tail
   }
+}
+
+// A gap is like a record that's all padding.
+proof fn a_gap_is_listed(bytes: [PaddedByte], gap: [u8], count: Int) {
+  require 0 <= count <= gap.size, bytes.size == gap.size
+  require every at, byte in bytes {
+    byte.at == at and byte.mask == 0xff and byte.label == " in byte ".bytes + signed_decimal(at)
+  }
+
+  decreases count
+
+  claim listed_strays(bytes[..count], gap) == wording.gap_list(gap[..count])
+
+  if count > 0 { a_gap_is_listed(bytes, gap, count - 1) }
 }

@@ -11,7 +11,7 @@ pub proof fn only_misfits_are_listed(
   decreases max(fields, 0)
 
   spec found = misfits_in(layouts, origin, record, number, fields)
-  claim found.records_with_stray_bits == 0
+  claim found.records_with_stray_bits == 0 and found.gaps_with_stray_bits == 0
   claim if any index in 0..fields { is_misfit(layouts.from, layouts.to, record, index) } {
     found.misfit_values > 0
   } else {
