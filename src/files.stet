@@ -194,7 +194,6 @@ fn Conversion.convert_all(self, edit reader: io.Reader, take writer: Writer?) ->
 
   var progress = Progress { writer }
   for index in 0..@parts.size {
-    invariant @is_at(reader, reader.position())
     invariant every contents: List<u8> {
       if io.holds(@input.name, contents) {
         progress.has_handled(@parts, contents, index, reader.position())

@@ -130,16 +130,6 @@ proof fn a_part_is_added(
     prove extent.count >= 0 and records.size == extent.count * size
     prove meaning.record_count(records, size) == extent.count
     wording.only_faults_are_counted(layouts, extent.start, input[extent.start..], 0, extent.count)
-    prove every number in 0..extent.count {
-      record_at(records, size, number) == record_at(input[extent.start..], size, number)
-    } by {
-      a_batch_has_the_files_record(input[extent.start..], size, 0, extent.count, number)
-    }
-
-    prove not have_a_misfit(layouts, records)
-    prove joined[..earlier.size] == earlier
-    prove joined[earlier.size..earlier.size + zeros.size] == zeros
-    prove joined[earlier.size + zeros.size..] == output
   }
 }
 
@@ -170,8 +160,6 @@ proof fn like_headers_give_like_counts(
 
   if terms.last() is some(term) {
     like_headers_give_like_counts(terms[..terms.size - 1], parts, headers, new_headers)
-    prove meaning.value_of_term(term, parts, :to, new_headers)
-      == meaning.value_of_term(term, parts, :from, headers)
   }
 }
 
@@ -235,13 +223,10 @@ proof fn one_record_keeps_its_values(layouts: Layouts, record: [u8], new_record:
   require are_converted(layouts.from, layouts.to, record, new_record)
 
   claim have_like_values(layouts, record, new_record)
-
-  prove record_at(record, layouts.from.size, 0) == record
-  prove record_at(new_record, layouts.to.size, 0) == new_record
 }
 
 proof fn no_bytes_have_like_values(layouts: Layouts) {
   claim have_like_values(layouts, [], [])
 
-  prove every field: Field { value_of(field, []) == 0 } by { meaning.no_bytes_are_zero(field, 0) }
+  prove every field: Field { value_of(field, []) == 0 }
 }

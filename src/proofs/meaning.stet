@@ -87,11 +87,3 @@ pub proof fn a_word_of_the_digits_has_the_value(field: Field, record: [u8], word
 pub proof fn an_empty_record_has_no_faults(from: Layout, to: Layout) {
   claim not has_misfit(from, to, []) and not has_stray_bits(from, [])
 }
-
-pub proof fn no_bytes_are_zero(field: Field, bit: Int) {
-  decreases field.places.size - bit
-
-  claim value_from(field, [], bit) == 0
-
-  if 0 <= bit < field.places.size { no_bytes_are_zero(field, bit + 1) }
-}
