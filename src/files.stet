@@ -258,33 +258,10 @@ fn Conversion.convert_part(self, index: Size, edit reader: io.Reader, edit progr
       progress.has_handled(@parts, contents, index + 1, reader.position())
     }
   } by {
-    spec records = filled.reporter.tally.records
     prove origin <= contents.size and gap == contents[end..origin]
+    prove progress.is_next(old progress, part, contents, end, filled)
     prove filled.has_handled(layouts, origin, contents)
-    prove reader.position() == origin + records * layouts.from.size <= contents.size
-    prove if part.count is :rest {
-      meaning.record_count(contents[origin..], layouts.from.size) == records
-    }
-
-    prove if part.count is :product(terms) {
-      product_of(terms, @parts, :from, (old progress).headers) == records
-    }
-
-    prove extent_of(@parts, :from, contents, index) is some(extent)
-      and extent.gap == end
-      and extent.start == origin
-      and extent.count == records
-      and extent.end == reader.position()
-      and progress.headers == extent.headers
-    wording.only_faults_are_counted(layouts, origin, contents[origin..], 0, records)
-    prove progress.tally.with_text(progress.printed)
-      == findings_in_parts(@parts, contents, index + 1)
-    if progress.writer is not none and progress.tally.misfit_values == 0 {
-      spec zeros = repeated_byte(0, job.new_origin - old progress.new_end)
-      prove progress.written == old progress.written + zeros + filled.written
-      prove contents[origin..][..records * layouts.from.size] == contents[origin..reader.position()]
-      a_part_is_added(@parts, contents, index, old progress.written, zeros, filled.written)
-    }
+    a_part_is_handled(@parts, contents, index, end, old progress, filled, progress)
   }
 }
 

@@ -98,7 +98,81 @@ spec fn have_been_written(parts: [PartLayouts], input: [u8], output: [u8], count
     and are_converted(part.layouts.from, part.layouts.to, records, output[start..])
 }
 
-proof fn a_part_is_added(
+// It has what it had before, and then the part's gap, which starts at `end`, and the sink's
+// records.
+spec fn Progress.is_next(
+  self,
+  before: Progress,
+  part: PartLayouts,
+  input: [u8],
+  end: Int,
+  sink: Sink,
+) -> Bool {
+  start = meaning.start_after(end, part, :from)
+  header_end = if part.count is :one { start + part.layouts.from.size } else { start }
+  new_start = meaning.start_after(before.new_end, part, :to)
+  records = sink.reporter.tally.records
+  found = sink.reporter.tally.with_text(sink.reporter.printed())
+  0 <= end <= start <= header_end <= input.size
+    and @headers == before.headers + [input[start..header_end]]
+    and @tally.records == before.tally.records + records
+    and @tally.with_text(@printed)
+      == before.tally.with_text(before.printed)
+        .plus(wording.strays_in_gap(part.layouts.record_name, end, input[end..start]))
+        .plus(wording.Findings { ..found, gaps_with_stray_bits: 0 })
+    and @new_end == new_start + records * part.layouts.to.size
+    and if @writer is not none and before.tally.misfit_values == 0 {
+      before.writer is not none
+        and sink.writer is not none
+        and @written == before.written + repeated_byte(0, new_start - before.new_end) + sink.written
+    }
+}
+
+proof fn a_part_is_handled(
+  parts: [PartLayouts],
+  input: [u8],
+  index: Size,
+  end: Size,
+  before: Progress,
+  sink: Sink,
+  after: Progress,
+) {
+  require index < parts.size
+
+  spec part = parts[index]
+  spec size = part.layouts.from.size
+  spec start = meaning.start_after(end, part, :from)
+  spec count = sink.reporter.tally.records
+
+  require before.has_handled(parts, input, index, end),
+    after.is_next(before, part, input, end, sink)
+  require start <= Size.largest(), sink.has_handled(part.layouts, start, input)
+  require match part.count {
+    :one => count == 1
+    :product(terms) => product_of(terms, parts, :from, before.headers) == count
+    :rest => start + count * size == input.size
+  }
+
+  claim after.has_handled(parts, input, index + 1, start + count * size)
+
+  prove size > 0 and count >= 0 and start + count * size <= input.size
+  prove if part.count is :rest { meaning.record_count(input[start..], size) == count }
+  prove extent_of(parts, :from, input, index) is some(extent)
+    and extent.gap == end
+    and extent.start == start
+    and extent.count == count
+    and extent.end == start + count * size
+    and after.headers == extent.headers
+  wording.only_faults_are_counted(part.layouts, start, input[start..], 0, count)
+  prove after.tally.with_text(after.printed) == findings_in_parts(parts, input, index + 1)
+  if after.writer is not none and after.tally.misfit_values == 0 {
+    spec zeros = repeated_byte(0, meaning.start_after(before.new_end, part, :to) - before.new_end)
+    prove input[start..][..count * size] == input[start..start + count * size]
+    a_part_is_written(parts, input, index, before.written, zeros, sink.written)
+  }
+}
+
+proof fn a_part_is_written(
   parts: [PartLayouts],
   input: [u8],
   index: Size,
