@@ -68,15 +68,16 @@ plan for that many in a row.
     Enemy[2] at offset 20: padding has 0xcd in byte 5
     repack: nothing was saved: 1 value doesn't fit; nonzero padding in 1 record
 
-The input is records of one kind, end to end, counted from 0. Choose the kind with `--record NAME` if
-the description has several. Findings go to standard output, and the summary to standard error. To
-check a file without saving anything, give `/dev/null` as the output.
+The input is records of one kind, end to end, counted from 0, unless it's a [whole
+level](#a-whole-level). Choose the kind with `--record NAME` if the description has several. Findings
+go to standard output, and the summary to standard error. To check a file without saving anything,
+give `/dev/null` as the output.
 
 | Exit code | Meaning | Output |
 |-|-|-|
 | 0 | Converted | saved |
 | 1 | Some values don't fit | left as it was |
-| 2 | A mistake in the command or the description, a partial record, an empty pipe, an input that changed meanwhile, or a failed read or write | left as it was |
+| 2 | A mistake in the command or the description, a partial record, an input that doesn't match its parts, an empty pipe, an input that changed meanwhile, or a failed read or write | left as it was |
 | 3 | Converted, but some padding wasn't zero | saved, with zero padding |
 
 If the disk fails at the very end of a save, the code is 2, but the output may be the whole new one.
@@ -91,6 +92,68 @@ A large file is converted on two cores, about as fast as the disk takes the outp
 with 23 million findings listed. Just writing and syncing as many bytes takes 2.6 s.
 `python3 bench/load.py FOLDER tmp/repack` makes that load and times it. Findings are slower where the
 padding differs from record to record, at about 10 million a second.
+
+## A whole level
+
+[examples/whole.bits](examples/whole.bits) describes a header and three tables, for the same consoles.
+
+    struct Header {
+      u8 tag[2];
+      s8 width;
+      s8 height;
+      u8 enemy_count;
+    };
+
+    // The structs Tile, Enemy and Door go here.
+
+    file Level {
+      Header head;
+      Tile tiles[head.width * head.height];
+      Enemy enemies[head.enemy_count] aligned;
+      Door doors[];
+    };
+
+`convert --file NAME` converts such a file in one go. It can't go with `--record`.
+
+    $ repack convert examples/whole.bits examples/whole.bin tmp/new.bin --from kestrel --to heron --file Level
+    repack: converted 6 records
+
+| Part | In the input | Offset | In the output | Offset |
+|-|-|-|-|-|
+| head | `4c 56 02 01 02` | 0 | `4c 56 02 01 02` | 0 |
+| tiles | `4128 0050` | 5 | `0415 0108` | 5 |
+| a gap | `00` | 9 | `00 00 00` | 9 |
+| enemies | `1f7e00000164 080500000007` | 10 | `c3ef000064010000 a100000007000000` | 12 |
+| doors | `0307` | 22 | `0307` | 28 |
+
+**A field that holds an offset or a size in bytes keeps its value, though parts may move** and records
+may change size. If the header had the enemies' offset, it would still say 10, and they're now at 12.
+repack can't tell such a field from any other, so you have to correct it yourself.
+
+- A file has one or more parts, with distinct names, each of a struct that's described above it. A
+  part is one record, or a table with its count in brackets.
+- A count is one term, or several multiplied. A term is a decimal number, or a field of an earlier
+  one-record part, which stands for its value in the input. An array or its element can't be a term.
+- Only the last part may have empty brackets, and then it takes the rest of the input.
+- Parts lie end to end. An `aligned` part, even an empty one, starts at the next multiple of its
+  struct's alignment on that platform, counted from the file's start. The gap before it is padding,
+  and is written as zeros.
+
+Findings come in the input's order, with the part's name, the record's number in that part, and its
+offset in the whole input. A nonzero gap has one line, which counts bytes from the gap's offset. A
+count that doesn't fit its new field is a misfit like any other, and its table is still checked.
+
+    $ repack convert examples/whole.bits examples/whole_trouble.bin tmp/new.bin --from kestrel --to heron --file Level
+    tiles[1] at offset 7: padding has 0x05 in byte 1
+    before enemies at offset 9: padding has 0x41 in byte 0
+    enemies[1] at offset 16: gold is 70000, but heron holds only 0 to 65535
+    doors[1] at offset 24: lock is 8, but heron holds only -8 to 7
+    repack: nothing was saved: 2 values don't fit; nonzero padding in 1 record and 1 gap
+
+The exit code is 2, and the message names the part, if a term is negative, the input ends before a
+part does or inside a record, or bytes are left over after the last part. An ordinary file then lists
+no findings, since the platform is probably wrong. A large table converts about as fast as the same
+records alone, in as little memory.
 
 ## Descriptions
 
@@ -160,13 +223,17 @@ members differently,** so check the drawing's size and places against your own c
 ## What's proved and what's tested
 
 The claims about values and findings use the terms of [src/meaning.stet](src/meaning.stet), which says what a
-record's bytes mean, and [src/wording.stet](src/wording.stet), which says what's printed about them.
+record's or a file's bytes mean, and [src/wording.stet](src/wording.stet), which says what's printed about them.
 Neither calls the program's code. `stet prove --list-claims` lists the claims, and src/proofs/ has
 their lemmas.
 
 **Proved,** for any record, input and platforms, with shared words or without, of the code that
 `convert` really runs: the plan, its recasting as rotations, the vector engine, the stamping of
-findings, and the batches.
+findings, and the batches. Plain records are converted as a file of one part, so all of this holds
+with `--file` or without.
+- A conversion only succeeds if no term is negative, and every byte of the input is in just one record
+  or gap. Read by its own counts, the output then has the same records in each part, its gaps are
+  zeros, and it has nothing else.
 - If a conversion succeeds, it has written one record for each of the input's, in order. Every field
   has the same value as before, even if it's negative, and the padding is zero.
 - Such a record has no value that's too wide to convert back, and converting it back restores the bits
@@ -174,8 +241,8 @@ findings, and the batches.
 - A conversion only succeeds if every value fits, and only says that some don't if that's so. Neither
   the first record with such a value nor any after it is written.
 - If a conversion gets to the end of its input, the findings are exactly one line for each value that
-  doesn't fit, and one for each record whose padding isn't zero, in order, with the right record
-  number, offset, value and bytes.
+  doesn't fit, and one for each record or gap whose padding isn't zero, in order, with the right
+  record number, offset, value and bytes.
 - A conversion only succeeds with no records if its input is an ordinary file.
 - Every bit of a record is in just one named field, or else is padding, and no field reaches outside
   the record. A field that may not straddle is one run of bits, in bytes that have the size and
@@ -185,19 +252,19 @@ findings, and the batches.
   be the input.
 
 **Where the proofs stop.**
-- They start from a parsed record and two platforms, and end at the bytes that are handed to the
-  output's writer and to the function that prints.
+- They start from a parsed record or parts and two platforms, and end at the bytes that are handed to
+  the output's writer and to the function that prints.
 - They suppose that the input doesn't change while it's read. A conversion fails if the file's size
   or time has changed, but it can't see an edit that keeps both.
 - They don't say that a run ends without a panic, or what it has printed if it exits with 2.
-- They don't say which word a field goes in or where in it, or what size and sign a type has. Values
-  are proved to be kept between whatever places the layouts give.
+- They don't say which word a field goes in or where in it, what size and sign a type has, or what a
+  struct's alignment is. Values are proved to be kept between whatever places the layouts give.
 - They trust Stet's compiler and library, including the vector instructions that it builds, and that
   work on two cores gives a plain loop's result.
 
 **Checked at run time,** with a panic and nothing saved if a check fails:
-- Each batch starts where the last one ended, and the batches from two cores reach the end of the
-  file. The claims about a whole file rest on these checks. It's proved that the batches of a stretch
+- Each batch starts where the last one ended, and the batches from two cores reach the end of their
+  table. The claims about a whole file rest on these checks. It's proved that the batches of a stretch
   are cut with no gap or overlap.
 - The engine flags a record, or a group of small ones, and those are read again field by field. Each
   flagged group has to have a finding of its own, of the kind that it was flagged for. Records that
@@ -209,7 +276,10 @@ findings, and the batches.
   plain model on generated platforms and records, there and back, and with gcc's own structs, for
   six sets of rules that gcc can follow. The structs have unnamed padding and widths of 0 too,
   unless they're packed. Comments are compared with gcc's reading of them.
-- That `--record`, `--from` and `--to` choose the right record and platforms.
+- That `--record`, `--file`, `--from` and `--to` choose the right record, parts and platforms.
+- That an input that matches its parts is never refused for its size or counts, and that one that
+  doesn't has the part named, and no findings listed if it's an ordinary file. Generated files, with
+  their counts, gaps and alignments, are compared with the model, there and back.
 - The drawing and the plan's listing, which tests read back.
 - The summary, the exit codes, that the output can't be the description, and that the findings can't
   be printed into any of the conversion's files.
@@ -217,6 +287,6 @@ findings, and the batches.
   operation.
 - That an empty pipe or device leaves the output as it was, and that an empty file is converted.
 - That the output is all or nothing, in a simulation of kills, power cuts and failing disks.
-- That the built program finishes, and saves and prints what it should, on five million records, from
-  a file and from a pipe. The engine and the findings are also compared with plain versions
-  (src/plain.tests).
+- That the built program finishes, and saves and prints what it should, on five million records and on
+  a level of twelve million, from a file and from a pipe. The engine and the findings are also compared
+  with plain versions (src/plain.tests).
