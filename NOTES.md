@@ -1,7 +1,15 @@
 # Notes
 
 ## Open questions
-None.
+The ticket for `sector_bytes` doesn't mention a last part with empty brackets, such as `Door doors[]`.
+Nothing in such a file says where the records end and the filler starts. Giving the part a count
+avoids both of these.
+- **Should its input be refused if the filler could hold a record?** For now the part still takes the
+  rest of the input: every whole record is one, and only what remains is filler. So longer filler is
+  converted as records, and isn't reported as filler. The summary warns of that.
+- **Is it right to refuse an output whose filler could hold a record?** It would read back with more
+  records than it was given, against rule 9, which outranks the ticket. So just those conversions
+  exit with 2, and save nothing.
 
 ## Rules that must always hold
 1. Every field keeps its numeric value, including negative ones.
@@ -16,8 +24,12 @@ None.
 9. Read by its own counts, the new file has the same records in each part, with the same values, and
    converting back restores them.
 10. Misfits and nonzero padding in any part or gap are reported at their true offsets.
+11. A level that's saved is a whole number of the new platform's sectors, with less than one sector of
+    filler.
+12. Nonzero filler is always reported, at its true offset.
 
-Rules 1 to 5 hold whether or not a platform shares words, and all of them hold with `--file`.
+Rules 1 to 5 hold whether or not a platform shares words, and all of them hold with `--file`. Filler
+is a gap.
 
 ## Other rules
 - `word_bits = 8` with straddling and `max_align = 1` gives a packed stream.
@@ -34,11 +46,13 @@ Rules 1 to 5 hold whether or not a platform shares words, and all of them hold w
 - A description's lines may end in LF, CR LF or CR, in any mix.
 - A `//` comment that ends in a backslash is refused, unless the next line is blank or another `//`
   comment. C would take that line into the comment, but in Shift JIS it depends on the compiler.
-- An array's length or a number in a count can't have a leading zero, which C would read as octal.
-  A number in a count may be of any size.
+- An array's length, `sector_bytes` or a number in a count can't have a leading zero, which C would
+  read as octal. A number in a count may be of any size.
 - A table is never a one-record part, even if its count is 1, so its fields can't be terms.
 - A negative term is refused even if the product isn't negative.
 - The gap before an `aligned` part has to be in the input, even if that part is empty and the last.
+- An output whose filler could hold a record of a `[]` part is refused even if it's `/dev/null`. The
+  input's findings are listed first, and if a value doesn't fit, the exit code is still 1.
 - The summary counts the records of all parts together, and nonzero gaps apart from records.
 - An input that ends in a partial record, or doesn't match its parts, is refused. A file's findings
   then aren't listed. A pipe's are, up to the last 64 KB or so of the part that's at fault.
