@@ -15,6 +15,9 @@ pub type BitOrder = low_first | high_first
 pub type WordBits = Width where it == 8 or it == 16 or it == 32 or it == 64
 pub type Alignment = Int where it == 1 or it == 2 or it == 4 or it == 8
 
+pub const max_sector_bytes = 65536
+pub type SectorBytes = Int where 1 <= it <= max_sector_bytes
+
 pub data Platform {
   name: Text,
   byte_order: ByteOrder,
@@ -27,6 +30,7 @@ pub data Platform {
   is_plain_char_signed: Bool = true,
   is_plain_bit_field_signed: Bool = true,
   shares_words: Bool = false,
+  sector_bytes: SectorBytes = 1,
 } where not shares_words or can_share_words(byte_order, bit_order, word_bits)
 
 // Words of different sizes can only overlap if they all fill a record's bits in the same order.

@@ -583,3 +583,38 @@ test "whatever fails in any part, the output is the old one or the whole new one
     check_all_or_nothing("convert d.bits in out {forward} --file Level")
   })
 }
+
+const sectors = `
+  platform old {
+    byte_order = big; bit_order = high_first; word_bits = 16; straddle = yes; max_align = 2;
+    sector_bytes = 16;
+  }
+  platform new {
+    byte_order = little; bit_order = low_first; word_bits = declared; straddle = no; max_align = 4;
+    sector_bytes = 20;
+  }
+  struct Header { u8 tag[2]; u8 enemy_count; };
+  struct Enemy { unsigned kind : 5; signed x : 11; u32 gold on new u16; };
+  file Level { Header head; Enemy enemies[head.enemy_count] aligned; };
+  `
+
+fn with_sectors(scene: fn()) {
+  with_tool(() => {
+    write_file("d.bits", sectors)
+    scene()
+  })
+}
+
+test "a wrong sector_bytes is refused whatever the command" with scenarios {
+  with_sectors(() => {
+    write_file("d.bits", sectors.replace("sector_bytes = 20", "sector_bytes = 0"))
+    command = each(
+      "convert d.bits in out --file Level",
+      "convert d.bits in out --record Enemy",
+      "layout d.bits --record Enemy",
+      "plan d.bits --record Enemy",
+    )
+    expect run_command("{command} --from old --to {each("old", "new")}")
+      == refused("d.bits:7:18: expected a size from 1 to 65536, in decimal")
+  })
+}

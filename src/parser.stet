@@ -2,7 +2,7 @@
 import scan { Scanner }
 import ./description {
   Alignment, BitOrder, ByteOrder, Count, Description, Member, Part, Platform, Record, Shape, Sign,
-  Term, TypeSize, WordBits, can_share_words, too_many,
+  Term, TypeSize, WordBits, can_share_words, max_sector_bytes, too_many,
 }
 
 const word_chars = ascii_set_where(c => c is 'a'..='z' | 'A'..='Z' | '0'..='9' | '_')
@@ -65,6 +65,7 @@ fn refuse_run_on_comments(text: Str) {
   }
 }
 
+// A rule that lists no choices takes a number.
 table Rule         | choices: Str           | default: Str? {
   byte_order       | "little big"           | none
   bit_order        | "low_first high_first" | none
@@ -76,6 +77,7 @@ table Rule         | choices: Str           | default: Str? {
   plain_char       | "signed unsigned"      | "signed"
   plain_bit_fields | "signed unsigned"      | "signed"
   share_words      | "yes no"               | "no"
+  sector_bytes     | ""                     | "1"
 }
 
 fn Parser.platform(edit self, name: Str) -> Platform {
@@ -114,6 +116,7 @@ fn Parser.platform(edit self, name: Str) -> Platform {
     is_plain_char_signed: choice(choices, :plain_char) == "signed",
     is_plain_bit_field_signed: choice(choices, :plain_bit_fields) == "signed",
     shares_words,
+    sector_bytes: number(choices, :sector_bytes),
   }
 }
 
@@ -139,7 +142,11 @@ fn Parser.rule_choices(edit self) -> Map<Rule, Text> {
     if choices.has(rule) { fail @scanner.error_at(name_at, "{name} is given twice") }
     @scanner.expect_token("=")
     (value, value_at) = @word()
-    if not rule.choices.words().has(value) {
+    if rule is :sector_bytes {
+      if positive_decimal(value, max_sector_bytes) is none {
+        fail @scanner.error_at(value_at, "expected a size from 1 to {max_sector_bytes}, in decimal")
+      }
+    } else if not rule.choices.words().has(value) {
       fail @scanner.error_at(value_at, "expected one of: {rule.choices}")
     }
 
@@ -209,12 +216,17 @@ fn Parser.member(edit self, names: Set<Text>, platforms: Map<Text, Platform>) ->
 fn Parser.array_length(edit self) -> Size? {
   if not @scanner.eat_token("[") { return none }
   (digits, at) = @word()
-  if digits.parse_digits_max(10, max_array_length) is not some(length) or digits.starts_with("0") {
+  if positive_decimal(digits, max_array_length) is not some(length) {
     fail @scanner.error_at(at, "expected a length from 1 to {max_array_length}, in decimal")
   }
 
   @scanner.expect_token("]")
   length
+}
+
+// C would read a leading zero as octal.
+fn positive_decimal(digits: Str, most: Size) -> Size? {
+  if digits.starts_with("0") { none } else { digits.parse_digits_max(10, most) }
 }
 
 fn Parser.integer_type(edit self) -> (Sign, TypeSize) {

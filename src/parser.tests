@@ -130,6 +130,19 @@ test "words can only be shared if they're declared, and filled in the order of t
   }
 }
 
+test "a sector's size is a decimal number from 1 to 65536" {
+  size = each(1, 20, 2048, 65536)
+  platforms =
+    parse("platform p \{ {rules} } platform q \{ {rules} sector_bytes = {size}; }").platforms
+  expect platforms.values().map(platform => Int(platform.sector_bytes)) == [1, size]
+}
+
+test "any other size of sector is refused" {
+  size = each("", "0", "65537", "-1", "+1", "010", "0x10", "2k", "2_048", "yes", "9".repeat(30))
+  expect error_in("platform q \{ sector_bytes = {size}; }")
+    == "2:29: expected a size from 1 to 65536, in decimal"
+}
+
 test "an unknown rule lists the known ones" {
   expect error_in(`platform q { endian = big; }`)
     .starts_with("2:14: expected one of: byte_order bit_order")
