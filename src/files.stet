@@ -25,6 +25,8 @@ pub data Sizes {
 const most_cores = 2
 
 pub data ValuesDoNotFit { tally: Tally }
+
+// `part` is a part's name, or says that it's the filler.
 pub data CutShort { part: Text, input_size: Int }
 pub data LeftOver { part: Text, end: Int }
 pub data EmptyStream {}
@@ -94,7 +96,8 @@ pub fn convert(parts: [PartLayouts], input: Path, output: Path, sizes: Sizes = S
   tally
 }
 
-// Fails unless the parts take up just this many bytes. It reads only the parts of one record.
+// Fails unless the parts and their filler take up just this many bytes. It reads only the parts of
+// one record.
 fn Conversion.require_size(self, input_size: Size) {
   var headers = List<List<u8>>(), end: Size = 0
   for index, part in @parts {
@@ -109,8 +112,15 @@ fn Conversion.require_size(self, input_size: Size) {
     headers.push(@input.read_exact(start, part.header_size()) else fail @input.error(:busy))
   }
 
-  if end < input_size { fail LeftOver { part: @parts[@parts.size - 1].name(), end } }
+  last = @last_part()
+  end = end.round_up(last.old_sector_bytes())
+  if end > input_size { fail CutShort { part: filler_after(last), input_size } }
+  if end < input_size { fail LeftOver { part: last.name(), end } }
 }
+
+fn Conversion.last_part(self) -> read PartLayouts { @parts[@parts.size - 1] }
+
+fn filler_after(part: PartLayouts) -> Text { "the filler after {part.name()}" }
 
 fn Conversion.run(self, edit reader: io.Reader, take writer: Writer?) -> Progress {
   proved require @is_at(reader, 0)
@@ -203,11 +213,19 @@ fn Conversion.convert_all(self, edit reader: io.Reader, take writer: Writer?) ->
     @convert_part(index, edit reader, edit progress)
   }
 
-  if reader.fill(1) > 0 {
-    fail LeftOver { part: @parts[@parts.size - 1].name(), end: reader.position() }
-  }
-
+  @convert_filler(edit reader, edit progress)
   progress
+}
+
+// Fails unless the input ends just where its filler does.
+fn Conversion.convert_filler(self, edit reader: io.Reader, edit progress: Progress) {
+  last = @last_part()
+  end = reader.position()
+  filler = peek(edit reader, end.round_up(last.old_sector_bytes()) - end, filler_after(last))
+  reader.skip(filler.size)
+  new_end = progress.new_end.round_up(last.new_sector_bytes())
+  progress.add_gap("after {last.name()}", end, filler, new_end)
+  if reader.fill(1) > 0 { fail LeftOver { part: last.name(), end: reader.position() } }
 }
 
 fn Conversion.convert_part(self, index: Size, edit reader: io.Reader, edit progress: Progress) {
@@ -229,10 +247,10 @@ fn Conversion.convert_part(self, index: Size, edit reader: io.Reader, edit progr
   count = count_at(@parts, index, progress.headers)
   end = reader.position()
   origin = part.old_start(end)
-  gap = peek(edit reader, origin - end, part)
+  gap = peek(edit reader, origin - end, part.name())
   reader.skip(gap.size)
-  progress.add_gap(part, end, gap)
-  progress.headers.push(peek(edit reader, part.header_size(), part))
+  progress.add_gap("before {part.name()}", end, gap, part.new_start(progress.new_end))
+  progress.headers.push(peek(edit reader, part.header_size(), part.name()))
 
   job = Job {
     layouts,
@@ -266,7 +284,7 @@ fn Conversion.convert_part(self, index: Size, edit reader: io.Reader, edit progr
 }
 
 // Returns the next bytes, which this part needs, and leaves them in the reader.
-fn peek(edit reader: io.Reader, size: Size, part: PartLayouts) -> List<u8> {
+fn peek(edit reader: io.Reader, size: Size, part: Str) -> List<u8> {
   claim reader.name == old reader.name and reader.end == old reader.end
   claim reader.position() == (old reader).position()
   claim every contents: List<u8> {
@@ -278,22 +296,23 @@ fn peek(edit reader: io.Reader, size: Size, part: PartLayouts) -> List<u8> {
 
   available = reader.fill(size)
   if available < size {
-    fail CutShort { part: part.name(), input_size: reader.position() + available }
+    fail CutShort { part, input_size: reader.position() + available }
   }
 
   reader.buffered()[..size]
 }
 
-fn Progress.add_gap(edit self, part: PartLayouts, offset: Size, gap: [u8]) {
-  if findings.describe_gap(part.name(), offset, gap) is some(line) {
+// Reports a gap of the input, and fills the output with zeros up to `new_end`.
+fn Progress.add_gap(edit self, place: Str, offset: Size, gap: [u8], new_end: Size) {
+  if findings.describe_gap(place, offset, gap) is some(line) {
     io.write_stdout(line)
     @printed = proof_only(@printed + line.bytes)
     @printed_bytes += line.size
     @tally.gaps_with_stray_bits += 1
   }
 
-  zeros = List.filled(part.new_start(@new_end) - @new_end, u8(0))
-  @new_end += zeros.size
+  zeros = List.filled(new_end - @new_end, u8(0))
+  @new_end = new_end
   if @tally.misfit_values == 0 and edit @writer is some(writer) {
     writer.add(zeros)
     @written = proof_only(@written + zeros)

@@ -368,9 +368,9 @@ fn start_line(
   ]
 }
 
-// Returns the finding for the gap before a part, unless it's all zeros.
-pub fn describe_gap(part: Str, offset: Size, gap: [u8]) -> Text? {
-  claim wording.strays_in_gap(part, offset, gap)
+// Returns the finding for a gap, unless it's all zeros. `place` is such as "before doors".
+pub fn describe_gap(place: Str, offset: Size, gap: [u8]) -> Text? {
+  claim wording.strays_in_gap(place, offset, gap)
     == if result is some(line) {
       Findings { ..no_findings(), text: line, gaps_with_stray_bits: 1 }
     } else {
@@ -380,7 +380,7 @@ pub fn describe_gap(part: Str, offset: Size, gap: [u8]) -> Text? {
   if gap.all(byte => byte == 0) { return none }
   padded_bytes =
     List.filled_by(gap.size, at => PaddedByte { at, mask: 0xff, label: " in byte {at}" })
-  var line = "before {part} at offset {offset}: "
+  var line = "{place} at offset {offset}: "
   describe_padding(edit line, padded_bytes, gap)
   proof a_gap_is_listed(padded_bytes, gap, gap.size)
   line

@@ -130,8 +130,9 @@ test "stray bits can't cover for a misfit that was flagged" {
 }
 
 test describe_gap {
-  "doors", 9, []        => none
-  "doors", 9, [0, 0, 0] => none
-  "doors", 9, [0x41]    => "before doors at offset 9: padding has 0x41 in byte 0\n"
-  "t", 13, [0, 0xcd, 1] => "before t at offset 13: padding has 0xcd in byte 1, 0x01 in byte 2\n"
+  "before doors", 9, []        => none
+  "before doors", 9, [0, 0, 0] => none
+  "before doors", 9, [0x41]    => "before doors at offset 9: padding has 0x41 in byte 0\n"
+  "before t", 13, [0, 0xcd, 1] => "before t at offset 13: padding has 0xcd in byte 1, 0x01 in byte 2\n"
+  "after t", 13, [0, 0x7f]     => "after t at offset 13: padding has 0x7f in byte 1\n"
 }

@@ -618,3 +618,100 @@ test "a wrong sector_bytes is refused whatever the command" with scenarios {
       == refused("d.bits:7:18: expected a size from 1 to 65536, in decimal")
   })
 }
+
+fn convert_sectors(input: Str, options: Str = "--file Level") -> CommandResult {
+  write_file("in", hex(input))
+  run_command("convert d.bits in out --from old --to new {options}")
+}
+
+const one_enemy = "4c5601 00 1f7e00000164"
+const one_new_enemy = "4c5601 00 c3ef000064010000 0000000000000000"
+
+test "a level is filled out to whole sectors, there and back" with scenarios {
+  with_sectors(() => {
+    expect convert_sectors("{one_enemy} 000000000000")
+      == CommandResult { stderr: "repack: converted 2 records\n" }
+    expect read_file_bytes("out") == hex(one_new_enemy)
+    expect run_command("convert d.bits out back --from new --to old --file Level").exit_code == 0
+    expect read_file_bytes("back") == hex("{one_enemy} 000000000000")
+  })
+}
+
+test "the filler can be read as a table, by a platform that has no sectors" with scenarios {
+  with_sectors(() => {
+    rules =
+      sectors.cut_text("platform new").1?.cut_text("sector_bytes").0 else panic("new is described")
+    look = "platform look {rules} }"
+      + sectors
+        .replace("sector_bytes = 20;", "")
+        .replace("new u16", "new u16 on look u8")
+        .replace("file Level", `struct Zero { u8 bit : 1 on look s8 : 1; }; file Level`)
+        .replace("aligned;", "aligned; Zero zeros[8];")
+    write_file("look.bits", look)
+    expect convert_sectors("{one_enemy} 000000000000").exit_code == 0
+    result = run_command("convert look.bits out /dev/null --from new --to look --file Level")
+    expect result.exit_code == 1
+    expect result.stdout == "enemies[0] at offset 4: gold is 356, but look holds only 0 to 255\n"
+  })
+}
+
+test "a level that ends with its sector has no filler" with scenarios {
+  with_sectors(() => {
+    expect convert_sectors("4c5602 00 1f7e00000164 080500000007").exit_code == 0
+    expect read_file_bytes("out") == hex("4c5602 00 c3ef000064010000 a100000007000000")
+  })
+}
+
+test "nonzero filler is reported as a gap, and written as zeros" with scenarios {
+  with_sectors(() => {
+    expect convert_sectors("{one_enemy} 41000000007f") == CommandResult {
+      exit_code: 3,
+      stdout: "after enemies at offset 10: padding has 0x41 in byte 0, 0x7f in byte 5\n",
+      stderr: "repack: converted 2 records; nonzero padding in 1 gap\n",
+    }
+
+    expect read_file_bytes("out") == hex(one_new_enemy)
+  })
+}
+
+test "the filler's finding comes last, even after a misfit" with scenarios {
+  with_sectors(() => {
+    expect convert_sectors("4c5601 41 1f7e00011170 000100000000") == CommandResult {
+      exit_code: 1,
+      stdout: """
+        before enemies at offset 3: padding has 0x41 in byte 0
+        enemies[0] at offset 4: gold is 70000, but new holds only 0 to 65535
+        after enemies at offset 10: padding has 0x01 in byte 1
+
+        """,
+      stderr: "repack: nothing was saved: 1 value doesn't fit; nonzero padding in 2 gaps\n",
+    }
+
+    expect read_file_bytes("out") is none
+  })
+}
+
+test "a file with too little or too much filler is refused, with no findings" with scenarios {
+  with_sectors(() => {
+    (filler_bytes, message) = each(
+      (0, "the input ends before the filler after enemies does: its size is 10"),
+      (5, "the input ends before the filler after enemies does: its size is 15"),
+      (7, "the input has bytes left over after enemies, from offset 16"),
+      (22, "the input has bytes left over after enemies, from offset 16"),
+    )
+
+    gap = each("00", "41")
+    expect convert_sectors("4c5601 {gap} 1f7e00000164 {"00".repeat(filler_bytes)}")
+      == refused(message)
+    expect read_file_bytes("out") is none
+  })
+}
+
+test "plain records have no filler" with scenarios {
+  with_sectors(() => {
+    expect convert_sectors("1f7e00000164", "--record Enemy").exit_code == 0
+    expect read_file_bytes("out") == hex("c3ef000064010000")
+    expect convert_sectors("1f7e00000164 00000000000000000000", "--record Enemy")
+      == refused("the input's size, 16, isn't a multiple of the record's, 6")
+  })
+}

@@ -1,19 +1,20 @@
 // Works out where each part of a file starts, and how many records it has.
-import ./description { Count, Part, Platform, Record, Records, Term, too_many }
+import ./description { Count, Part, Platform, Record, Records, SectorBytes, Term, too_many }
 import ./layout { Layout, Layouts, read_value }
 import ./meaning { product_of }
 
-// One part, as two platforms lay it out. Its `layouts` have the part's name, as findings do.
-pub data PartLayouts { layouts: Layouts, count: Count, is_aligned: Bool }
+// One part, as two platforms lay it out. Its `layouts` have the part's name, as findings do. A file
+// that ends with this part has filler after it if it `is_in_sectors`.
+pub data PartLayouts { layouts: Layouts, count: Count, is_aligned: Bool, is_in_sectors: Bool }
 
 pub fn PartLayouts.new(part: Part, record: Record, from: Platform, to: Platform) -> PartLayouts {
   layouts = Layouts.new(Record { ..record, name: part.name }, from, to)
-  PartLayouts { layouts, count: part.count, is_aligned: part.is_aligned }
+  PartLayouts { layouts, count: part.count, is_aligned: part.is_aligned, is_in_sectors: true }
 }
 
-// Plain records, end to end, are a file of just this part.
+// Plain records, end to end, are a file of just this part, with no filler.
 pub fn PartLayouts.whole_input(take layouts: Layouts) -> PartLayouts {
-  PartLayouts { layouts, count: :rest, is_aligned: false }
+  PartLayouts { layouts, count: :rest, is_aligned: false, is_in_sectors: false }
 }
 
 pub fn PartLayouts.name(self) -> Str { @layouts.record_name }
@@ -33,6 +34,14 @@ pub fn PartLayouts.new_start(self, end: Size) -> Size {
 
 fn PartLayouts.start_after(self, end: Size, layout: Layout) -> Size {
   if @is_aligned { end.round_up(layout.alignment) } else { end }
+}
+
+// If it's the last part, its filler reaches to a multiple of this, in the input and in the output.
+pub fn PartLayouts.old_sector_bytes(self) -> SectorBytes { @sector_bytes(@layouts.from) }
+pub fn PartLayouts.new_sector_bytes(self) -> SectorBytes { @sector_bytes(@layouts.to) }
+
+fn PartLayouts.sector_bytes(self, layout: Layout) -> SectorBytes {
+  if @is_in_sectors { layout.platform.sector_bytes } else { 1 }
 }
 
 // How many of its bytes a later part's count may need.

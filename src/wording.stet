@@ -35,7 +35,13 @@ pub spec fn findings_in_parts(parts: [PartLayouts], input: [u8], count: Int) -> 
   layouts = parts.get(count - 1)?.layouts else return earlier
   extent = extent_of(parts, :from, input, count - 1) else return earlier
   earlier
-    .plus(strays_in_gap(layouts.record_name, extent.gap, input[extent.gap..extent.start]))
+    .plus(
+      strays_in_gap(
+        "before ".bytes + layouts.record_name,
+        extent.gap,
+        input[extent.gap..extent.start],
+      )
+    )
     .plus(findings_in(layouts, extent.start, input[extent.start..], 0, extent.count))
 }
 
@@ -127,11 +133,10 @@ pub spec fn stray_bits(layout: Layout, record: [u8], byte: Size) -> Int {
   })
 }
 
-// There's one line if any byte of the gap before a part isn't zero.
-pub spec fn strays_in_gap(part: [u8], offset: Int, gap: [u8]) -> Findings {
+// There's one line if any byte of a gap isn't zero.
+pub spec fn strays_in_gap(place: [u8], offset: Int, gap: [u8]) -> Findings {
   if every byte in gap { byte == 0 } { return no_findings() }
-  line =
-    "before ".bytes + part + " at offset " + signed_decimal(offset) + ": " + gap_list(gap) + "\n"
+  line = place + " at offset " + signed_decimal(offset) + ": " + gap_list(gap) + "\n"
   Findings { ..no_findings(), text: line, gaps_with_stray_bits: 1 }
 }
 

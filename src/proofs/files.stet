@@ -118,7 +118,9 @@ spec fn Progress.is_next(
     and @tally.records == before.tally.records + records
     and @tally.with_text(@printed)
       == before.tally.with_text(before.printed)
-        .plus(wording.strays_in_gap(part.layouts.record_name, end, input[end..start]))
+        .plus(
+          wording.strays_in_gap("before ".bytes + part.layouts.record_name, end, input[end..start])
+        )
         .plus(wording.Findings { ..found, gaps_with_stray_bits: 0 })
     and @new_end == new_start + records * part.layouts.to.size
     and if @writer is not none and before.tally.misfit_values == 0 {
