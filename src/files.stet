@@ -2,12 +2,12 @@
 import cores
 import file_changes { Writer }
 import io
-import ./description { Records, too_many }
+import ./description { Records, SectorBytes, too_many }
 import ./engine { Converted }
 import ./findings { Reporter, Tally }
 import ./layout { Layouts }
 import ./meaning { are_converted, extent_of, have_a_misfit, is_file_converted, is_whole, record_at }
-import ./parts { PartLayouts, count_at, only_the_last_takes_the_rest }
+import ./parts { PartLayouts, count_at, ends_inside_a_record, only_the_last_takes_the_rest }
 import ./printer { Printer }
 import ./program { Program, is_program_for }
 import ./wording { findings_in, findings_in_parts }
@@ -30,6 +30,9 @@ pub data ValuesDoNotFit { tally: Tally }
 pub data CutShort { part: Text, input_size: Int }
 pub data LeftOver { part: Text, end: Int }
 pub data EmptyStream {}
+
+// The last part takes the rest of the file, so it would take some of the output's filler too.
+pub data FillerHoldsRecords { part: Text, filler_bytes: Size }
 
 type Conversion {
   parts: [PartLayouts],
@@ -103,7 +106,7 @@ fn Conversion.require_size(self, input_size: Size) {
   for index, part in @parts {
     size = part.layouts.from.size
     start = part.old_start(end)
-    count = count_at(@parts, index, headers) else (input_size - start).ceil_div(size)
+    count = count_at(@parts, index, headers) else part.rest_count(start, input_size)
     if start > input_size or count > (input_size - start) / size {
       fail CutShort { part: part.name(), input_size }
     }
@@ -138,6 +141,11 @@ fn Conversion.run(self, edit reader: io.Reader, take writer: Writer?) -> Progres
   tally = progress.tally
   if tally.records == 0 and @input_at_start.kind is not :file { fail EmptyStream {} }
   if tally.misfit_values != 0 { fail ValuesDoNotFit { tally } }
+  last = @last_part()
+  if last.count is :rest and progress.new_filler_bytes >= last.layouts.to.size {
+    fail FillerHoldsRecords { part: last.name(), filler_bytes: progress.new_filler_bytes }
+  }
+
   prove every contents: List<u8> {
     if io.holds(@input.name, contents) and progress.writer is not none {
       is_file_converted(@parts, contents, progress.written)
@@ -167,7 +175,8 @@ type Progress {
   tally: Tally = Tally {},
   headers: List<List<u8>> = [],  // as `count_at` takes them
   printed_bytes: Int = 0,
-  new_end: Size = 0,  // where the parts end in the output
+  new_end: Size = 0,  // where the output ends so far
+  new_filler_bytes: Size = 0,
   printed: ProofOnly<List<u8>> = proof_only([]),
   written: ProofOnly<List<u8>> = proof_only([]),
 }
@@ -224,6 +233,7 @@ fn Conversion.convert_filler(self, edit reader: io.Reader, edit progress: Progre
   filler = peek(edit reader, end.round_up(last.old_sector_bytes()) - end, filler_after(last))
   reader.skip(filler.size)
   new_end = progress.new_end.round_up(last.new_sector_bytes())
+  progress.new_filler_bytes = new_end - progress.new_end
   progress.add_gap("after {last.name()}", end, filler, new_end)
   if reader.fill(1) > 0 { fail LeftOver { part: last.name(), end: reader.position() } }
 }
@@ -258,6 +268,7 @@ fn Conversion.convert_part(self, index: Size, edit reader: io.Reader, edit progr
     input: @input,
     origin,
     new_origin: progress.new_end,
+    sector_bytes: if count is none { part.old_sector_bytes() } else { 1 },
     printed_bytes: progress.printed_bytes,
     sizes: @sizes,
   }
@@ -342,7 +353,8 @@ type Job {
   input: read io.File,
   origin: Size,
   new_origin: Size,
-  printed_bytes: Int,  // by the earlier parts
+  sector_bytes: SectorBytes,  // of the input, if only its end says where the records do, or else 1
+  printed_bytes: Int,         // by the earlier parts
   sizes: Sizes,
 }
   claim is_program_for(@program, @layouts.from, @layouts.to)
@@ -354,7 +366,8 @@ spec fn Job.is_after(self, reader: io.Reader, sink: Sink) -> Bool {
     and reader.position() == @origin + sink.reporter.tally.records * @layouts.from.size
 }
 
-// Converts `most` records, or all that the input has left if that's fewer.
+// Converts `most` records, or all that the input has left if that's fewer. Filler stays in the
+// reader.
 fn Job.convert_up_to(self, most: Records, edit reader: io.Reader, take writer: Writer?) -> Sink {
   proved require reader.name == @input.name and reader.end == Size.largest()
   proved require reader.position() == @origin
@@ -415,12 +428,14 @@ fn Job.convert_in_order(self, most: Records, edit reader: io.Reader, edit sink: 
 
     done = sink.reporter.tally.records
     wanted = min(@batch_records(), most - done) * size
-    if reader.fill(wanted) == 0 { return }
-    records = reader.buffered().first_items(wanted)
-    if records.size % size != 0 {
-      fail CutShort { part: @layouts.record_name, input_size: reader.position() + records.size }
+    available = min(reader.fill(wanted), wanted)
+    records = reader.buffered()[..available - available % size]
+    input_size = reader.position() + available
+    if ends_inside_a_record(reader.position() + records.size, input_size, @sector_bytes) {
+      fail CutShort { part: @layouts.record_name, input_size }
     }
 
+    if records.is_empty() { return }
     sink.add(@convert_batch(done, records))
     reader.skip(records.size)
   }

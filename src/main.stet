@@ -184,6 +184,13 @@ fn main() -> u8 {
         report(exit_failed, "the count of {negative.part} has a negative term: {term}")
       }
       files.EmptyStream(_) => report(exit_failed, "the input is empty, and isn't an ordinary file")
+      files.FillerHoldsRecords(filled) => {
+        filler = "{filled.filler_bytes.with_noun("byte", "bytes")} of filler"
+        report(
+          exit_failed,
+          "nothing was saved: {filler} would read back as more of {filled.part}, which has no count",
+        )
+      }
       files.ValuesDoNotFit(stopped) => {
         values = stopped.tally.misfit_values.with_noun("value doesn't", "values don't")
         report(exit_does_not_fit, "nothing was saved: {values} fit{stray_bits_note(stopped.tally)}")

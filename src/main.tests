@@ -715,3 +715,59 @@ test "plain records have no filler" with scenarios {
       == refused("the input's size, 16, isn't a multiple of the record's, 6")
   })
 }
+
+// The enemies start at offset 4 on both platforms, and take 6 bytes each on old and 8 on new.
+fn describe_uncounted(old_sector_bytes: Int, new_sector_bytes: Int) {
+  write_file(
+    "d.bits",
+    sectors
+      .replace("head.enemy_count", "")
+      .replace("= 16;\n}", "= {old_sector_bytes};\n}")
+      .replace("= 20;", "= {new_sector_bytes};"),
+  )
+}
+
+test "what's left after the whole records of a part with no count is its filler" with scenarios {
+  with_sectors(() => {
+    describe_uncounted(6, 19)
+    expect convert_sectors("{one_enemy} 007f") == CommandResult {
+      exit_code: 3,
+      stdout: "after enemies at offset 10: padding has 0x7f in byte 1\n",
+      stderr: "repack: converted 2 records; nonzero padding in 1 gap\n",
+    }
+
+    expect read_file_bytes("out") == hex("4c5601 00 c3ef000064010000 00000000000000")
+    expect run_command("convert d.bits out back --from new --to old --file Level").exit_code == 0
+    expect read_file_bytes("back") == hex("{one_enemy} 0000")
+  })
+}
+
+test "a part with no count still needs just its filler" with scenarios {
+  with_sectors(() => {
+    describe_uncounted(4, 1)
+    (filler, message) = each(
+      ("", "the input ends before the filler after enemies does: its size is 10"),
+      ("00", "the input ends before enemies does: its size is 11"),
+      ("000000", "the input ends before enemies does: its size is 13"),
+    )
+
+    expect convert_sectors("4c5601 41 1f7e00000164 {filler}") == refused(message)
+  })
+}
+
+test "filler that would read back as a record isn't saved" with scenarios {
+  with_sectors(() => {
+    describe_uncounted(1, 20)
+    write_file("in", hex(one_enemy))
+    write_file("out", "before")
+    output = each("out", "/dev/null")
+    expect run_command("convert d.bits in {output} --from old --to new --file Level") == refused(
+      "nothing was saved: 8 bytes of filler would read back as more of enemies, which has no count"
+    )
+
+    expect convert_sectors("4c5601 00 1f7e00011170").exit_code == 1
+    expect read_file_bytes("out") == copy "before".bytes
+    expect convert_sectors("{one_enemy} 080500000007").exit_code == 0
+    expect read_file_bytes("out") == hex("4c5601 00 c3ef000064010000 a100000007000000")
+  })
+}

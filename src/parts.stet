@@ -44,6 +44,19 @@ fn PartLayouts.sector_bytes(self, layout: Layout) -> SectorBytes {
   if @is_in_sectors { layout.platform.sector_bytes } else { 1 }
 }
 
+// How many records it needs, if it takes the rest of the input from `start`.
+pub fn PartLayouts.rest_count(self, start: Size, input_size: Size) -> Int {
+  size = @layouts.from.size
+  whole = (input_size - start) / size
+  whole + Int(ends_inside_a_record(start + whole * size, input_size, @old_sector_bytes()))
+}
+
+// Whether the input has bytes after its last whole record, which ends at `end`, that aren't just
+// the filler.
+pub fn ends_inside_a_record(end: Size, input_size: Size, sector_bytes: SectorBytes) -> Bool {
+  input_size > end and input_size != end.round_up(sector_bytes)
+}
+
 // How many of its bytes a later part's count may need.
 pub fn PartLayouts.header_size(self) -> Size {
   if @count is :one { @layouts.from.size } else { 0 }
