@@ -6,7 +6,7 @@ Nothing in such a file says where the records end and the filler starts. Giving 
 avoids both of these.
 - **Should its input be refused if the filler could hold a record?** For now the part still takes the
   rest of the input: every whole record is one, and only what remains is filler. So longer filler is
-  converted as records, and isn't reported as filler. The summary warns of that.
+  converted as records, and isn't reported as filler. A warning on standard error says so.
 - **Is it right to refuse an output whose filler could hold a record?** It would read back with more
   records than it was given, against rule 9, which outranks the ticket. So just those conversions
   exit with 2, and save nothing.

@@ -111,6 +111,15 @@ fn convert(file_parts: [PartLayouts], input: cli.File, output: cli.File) -> u8 {
   report(exit_stray_bits, "{converted}{stray_bits_note(tally)}")
 }
 
+// Nothing in the input says where such a part's records end, so only the user can put this right.
+fn warn_of_hidden_filler(last: PartLayouts) {
+  if last.count is :rest and last.old_sector_bytes() > last.layouts.from.size {
+    io.print_error(
+      "repack: warning: {last.name()} has no count, so filler that could hold a record is read as one"
+    )
+  }
+}
+
 fn stray_bits_note(tally: Tally) -> Text {
   records = tally.records_with_stray_bits.with_noun("record", "records")
   gaps = tally.gaps_with_stray_bits.with_noun("gap", "gaps")
@@ -153,7 +162,9 @@ fn run(command: Command) -> u8 {
       if file is none {
         convert_records(load(description, Selection { from, to, record }), input, output)
       } else {
-        convert(load_parts(description, selection), input, output)
+        file_parts = load_parts(description, selection)
+        warn_of_hidden_filler(file_parts[file_parts.size - 1])
+        convert(file_parts, input, output)
       }
     }
   }

@@ -771,3 +771,18 @@ test "filler that would read back as a record isn't saved" with scenarios {
     expect read_file_bytes("out") == hex("4c5601 00 c3ef000064010000 a100000007000000")
   })
 }
+
+test "there's a warning if the input's filler could be taken for a record" with scenarios {
+  with_sectors(() => {
+    describe_uncounted(each(8, 16), 1)
+    expect convert_sectors("{one_enemy} 000000000000") == CommandResult {
+      stderr: """
+        repack: warning: enemies has no count, so filler that could hold a record is read as one
+        repack: converted 3 records
+
+        """,
+    }
+
+    expect read_file_bytes("out") == hex(one_new_enemy)
+  })
+}
