@@ -178,6 +178,8 @@ test "a whole file is converted and reported as the model says, and converts bac
     expect result.stdout == made.findings
     if made.has_misfits {
       expect result.exit_code == 1 and read_file_bytes("out") is none
+    } else if not made.reads_back {
+      expect result.exit_code == 2 and read_file_bytes("out") is none
     } else {
       expect result.exit_code == 0 and read_file_bytes("out") == made.output
       write_file("in", made.output)

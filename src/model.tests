@@ -13,6 +13,7 @@ data Machine {
   is_char_signed: Bool,
   is_field_signed: Bool,
   shares_words: Bool = false,
+  sector_bytes: Int,
 }
 
 // A member as one machine sees it.
@@ -99,6 +100,7 @@ fn make_machine(edit rng: Rng) -> Machine {
     long_bits: 32 << rng.below(2),
     is_char_signed: rng.below(2) == 0,
     is_field_signed: rng.below(2) == 0,
+    sector_bytes: 1 + rng.below([1, 8, 100][rng.below(3)]),
   }
 
   if rng.below(3) > 0 { return machine }
@@ -116,6 +118,7 @@ fn Machine.text(self, name: Str) -> Text {
       plain_char = {if @is_char_signed { "signed" } else { "unsigned" }};
       plain_bit_fields = {if @is_field_signed { "signed" } else { "unsigned" }};
       share_words = {if @shares_words { "yes" } else { "no" }};
+      sector_bytes = {@sector_bytes};
     }
 
     """
@@ -275,7 +278,7 @@ fn Side.alignment(self) -> Int {
 }
 
 // `text` describes the platforms old and new, and the file F. `clean` is the input with zero
-// padding. `output` only means something if there are no misfits.
+// padding. `output` only means something if there are no misfits, and it reads back as it's meant.
 pub data Level {
   text: Text,
   input: List<u8> = [],
@@ -284,6 +287,7 @@ pub data Level {
   findings: Text = "",
   has_misfits: Bool = false,
   takes_rest: Bool = false,
+  reads_back: Bool = true,
 }
 
 // A term, and the value that it stands for.
@@ -299,7 +303,14 @@ pub fn make_level(edit rng: Rng) -> Level {
     name = "p{index}"
     world = make_struct(edit rng, "S{index}", old_machine, new_machine, 4, type_names)
     is_aligned = rng.below(2) == 0
-    if is_aligned { level.add_gap(edit rng, name, world) }
+    if is_aligned {
+      level.add_gap(
+        edit rng,
+        "before {name}",
+        world.old_side.alignment(),
+        world.new_side.alignment(),
+      )
+    }
 
     // A table repeats a few records, since they're slow to pack.
     kinds = List.filled_by(5, _ => world.make_sample(edit rng, is_wild))
@@ -317,6 +328,7 @@ pub fn make_level(edit rng: Rng) -> Level {
       level.add_record("{name}[{number}]", sample)
     }
 
+    if index == last { level.add_filler(edit rng, name, count, kinds[0], world) }
     for field, range in world.old_side.ranges() {
       value = kinds[0].values[field]
       if brackets.is_empty() and not range.name.contains("[") and 0 <= value <= 400 {
@@ -397,20 +409,35 @@ fn list_strays(noise: [u8]) -> Text? {
   if strays.is_empty() { none } else { "padding has {strays.join(", ")}" }
 }
 
-fn Level.add_gap(edit self, edit rng: Rng, name: Str, world: World) {
+// A part that takes the rest has a record wherever there's room for one, so it's given as many more
+// as the input's last sector holds. If the output's has room for another, it won't read back.
+fn Level.add_filler(edit self, edit rng: Rng, name: Str, count: Int, sample: Sample, world: World) {
+  old_sector = world.old_side.machine.sector_bytes
+  var number = count
+  while @takes_rest and (-@input.size).floor_mod(old_sector) >= sample.input.size {
+    @add_record("{name}[{number}]", sample)
+    number += 1
+  }
+
+  new_end = @output.size
+  @add_gap(edit rng, "after {name}", old_sector, world.new_side.machine.sector_bytes)
+  @reads_back = not @takes_rest or @output.size - new_end < world.new_side.padding().size
+}
+
+fn Level.add_gap(edit self, edit rng: Rng, place: Str, old_multiple: Int, new_multiple: Int) {
   var masks = List<u8>()
-  while @clean.size % world.old_side.alignment() != 0 {
+  while @clean.size % old_multiple != 0 {
     @clean.push(0)
     masks.push(0xff)
   }
 
   noise = make_noise(edit rng, masks)
   if list_strays(noise) is some(strays) {
-    @findings.add("before {name} at offset {@input.size}: {strays}\n")
+    @findings.add("{place} at offset {@input.size}: {strays}\n")
   }
 
   @input.extend(noise)
-  while @output.size % world.new_side.alignment() != 0 { @output.push(0) }
+  while @output.size % new_multiple != 0 { @output.push(0) }
 }
 
 fn Level.add_record(edit self, name: Str, sample: Sample) {
