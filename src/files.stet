@@ -10,7 +10,7 @@ import ./meaning { are_converted, extent_of, have_a_misfit, is_file_converted, i
 import ./parts { PartLayouts, count_at, ends_inside_a_record, only_the_last_takes_the_rest }
 import ./printer { Printer }
 import ./program { Program, is_program_for }
-import ./wording { findings_in, findings_in_parts }
+import ./wording { findings_in, findings_in_file, findings_in_parts }
 
 part proofs/files
 
@@ -63,11 +63,11 @@ pub fn convert(parts: [PartLayouts], input: Path, output: Path, sizes: Sizes = S
   claim never uses files except [files.read, file_changes.save_by_writer, Writer.add]
   claim before file_changes.save_by_writer(path, _, _) { path == output }
 
-  // It only succeeds if the parts take up the whole input and every value fits, and it counts the
-  // records and gaps that have stray bits.
+  // It only succeeds if the parts and filler take up the whole input and every value fits, and it
+  // counts the records and gaps that have stray bits.
   claim every contents: List<u8> {
     if succeeds and io.holds(input.display(), contents) {
-      found = findings_in_parts(parts, contents, parts.size)
+      found = findings_in_file(parts, contents)
       is_whole(parts, :from, contents) and found == result.with_text(found.text)
     }
   }
@@ -75,7 +75,7 @@ pub fn convert(parts: [PartLayouts], input: Path, output: Path, sizes: Sizes = S
   // A value that fits is never the reason that it stops.
   claim every contents: List<u8> {
     if fails ValuesDoNotFit(_) and io.holds(input.display(), contents) {
-      findings_in_parts(parts, contents, parts.size).misfit_values > 0
+      findings_in_file(parts, contents).misfit_values > 0
     }
   }
 
@@ -131,7 +131,7 @@ fn Conversion.run(self, edit reader: io.Reader, take writer: Writer?) -> Progres
   claim if succeeds { result.tally.misfit_values == 0 }
   claim every contents: List<u8> {
     if succeeds and io.holds(@input.name, contents) {
-      result.has_handled(@parts, contents, @parts.size, contents.size)
+      result.has_finished(@parts, contents)
         and (result.writer is none or is_file_converted(@parts, contents, result.written))
     }
   }
@@ -151,7 +151,6 @@ fn Conversion.run(self, edit reader: io.Reader, take writer: Writer?) -> Progres
       is_file_converted(@parts, contents, progress.written)
     }
   } by {
-    prove progress.written[..progress.new_end] == progress.written
     written_parts_read_back(@parts, contents, progress.written, @parts.size)
   }
 
@@ -203,12 +202,26 @@ spec fn Progress.has_handled(
     }
 }
 
+// The same is true of all the parts and the filler, which take up the whole input.
+spec fn Progress.has_finished(self, parts: [PartLayouts], contents: [u8]) -> Bool {
+  end = new_end_of(parts, contents, parts.size)
+  is_whole(parts, :from, contents)
+    and @tally.records == meaning.records_in(parts, :from, contents, parts.size)
+    and @tally.misfit_values >= 0
+    and @tally.with_text(@printed) == findings_in_file(parts, contents)
+    and if @writer is not none and @tally.misfit_values == 0 {
+      end >= 0
+        and @written.size == end + @new_filler_bytes
+        and @written.size == meaning.filler_end(parts, :to, end)
+        and have_been_written(parts, contents, @written[..end], parts.size)
+        and every byte in @written[end..] { byte == 0 }
+    }
+}
+
 fn Conversion.convert_all(self, edit reader: io.Reader, take writer: Writer?) -> Progress {
   proved require @is_at(reader, 0)
   claim every contents: List<u8> {
-    if succeeds and io.holds(@input.name, contents) {
-      result.has_handled(@parts, contents, @parts.size, contents.size)
-    }
+    if succeeds and io.holds(@input.name, contents) { result.has_finished(@parts, contents) }
   }
 
   var progress = Progress { writer }
@@ -228,6 +241,17 @@ fn Conversion.convert_all(self, edit reader: io.Reader, take writer: Writer?) ->
 
 // Fails unless the input ends just where its filler does.
 fn Conversion.convert_filler(self, edit reader: io.Reader, edit progress: Progress) {
+  proved require @is_at(reader, reader.position())
+  claim every contents: List<u8> {
+    if succeeds
+        and io.holds(@input.name, contents)
+        and (old progress).has_handled(@parts, contents, @parts.size, (old reader).position()) {
+      progress.has_finished(@parts, contents)
+    }
+  }
+
+  claim if old progress.tally.misfit_values > 0 { progress.written == old progress.written }
+
   last = @last_part()
   end = reader.position()
   filler = peek(edit reader, end.round_up(last.old_sector_bytes()) - end, filler_after(last))
@@ -236,6 +260,17 @@ fn Conversion.convert_filler(self, edit reader: io.Reader, edit progress: Progre
   progress.new_filler_bytes = new_end - progress.new_end
   progress.add_gap("after {last.name()}", end, filler, new_end)
   if reader.fill(1) > 0 { fail LeftOver { part: last.name(), end: reader.position() } }
+  prove every contents: List<u8> {
+    if io.holds(@input.name, contents)
+        and (old progress).has_handled(@parts, contents, @parts.size, end) {
+      progress.has_finished(@parts, contents)
+    }
+  } by {
+    prove end <= contents.size and filler == contents[end..]
+    prove contents.size == meaning.filler_end(@parts, :from, end)
+    prove new_end == meaning.filler_end(@parts, :to, old progress.new_end)
+    the_filler_is_handled(@parts, contents, end, old progress, progress)
+  }
 }
 
 fn Conversion.convert_part(self, index: Size, edit reader: io.Reader, edit progress: Progress) {
@@ -379,7 +414,8 @@ fn Job.convert_up_to(self, most: Records, edit reader: io.Reader, take writer: W
   claim every contents: List<u8> {
     if succeeds and io.holds(@input.name, contents) and @origin <= contents.size {
       result.has_handled(@layouts, @origin, contents)
-        and (result.reporter.tally.records == most or reader.position() == contents.size)
+        and (result.reporter.tally.records == most
+          or contents.size - reader.position() < @layouts.from.size)
     }
   }
 
@@ -413,7 +449,8 @@ fn Job.convert_in_order(self, most: Records, edit reader: io.Reader, edit sink: 
         and io.holds(@input.name, contents)
         and (old sink).has_handled(@layouts, @origin, contents) {
       sink.has_handled(@layouts, @origin, contents)
-        and (sink.reporter.tally.records == most or reader.position() == contents.size)
+        and (sink.reporter.tally.records == most
+          or contents.size - reader.position() < @layouts.from.size)
     }
   }
 

@@ -178,9 +178,24 @@ pub spec fn value_of_term(term: Term, parts: [PartLayouts], side: Side, headers:
   }
 }
 
-// Every byte of the file is in just one record or gap.
+// If the last part ends at `end`, its filler reaches to the first multiple of the sector's size
+// that's at or after that.
+pub spec fn filler_end(parts: [PartLayouts], side: Side, end: Int) -> Int {
+  last = parts.last() else return end
+  if not last.is_in_sectors { return end }
+  end + (-end).floor_mod(layout_on(last, side).platform.sector_bytes)
+}
+
+// All that the file has after its last part.
+pub spec fn filler_of(parts: [PartLayouts], side: Side, file: [u8]) -> [u8] {
+  last = extent_of(parts, side, file, parts.size - 1) else return []
+  file[last.end..]
+}
+
+// Every byte of the file is in just one record or gap. The filler is the last gap.
 pub spec fn is_whole(parts: [PartLayouts], side: Side, file: [u8]) -> Bool {
-  extent_of(parts, side, file, parts.size - 1) is some(last) and last.end == file.size
+  extent_of(parts, side, file, parts.size - 1) is some(last)
+    and filler_end(parts, side, last.end) == file.size
 }
 
 // Read by its own counts, the output has the same records in each part as the input, with the same
@@ -188,6 +203,7 @@ pub spec fn is_whole(parts: [PartLayouts], side: Side, file: [u8]) -> Bool {
 pub spec fn is_file_converted(parts: [PartLayouts], input: [u8], output: [u8]) -> Bool {
   is_whole(parts, :from, input)
     and is_whole(parts, :to, output)
+    and (every byte in filler_of(parts, :to, output) { byte == 0 })
     and every index in 0..parts.size { is_part_converted(parts, input, output, index) }
 }
 
@@ -199,6 +215,21 @@ pub spec fn is_part_converted(parts: [PartLayouts], input: [u8], output: [u8], i
   (every byte in output[new_part.gap..new_part.start] { byte == 0 })
     and not have_a_misfit(layouts, records)
     and are_converted(layouts.from, layouts.to, records, output[new_part.start..new_part.end])
+}
+
+// A converted level is a whole number of the new platform's sectors, with less than one of filler.
+// Plain records have none.
+pub proof fn a_level_fills_its_sectors(parts: [PartLayouts], input: [u8], output: [u8]) {
+  require not parts.is_empty(), is_file_converted(parts, input, output)
+
+  spec last = parts[parts.size - 1]
+  spec sector = last.layouts.to.platform.sector_bytes
+  spec filler = filler_of(parts, :to, output)
+  claim if last.is_in_sectors {
+    output.size % sector == 0 and filler.size < sector
+  } else {
+    filler.is_empty()
+  }
 }
 
 // Whatever converts a record there and back, no value is refused on the way back, and every named

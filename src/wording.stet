@@ -2,7 +2,8 @@
 // only for claims.
 import ./layout { Layout, Layouts, Place }
 import ./meaning {
-  extent_of, has_misfit, has_stray_bits, is_misfit, is_padding, is_set, record_at, value_of,
+  extent_of, filler_of, has_misfit, has_stray_bits, is_misfit, is_padding, is_set, record_at,
+  value_of,
 }
 import ./parts { PartLayouts }
 
@@ -26,6 +27,14 @@ pub spec fn Findings.plus(self, more: Findings) -> Findings {
     records_with_stray_bits: @records_with_stray_bits + more.records_with_stray_bits,
     gaps_with_stray_bits: @gaps_with_stray_bits + more.gaps_with_stray_bits,
   }
+}
+
+// The filler's finding comes after all the others.
+pub spec fn findings_in_file(parts: [PartLayouts], input: [u8]) -> Findings {
+  earlier = findings_in_parts(parts, input, parts.size)
+  name = parts.last()?.layouts.record_name else return earlier
+  filler = filler_of(parts, :from, input)
+  earlier.plus(strays_in_gap("after ".bytes + name, input.size - filler.size, filler))
 }
 
 // The findings for the first `count` parts of the input, and the gaps before them.
@@ -154,6 +163,29 @@ pub spec fn gap_list(gap: [u8]) -> [u8] {
 pub spec fn hex_byte(byte: Int) -> [u8] {
   digits = "0123456789abcdef"
   ['0', 'x', digits[byte.floor_mod(256) / 16], digits[byte.floor_mod(16)]]
+}
+
+// Any nonzero byte after the last part is counted as a gap's, and is listed in the last line, whose
+// offset and byte number add up to the byte's own offset.
+pub proof fn nonzero_filler_is_reported(parts: [PartLayouts], input: [u8], end: Int, at: Int) {
+  require not parts.is_empty(), extent_of(parts, :from, input, parts.size - 1)?.end == end
+  require end <= at < input.size, input[at] != 0
+
+  spec earlier = findings_in_parts(parts, input, parts.size)
+  spec found = findings_in_file(parts, input)
+  spec name = parts[parts.size - 1].layouts.record_name
+  spec list = gap_list(input[end..])
+  claim found.gaps_with_stray_bits == earlier.gaps_with_stray_bits + 1
+  claim found.text
+    == earlier.text + "after " + name + " at offset " + signed_decimal(end) + ": " + list + "\n"
+  claim has_entry(list, hex_byte(input[at]) + " in byte " + signed_decimal(at - end))
+
+  prove input[end..][at - end] != 0
+  a_nonzero_byte_is_listed(input[end..], at - end)
+}
+
+spec fn has_entry(list: [u8], entry: [u8]) -> Bool {
+  any end in entry.size..=list.size { list[end - entry.size..end] == entry }
 }
 
 // Values are counted as not fitting just if there are some, and so are records with stray bits.

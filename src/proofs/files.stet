@@ -152,7 +152,7 @@ proof fn a_part_is_handled(
   require match part.count {
     :one => count == 1
     :product(terms) => product_of(terms, parts, :from, before.headers) == count
-    :rest => start + count * size == input.size
+    :rest => input.size - (start + count * size) < size
   }
 
   claim after.has_handled(parts, input, index + 1, start + count * size)
@@ -209,6 +209,36 @@ proof fn a_part_is_written(
   }
 }
 
+proof fn the_filler_is_handled(
+  parts: [PartLayouts],
+  input: [u8],
+  end: Size,
+  before: Progress,
+  after: Progress,
+) {
+  require not parts.is_empty(), before.has_handled(parts, input, parts.size, end)
+  require end <= input.size, input.size == meaning.filler_end(parts, :from, end)
+
+  spec name = parts[parts.size - 1].layouts.record_name
+
+  require after.tally.records == before.tally.records
+  require after.tally.with_text(after.printed) == before.tally.with_text(before.printed)
+    .plus(wording.strays_in_gap("after ".bytes + name, end, input[end..]))
+  require before.new_end + after.new_filler_bytes == meaning.filler_end(parts, :to, before.new_end)
+  require if after.writer is not none and before.tally.misfit_values == 0 {
+    before.writer is not none
+      and after.written == before.written + repeated_byte(0, after.new_filler_bytes)
+  }
+
+  claim after.has_finished(parts, input)
+
+  prove after.tally.misfit_values == before.tally.misfit_values
+  prove meaning.filler_of(parts, :from, input) == input[end..]
+  if after.writer is not none and after.tally.misfit_values == 0 {
+    prove after.written[..before.new_end] == before.written
+  }
+}
+
 // Each field has the same value in both records.
 spec fn have_like_values(layouts: Layouts, record: [u8], new_record: [u8]) -> Bool {
   every index, field in layouts.from.fields {
@@ -246,7 +276,9 @@ proof fn written_parts_read_back(parts: [PartLayouts], input: [u8], output: [u8]
   require 0 <= count <= parts.size, 0 <= end <= output.size
   require have_been_written(parts, input, output[..end], count)
   require every index in 0..count {
-    if parts[index].count is :rest { index == count - 1 and end == output.size }
+    if parts[index].count is :rest {
+      index == count - 1 and output.size - end < parts[index].layouts.to.size
+    }
   }
 
   decreases count

@@ -152,3 +152,23 @@ proof fn a_byte_is_its_bits(byte: u8) {
   claim byte == range_list(0, 8).sum(bit => if has_bit(byte, bit) { 1 << bit } else { 0 })
   claim (byte != 0) == any bit in 0..8 { has_bit(byte, bit) } by bits
 }
+
+proof fn a_nonzero_byte_is_listed(gap: [u8], at: Int) {
+  require 0 <= at < gap.size, gap[at] != 0
+  decreases gap.size
+
+  spec entry = hex_byte(gap[at]) + " in byte " + signed_decimal(at)
+  claim has_entry(gap_list(gap), entry)
+
+  spec list = gap_list(gap)
+  if at < gap.size - 1 {
+    a_nonzero_byte_is_listed(gap[..gap.size - 1], at)
+    spec earlier = gap_list(gap[..gap.size - 1])
+    prove earlier.size <= list.size and list[..earlier.size] == earlier
+    prove every end in entry.size..=earlier.size {
+      list[end - entry.size..end] == earlier[end - entry.size..end]
+    }
+  } else {
+    prove entry.size <= list.size and list[list.size - entry.size..list.size] == entry
+  }
+}
