@@ -180,7 +180,6 @@ pub proof fn nonzero_filler_is_reported(parts: [PartLayouts], input: [u8], end: 
     == earlier.text + "after " + name + " at offset " + signed_decimal(end) + ": " + list + "\n"
   claim has_entry(list, hex_byte(input[at]) + " in byte " + signed_decimal(at - end))
 
-  prove input[end..][at - end] != 0
   a_nonzero_byte_is_listed(input[end..], at - end)
 }
 

@@ -231,12 +231,6 @@ proof fn the_filler_is_handled(
   }
 
   claim after.has_finished(parts, input)
-
-  prove after.tally.misfit_values == before.tally.misfit_values
-  prove meaning.filler_of(parts, :from, input) == input[end..]
-  if after.writer is not none and after.tally.misfit_values == 0 {
-    prove after.written[..before.new_end] == before.written
-  }
 }
 
 // Each field has the same value in both records.

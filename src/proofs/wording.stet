@@ -160,15 +160,5 @@ proof fn a_nonzero_byte_is_listed(gap: [u8], at: Int) {
   spec entry = hex_byte(gap[at]) + " in byte " + signed_decimal(at)
   claim has_entry(gap_list(gap), entry)
 
-  spec list = gap_list(gap)
-  if at < gap.size - 1 {
-    a_nonzero_byte_is_listed(gap[..gap.size - 1], at)
-    spec earlier = gap_list(gap[..gap.size - 1])
-    prove earlier.size <= list.size and list[..earlier.size] == earlier
-    prove every end in entry.size..=earlier.size {
-      list[end - entry.size..end] == earlier[end - entry.size..end]
-    }
-  } else {
-    prove entry.size <= list.size and list[list.size - entry.size..list.size] == entry
-  }
+  if at < gap.size - 1 { a_nonzero_byte_is_listed(gap[..gap.size - 1], at) }
 }
