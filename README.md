@@ -77,7 +77,7 @@ give `/dev/null` as the output.
 |-|-|-|
 | 0 | Converted | saved |
 | 1 | Some values don't fit | left as it was |
-| 2 | A mistake in the command or the description, a partial record, an input that doesn't match its parts, an empty pipe, an input that changed meanwhile, or a failed read or write | left as it was |
+| 2 | A mistake in the command or the description, a partial record, an input that doesn't match its parts and filler, filler that would [read back as records](#sectors), an empty pipe, an input that changed meanwhile, or a failed read or write | left as it was |
 | 3 | Converted, but some padding wasn't zero | saved, with zero padding |
 
 If the disk fails at the very end of a save, the code is 2, but the output may be the whole new one.
@@ -151,9 +151,30 @@ count that doesn't fit its new field is a misfit like any other, and its table i
     repack: nothing was saved: 2 values don't fit; nonzero padding in 1 record and 1 gap
 
 The exit code is 2, and the message names the part, if a term is negative, the input ends before a
-part does or inside a record, or bytes are left over after the last part. An ordinary file then lists
-no findings, since the platform is probably wrong. A large table converts about as fast as the same
-records alone, in as little memory.
+part does or inside a record, or bytes are left over after the last part and its filler. An ordinary
+file then lists no findings, since the platform is probably wrong. A large table converts about as
+fast as the same records alone, in as little memory.
+
+### Sectors
+
+If a platform has a rule such as `sector_bytes = 2048;`, then with `--file`, the last part is followed
+by filler, up to the next multiple of that size, counted from the file's start. If the part ends on
+such a multiple, there's none. The input is read by the `--from` platform's rule, and the output is
+filled with zeros by the `--to` platform's. Drawings, plans and plain records ignore the rule.
+
+Filler is a gap like any other. If it isn't zero, it gets one line, after all other findings:
+
+    after enemies at offset 10: padding has 0x41 in byte 0, 0x7f in byte 5
+
+An input that lacks any of its filler, or goes on past it, is refused, and the last part is named.
+
+**Give the last part a count if you use sectors.** With empty brackets, nothing says where its records
+end and the filler starts.
+- It takes every whole record that the input has left, and only what remains is filler. So **longer
+  filler is converted as records,** and isn't reported as filler. There's a warning on standard error
+  whenever the `--from` platform's sector is larger than the record.
+- If the output's filler would be as long as a record, it would read back as more records. So the exit
+  code is 2, and nothing is saved.
 
 ## Descriptions
 
@@ -177,6 +198,7 @@ records alone, in as little memory.
 | `plain_char` | `signed` (default), `unsigned` | The sign of a `char` that doesn't give one |
 | `plain_bit_fields` | `signed` (default), `unsigned` | The sign of a bit field that doesn't give one, as in `int x : 3` |
 | `share_words` | `yes`, `no` (default) | Whether members of any kind and size can share a word, by the rules [below](#shared-words). `yes` needs `word_bits = declared`, and either `little` with `low_first` or `big` with `high_first` |
+| `sector_bytes` | `1` (default) to `65536`, in decimal | With `--file`, a file is filled out to a multiple of this many bytes, as [above](#sectors) |
 
 Records and comments are written as in C, with one member to each declaration:
 
@@ -233,7 +255,9 @@ findings, and the batches. Plain records are converted as a file of one part, so
 with `--file` or without.
 - A conversion only succeeds if no term is negative, and every byte of the input is in just one record
   or gap. Read by its own counts, the output then has the same records in each part, its gaps are
-  zeros, and it has nothing else.
+  zeros, and it has nothing else. Filler is a gap, here and below.
+- With `--file`, such an output is a whole number of the new platform's sectors, with less than one
+  sector of filler. Plain records have none.
 - If a conversion succeeds, it has written one record for each of the input's, in order. Every field
   has the same value as before, even if it's negative, and the padding is zero.
 - Such a record has no value that's too wide to convert back, and converting it back restores the bits
@@ -242,7 +266,8 @@ with `--file` or without.
   the first record with such a value nor any after it is written.
 - If a conversion gets to the end of its input, the findings are exactly one line for each value that
   doesn't fit, and one for each record or gap whose padding isn't zero, in order, with the right
-  record number, offset, value and bytes.
+  record number, offset, value and bytes. So every nonzero byte after the last part is listed, in the
+  last line. A part with empty brackets reaches to the input's last whole record.
 - A conversion only succeeds with no records if its input is an ordinary file.
 - Every bit of a record is in just one named field, or else is padding, and no field reaches outside
   the record. A field that may not straddle is one run of bits, in bytes that have the size and
@@ -276,12 +301,14 @@ with `--file` or without.
   plain model on generated platforms and records, there and back, and with gcc's own structs, for
   six sets of rules that gcc can follow. The structs have unnamed padding and widths of 0 too,
   unless they're packed. Comments are compared with gcc's reading of them.
-- That `--record`, `--file`, `--from` and `--to` choose the right record, parts and platforms.
+- That `--record`, `--file`, `--from` and `--to` choose the right record, parts and platforms, and
+  that sectors apply just with `--file`.
 - That an input that matches its parts is never refused for its size or counts, and that one that
   doesn't has the part named, and no findings listed if it's an ordinary file. Generated files, with
-  their counts, gaps and alignments, are compared with the model, there and back.
+  their counts, gaps, alignments and sectors, are compared with the model, there and back.
+- That an output is only refused for its filler if that would read back as records.
 - The drawing and the plan's listing, which tests read back.
-- The summary, the exit codes, that the output can't be the description, and that the findings can't
+- The summary, the warning, the exit codes, that the output can't be the description, and that the findings can't
   be printed into any of the conversion's files.
 - That nothing is saved from an input that changes, in a simulation that changes it before each file
   operation.
