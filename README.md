@@ -249,41 +249,42 @@ record's or a file's bytes mean, and [src/wording.stet](src/wording.stet), which
 Neither calls the program's code. `stet prove --list-claims` lists the claims, and src/proofs/ has
 their lemmas.
 
-**Proved,** for any record, input and platforms, with shared words or without, of the code that
-`convert` really runs: the plan, its recasting as rotations, the vector engine, the stamping of
-findings, and the batches. Plain records are converted as a file of one part, so all of this holds
-with `--file` or without.
-- A conversion only succeeds if no term is negative, and every byte of the input is in just one record
-  or gap. Read by its own counts, the output then has the same records in each part, its gaps are
-  zeros, and it has nothing else. Filler is a gap, here and below.
-- With `--file`, such an output is a whole number of the new platform's sectors, with less than one
-  sector of filler. Plain records have none.
-- If a conversion succeeds, it has written one record for each of the input's, in order. Every field
-  has the same value as before, even if it's negative, and the padding is zero.
-- Such a record has no value that's too wide to convert back, and converting it back restores the bits
-  of every named field. If its padding was zero, the whole record is restored.
-- A conversion only succeeds if every value fits, and only says that some don't if that's so. Neither
-  the first record with such a value nor any after it is written.
+**Proved,** for any record, input and platforms, of the code that `convert` really runs, with `--file`
+or without. A conversion *succeeds* if it exits with 0 or 3, and filler counts as a gap.
+- A conversion only succeeds if no term of a count is negative, and every byte of the input is in just
+  one record or gap.
+- Read by its own counts, the output then has the same records in each part, in order, and nothing
+  else but its gaps. Every field has the same value as before, even if it's negative. Padding and gaps
+  are zeros.
+- With `--file`, that output is a whole number of the new platform's sectors, with less than one sector
+  of filler.
+- Converting a record back restores every named field, and no value is too wide on the way back. If
+  its padding was zero, the whole record is restored.
+- A conversion only succeeds if every value fits, and only says that some don't if that's so.
 - If a conversion gets to the end of its input, the findings are exactly one line for each value that
-  doesn't fit, and one for each record or gap whose padding isn't zero, in order, with the right
-  record number, offset, value and bytes. So every nonzero byte after the last part is listed, in the
-  last line. A part with empty brackets reaches to the input's last whole record.
-- A conversion only succeeds with no records if its input is an ordinary file.
-- Every bit of a record is in just one named field, or else is padding, and no field reaches outside
-  the record. A field that may not straddle is one run of bits, in bytes that have the size and
-  alignment of its word, or with shared words, of its type. A record is refused just if a member is
-  wider than its type, or than a word that it can't straddle.
-- Apart from what's printed, no file is changed but the output, and that only after it's found not to
-  be the input.
+  doesn't fit, and one for each record or gap whose padding isn't zero. They're in order, with the
+  right record number, offset, value and bytes. Nonzero filler comes last.
+- An input that gives no records is only converted if it's an ordinary file.
+- No two fields overlap, and none reaches outside its record. A field that may not straddle lies in one
+  aligned word. A struct's layout is refused just if a member is wider than its type, or than a word
+  that it can't straddle.
+- The output is the only file that's saved, and only after it's found not to be the input. A save also
+  makes a hidden file beside the output, and removes one that an interrupted run left there.
 
 **Where the proofs stop.**
-- They start from a parsed record or parts and two platforms, and end at the bytes that are handed to
-  the output's writer and to the function that prints.
-- They suppose that the input doesn't change while it's read. A conversion fails if the file's size
-  or time has changed, but it can't see an edit that keeps both.
-- They don't say that a run ends without a panic, or what it has printed if it exits with 2.
+- **If the last part has empty brackets, filler that could hold a record counts as records** in all of
+  the above. So it may be converted and never reported, or be called a value that doesn't fit. See
+  [Sectors](#sectors).
+- They start from a description that's already parsed, with the record or parts and the platforms
+  chosen.
+- They end at the bytes that the program works out for the output and the findings. That it really
+  writes and prints those bytes, filler included, is only tested.
 - They don't say which word a field goes in or where in it, what size and sign a type has, or what a
   struct's alignment is. Values are proved to be kept between whatever places the layouts give.
+- They suppose that the input doesn't change while it's read. A conversion fails if the file's size
+  or time has changed, but it can't see an edit that keeps both.
+- They don't say that a good input is accepted, that a run ends without a panic, or what it has printed
+  if it exits with 2.
 - They trust Stet's compiler and library, including the vector instructions that it builds, and that
   work on two cores gives a plain loop's result.
 
@@ -308,8 +309,9 @@ with `--file` or without.
   their counts, gaps, alignments and sectors, are compared with the model, there and back.
 - That an output is only refused for its filler if that would read back as records.
 - The drawing and the plan's listing, which tests read back.
-- The summary, the warning, the exit codes, that the output can't be the description, and that the findings can't
-  be printed into any of the conversion's files.
+- The summary, the warning, the exit codes, that the output can't be the description, and that the
+  findings can't be printed into any of the conversion's files. Standard error isn't checked, so don't
+  redirect it to one of them.
 - That nothing is saved from an input that changes, in a simulation that changes it before each file
   operation.
 - That an empty pipe or device leaves the output as it was, and that an empty file is converted.
