@@ -59,3 +59,67 @@ README.md or NOTES.md already names each of these but the last. Each was seen in
 - Links to the input and the output, closed, full and nonblocking standard output, a limit on file size,
   pipes that stall for 70 s or give a byte at a time, and repack piped into itself.
 - An input that's cut, extended, replaced or removed during a run, four signals, and two runs at once.
+
+## 2027-01-07, second review, of commit 5fc5316
+This looked where the first didn't. It found one small bug, which loses findings but no data. The code
+hasn't changed, so the first review's bug is still there, and its points are still open.
+
+### Bug: a pipe that ends inside a large record loses megabytes of findings
+Use the two platforms of examples/level.bits, and this struct of 64 KB, in big.bits:
+
+    struct A { u32 gold on heron u16; u8 map[65532]; };
+
+Give it 61 records and part of another. No record's gold fits.
+
+    head -c 4000000 /dev/zero | tr '\0' A | repack convert big.bits /dev/stdin out --from kestrel --to heron
+
+- **The right answer** is about 60 misfits, and then the refusal. NOTES.md says that a pipe's findings
+  are listed "up to the last 64 KB or so of the part that's at fault".
+- **What it did:** it listed none, in 4 MB. It did refuse the input, with exit 2. The 61 whole records
+  alone give 61 lines. With 127 records and one byte, it listed only 64. With records of 16 KB, it
+  listed none of 63 that had nonzero padding. With the sample's records of 10 bytes, the note holds.
+
+### For the owner to decide
+Each was seen in the built program. NOTES.md names the last two.
+1. **Should a `//` comment that ends in `??/` be refused?** Compilers with trigraphs, such as
+   `gcc -std=c99`, read that as a backslash, and take the next line into the comment. gcc's default
+   doesn't. So, as with Shift JIS, it depends on the compiler, but repack gives no warning:
+
+       struct A {
+         u8 a;  // what is this??/
+         u8 b;
+         u8 c on heron u16;
+       };
+
+   It kept b, and converted `01 02 03 04 05 06` as two records, with exit 0. With trigraphs, those are
+   three records of a and c. It also keeps the next line after a backslash and a vertical tab or a NUL,
+   where gcc drops it even by default.
+2. **`/dev/stdin` starts again from the top if it's a file.** In
+   `{ head -c 10 > /dev/null; repack convert … /dev/stdin …; } < examples/enemies.bin`, the 10 bytes that
+   were skipped are converted too: 3 records, with exit 0. Through a pipe, it's 2. Linux opens
+   `/dev/stdin` that way for any program, but someone who skips a header like this would get it back as
+   records. If standard input is a socket, it's refused with exit 2.
+3. **Arrays take memory even in structs that aren't used,** which adds to the first review's point 7.
+   Each `u8 a[65536]` in the description takes 8 MB. With 100 such structs, converting six bytes by
+   another struct took 806 MB.
+4. **Two runs that share a log garble it.** Two runs of a million findings each, with `>> log`, left 502
+   broken lines, such as `Enemy[13942] at o 5`.
+5. **An empty named pipe can hold up a script.** With `/dev/stdin < fifo`, and a writer that had left
+   without writing, repack was still waiting when it was stopped after 5 s. The output was as before.
+
+### Also tried, with nothing wrong
+- 1,142 generated levels against a new model, comparing the output, the findings and the exit code. Their
+  tables, of up to 40 MB, ended on and beside the edges of batches and of 8 MB stretches, and had long
+  runs of like findings. Each was run from a file, from a pipe and on one core. Another 386 smaller ones
+  were run under valgrind, which has no AVX-512.
+- 20,000 generated comments against gcc, which differed only as above and in the first review's bug.
+  Every byte but a backslash or a line's end, and cut UTF-8, just before a comment's end.
+- The signs of 26 spellings of a type, as members and bit fields, against gcc's four settings for them.
+- Outputs such as `in/`, `nope/../in`, `link/../in` and `/dev/fd/3`, dangling and looping links, names of
+  255 bytes or in CP1250, and options in any order. The input was never changed.
+- Standard streams that are deleted files, terminals or closed together, a terminal that hangs up, and
+  a limit on open files.
+- Twelve signals while it waits on a pipe, ignored or not. The output's folder or hidden file removed
+  during a run, the output made a link to the input during one, and 200 runs into one folder at once.
+- Times for 50,000 structs, 200,000 comments, drawings and plans of the longest arrays, and 2,000 large
+  tables. Records of 1 MB from a pipe. bench/load.py took 3.0 s, against README.md's 2.9 s.
