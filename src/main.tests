@@ -786,3 +786,55 @@ test "there's a warning if the input's filler could be taken for a record" with 
     expect read_file_bytes("out") == hex(one_new_enemy)
   })
 }
+
+fn needs_a_count(part: Str) -> CommandResult {
+  refused("give {part} a count: a sector is larger than its record, so filler could pass for records")
+}
+
+test "the filler of the example's sector isn't saved as doors" with scenarios {
+  with_level(() => {
+    write_file("d.bits", whole.replace("max_align = 2;", "max_align = 2; sector_bytes = 2048;"))
+    var input = copy whole_level
+    input.grow_to(2048, 1)
+    expect convert_file(input) == needs_a_count("doors")
+    expect read_file_bytes("out") is none
+  })
+}
+
+// A door takes 2 bytes on both platforms.
+fn convert_doors(old_sector_bytes: Int, new_sector_bytes: Int, input: Str) -> CommandResult {
+  describe(
+    "straddle = yes; max_align = 2; sector_bytes = {old_sector_bytes};",
+    "straddle = no; max_align = 4; sector_bytes = {new_sector_bytes};",
+    `
+      struct Header { u8 tag; };
+      struct Door { u8 key; s8 lock on new s8 : 4; };
+      file Level { Header head; Door doors[]; };
+      `,
+  )
+
+  convert_sectors(input)
+}
+
+test "a part with no count is refused if either sector is larger than its record" with scenarios {
+  with_tool(() => {
+    write_file("out", "before")
+    (old_sector_bytes, new_sector_bytes) = each((16, 1), (1, 3), (3, 2))
+    input = each("4c 0307 01010101010101010101010101", "4c 0308", "4c 0307", "4c 03", "")
+    expect convert_doors(old_sector_bytes, new_sector_bytes, input) == needs_a_count("doors")
+    expect read_file_bytes("out") == copy "before".bytes
+  })
+}
+
+test "a part with no count is converted if the sectors are just as large as its record"
+    with scenarios {
+  with_tool(() => {
+    expect convert_doors(2, 2, "4c 0307 41") == CommandResult {
+      exit_code: 3,
+      stdout: "after doors at offset 3: padding has 0x41 in byte 0\n",
+      stderr: "repack: converted 2 records; nonzero padding in 1 gap\n",
+    }
+
+    expect read_file_bytes("out") == hex("4c 0307 00")
+  })
+}
