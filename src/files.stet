@@ -72,6 +72,13 @@ pub fn convert(parts: [PartLayouts], input: Path, output: Path, sizes: Sizes = S
     }
   }
 
+  // Filler is never converted as a record.
+  claim every contents: List<u8> {
+    if succeeds and io.holds(input.display(), contents) {
+      meaning.has_one_reading(parts, :from, contents)
+    }
+  }
+
   // A value that fits is never the reason that it stops.
   claim every contents: List<u8> {
     if fails ValuesDoNotFit(_) and io.holds(input.display(), contents) {

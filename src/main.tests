@@ -788,7 +788,9 @@ test "there's a warning if the input's filler could be taken for a record" with 
 }
 
 fn needs_a_count(part: Str) -> CommandResult {
-  refused("give {part} a count: a sector is larger than its record, so filler could pass for records")
+  refused(
+    "give {part} a count: a sector is larger than its record, so filler could pass for records"
+  )
 }
 
 test "the filler of the example's sector isn't saved as doors" with scenarios {

@@ -198,6 +198,17 @@ pub spec fn is_whole(parts: [PartLayouts], side: Side, file: [u8]) -> Bool {
     and filler_end(parts, side, last.end) == file.size
 }
 
+// However many records the last part was written with before its filler, it's read with that many.
+// So no filler is taken for a record, even if only the file's size says where the records end.
+pub spec fn has_one_reading(parts: [PartLayouts], side: Side, file: [u8]) -> Bool {
+  part = parts.last() else return false
+  last = extent_of(parts, side, file, parts.size - 1) else return false
+  part.count is not :rest or every written: Size {
+    end = last.start + written * layout_on(part, side).size
+    if filler_end(parts, side, end) == file.size { last.count == written }
+  }
+}
+
 // Read by its own counts, the output has the same records in each part as the input, with the same
 // values. Its gaps are zeros, and it has nothing else.
 pub spec fn is_file_converted(parts: [PartLayouts], input: [u8], output: [u8]) -> Bool {
