@@ -1,16 +1,5 @@
 # Notes
 
-## Open questions
-The ticket for `sector_bytes` doesn't mention a last part with empty brackets, such as `Door doors[]`.
-Nothing in such a file says where the records end and the filler starts. Giving the part a count
-avoids both of these.
-- **Should its input be refused if the filler could hold a record?** For now the part still takes the
-  rest of the input: every whole record is one, and only what remains is filler. So longer filler is
-  converted as records, and isn't reported as filler. A warning on standard error says so.
-- **Is it right to refuse an output whose filler could hold a record?** It would read back with more
-  records than it was given, against rule 9, which outranks the ticket. So just those conversions
-  exit with 2, and save nothing.
-
 ## Rules that must always hold
 1. Every field keeps its numeric value, including negative ones.
 2. Converting back restores all my named fields.
@@ -27,6 +16,7 @@ avoids both of these.
 11. A level that's saved is a whole number of the new platform's sectors, with less than one sector of
     filler.
 12. Nonzero filler is always reported, at its true offset.
+13. Filler is never converted as a record.
 
 Rules 1 to 5 hold whether or not a platform shares words, and all of them hold with `--file`. Filler
 is a gap.
@@ -51,8 +41,8 @@ is a gap.
 - A table is never a one-record part, even if its count is 1, so its fields can't be terms.
 - A negative term is refused even if the product isn't negative.
 - The gap before an `aligned` part has to be in the input, even if that part is empty and the last.
-- An output whose filler could hold a record of a `[]` part is refused even if it's `/dev/null`. The
-  input's findings are listed first, and if a value doesn't fit, the exit code is still 1.
+- A `[]` part that needs a count is refused before the input is opened, even if the output is
+  `/dev/null`. Other files of the description, and the part's struct by itself, can still be used.
 - The summary counts the records of all parts together, and nonzero gaps apart from records.
 - An input that ends in a partial record, or doesn't match its parts, is refused. A file's findings
   then aren't listed. A pipe's are, up to the last 64 KB or so of the part that's at fault.

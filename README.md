@@ -77,7 +77,7 @@ give `/dev/null` as the output.
 |-|-|-|
 | 0 | Converted | saved |
 | 1 | Some values don't fit | left as it was |
-| 2 | A mistake in the command or the description, a partial record, an input that doesn't match its parts and filler, filler that would [read back as records](#sectors), an empty pipe, an input that changed meanwhile, or a failed read or write | left as it was |
+| 2 | A mistake in the command or the description, a partial record, an input that doesn't match its parts and filler, a last part that [needs a count](#sectors), an empty pipe, an input that changed meanwhile, or a failed read or write | left as it was |
 | 3 | Converted, but some padding wasn't zero | saved, with zero padding |
 
 If the disk fails at the very end of a save, the code is 2, but the output may be the whole new one.
@@ -168,13 +168,10 @@ Filler is a gap like any other. If it isn't zero, it gets one line, after all ot
 
 An input that lacks any of its filler, or goes on past it, is refused, and the last part is named.
 
-**Give the last part a count if you use sectors.** With empty brackets, nothing says where its records
-end and the filler starts.
-- It takes every whole record that the input has left, and only what remains is filler. So **longer
-  filler is converted as records,** and isn't reported as filler. There's a warning on standard error
-  whenever the `--from` platform's sector is larger than the record.
-- If the output's filler would be as long as a record, it would read back as more records. So the exit
-  code is 2, and nothing is saved.
+**If the last part has empty brackets, neither platform's `sector_bytes` may be larger than that part's
+record on that platform.** Longer filler could hold a record, and nothing would say where the records
+end. So the exit code is 2 whatever the input holds, and nothing is listed or saved, until you give the
+part a count. Within the limit, the part takes every whole record, and what remains is its filler.
 
 ## Descriptions
 
@@ -258,6 +255,8 @@ or without. A conversion *succeeds* if it exits with 0 or 3, and filler counts a
   are zeros.
 - With `--file`, that output is a whole number of the new platform's sectors, with less than one sector
   of filler.
+- Filler is never converted as a record. If a conversion succeeds, no other number of records in a last
+  part with empty brackets would give an input of that size.
 - Converting a record back restores every named field, and no value is too wide on the way back. If
   its padding was zero, the whole record is restored.
 - A conversion only succeeds if every value fits, and only says that some don't if that's so.
@@ -272,9 +271,6 @@ or without. A conversion *succeeds* if it exits with 0 or 3, and filler counts a
   makes a hidden file beside the output, and removes one that an interrupted run left there.
 
 **Where the proofs stop.**
-- **If the last part has empty brackets, filler that could hold a record counts as records** in all of
-  the above. So it may be converted and never reported, or be called a value that doesn't fit. See
-  [Sectors](#sectors).
 - They start from a description that's already parsed, with the record or parts and the platforms
   chosen.
 - They end at the bytes that the program works out for the output and the findings. That it really
@@ -307,9 +303,9 @@ or without. A conversion *succeeds* if it exits with 0 or 3, and filler counts a
 - That an input that matches its parts is never refused for its size or counts, and that one that
   doesn't has the part named, and no findings listed if it's an ordinary file. Generated files, with
   their counts, gaps, alignments and sectors, are compared with the model, there and back.
-- That an output is only refused for its filler if that would read back as records.
+- That a part is only refused for lack of a count if a sector is larger than its record.
 - The drawing and the plan's listing, which tests read back.
-- The summary, the warning, the exit codes, that the output can't be the description, and that the
+- The summary, the exit codes, that the output can't be the description, and that the
   findings can't be printed into any of the conversion's files. Standard error isn't checked, so don't
   redirect it to one of them.
 - That nothing is saved from an input that changes, in a simulation that changes it before each file

@@ -30,9 +30,7 @@ pub data ValuesDoNotFit { tally: Tally }
 pub data CutShort { part: Text, input_size: Int }
 pub data LeftOver { part: Text, end: Int }
 pub data EmptyStream {}
-
-// The last part takes the rest of the file, so it would take some of the output's filler too.
-pub data FillerHoldsRecords { part: Text, filler_bytes: Size }
+pub data NeedsACount { part: Text }
 
 type Conversion {
   parts: [PartLayouts],
@@ -86,6 +84,14 @@ pub fn convert(parts: [PartLayouts], input: Path, output: Path, sizes: Sizes = S
     }
   }
 
+  last = parts[parts.size - 1]
+  if last.needs_a_count() { fail NeedsACount { part: last.name() } }
+  prove every contents: List<u8> {
+    if is_whole(parts, :from, contents) { meaning.has_one_reading(parts, :from, contents) }
+  } by {
+    short_filler_holds_no_record(parts, contents)
+  }
+
   file = io.open(input)
   input_at_start = file.stat()
   conversion = Conversion { parts, input: file, input_at_start, sizes }
@@ -135,6 +141,7 @@ fn filler_after(part: PartLayouts) -> Text { "the filler after {part.name()}" }
 fn Conversion.run(self, edit reader: io.Reader, take writer: Writer?) -> Progress {
   proved require @is_at(reader, 0)
   proved require only_the_last_takes_the_rest(@parts)
+  proved require @parts.last() is some(last) and not last.needs_a_count()
   claim if succeeds { result.tally.misfit_values == 0 }
   claim every contents: List<u8> {
     if succeeds and io.holds(@input.name, contents) {
@@ -148,11 +155,6 @@ fn Conversion.run(self, edit reader: io.Reader, take writer: Writer?) -> Progres
   tally = progress.tally
   if tally.records == 0 and @input_at_start.kind is not :file { fail EmptyStream {} }
   if tally.misfit_values != 0 { fail ValuesDoNotFit { tally } }
-  last = @last_part()
-  if last.count is :rest and progress.new_filler_bytes >= last.layouts.to.size {
-    fail FillerHoldsRecords { part: last.name(), filler_bytes: progress.new_filler_bytes }
-  }
-
   prove every contents: List<u8> {
     if io.holds(@input.name, contents) and progress.writer is not none {
       is_file_converted(@parts, contents, progress.written)
@@ -182,7 +184,6 @@ type Progress {
   headers: List<List<u8>> = [],  // as `count_at` takes them
   printed_bytes: Int = 0,
   new_end: Size = 0,  // where the output ends so far
-  new_filler_bytes: Size = 0,
   printed: ProofOnly<List<u8>> = proof_only([]),
   written: ProofOnly<List<u8>> = proof_only([]),
 }
@@ -217,8 +218,7 @@ spec fn Progress.has_finished(self, parts: [PartLayouts], contents: [u8]) -> Boo
     and @tally.misfit_values >= 0
     and @tally.with_text(@printed) == findings_in_file(parts, contents)
     and if @writer is not none and @tally.misfit_values == 0 {
-      end >= 0
-        and @written.size == end + @new_filler_bytes
+      0 <= end <= @written.size
         and @written.size == meaning.filler_end(parts, :to, end)
         and have_been_written(parts, contents, @written[..end], parts.size)
         and every byte in @written[end..] { byte == 0 }
@@ -264,7 +264,6 @@ fn Conversion.convert_filler(self, edit reader: io.Reader, edit progress: Progre
   filler = peek(edit reader, end.round_up(last.old_sector_bytes()) - end, filler_after(last))
   reader.skip(filler.size)
   new_end = progress.new_end.round_up(last.new_sector_bytes())
-  progress.new_filler_bytes = new_end - progress.new_end
   progress.add_gap("after {last.name()}", end, filler, new_end)
   if reader.fill(1) > 0 { fail LeftOver { part: last.name(), end: reader.position() } }
   prove every contents: List<u8> {

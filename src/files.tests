@@ -175,11 +175,11 @@ test "a whole file is converted and reported as the model says, and converts bac
     write_file("d.bits", made.text)
     write_file("in", made.input)
     result = run_command("old new")
-    expect result.stdout == made.findings
-    if made.has_misfits {
-      expect result.exit_code == 1 and read_file_bytes("out") is none
-    } else if not made.reads_back {
+    expect result.stdout == if made.needs_a_count { "" } else { made.findings }
+    if made.needs_a_count {
       expect result.exit_code == 2 and read_file_bytes("out") is none
+    } else if made.has_misfits {
+      expect result.exit_code == 1 and read_file_bytes("out") is none
     } else {
       expect result.exit_code == 0 and read_file_bytes("out") == made.output
       write_file("in", made.output)

@@ -111,15 +111,6 @@ fn convert(file_parts: [PartLayouts], input: cli.File, output: cli.File) -> u8 {
   report(exit_stray_bits, "{converted}{stray_bits_note(tally)}")
 }
 
-// Nothing in the input says where such a part's records end, so only the user can put this right.
-fn warn_of_hidden_filler(last: PartLayouts) {
-  if last.count is :rest and last.old_sector_bytes() > last.layouts.from.size {
-    io.print_error(
-      "repack: warning: {last.name()} has no count, so filler that could hold a record is read as one"
-    )
-  }
-}
-
 fn stray_bits_note(tally: Tally) -> Text {
   records = tally.records_with_stray_bits.with_noun("record", "records")
   gaps = tally.gaps_with_stray_bits.with_noun("gap", "gaps")
@@ -162,9 +153,7 @@ fn run(command: Command) -> u8 {
       if file is none {
         convert_records(load(description, Selection { from, to, record }), input, output)
       } else {
-        file_parts = load_parts(description, selection)
-        warn_of_hidden_filler(file_parts[file_parts.size - 1])
-        convert(file_parts, input, output)
+        convert(load_parts(description, selection), input, output)
       }
     }
   }
@@ -195,12 +184,9 @@ fn main() -> u8 {
         report(exit_failed, "the count of {negative.part} has a negative term: {term}")
       }
       files.EmptyStream(_) => report(exit_failed, "the input is empty, and isn't an ordinary file")
-      files.FillerHoldsRecords(filled) => {
-        filler = "{filled.filler_bytes.with_noun("byte", "bytes")} of filler"
-        report(
-          exit_failed,
-          "nothing was saved: {filler} would read back as more of {filled.part}, which has no count",
-        )
+      files.NeedsACount(uncounted) => {
+        reason = "a sector is larger than its record, so filler could pass for records"
+        report(exit_failed, "give {uncounted.part} a count: {reason}")
       }
       files.ValuesDoNotFit(stopped) => {
         values = stopped.tally.misfit_values.with_noun("value doesn't", "values don't")

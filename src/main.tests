@@ -729,14 +729,14 @@ fn describe_uncounted(old_sector_bytes: Int, new_sector_bytes: Int) {
 
 test "what's left after the whole records of a part with no count is its filler" with scenarios {
   with_sectors(() => {
-    describe_uncounted(6, 19)
+    describe_uncounted(6, 7)
     expect convert_sectors("{one_enemy} 007f") == CommandResult {
       exit_code: 3,
       stdout: "after enemies at offset 10: padding has 0x7f in byte 1\n",
       stderr: "repack: converted 2 records; nonzero padding in 1 gap\n",
     }
 
-    expect read_file_bytes("out") == hex("4c5601 00 c3ef000064010000 00000000000000")
+    expect read_file_bytes("out") == hex("4c5601 00 c3ef000064010000 0000")
     expect run_command("convert d.bits out back --from new --to old --file Level").exit_code == 0
     expect read_file_bytes("back") == hex("{one_enemy} 0000")
   })
@@ -755,42 +755,24 @@ test "a part with no count still needs just its filler" with scenarios {
   })
 }
 
-test "filler that would read back as a record isn't saved" with scenarios {
-  with_sectors(() => {
-    describe_uncounted(1, 20)
-    write_file("in", hex(one_enemy))
-    write_file("out", "before")
-    output = each("out", "/dev/null")
-    expect run_command("convert d.bits in {output} --from old --to new --file Level") == refused(
-      "nothing was saved: 8 bytes of filler would read back as more of enemies, which has no count"
-    )
-
-    expect convert_sectors("4c5601 00 1f7e00011170").exit_code == 1
-    expect read_file_bytes("out") == copy "before".bytes
-    expect convert_sectors("{one_enemy} 080500000007").exit_code == 0
-    expect read_file_bytes("out") == hex("4c5601 00 c3ef000064010000 a100000007000000")
-  })
-}
-
-test "there's a warning if the input's filler could be taken for a record" with scenarios {
-  with_sectors(() => {
-    describe_uncounted(each(8, 16), 1)
-    expect convert_sectors("{one_enemy} 000000000000") == CommandResult {
-      stderr: """
-        repack: warning: enemies has no count, so filler that could hold a record is read as one
-        repack: converted 3 records
-
-        """,
-    }
-
-    expect read_file_bytes("out") == hex(one_new_enemy)
-  })
-}
-
 fn needs_a_count(part: Str) -> CommandResult {
   refused(
     "give {part} a count: a sector is larger than its record, so filler could pass for records"
   )
+}
+
+test "each sector is compared with the record on its own platform, even for a check"
+    with scenarios {
+  with_sectors(() => {
+    write_file("in", hex("{one_enemy} 0000"))
+    output = each("out", "/dev/null")
+    command = "convert d.bits in {output} --from old --to new --file Level"
+    describe_uncounted(6, 8)
+    expect run_command(command).exit_code == 0
+    (old_sector_bytes, new_sector_bytes) = each((7, 8), (6, 9), (1, 20), (8, 1), (16, 1))
+    describe_uncounted(old_sector_bytes, new_sector_bytes)
+    expect run_command(command) == needs_a_count("enemies")
+  })
 }
 
 test "the filler of the example's sector isn't saved as doors" with scenarios {

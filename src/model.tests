@@ -278,7 +278,8 @@ fn Side.alignment(self) -> Int {
 }
 
 // `text` describes the platforms old and new, and the file F. `clean` is the input with zero
-// padding. `output` only means something if there are no misfits, and it reads back as it's meant.
+// padding. `output` only means something if there are no misfits. A level that `needs_a_count` is
+// refused, whatever its input holds.
 pub data Level {
   text: Text,
   input: List<u8> = [],
@@ -287,7 +288,7 @@ pub data Level {
   findings: Text = "",
   has_misfits: Bool = false,
   takes_rest: Bool = false,
-  reads_back: Bool = true,
+  needs_a_count: Bool = false,
 }
 
 // A term, and the value that it stands for.
@@ -328,7 +329,7 @@ pub fn make_level(edit rng: Rng) -> Level {
       level.add_record("{name}[{number}]", sample)
     }
 
-    if index == last { level.add_filler(edit rng, name, count, kinds[0], world) }
+    if index == last { level.add_filler(edit rng, name, world) }
     for field, range in world.old_side.ranges() {
       value = kinds[0].values[field]
       if brackets.is_empty() and not range.name.contains("[") and 0 <= value <= 400 {
@@ -409,19 +410,11 @@ fn list_strays(noise: [u8]) -> Text? {
   if strays.is_empty() { none } else { "padding has {strays.join(", ")}" }
 }
 
-// A part that takes the rest has a record wherever there's room for one, so it's given as many more
-// as the input's last sector holds. If the output's has room for another, it won't read back.
-fn Level.add_filler(edit self, edit rng: Rng, name: Str, count: Int, sample: Sample, world: World) {
-  old_sector = world.old_side.machine.sector_bytes
-  var number = count
-  while @takes_rest and (-@input.size).floor_mod(old_sector) >= sample.input.size {
-    @add_record("{name}[{number}]", sample)
-    number += 1
-  }
-
-  new_end = @output.size
-  @add_gap(edit rng, "after {name}", old_sector, world.new_side.machine.sector_bytes)
-  @reads_back = not @takes_rest or @output.size - new_end < world.new_side.padding().size
+fn Level.add_filler(edit self, edit rng: Rng, name: Str, world: World) {
+  World { old_side, new_side, .. } = world
+  @add_gap(edit rng, "after {name}", old_side.machine.sector_bytes, new_side.machine.sector_bytes)
+  @needs_a_count = @takes_rest
+    and [old_side, new_side].any(side => side.machine.sector_bytes > side.padding().size)
 }
 
 fn Level.add_gap(edit self, edit rng: Rng, place: Str, old_multiple: Int, new_multiple: Int) {

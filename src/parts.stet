@@ -44,6 +44,13 @@ fn PartLayouts.sector_bytes(self, layout: Layout) -> SectorBytes {
   if @is_in_sectors { layout.platform.sector_bytes } else { 1 }
 }
 
+// Whether it has no count, and its filler could hold a record on either platform. Then nothing in
+// such a file would say where the records end.
+pub fn PartLayouts.needs_a_count(self) -> Bool {
+  @count is :rest
+    and (@old_sector_bytes() > @layouts.from.size or @new_sector_bytes() > @layouts.to.size)
+}
+
 // How many records it needs, if it takes the rest of the input from `start`.
 pub fn PartLayouts.rest_count(self, start: Size, input_size: Size) -> Int {
   size = @layouts.from.size

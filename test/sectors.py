@@ -72,9 +72,12 @@ for size in range(4, 30):
     else:
         assert (code, lines, out) == (2, [], b"before") and "enemies" in summary, size
 
-describe(1, 20)
-code, lines, summary, out = convert_every_way(level(1)[0], "Uncounted")
-assert (code, lines, out) == (2, [], b"before") and "more of enemies" in summary
+# If a sector is larger than its record, such a part is refused, whatever the input holds.
+for old_sector, new_sector in [(1, 20), (7, 1)]:
+    describe(old_sector, new_sector)
+    for data in [b"", level(1)[0], b"A" * 28]:
+        code, lines, summary, out = convert_every_way(data, "Uncounted")
+        assert (code, lines, out) == (2, [], b"before") and "give enemies a count" in summary
 
 # The largest filler has one line, however many of its bytes are set.
 describe(65536, 65536)

@@ -224,13 +224,19 @@ proof fn the_filler_is_handled(
   require after.tally.records == before.tally.records
   require after.tally.with_text(after.printed) == before.tally.with_text(before.printed)
     .plus(wording.strays_in_gap("after ".bytes + name, end, input[end..]))
-  require before.new_end + after.new_filler_bytes == meaning.filler_end(parts, :to, before.new_end)
+  require after.new_end == meaning.filler_end(parts, :to, before.new_end)
   require if after.writer is not none and before.tally.misfit_values == 0 {
     before.writer is not none
-      and after.written == before.written + repeated_byte(0, after.new_filler_bytes)
+      and after.written == before.written + repeated_byte(0, after.new_end - before.new_end)
   }
 
   claim after.has_finished(parts, input)
+}
+
+proof fn short_filler_holds_no_record(parts: [PartLayouts], input: [u8]) {
+  require parts.last() is some(last) and not last.needs_a_count()
+
+  claim if is_whole(parts, :from, input) { meaning.has_one_reading(parts, :from, input) }
 }
 
 // Each field has the same value in both records.
