@@ -184,6 +184,25 @@ test "a member that a comment may run on into is refused" {
     == "2:18: this comment ends in a backslash, so C would take the next line as part of it"
 }
 
+// C sees b, since it joins the lines before it looks for the comment's end.
+test "a comment whose end is split over two lines is refused" {
+  text = "u16 a : 4;  /* kind *\\\n/\nu16 b : 4;  /* mood */\nu16 c : 8;"
+  expect error_in("struct A \{\n{text}\n};")
+    == "3:13: a backslash or ??/ splits this comment's */ over lines, which C would join"
+}
+
+// With trigraphs, C reads ??/ as a backslash.
+test "a member that a trigraph may run a comment on into is refused" {
+  expect error_in("struct A \{\nu8 a;  // what is this??/\nu8 b;\nu8 c on p u16;\n};")
+    .starts_with("3:8: this comment ends in a backslash")
+}
+
+test "a banner, and a trigraph that can't hide a member, are just comments" {
+  banner = "/*******\\\n * Doors *\n\\*******/"
+  text = "{banner}\nu8 a;  // what is this??/\n\nu8 b;  // really??/ yes\nu8 c;"
+  expect members(text).map(member => member.name else "") == ["a", "b", "c"]
+}
+
 test "padding that's const isn't read as a field called const" {
   expect error_in("struct R \{ u8 a; unsigned const : 3; }") == "2:27: expected a name"
 }
