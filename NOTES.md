@@ -34,8 +34,7 @@ is a gap.
 - A struct needs at least one named field. Names are ASCII, and comments may be in any code page.
 - A word of a C type, such as `const`, `volatile` or `__int64`, can't be a name.
 - A description's lines may end in LF, CR LF or CR, in any mix.
-- A `//` comment that ends in a backslash is refused, unless the next line is blank or another `//`
-  comment. C would take that line into the comment, but in Shift JIS it depends on the compiler.
+- A comment that's refused for a continued line is named by the line where it starts.
 - An array's length, `sector_bytes` or a number in a count can't have a leading zero, which C would
   read as octal. A number in a count may be of any size.
 - A table is never a one-record part, even if its count is 1, so its fields can't be terms.

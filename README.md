@@ -212,6 +212,12 @@ The types are `char`, `short`, `int`, `long` and `long long`, with or without `s
 and `u8` to `u64` and `s8` to `s64`. There are no unions or nested structs. To carry over a `float`,
 declare it as `u32`.
 
+A line is *continued* if it ends in a backslash or `??/`, apart from any spaces, tabs, form feeds,
+vertical tabs or NULs after that. Compilers differ on whether they join such a line to the next. So
+whatever the command, a description is refused, with the comment's line, if:
+- joining continued lines would make a `*/` that ends a block comment, or
+- a `//` comment is continued, unless the next line is blank or another `//` comment.
+
 An array is that many ordinary members, called `name[0]` and so on in drawings, plans and findings.
 Its length is decimal, from 1 to 65536. `on` changes each element's type, and it can't have a width.
 
@@ -297,7 +303,7 @@ or without. A conversion *succeeds* if it exits with 0 or 3, and filler counts a
 - Parsing, and that fields are where the platform's rules put them. Conversions are compared with a
   plain model on generated platforms and records, there and back, and with gcc's own structs, for
   six sets of rules that gcc can follow. The structs have unnamed padding and widths of 0 too,
-  unless they're packed. Comments are compared with gcc's reading of them.
+  unless they're packed. Comments are compared with gcc's reading of them, with trigraphs and without.
 - That `--record`, `--file`, `--from` and `--to` choose the right record, parts and platforms, and
   that sectors apply just with `--file`.
 - That an input that matches its parts is never refused for its size or counts, and that one that

@@ -6,6 +6,7 @@ import ./description {
 }
 
 const word_chars = ascii_set_where(c => c is 'a'..='z' | 'A'..='Z' | '0'..='9' | '_')
+const spaces_after_continuation = ascii_set(" \t\u{c}\u{b}\0")
 const byte_order_mark = "\u{feff}"
 const max_array_length = 65536
 
@@ -21,7 +22,7 @@ type Parser { scanner: Scanner, lines: scan.LineIndex }
 pub fn parse(file_text: Str) -> Description {
   // As in C, a line may end in CR alone, but a Scanner only knows LF.
   text = file_text.trim_prefix(byte_order_mark).replace("\r\n", "\n").replace("\r", "\n")
-  refuse_run_on_comments(text)
+  refuse_continued_comments(text)
   scanner = scan.new(text, scan.Comments { line: "//", open: "/*", close: "*/" })
   var parser = Parser { scanner, lines: scan.LineIndex.new(text) }
   var platforms = Map<Text, Platform>(), records = Map<Text, Record>()
@@ -46,23 +47,48 @@ pub fn parse(file_text: Str) -> Description {
   Description { platforms, records, files }
 }
 
-// In C, a `//` comment that ends in a backslash takes in the next line. But in Shift JIS that byte
-// may be half of a character, so if the line has code, we can't tell whether the compiler saw it.
-fn refuse_run_on_comments(text: Str) {
-  var scanner = scan.new(text, scan.Comments { open: "/*", close: "*/" })
+// C joins a continued line to the next before it looks for comments. But a backslash may be half of
+// a Shift JIS character, and only some compilers read `??/` as one. So where joining would change
+// what's in a comment, we can't tell what the compiler saw.
+fn refuse_continued_comments(text: Str) {
+  var scanner = scan.new(text)
   while scanner.skip_to_token() is not none {
     at = scanner.offset()
-    if not scanner.eat("//") {
+    if scanner.eat("/*") {
+      if join_continued_lines(scanner.eat_until_text("*/")).contains("*/") {
+        fail scanner.error_at(
+          at,
+          "a backslash or ??/ splits this comment's */ over lines, which C would join",
+        )
+      }
+
+      _ = scanner.eat("*/")
+    } else if not scanner.eat("//") {
       _ = scanner.next()
-    } else if scanner.eat_until('\n').trim_end().ends_with("\\") {
+    } else if strip_continuation(scanner.eat_until('\n')) is not none {
       next_line = (scanner.rest.split('\n').get(1) else "").trim()
       if next_line.is_empty() or next_line.starts_with("//") { continue }
       fail scanner.error_at(
         at,
-        "this comment ends in a backslash, so C would take the next line as part of it",
+        "this comment ends in a backslash or ??/, so C would take the next line as part of it",
       )
     }
   }
+}
+
+// Returns none unless the line is continued.
+fn strip_continuation(line: Str) -> Str? {
+  trimmed = line.trim_end_chars(spaces_after_continuation)
+  trimmed.strip_suffix("\\") else trimmed.strip_suffix("??/")
+}
+
+fn join_continued_lines(text: Str) -> Text {
+  var joined = ""
+  for line in text.split('\n') {
+    if strip_continuation(line) is some(start) { joined.add(start) } else { joined.add("{line}\n") }
+  }
+
+  joined
 }
 
 // A rule that lists no choices takes a number.

@@ -181,7 +181,7 @@ test "comments and line ends change no member, or the line that it's on" (seed: 
 // C leaves b out, unless the backslash is half of a Shift JIS character and the compiler knows it.
 test "a member that a comment may run on into is refused" {
   expect error_in("struct R \{ u8 a; // see C:\\levels\\\nu8 b;\nu8 c; }")
-    == "2:18: this comment ends in a backslash, so C would take the next line as part of it"
+    == "2:18: this comment ends in a backslash or ??/, so C would take the next line as part of it"
 }
 
 // C sees b, since it joins the lines before it looks for the comment's end.
