@@ -42,3 +42,12 @@ with open("log", "wb") as findings:
 assert Path("log").read_text() == "Enemy[0] at offset 0: padding has 0xcd in byte 5\n"
 check_only = ["/dev/null" if word == "out" else word for word in CONVERT]
 assert subprocess.run(check_only, stdout=subprocess.DEVNULL, stderr=subprocess.PIPE).returncode == 3
+
+# The summary is sent to the input, by `2>>`, and by `2>`, which empties it first.
+for mode, left in [("ab", sound), ("wb", b"")]:
+    Path("in").write_bytes(sound)
+    Path("out").write_text("before")
+    with open("in", mode) as summary:
+        result = subprocess.run(CONVERT, stdout=subprocess.PIPE, stderr=summary)
+    found = (result.returncode, result.stdout, Path("in").read_bytes(), Path("out").read_bytes())
+    assert found == (2, b"", left, b"before"), (mode, found)
