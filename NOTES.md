@@ -1,5 +1,12 @@
 # Notes
 
+## Open questions
+- **Should package.stet let repack read any path, to close one gap in rule 14?** If the output is a
+  folder by mistake, and the input or the description is named by a symbolic link that leads out of
+  that folder, Stet's runtime denies the lookup, and says so on standard error before repack can see
+  where that goes. With `2>>` to an input as well, that line is appended to it. Only `may read anything`
+  stops this, and for now the narrow limit stays.
+
 ## Rules that must always hold
 1. Every field keeps its numeric value, including negative ones.
 2. Converting back restores all my named fields.
@@ -17,6 +24,7 @@
     filler.
 12. Nonzero filler is always reported, at its true offset.
 13. Filler is never converted as a record.
+14. No conversion changes or removes my input or my description.
 
 Rules 1 to 5 hold whether or not a platform shares words, and all of them hold with `--file`. Filler
 is a gap.
@@ -50,7 +58,8 @@ is a gap.
 - A named pipe is read once it has a writer. If its writer left without writing before repack opened
   it, as can happen with `/dev/stdin < fifo`, repack waits for another, and the output stays as it was.
 - A conversion is refused if standard output is redirected to the description, the input or the
-  output. Standard error isn't checked, since the refusal would go there too.
+  output.
+- Only `convert` checks where standard error goes, and only once its command line has been read.
 - If an input file's size or time changes while it's read, nothing is saved. A file that's only
   renamed or replaced by another is converted as it was.
 - If the findings can't be printed, as after `| head`, nothing is saved.

@@ -82,6 +82,10 @@ give `/dev/null` as the output.
 
 If the disk fails at the very end of a save, the code is 2, but the output may be the whole new one.
 
+**If the code is 2 and there's no message,** standard error goes to an ordinary file that's the input,
+the output or the description, under some name. Nothing is saved or printed, since a message would go
+into that file. repack can't stop the shell from emptying it first, as `2> in.bin` does.
+
 The input can be a pipe, such as `/dev/stdin`. An input that gives no bytes is refused, unless it's an
 ordinary file, which converts to an empty output. **A pipe that's cut between two records looks
 whole,** so if its writer dies there, a shorter output is saved with no warning. Where that matters,
@@ -311,9 +315,8 @@ or without. A conversion *succeeds* if it exits with 0 or 3, and filler counts a
   their counts, gaps, alignments and sectors, are compared with the model, there and back.
 - That a part is only refused for lack of a count if a sector is larger than its record.
 - The drawing and the plan's listing, which tests read back.
-- The summary, the exit codes, that the output can't be the description, and that the
-  findings can't be printed into any of the conversion's files. Standard error isn't checked, so don't
-  redirect it to one of them.
+- The summary, the exit codes, that the output can't be the description, and that neither the findings
+  nor the messages can be printed into any of the conversion's files.
 - That nothing is saved from an input that changes, in a simulation that changes it before each file
   operation.
 - That an empty pipe or device leaves the output as it was, and that an empty file is converted.

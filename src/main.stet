@@ -122,9 +122,17 @@ fn stray_bits_note(tally: Tally) -> Text {
   }
 }
 
-// Whether standard output is redirected to this file. A terminal or /dev/null may well be shared.
-fn is_printed_to(file: cli.File) -> Bool {
-  io.stat(file.path())?.kind is some(:file) and io.is_same_file(file.path(), "/dev/stdout")
+// Whether a standard stream goes to this file. A terminal or /dev/null may well be shared.
+fn is_redirected(stream: Path, file: cli.File) -> Bool {
+  io.stat(file.path())?.kind is some(:file) and io.is_same_file(file.path(), stream)
+}
+
+fn is_printed_to(file: cli.File) -> Bool { is_redirected("/dev/stdout", file) }
+
+// This mustn't fail, since the error could be logged into one of the other files. A name that can't
+// be looked up is refused later.
+fn is_logged_to(file: cli.File) -> Bool {
+  is_redirected("/dev/stderr", file) catch _ { false }
 }
 
 fn run(command: Command) -> u8 {
@@ -140,6 +148,11 @@ fn run(command: Command) -> u8 {
       0
     }
     :convert(description, input, output, selection) => {
+      // This comes first, and says nothing, because any message would go into that file.
+      if is_logged_to(description) or is_logged_to(input) or is_logged_to(output) {
+        return exit_failed
+      }
+
       if io.is_same_file(input.path(), output.path())
           or io.is_same_file(description.path(), output.path()) {
         fail Refusal { message: "the output would replace an input" }

@@ -75,6 +75,7 @@ assert b"--to" in Path("output").read_bytes()
 
 # Anything else can take the summary, and /dev/null can be the output too.
 SUMMARY = b"repack: converted 1 record"
+os.remove("output.hard")  # A development build warns if it replaces a file that has other names.
 with open("log", "w+b") as log, open("removed", "w+b") as removed:
     os.remove("removed")
     for stream in [log, removed]:
