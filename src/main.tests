@@ -391,6 +391,20 @@ test "the output can't replace an input" with scenarios {
   })
 }
 
+test "the hidden file of an interrupted run can only be converted to another output"
+    with scenarios {
+  with_tool(() => {
+    hidden = ".out.bin.19f5523cd6722ec0.saving~"
+    write_file(hidden, old_enemy)
+    expect run_command("convert level.bits {hidden} out.bin {forward}")
+      == refused("saving out.bin would remove {hidden}, so rename that first")
+    expect read_file_bytes("out.bin") is none
+
+    expect run_command("convert level.bits {hidden} other.bin {forward}").exit_code == 0
+    expect read_file_bytes("other.bin") == new_enemy and read_file_bytes(hidden) == old_enemy
+  })
+}
+
 test "whatever fails, the output is the old one or the whole new one" with scenarios {
   with_tool(() => {
     write_file("in", concat([old_enemy, old_enemy]))
