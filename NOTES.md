@@ -66,4 +66,5 @@ is a gap.
 - Findings are printed in order, but a write may end in the middle of a line, so two runs that go at
   once shouldn't share an output for them.
 - A run that's interrupted leaves a hidden file beside the output, which the next conversion to that
-  output removes.
+  output removes. One that ran beside others has a number in its name, and is only removed if those
+  before it are in use. As an input or a description, it's refused if they exist at all.

@@ -86,6 +86,11 @@ If the disk fails at the very end of a save, the code is 2, but the output may b
 the output or the description, under some name. Nothing is saved or printed, since a message would go
 into that file. repack can't stop the shell from emptying it first, as `2> in.bin` does.
 
+An interrupted run leaves a hidden file, such as `.out.bin.19f5523cd6722ec0.saving~`, which the next
+save to that output removes. If that file is the input or the description, under any name, the code is
+2 and no file changes. To salvage it, rename it, or convert it to another output. repack can't tell
+where a pipe's bytes come from, so rename it before you pipe it in.
+
 The input can be a pipe, such as `/dev/stdin`. An input that gives no bytes is refused, unless it's an
 ordinary file, which converts to an empty output. **A pipe that's cut between two records looks
 whole,** so if its writer dies there, a shorter output is saved with no warning. Where that matters,
@@ -317,6 +322,8 @@ or without. A conversion *succeeds* if it exits with 0 or 3, and filler counts a
 - The drawing and the plan's listing, which tests read back.
 - The summary, the exit codes, that the output can't be the description, and that neither the findings
   nor the messages can be printed into any of the conversion's files.
+- That a hidden file is never removed if it's the input or the description, with the files that killed
+  runs really leave.
 - That nothing is saved from an input that changes, in a simulation that changes it before each file
   operation.
 - That an empty pipe or device leaves the output as it was, and that an empty file is converted.

@@ -6,6 +6,7 @@ import ./description { Description }
 import ./drawing
 import ./files
 import ./findings { Tally }
+import ./hidden_files
 import ./layout { Layouts }
 import ./listing
 import ./parser
@@ -135,6 +136,14 @@ fn is_logged_to(file: cli.File) -> Bool {
   is_redirected("/dev/stderr", file) catch _ { false }
 }
 
+fn refuse_to_remove(file: cli.File, output: cli.File) {
+  if hidden_files.save_may_remove(output.path(), file.path()) {
+    fail Refusal {
+      message: "saving {output.text()} would remove {file.text()}, so rename that first",
+    }
+  }
+}
+
 fn run(command: Command) -> u8 {
   match command {
     :layout(description, selection) => {
@@ -162,6 +171,8 @@ fn run(command: Command) -> u8 {
         fail Refusal { message: "the findings would be printed into an input or the output" }
       }
 
+      refuse_to_remove(description, output)
+      refuse_to_remove(input, output)
       ConvertSelection { from, to, record, file } = selection
       if file is none {
         convert_records(load(description, Selection { from, to, record }), input, output)
