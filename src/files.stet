@@ -290,6 +290,15 @@ fn Conversion.convert_part(self, index: Size, edit reader: io.Reader, edit progr
     }
   }
 
+  // If the input ends too soon, no whole record or gap has lost its findings.
+  claim every contents: List<u8> {
+    if fails CutShort(_)
+        and io.holds(@input.name, contents)
+        and (old progress).has_handled(@parts, contents, index, (old reader).position()) {
+      progress.printed == wording.findings_up_to_cut(@parts, contents, index).text
+    }
+  }
+
   // Nothing is written after a part that has a value that doesn't fit.
   claim if old progress.tally.misfit_values > 0 { progress.written == old progress.written }
 

@@ -54,6 +54,20 @@ pub spec fn findings_in_parts(parts: [PartLayouts], input: [u8], count: Int) -> 
     .plus(findings_in(layouts, extent.start, input[extent.start..], 0, extent.count))
 }
 
+// The findings for every whole record and gap of an input that ends before the part at `index`
+// does.
+pub spec fn findings_up_to_cut(parts: [PartLayouts], input: [u8], index: Int) -> Findings {
+  earlier = findings_in_parts(parts, input, index)
+  part = parts.get(index) else return earlier
+  gap = extent_of(parts, :from, input, index - 1)?.end else return earlier
+  start = meaning.start_after(gap, part, :from)
+  if start > input.size { return earlier }
+  count = meaning.record_count(input[start..], part.layouts.from.size)
+  earlier
+    .plus(strays_in_gap("before ".bytes + part.layouts.record_name, gap, input[gap..start]))
+    .plus(findings_in(part.layouts, start, input[start..], 0, count))
+}
+
 // The findings for the first `count` records of the input, which are numbered from `first_number`.
 // `origin` is the offset of record 0 in the whole file.
 pub spec fn findings_in(

@@ -1,0 +1,98 @@
+#!/usr/bin/env python3
+"""Cuts drawn levels and plain records at drawn places, and pipes them into the built program. It has
+to list just the findings of the whole records and gaps, and then refuse the input as it would a file."""
+import os
+import random
+import subprocess
+from pathlib import Path
+
+PLATFORMS = """
+platform old { byte_order = big; bit_order = high_first; word_bits = 8; straddle = no; max_align = 4; sector_bytes = %d; }
+platform new { byte_order = little; bit_order = low_first; word_bits = 8; straddle = no; max_align = 4; }
+"""
+rng = random.Random(3)
+
+
+class Input:
+    """`findings` has each line, with the offset at which its record or gap ends."""
+
+    def __init__(self):
+        self.data, self.findings, self.edges = bytearray(), [], []
+
+    def add(self, place, data, problems):
+        start = len(self.data)
+        self.data += data
+        self.findings += [(len(self.data), f"{place} at offset {start}: {problem}") for problem in problems]
+        self.edges.append(len(self.data))
+
+    def add_gap(self, place, multiple):
+        size = -len(self.data) % multiple
+        if size:
+            self.add(place, b"\xcd".ljust(size, b"\0"), ["padding has 0xcd in byte 0"])
+
+    def add_records(self, name, size, count):
+        for number in range(count):
+            gold, stray = rng.choice([7, 70000]), rng.randrange(2)
+            problems = ["gold is 70000, but new holds only 0 to 65535"] * (gold == 70000)
+            problems += ["padding has 0x01 in byte 4"] * stray
+            self.add(f"{name}[{number}]", (gold.to_bytes(4, "big") + bytes([stray])).ljust(size, b"\0"), problems)
+
+
+def draw_table(name):
+    """Returns a struct, its size and a count. A batch is 64 KB or 64 records, whichever is more."""
+    size, most = rng.choice([(8, 5), (8, 20_000), (12, 200), (1000, 200), (4096, 140)])
+    struct = f"struct {name} {{ u32 gold on new u16; u8 : 8; u8 map[{size - 5}]; }};"
+    return struct, size, rng.choice([1, 1 + rng.randrange(most)])
+
+
+def draw_records():
+    struct, size, count = draw_table("R")
+    made = Input()
+    made.add_records("R", size, count)
+    return PLATFORMS % 1 + struct, made, "--record R", lambda cut: cut % size == 0
+
+
+def draw_level():
+    made, text, block = Input(), "struct Byte { u8 value; };", ""
+    for index in range(rng.randrange(1, 4)):
+        struct, size, count = draw_table(f"R{index}")
+        made.add(f"byte{index}[0]", b"\1", [])
+        made.add_gap(f"before part{index}", 4)
+        start = len(made.data)
+        made.add_records(f"part{index}", size, count)
+        brackets = "" if count == 1 else f"[{count}]"
+        text, earlier = text + struct, block + f"Byte byte{index}; R{index} part{index}"
+        block = f"{earlier}{brackets} aligned;"
+    takes_rest = rng.randrange(2) == 0
+    sector = rng.choice([1, 7, 8] if takes_rest else [1, 7, 2048])
+    made.add_gap(f"after part{index}", sector)
+    if takes_rest:
+        block = f"{earlier}[] aligned;"
+
+    def looks_whole(cut):
+        return takes_rest and cut >= start and cut % sector == 0 and (cut - start) % size < sector
+
+    return f"{PLATFORMS % sector}{text} file F {{ {block} }};", made, "--file F", looks_whole
+
+
+def convert(source, options, data=b""):
+    command = f"convert d.bits {source} out --from old --to new {options}"
+    result = subprocess.run([os.environ["PROGRAM"], *command.split()], input=data, capture_output=True)
+    return result.returncode, result.stdout.decode().splitlines(), result.stderr
+
+
+Path("out").write_text("before")
+for draw in [draw_records, draw_level, draw_level] * 20:
+    description, made, options, looks_whole = draw()
+    Path("d.bits").write_text(description)
+    edges = [rng.choice(made.edges), rng.choice(made.edges[:70]), rng.choice(made.edges[-3:])]
+    for cut in [rng.randrange(len(made.data)), *(edge + rng.randrange(-1, 2) for edge in edges)]:
+        if not 0 < cut < len(made.data) or looks_whole(cut):
+            continue
+        Path("in").write_bytes(made.data[:cut])
+        code, lines, refusal = convert("in", options)
+        assert (code, lines) == (2, []), (description, cut, refusal)
+        expected = [line for end, line in made.findings if end <= cut]
+        found = convert("/dev/stdin", options, made.data[:cut])
+        assert found == (2, expected, refusal), (description, cut, len(found[1]), len(expected), found[2])
+        assert Path("out").read_text() == "before"
