@@ -25,6 +25,7 @@
 12. Nonzero filler is always reported, at its true offset.
 13. Filler is never converted as a record.
 14. No conversion changes or removes my input or my description.
+15. A cut pipe loses no finding of a whole record.
 
 Rules 1 to 5 hold whether or not a platform shares words, and all of them hold with `--file`. Filler
 is a gap.
@@ -51,8 +52,7 @@ is a gap.
 - A `[]` part that needs a count is refused before the input is opened, even if the output is
   `/dev/null`. Other files of the description, and the part's struct by itself, can still be used.
 - The summary counts the records of all parts together, and nonzero gaps apart from records.
-- An input that ends in a partial record, or doesn't match its parts, is refused. A file's findings
-  then aren't listed. A pipe's are, up to the last 64 KB or so of the part that's at fault.
+- A pipe that has a negative term or bytes left over has its findings listed up to there.
 - The output can't be the input or the description, or a pipe, since it's saved all or nothing.
 - An empty pipe or device is refused even if the output is `/dev/null`.
 - A named pipe is read once it has a writer. If its writer left without writing before repack opened

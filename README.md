@@ -94,7 +94,9 @@ where a pipe's bytes come from, so rename it before you pipe it in.
 The input can be a pipe, such as `/dev/stdin`. An input that gives no bytes is refused, unless it's an
 ordinary file, which converts to an empty output. **A pipe that's cut between two records looks
 whole,** so if its writer dies there, a shorter output is saved with no warning. Where that matters,
-write to a file first, and convert it only if the writer succeeded.
+write to a file first, and convert it only if the writer succeeded. A pipe that ends too soon, such as
+inside a record, has the findings of all its whole records and gaps listed, and is then refused. An
+ordinary file that ends too soon lists none.
 
 A large file is converted on two cores, about as fast as the disk takes the output. A whole game of
 235 million records (1.2 GB), in 30 files, goes there and back in about 2.9 s and 5 MB of memory,
@@ -278,6 +280,8 @@ or without. A conversion *succeeds* if it exits with 0 or 3, and filler counts a
 - If a conversion gets to the end of its input, the findings are exactly one line for each value that
   doesn't fit, and one for each record or gap whose padding isn't zero. They're in order, with the
   right record number, offset, value and bytes. Nonzero filler comes last.
+- If a pipe is refused for ending before a part does, the findings are exactly those of the whole
+  records and gaps that it gave. A pipe that ends inside its filler is only tested.
 - An input that gives no records is only converted if it's an ordinary file.
 - No two fields overlap, and none reaches outside its record. A field that may not straddle lies in one
   aligned word. A struct's layout is refused just if a member is wider than its type, or than a word
@@ -295,7 +299,7 @@ or without. A conversion *succeeds* if it exits with 0 or 3, and filler counts a
 - They suppose that the input doesn't change while it's read. A conversion fails if the file's size
   or time has changed, but it can't see an edit that keeps both.
 - They don't say that a good input is accepted, that a run ends without a panic, or what it has printed
-  if it exits with 2.
+  if it exits with 2 for any reason but a cut pipe.
 - They trust Stet's compiler and library, including the vector instructions that it builds, and that
   work on two cores gives a plain loop's result.
 
@@ -312,12 +316,14 @@ or without. A conversion *succeeds* if it exits with 0 or 3, and filler counts a
 - Parsing, and that fields are where the platform's rules put them. Conversions are compared with a
   plain model on generated platforms and records, there and back, and with gcc's own structs, for
   six sets of rules that gcc can follow. The structs have unnamed padding and widths of 0 too,
-  unless they're packed. Comments are compared with gcc's reading of them, with trigraphs and without.
+  unless they're packed. Comments are compared with gcc's reading of them, with trigraphs and
+  without.
 - That `--record`, `--file`, `--from` and `--to` choose the right record, parts and platforms, and
   that sectors apply just with `--file`.
 - That an input that matches its parts is never refused for its size or counts, and that one that
   doesn't has the part named, and no findings listed if it's an ordinary file. Generated files, with
-  their counts, gaps, alignments and sectors, are compared with the model, there and back.
+  their counts, gaps, alignments and sectors, are compared with the model, there and back. Real pipes
+  are cut at drawn places, with `--file` and without.
 - That a part is only refused for lack of a count if a sector is larger than its record.
 - The drawing and the plan's listing, which tests read back.
 - The summary, the exit codes, that the output can't be the description, and that neither the findings

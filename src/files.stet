@@ -2,7 +2,7 @@
 import cores
 import file_changes { Writer }
 import io
-import ./description { Records, SectorBytes, too_many }
+import ./description { Records, too_many }
 import ./engine { Converted }
 import ./findings { Reporter, Tally }
 import ./layout { Layouts }
@@ -318,15 +318,16 @@ fn Conversion.convert_part(self, index: Size, edit reader: io.Reader, edit progr
     input: @input,
     origin,
     new_origin: progress.new_end,
-    sector_bytes: if count is none { part.old_sector_bytes() } else { 1 },
     printed_bytes: progress.printed_bytes,
     sizes: @sizes,
   }
 
   writer = if progress.tally.misfit_values == 0 { progress.writer.take() } else { none }
   sink = job.convert_up_to(count else too_many, edit reader, writer)
-  if count is some(wanted) and sink.reporter.tally.records < wanted {
-    fail CutShort { part: part.name(), input_size: reader.position() }
+  input_size = reader.position() + reader.buffered().size  // if the input has ended
+  is_cut = match count {
+    some(wanted) => sink.reporter.tally.records < wanted
+    none => ends_inside_a_record(reader.position(), input_size, part.old_sector_bytes())
   }
 
   spec filled = sink
@@ -334,14 +335,24 @@ fn Conversion.convert_part(self, index: Size, edit reader: io.Reader, edit progr
   prove every contents: List<u8> {
     if io.holds(@input.name, contents)
         and (old progress).has_handled(@parts, contents, index, end) {
-      progress.has_handled(@parts, contents, index + 1, reader.position())
+      if is_cut {
+        progress.printed == wording.findings_up_to_cut(@parts, contents, index).text
+      } else {
+        progress.has_handled(@parts, contents, index + 1, reader.position())
+      }
     }
   } by {
     prove origin <= contents.size and gap == contents[end..origin]
     prove progress.is_next(old progress, part, contents, end, filled)
     prove filled.has_handled(layouts, origin, contents)
-    a_part_is_handled(@parts, contents, index, end, old progress, filled, progress)
+    if is_cut {
+      a_cut_part_is_reported(@parts, contents, index, end, old progress, filled, progress)
+    } else {
+      a_part_is_handled(@parts, contents, index, end, old progress, filled, progress)
+    }
   }
+
+  if is_cut { fail CutShort { part: part.name(), input_size } }
 }
 
 // Returns the next bytes, which this part needs, and leaves them in the reader.
@@ -352,6 +363,12 @@ fn peek(edit reader: io.Reader, size: Size, part: Str) -> List<u8> {
     at = reader.position()
     if succeeds and io.holds(reader.name, contents) and at <= contents.size {
       at + size <= contents.size and result == contents[at..at + size]
+    }
+  }
+
+  claim every contents: List<u8> {
+    if fails CutShort(_) and io.holds(reader.name, contents) and reader.end == Size.largest() {
+      reader.position() + size > contents.size
     }
   }
 
@@ -403,8 +420,7 @@ type Job {
   input: read io.File,
   origin: Size,
   new_origin: Size,
-  sector_bytes: SectorBytes,  // of the input, if only its end says where the records do, or else 1
-  printed_bytes: Int,         // by the earlier parts
+  printed_bytes: Int,  // by the earlier parts
   sizes: Sizes,
 }
   claim is_program_for(@program, @layouts.from, @layouts.to)
@@ -416,8 +432,8 @@ spec fn Job.is_after(self, reader: io.Reader, sink: Sink) -> Bool {
     and reader.position() == @origin + sink.reporter.tally.records * @layouts.from.size
 }
 
-// Converts `most` records, or all that the input has left if that's fewer. Filler stays in the
-// reader.
+// Converts `most` records, or all the whole ones that the input has left if that's fewer. Filler or
+// a partial record stays in the reader.
 fn Job.convert_up_to(self, most: Records, edit reader: io.Reader, take writer: Writer?) -> Sink {
   proved require reader.name == @input.name and reader.end == Size.largest()
   proved require reader.position() == @origin
@@ -482,11 +498,6 @@ fn Job.convert_in_order(self, most: Records, edit reader: io.Reader, edit sink: 
     wanted = min(@batch_records(), most - done) * size
     available = min(reader.fill(wanted), wanted)
     records = reader.buffered()[..available - available % size]
-    input_size = reader.position() + available
-    if ends_inside_a_record(reader.position() + records.size, input_size, @sector_bytes) {
-      fail CutShort { part: @layouts.record_name, input_size }
-    }
-
     if records.is_empty() { return }
     sink.add(@convert_batch(done, records))
     reader.skip(records.size)

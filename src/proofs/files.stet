@@ -174,6 +174,33 @@ proof fn a_part_is_handled(
   }
 }
 
+proof fn a_cut_part_is_reported(
+  parts: [PartLayouts],
+  input: [u8],
+  index: Size,
+  end: Size,
+  before: Progress,
+  sink: Sink,
+  after: Progress,
+) {
+  require index < parts.size
+
+  spec part = parts[index]
+  spec size = part.layouts.from.size
+  spec start = meaning.start_after(end, part, :from)
+  spec count = sink.reporter.tally.records
+
+  require before.has_handled(parts, input, index, end),
+    after.is_next(before, part, input, end, sink)
+  require start <= Size.largest(), sink.has_handled(part.layouts, start, input)
+  require input.size - (start + count * size) < size
+
+  claim after.printed == wording.findings_up_to_cut(parts, input, index).text
+
+  prove size > 0 and count >= 0 and start + count * size <= input.size
+  prove meaning.record_count(input[start..], size) == count
+}
+
 proof fn a_part_is_written(
   parts: [PartLayouts],
   input: [u8],
