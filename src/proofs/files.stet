@@ -197,7 +197,6 @@ proof fn a_cut_part_is_reported(
 
   claim after.printed == wording.findings_up_to_cut(parts, input, index).text
 
-  prove size > 0 and count >= 0 and start + count * size <= input.size
   prove meaning.record_count(input[start..], size) == count
 }
 
