@@ -327,7 +327,8 @@ or without. A conversion *succeeds* if it exits with 0 or 3, and filler counts a
 - That a part is only refused for lack of a count if a sector is larger than its record.
 - The drawing and the plan's listing, which tests read back.
 - The summary, the exit codes, that the output can't be the description, and that neither the findings
-  nor the messages can be printed into any of the conversion's files.
+  nor the messages can be printed into any of the conversion's files. The exceptions are a command line
+  that can't be read, and the open question in NOTES.md.
 - That a hidden file is never removed if it's the input or the description, with the files that killed
   runs really leave.
 - That nothing is saved from an input that changes, in a simulation that changes it before each file
