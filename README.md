@@ -82,9 +82,20 @@ give `/dev/null` as the output.
 
 If the disk fails at the very end of a save, the code is 2, but the output may be the whole new one.
 
+A conversion is refused if its output is the input or the description, or if standard output is
+redirected to any of the three.
+
 **If the code is 2 and there's no message,** standard error goes to an ordinary file that's the input,
 the output or the description, under some name. Nothing is saved or printed, since a message would go
 into that file. repack can't stop the shell from emptying it first, as `2> in.bin` does.
+
+**A message can still reach an input** that standard error is appended to, as with `2>> in.bin`, in
+these cases:
+- The command is `layout` or `plan`, or its command line can't be read. Only `convert` checks where
+  standard error goes, and only once it has read its command line.
+- The output is a folder by mistake, and the input or the description is named by a symbolic link that
+  leads out of that folder. The narrow access in [package.stet](package.stet) doesn't let repack follow
+  that link, and Stet's runtime says so on standard error before repack can see where that goes.
 
 An interrupted run leaves a hidden file, such as `.out.bin.19f5523cd6722ec0.saving~`, which the next
 save to that output removes. If that file is the input or the description, under any name, the code is
@@ -327,8 +338,7 @@ or without. A conversion *succeeds* if it exits with 0 or 3, and filler counts a
 - That a part is only refused for lack of a count if a sector is larger than its record.
 - The drawing and the plan's listing, which tests read back.
 - The summary, the exit codes, that the output can't be the description, and that neither the findings
-  nor the messages can be printed into any of the conversion's files. The exceptions are a command line
-  that can't be read, and the open question in NOTES.md.
+  nor the messages can be printed into any of the conversion's files. The exceptions are given above.
 - That a hidden file is never removed if it's the input or the description, with the files that killed
   runs really leave.
 - That nothing is saved from an input that changes, in a simulation that changes it before each file
