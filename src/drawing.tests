@@ -1,7 +1,7 @@
 import random
-import ./layout { Place, lay_out }
+import ./described { record_layouts }
+import ./layout { Place }
 import ./model { make_world }
-import ./parser
 
 test letters {
   0   => "A"
@@ -39,11 +39,9 @@ fn read_back(drawing: Str, column: Size, layout: Layout) -> Map<(Text, Int), Pla
 }
 
 fn expect_true_drawing(text: Str) {
-  description = parser.parse(text)
-  layouts =
-    description.platforms.values().map(each => lay_out(description.records.values()[0], each))
-  drawing = draw("R", layouts[0], layouts[1])
-  for side_number, layout in layouts {
+  layouts = record_layouts(text)
+  drawing = draw("R", layouts.from, layouts.to)
+  for side_number, layout in [layouts.from, layouts.to] {
     var places = Map<(Text, Int), Place>()
     for field in layout.fields {
       for bit, place in field.places { places[(field.name, bit)] = place }
@@ -61,7 +59,7 @@ test "a drawing shows where every bit is" (seed: Int) {
 test "a key can't be mistaken for another field's name" {
   rules = "byte_order = big; bit_order = low_first; word_bits = 8; straddle = yes; max_align = 1;"
   fields = "u8 hidden : 1; u8 A : 6; u8 shade : 2; u8 C0 : 3;"
-  expect_true_drawing("platform p \{ {rules} } platform q \{ {rules} } struct R \{ {fields} }")
+  expect_true_drawing("platform old \{ {rules} } platform new \{ {rules} } struct R \{ {fields} }")
 }
 
 test "the legend gives the values that fit both sides, for just the fields that may not" (
@@ -69,10 +67,9 @@ test "the legend gives the values that fit both sides, for just the fields that 
 ) {
   var rng = random.new(seed)
   world = make_world(edit rng)
-  description = parser.parse(world.text)
-  layouts = description.platforms.values().map(one => lay_out(description.records.values()[0], one))
-  drawing = draw("R", layouts[0], layouts[1])
-  rows = drawing.lines().last_items(layouts[0].fields.size).list()
+  layouts = record_layouts(world.text)
+  drawing = draw("R", layouts.from, layouts.to)
+  rows = drawing.lines().last_items(layouts.from.fields.size).list()
   for index, range in world.old_side.ranges() {
     new_range = world.new_side.ranges()[index]
     both = (max(range.lowest, new_range.lowest), min(range.highest, new_range.highest))

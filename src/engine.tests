@@ -1,23 +1,13 @@
 import random
-import ./layout { Layout, lay_out }
-import ./model { World, make_small_world, make_world }
-import ./parser
+import ./described { record_layouts }
+import ./layout { Layouts }
+import ./model { make_small_world, make_world }
 import ./plain { Outcome }
 
-fn layouts_for(world: World, from: Str, to: Str) -> List<Layout> {
-  description = parser.parse(world.text)
-  [from, to].map(name => {
-    lay_out(
-      description.records.values()[0],
-      description.platforms.get(name) else panic("old or new"),
-    )
-  })
-}
-
 // Returns what the plan does to each record, having checked that the engine does the same.
-fn run_both(layouts: [Layout], input: [u8]) -> Outcome {
-  expected = plain.run(plan.build(layouts[0], layouts[1]), input)
-  compiled = program.compile(layouts[0], layouts[1])
+fn run_both(layouts: Layouts, input: [u8]) -> Outcome {
+  expected = plain.run(plan.build(layouts.from, layouts.to), input)
+  compiled = program.compile(layouts.from, layouts.to)
   converted = run(compiled, input, List.filled(input.size, u8(0xaa)))
   expect converted.output == expected.output
 
@@ -36,11 +26,11 @@ fn run_both(layouts: [Layout], input: [u8]) -> Outcome {
 test "the engine does what the plan says to any bytes, even if it groups the records" (seed: Int) {
   var rng = random.new(seed)
   world = if rng.below(2) == 0 { make_small_world(edit rng) } else { make_world(edit rng) }
-  layouts = layouts_for(world, "old", "new")
-  tile = tile_records(program.compile(layouts[0], layouts[1]))
+  layouts = record_layouts(world.text)
+  tile = tile_records(program.compile(layouts.from, layouts.to))
   count = [1, tile - 1, tile, tile + 1, rng.below(3 * tile)][rng.below(5)]
   one_in = [1, 100][rng.below(2)]
-  _ = run_both(layouts, List.filled_by(count * layouts[0].size, _ => {
+  _ = run_both(layouts, List.filled_by(count * layouts.from.size, _ => {
     if rng.below(one_in) == 0 { u8(rng.below(256)) } else { 0 }
   }))
 }
@@ -55,9 +45,8 @@ test "every field keeps its value, and converting back restores it" (seed: Int) 
     after.extend(world.new_side.pack(values))
   }
 
-  expect run_both(layouts_for(world, "old", "new"), before)
-    == Outcome { output: after, suspects: [] }
-  expect run_both(layouts_for(world, "new", "old"), after)
+  expect run_both(record_layouts(world.text), before) == Outcome { output: after, suspects: [] }
+  expect run_both(record_layouts(world.text, "new", "old"), after)
     == Outcome { output: before, suspects: [] }
 }
 
@@ -78,7 +67,7 @@ test "any one bit of padding makes its record a suspect, and isn't carried over"
     }
   }
 
-  expect run_both(layouts_for(world, "old", "new"), input) == expected
+  expect run_both(record_layouts(world.text), input) == expected
 }
 
 // Each bit that a check has to look at decides one of these values alone.
@@ -101,5 +90,5 @@ test "a record is a suspect exactly if a value doesn't fit" (seed: Int) {
     }
   }
 
-  expect run_both(layouts_for(world, "old", "new"), input).suspects == suspects
+  expect run_both(record_layouts(world.text), input).suspects == suspects
 }

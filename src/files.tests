@@ -5,9 +5,8 @@ import tasks
 import server/scenarios {
   CommandResult, check_all_or_nothing, read_file, read_file_bytes, run_command, write_file,
 }
-import ./description { Record }
+import ./described { file_layouts, record_layouts }
 import ./model { make_level }
-import ./parser
 import ./plain
 import ./plan
 
@@ -16,27 +15,14 @@ const level: Str = embed "../examples/level.bits"
 // The first of these is sound, the second has too much gold, and the third has stray bits.
 const trouble: [u8] = embed "../examples/trouble.bin"
 
-fn enemy_layouts() -> Layouts {
-  description = parser.parse(level) catch _ { panic("the example is sound") }
-  record = description.records.values()[0]
-  [from, to] = description.platforms.values() else panic("the example has two platforms")
-  Layouts.new(Record { ..record, name: "R" }, from, to) catch _ { panic("the example is sound") }
-}
-
-fn described_parts(from_name: Str, to_name: Str) -> List<PartLayouts> {
-  description = parser.parse(io.read_text("d.bits"))
-  from = description.platforms.get(from_name) else panic("it's described")
-  to = description.platforms.get(to_name) else panic("it's described")
-  description.files.values()[0]
-    .map(part => PartLayouts.new(part, description.record_of(part), from, to))
-}
-
 // With no operands, it converts plain enemies. Given two platforms, it converts the file in d.bits.
 fn main() -> u8 {
   sizes = Sizes { batch_bytes: 1, block_bytes: 500, stretch_bytes: 4000 }
   file_parts = match Env.args() {
-    [from, to] => described_parts(from, to) catch _ { panic("the description is sound") }
-    else => [PartLayouts.whole_input(enemy_layouts())]
+    [from, to] => file_layouts(io.read_text("d.bits"), from, to)
+    else => [PartLayouts.whole_input(record_layouts(level, "kestrel", "heron"))]
+  } catch _ {
+    panic("the description is sound")
   }
 
   _ = convert(file_parts, "in", "out", sizes) catch e {
@@ -66,12 +52,12 @@ test "batches are saved and reported in order, or a misfit saves nothing" (seed:
     if number == misfit { 1 } else if rng.below(40) == 0 { 2 } else { 0 }
   })
 
-  layouts = enemy_layouts()
+  layouts = record_layouts(level, "kestrel", "heron")
   (from, to) = (layouts.from, layouts.to)
   scenarios.run(main, autostart: false, () => {
     write_file("in", input)
     result = run_command("")
-    expect result.stdout == plain.report(from, to, input, 0)
+    expect result.stdout == plain.report("Enemy", from, to, input, 0)
     if misfit < count {
       expect result.exit_code == 1 and read_file_bytes("out") is none
     } else {
@@ -106,9 +92,10 @@ test cut_stretch {
 // Gives a sink batches of two sound records that start at these, and returns whether it panicked.
 fn is_out_of_turn(firsts: List<Size>) -> Bool {
   sim.allow_panics(1)
+  layouts = record_layouts(level, "kestrel", "heron")
   tasks.isolated(() => {
     var sink = Sink {
-      reporter: Reporter.new(enemy_layouts(), 0, Printer.new(64)),
+      reporter: Reporter.new(layouts, 0, Printer.new(64)),
       writer: none,
       block_bytes: 64,
     }
@@ -146,7 +133,7 @@ test "however the input changes meanwhile, what's saved is one whole version of 
   count = each(64, 150)
   first = enemies(count, _ => 0)
   second = enemies(each(count - 30, count, count + 100), _ => 2)
-  layouts = enemy_layouts()
+  layouts = record_layouts(level, "kestrel", "heron")
   steps = plan.build(layouts.from, layouts.to)
   scenarios.run(main, autostart: false, () => {
     write_file("in", first)
@@ -159,7 +146,7 @@ test "however the input changes meanwhile, what's saved is one whole version of 
     if result.exit_code == 0 {
       version = if result.stdout.is_empty() { first } else { second }
       expect read_file_bytes("out") == plain.run(steps, version).output
-      expect result.stdout == plain.report(layouts.from, layouts.to, version, 0)
+      expect result.stdout == plain.report("Enemy", layouts.from, layouts.to, version, 0)
     } else {
       expect change is not none and result.exit_code == 2
       expect read_file_bytes("out") == copy "before".bytes

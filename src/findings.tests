@@ -1,22 +1,15 @@
 import random
 import sim
 import tasks
+import ./described { record_layouts }
 import ./plain
 import ./program
 import ./model { World, make_small_world, make_world, pick }
-import ./parser
-
-fn layouts_for(text: Str) -> Layouts {
-  description = parser.parse(text)
-  record = description.records.values()[0]
-  [from, to] = description.platforms.values() else panic("a world has two platforms")
-  Layouts.new(record, from, to)
-}
 
 data Batch { output: List<u8>, report: Text, tally: Tally }
 
 fn convert(world: World, input: [u8], origin: Size, first_record: Int, block_bytes: Size) -> Batch {
-  layouts = layouts_for(world.text)
+  layouts = record_layouts(world.text)
   (from, to) = (layouts.from, layouts.to)
   converted = engine.run(program.compile(from, to), input, [])
   var reporter = Reporter.new(layouts, origin, Printer.new(block_bytes)), printed = List<u8>()
@@ -77,7 +70,7 @@ test "the report has every value that doesn't fit and every stray bit, and no mo
 test "runs of like records are reported as if one by one, while their numbers carry" (seed: Int) {
   var rng = random.new(seed)
   world = if rng.below(2) == 0 { make_small_world(edit rng) } else { make_world(edit rng) }
-  layouts = layouts_for(world.text)
+  layouts = record_layouts(world.text)
   (from, to) = (layouts.from, layouts.to)
   var input = List<u8>()
   for _ in 0..3 {
@@ -94,7 +87,7 @@ test "runs of like records are reported as if one by one, while their numbers ca
   carry = [power, (power - origin) / from.size][rng.below(2)]
   first_record = max(0, carry - rng.below(100))
   batch = convert(world, input, origin, first_record, [1, 64, 1000, 1 << 18][rng.below(4)])
-  expect batch.report == plain.report(from, to, input, first_record, origin)
+  expect batch.report == plain.report("R", from, to, input, first_record, origin)
   expect batch.tally.records_with_stray_bits == batch.report.count("padding has")
 }
 
@@ -102,8 +95,8 @@ test "runs of like records are reported as if one by one, while their numbers ca
 // A record of 0x80 has stray bits, and one of 0x08 has a value that doesn't fit.
 fn is_false_alarm(records: List<u8>, has_misfits: Bool) -> Bool {
   rules = "byte_order = big; bit_order = low_first; word_bits = 8; straddle = no; max_align = 1;"
-  layouts = layouts_for(
-    "platform p \{ {rules} } platform q \{ {rules} } struct R \{ u8 a : 4 on q u8 : 3; }"
+  layouts = record_layouts(
+    "platform old \{ {rules} } platform new \{ {rules} } struct R \{ u8 a : 4 on new u8 : 3; }"
   )
 
   run = Suspects { first: 0, end: records.size, group_records: 2, has_misfits }

@@ -1,7 +1,6 @@
 import random
-import ./layout { Layouts }
+import ./described { record_layouts }
 import ./model { make_world }
-import ./parser
 import ./plan { Action, build }
 
 // Returns the number in a word such as `in3`, `sign(in3,` or `12)`.
@@ -38,9 +37,7 @@ fn read_step(line: Str) -> Step {
 
 test "a listing has each of the plan's steps once" (seed: Int) {
   var rng = random.new(seed)
-  description = parser.parse(make_world(edit rng).text)
-  [from, to] = description.platforms.values() else panic("a world has two platforms")
-  layouts = Layouts.new(description.records.values()[0], from, to)
+  layouts = record_layouts(make_world(edit rng).text)
   built = build(layouts.from, layouts.to)
   listed = list(built).split_text("\n\n").list()[1].lines().map(line => read_step(line))
   expect listed.size == built.steps.size and built.steps.all(step => listed.has(step))

@@ -1,17 +1,10 @@
-import ./parser
+import ./described { file_layouts }
 
 const level: Str = embed "../examples/level.bits"
 
-// Lays out the parts of a file that's described after the example's platforms.
-fn parts_of(structs: Str, block: Str) -> List<PartLayouts> {
-  description = parser.parse("{level} {structs} file F \{ {block} }")
-  [from, to] = description.platforms.values() else panic("the example has two platforms")
-  description.files.values()[0]
-    .map(part => PartLayouts.new(part, description.record_of(part), from, to))
-}
-
 fn starts(members: Str, aligned: Str, end: Size) -> (Size, Size) {
-  part = parts_of("struct R \{ {members} }", "R r {aligned};")[0]
+  text = "{level} struct R \{ {members} } file F \{ R r {aligned}; }"
+  part = file_layouts(text, "kestrel", "heron")[0]
   (part.old_start(end), part.new_start(end))
 }
 
@@ -28,7 +21,8 @@ test starts {
 // In the header, which is big-endian, `most` is the largest u64.
 fn count_for(brackets: Str) -> Records? {
   header = "struct H \{ u8 zero; s16 wide on heron s8; s8 debt; u64 most; }"
-  parts = parts_of(header, "Enemy first[2]; H head; Enemy foes{brackets};")
+  file = "file F \{ Enemy first[2]; H head; Enemy foes{brackets}; }"
+  parts = file_layouts("{level} {header} {file}", "kestrel", "heron")
   count_at(parts, 2, [[], concat([[0, 1, 2, 0xfe, 0xfe, 0], List.filled(8, u8(0xff))])])
 }
 

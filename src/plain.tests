@@ -46,11 +46,19 @@ fn spread(words: [u64], sign: WordBit) -> u64 {
 }
 
 // Returns the findings, by looking at every field and byte of every record.
-pub fn report(from: Layout, to: Layout, input: [u8], first_record: Int, origin: Size = 0) -> Text {
+pub fn report(
+  name: Str,
+  from: Layout,
+  to: Layout,
+  input: [u8],
+  first_record: Int,
+  origin: Size = 0,
+) -> Text {
   var text = ""
   padding = from.padding()
   for index, record in input.chunks(from.size).list() {
-    start = "R[{first_record + index}] at offset {origin + (first_record + index) * from.size}:"
+    start =
+      "{name}[{first_record + index}] at offset {origin + (first_record + index) * from.size}:"
     for number, field in from.fields {
       var bits: u64 = 0
       for bit, place in field.places { bits |= u64((record[place.byte] >> place.bit) & 1) << bit }

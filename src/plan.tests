@@ -1,5 +1,4 @@
-import ./layout { lay_out }
-import ./parser
+import ./described { record_layouts }
 
 const platforms = `
   platform b { byte_order = big; bit_order = low_first; word_bits = 32; straddle = no; max_align = 4; }
@@ -7,11 +6,8 @@ const platforms = `
   `
 
 fn steps(members: Str, from: Str, to: Str) -> List<Step> {
-  description = parser.parse("{platforms} struct R \{ {members} }")
-  record = description.records.values()[0]
-  layouts =
-    [from, to].map(name => lay_out(record, description.platforms.get(name) else panic("b or l")))
-  build(layouts[0], layouts[1]).steps
+  layouts = record_layouts("{platforms} struct R \{ {members} }", from, to)
+  build(layouts.from, layouts.to).steps
 }
 
 test "fields that move the same distance share a step, even across a byte swap" {

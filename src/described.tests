@@ -1,0 +1,30 @@
+// The tests' way from a description's text to its layouts.
+import ./description { Description, Platform }
+import ./layout { Layouts }
+import ./parser
+import ./parts { PartLayouts }
+
+// Lays out the description's only struct. The model calls its platforms old and new.
+pub fn record_layouts(text: Str, from: Str = "old", to: Str = "new") -> Layouts {
+  described = parser.parse(text)
+  [record] = described.records.values() else panic("the description has one struct")
+  Layouts.new(record, platform(described, from), platform(described, to))
+}
+
+// Lays out the description's only file.
+pub fn file_layouts(text: Str, from: Str, to: Str) -> List<PartLayouts> {
+  described = parser.parse(text)
+  [file] = described.files.values() else panic("the description has one file")
+  file.map(part => {
+    PartLayouts.new(
+      part,
+      described.record_of(part),
+      platform(described, from),
+      platform(described, to),
+    )
+  })
+}
+
+fn platform(described: Description, name: Str) -> Platform {
+  described.platforms.get(name) else panic("{name} is described")
+}
