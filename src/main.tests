@@ -6,23 +6,47 @@ import server/scenarios {
   start_command, write_file,
 }
 
-const level: [u8] = embed "../examples/level.bits"
-const forward = "--from kestrel --to heron"
+const level_bits: Str = embed "../examples/level.bits"
+const whole_bits: Str = embed "../examples/whole.bits"
+const kestrel_to_heron = "--from kestrel --to heron"
 
-fn with_tool(scene: fn()) {
+// A test's own description starts with these platforms. Old is big-endian, and new little-endian.
+fn platforms(old_rules: Str, new_rules: Str) -> Text {
+  """
+    platform old \{ byte_order = big; bit_order = high_first; {old_rules} }
+    platform new \{ byte_order = little; bit_order = low_first; {new_rules} }
+
+    """
+}
+
+const kestrel_rules = "word_bits = 16; straddle = yes; max_align = 2;"
+const heron_rules = "word_bits = declared; straddle = no; max_align = 4;"
+const old_to_new = "--from old --to new"
+
+// Runs a scene on a machine that has this description in d.bits.
+fn with_description(text: [u8], scene: fn()) {
   scenarios.run(main, autostart: false, () => {
-    write_file("level.bits", level)
+    write_file("d.bits", text)
     scene()
   })
 }
+
+// Converts the file `in` to `out`. The simulated machine can't name a pipe, so the scripts in test/
+// try those.
+fn convert_bytes(input: [u8], options: Str) -> CommandResult {
+  write_file("in", input)
+  run_command("convert d.bits in out {options}")
+}
+
+fn hex(text: Str) -> List<u8> { codec.from_hex(text.replace(" ", "")) else panic("it's hex") }
 
 fn refused(message: Str) -> CommandResult {
   CommandResult { exit_code: 2, stderr: "repack: {message}\n" }
 }
 
 test "layout draws both sides" with scenarios {
-  with_tool(() => {
-    expect run_command("layout level.bits {forward}") == CommandResult {
+  with_description(level_bits, () => {
+    expect run_command("layout d.bits {kestrel_to_heron}") == CommandResult {
       stdout: """
         Enemy
               kestrel, 10 bytes                  heron, 12 bytes
@@ -54,38 +78,46 @@ test "layout draws both sides" with scenarios {
 }
 
 test "a record has to be named if there are several" with scenarios {
-  with_tool(() => {
-    write_file("two", concat([level, "struct Door \{ u8 open; }"]))
-    expect run_command("layout two {forward}") == refused("--record has to be one of: Enemy Door")
-    expect run_command("layout two {forward} --record Door").stdout.starts_with("Door\n")
+  with_description(level_bits + `struct Door { u8 open; }`, () => {
+    expect run_command("layout d.bits {kestrel_to_heron}")
+      == refused("--record has to be one of: Enemy Door")
+    expect run_command("layout d.bits {kestrel_to_heron} --record Door").stdout
+      .starts_with("Door\n")
   })
 }
 
-test "mistakes in the description or the options are explained" with scenarios {
-  with_tool(() => {
-    write_file("empty", "")
-    write_file("typo", "\nstruct R \{ u8 a }")
-    write_file("wide", concat(["\n", level.replace("kind : 5", "kind : 33")]))
-    expect run_command("layout missing {forward}") == refused("missing: no such file or folder")
-    expect run_command("layout empty {forward}")
-      == refused("the description has nothing for --record to name")
-    expect run_command("layout typo {forward}") == refused("typo:2:17: expected `;`")
-    expect run_command("layout wide {forward}")
-      == refused("wide:21: kind is too wide on kestrel: its type has only 32 bits")
-    expect run_command("layout level.bits --from kestrel --to owl")
+test "a missing description or platform is explained" with scenarios {
+  with_description(level_bits, () => {
+    expect run_command("layout missing {kestrel_to_heron}")
+      == refused("missing: no such file or folder")
+    expect run_command("layout d.bits --from kestrel --to owl")
       == refused("--to has to be one of: kestrel heron")
   })
 }
 
+test "a mistake in the description is explained" with scenarios {
+  (text, message) = each(
+    ("", "the description has nothing for --record to name"),
+    ("\nstruct R \{ u8 a }", "d.bits:2:17: expected `;`"),
+    (
+      platforms(kestrel_rules, heron_rules) + `struct Enemy { unsigned kind : 33; };`,
+      "d.bits:3: kind is too wide on old: its type has only 32 bits",
+    ),
+  )
+
+  with_description(text, () => {
+    expect run_command("layout d.bits {old_to_new}") == refused(message)
+  })
+}
+
 test "a comment may be in an old code page" with scenarios {
-  with_tool(() => {
-    write_file("old", concat([level, "// ", [0xbf, 0xf3, 0xb3, 0xe6]]))
-    expect run_command("layout old {forward}").exit_code == 0
+  with_description(concat([level_bits, "// ", [0xbf, 0xf3, 0xb3, 0xe6]]), () => {
+    expect run_command("layout d.bits {kestrel_to_heron}").exit_code == 0
   })
 }
 
 test "plan lists the checks, and then the shifts and masks" with scenarios {
-  with_tool(() => {
+  with_description(level_bits, () => {
     expected = """
       in0 is bytes 0 to 7, big-endian
       in1 is bytes 8 to 15, big-endian, with the last 6 unused
@@ -104,8 +136,8 @@ test "plan lists the checks, and then the shifts and masks" with scenarios {
       out1 is bytes 8 to 15, little-endian, with the last 4 unused
 
       """
-    expect run_command("plan level.bits {forward}") == CommandResult { stdout: expected }
-    expect run_command("plan level.bits --from heron --to kestrel").stdout
+    expect run_command("plan d.bits {kestrel_to_heron}") == CommandResult { stdout: expected }
+    expect run_command("plan d.bits --from heron --to kestrel").stdout
       .contains("too wide if (in0 ^ sign(in0, 38)) & 0x0000003800000000  mood\n")
   })
 }
@@ -118,30 +150,27 @@ const new_enemy: List<u8> = [0xa3, 0xff, 0x17, 0, 0x7d, 0, 0, 0, 0xe8, 0x03, 0, 
 const rich_enemy: List<u8> = [0x1f, 0xff, 0x80, 0x17, 0x40, 0, 0, 0x01, 0x11, 0x70]
 const dirty_enemy: List<u8> = [0x1f, 0xff, 0x80, 0x17, 0x41, 0xcd, 0, 0, 0x03, 0xe8]
 
-const convert_in = "convert level.bits in out {forward}"
-
 test "convert goes there and back" with scenarios {
-  with_tool(() => {
-    write_file("in", old_enemy)
-    expect run_command(convert_in) == CommandResult { stderr: "repack: converted 1 record\n" }
+  with_description(level_bits, () => {
+    expect convert_bytes(old_enemy, kestrel_to_heron)
+      == CommandResult { stderr: "repack: converted 1 record\n" }
     expect read_file_bytes("out") == new_enemy
-    expect run_command("convert level.bits out back --from heron --to kestrel").exit_code == 0
+    expect run_command("convert d.bits out back --from heron --to kestrel").exit_code == 0
     expect read_file_bytes("back") == old_enemy
   })
 }
 
 test "an empty file has no records" with scenarios {
-  with_tool(() => {
-    write_file("in", "")
+  with_description(level_bits, () => {
     if each(true, false) { write_file("out", "before") }
-    expect run_command(convert_in) == CommandResult { stderr: "repack: converted 0 records\n" }
+    expect convert_bytes("", kestrel_to_heron)
+      == CommandResult { stderr: "repack: converted 0 records\n" }
     expect read_file_bytes("out")?.size == 0
   })
 }
 
 test "values that don't fit are all listed, and the old output stays" with scenarios {
-  with_tool(() => {
-    write_file("in", concat([old_enemy, rich_enemy, dirty_enemy, rich_enemy]))
+  with_description(level_bits, () => {
     write_file("out", "before")
     findings = """
       Enemy[1] at offset 10: gold is 70000, but heron holds only 0 to 65535
@@ -150,16 +179,15 @@ test "values that don't fit are all listed, and the old output stays" with scena
 
       """
     summary = "repack: nothing was saved: 2 values don't fit; nonzero padding in 1 record\n"
-    expect run_command(convert_in)
+    expect convert_bytes(concat([old_enemy, rich_enemy, dirty_enemy, rich_enemy]), kestrel_to_heron)
       == CommandResult { exit_code: 1, stdout: findings, stderr: summary }
     expect read_file_bytes("out") == copy "before".bytes
   })
 }
 
 test "nonzero padding is reported, and the record is still converted" with scenarios {
-  with_tool(() => {
-    write_file("in", dirty_enemy)
-    expect run_command(convert_in) == CommandResult {
+  with_description(level_bits, () => {
+    expect convert_bytes(dirty_enemy, kestrel_to_heron) == CommandResult {
       exit_code: 3,
       stdout: "Enemy[0] at offset 0: padding has 0x01 in byte 4, 0xcd in byte 5\n",
       stderr: "repack: converted 1 record; nonzero padding in 1 record\n",
@@ -169,29 +197,15 @@ test "nonzero padding is reported, and the record is still converted" with scena
   })
 }
 
-// Writes a description of the platforms old and new, whose words are of their declared types.
-fn describe(old_rules: Str, new_rules: Str, record: Str) {
-  write_file(
-    "d.bits",
-    """
-      platform old \{ byte_order = big; bit_order = high_first; word_bits = declared; {old_rules} }
-      platform new \{ byte_order = little; bit_order = low_first; word_bits = declared; {new_rules} }
-      {record}
-      """,
-  )
-}
-
-const draw_described = "layout d.bits --from old --to new"
-
 test "a width of 0 aligns the record too, unless words are shared" with scenarios {
-  with_tool(() => {
-    describe(
-      "straddle = no; max_align = 4;",
-      "straddle = no; max_align = 4; share_words = yes;",
-      `struct Gap { unsigned char a : 3; unsigned : 0; unsigned char b : 3; };`,
-    )
+  rules = platforms(
+    "word_bits = declared; straddle = no; max_align = 4;",
+    "word_bits = declared; straddle = no; max_align = 4; share_words = yes;",
+  )
 
-    expect run_command(draw_described) == CommandResult {
+  record = `struct Gap { unsigned char a : 3; unsigned : 0; unsigned char b : 3; };`
+  with_description(rules + record, () => {
+    expect run_command("layout d.bits {old_to_new}") == CommandResult {
       stdout: """
         Gap
               old, 8 bytes                       new, 5 bytes
@@ -215,14 +229,14 @@ test "a width of 0 aligns the record too, unless words are shared" with scenario
 }
 
 test "layout draws members that share a word" with scenarios {
-  with_tool(() => {
-    describe(
-      "straddle = no; max_align = 4; share_words = no;",
-      "straddle = no; max_align = 4; share_words = yes;",
-      `struct Item { unsigned char tag; unsigned level : 4; signed char tilt : 6; unsigned char count; };`,
-    )
+  rules = platforms(
+    "word_bits = declared; straddle = no; max_align = 4; share_words = no;",
+    "word_bits = declared; straddle = no; max_align = 4; share_words = yes;",
+  )
 
-    expect run_command(draw_described) == CommandResult {
+  record = `struct Item { unsigned char tag; unsigned level : 4; signed char tilt : 6; unsigned char count; };`
+  with_description(rules + record, () => {
+    expect run_command("layout d.bits {old_to_new}") == CommandResult {
       stdout: """
         Item
               old, 12 bytes                      new, 4 bytes
@@ -252,14 +266,14 @@ test "layout draws members that share a word" with scenarios {
 }
 
 test "layout draws shared words that are larger than their alignment" with scenarios {
-  with_tool(() => {
-    describe(
-      "straddle = no; max_align = 2; share_words = yes;",
-      "straddle = yes; max_align = 2; share_words = yes;",
-      `struct Path { u8 kind; s32 x : 12; s32 y : 20; s32 z : 26; u8 on_foot : 1; };`,
-    )
+  rules = platforms(
+    "word_bits = declared; straddle = no; max_align = 2; share_words = yes;",
+    "word_bits = declared; straddle = yes; max_align = 2; share_words = yes;",
+  )
 
-    expect run_command(draw_described) == CommandResult {
+  record = `struct Path { u8 kind; s32 x : 12; s32 y : 20; s32 z : 26; u8 on_foot : 1; };`
+  with_description(rules + record, () => {
+    expect run_command("layout d.bits {old_to_new}") == CommandResult {
       stdout: """
         Path
               old, 10 bytes                      new, 10 bytes
@@ -288,10 +302,9 @@ test "layout draws shared words that are larger than their alignment" with scena
 }
 
 test "layout draws each element of an array" with scenarios {
-  with_tool(() => {
-    chest = `struct Chest { u8 open : 1; u16 loot[2] on heron u32; char tag[1]; };`
-    write_file("chest", concat([level, chest]))
-    expect run_command("layout chest {forward} --record Chest") == CommandResult {
+  chest = `struct Chest { u8 open : 1; u16 loot[2] on heron u32; char tag[1]; };`
+  with_description(level_bits + chest, () => {
+    expect run_command("layout d.bits {kestrel_to_heron} --record Chest") == CommandResult {
       stdout: """
         Chest
               kestrel, 8 bytes                   heron, 16 bytes
@@ -325,15 +338,14 @@ test "layout draws each element of an array" with scenarios {
 }
 
 test "misfits and stray bits are found in shared words" with scenarios {
-  with_tool(() => {
-    describe(
-      "straddle = no; max_align = 4; share_words = yes;",
-      "straddle = no; max_align = 4;",
-      `struct Door { u8 id; u32 : 0; s16 angle : 10 on new s16 : 8; u8 key : 3; };`,
-    )
+  rules = platforms(
+    "word_bits = declared; straddle = no; max_align = 4; share_words = yes;",
+    "word_bits = declared; straddle = no; max_align = 4;",
+  )
 
-    write_file("in", "A012\txB345@!")
-    expect run_command("convert d.bits in out --from old --to new") == CommandResult {
+  record = `struct Door { u8 id; u32 : 0; s16 angle : 10 on new s16 : 8; u8 key : 3; };`
+  with_description(rules + record, () => {
+    expect convert_bytes("A012\txB345@!", old_to_new) == CommandResult {
       exit_code: 1,
       stdout: """
         Door[0] at offset 0: padding has 0x30 in byte 1, 0x31 in byte 2, 0x32 in byte 3
@@ -349,23 +361,20 @@ test "misfits and stray bits are found in shared words" with scenarios {
 }
 
 test "a platform that can't share words is refused, even if it isn't used" with scenarios {
-  with_tool(() => {
-    rules = each(
-      "bit_order = low_first; word_bits = 32;",
-      "bit_order = high_first; word_bits = declared;",
-    )
-    rest = "byte_order = little; straddle = no; max_align = 4; share_words = yes;"
-    write_file("owl", concat(["platform owl \{ {rules} {rest} }\n", level]))
-    expect run_command("layout owl --from kestrel --to {each("owl", "heron")}") == refused(
-      "owl:1:13: share_words = yes needs word_bits = declared, and either little with low_first or big with high_first"
+  rules =
+    each("bit_order = low_first; word_bits = 32;", "bit_order = high_first; word_bits = declared;")
+  rest = "byte_order = little; straddle = no; max_align = 4; share_words = yes;"
+  with_description("platform owl \{ {rules} {rest} }\n{level_bits}", () => {
+    expect run_command("layout d.bits --from kestrel --to {each("owl", "heron")}") == refused(
+      "d.bits:1:13: share_words = yes needs word_bits = declared, and either little with low_first or big with high_first"
     )
   })
 }
 
 test "nothing is saved if the findings can't be printed" with scenarios {
-  with_tool(() => {
+  with_description(level_bits, () => {
     write_file("in", dirty_enemy)
-    process = start_command(convert_in)
+    process = start_command("convert d.bits in out {kestrel_to_heron}")
     process.close_output()
     expect process.wait_for_exit(1m) == 2
     expect read_file_bytes("out") is none
@@ -373,57 +382,59 @@ test "nothing is saved if the findings can't be printed" with scenarios {
 }
 
 test "a partial record is refused" with scenarios {
-  with_tool(() => {
-    write_file("in", concat([dirty_enemy, [0]]))
-    expect run_command(convert_in)
+  with_description(level_bits, () => {
+    expect convert_bytes(concat([dirty_enemy, [0]]), kestrel_to_heron)
       == refused("the input's size, 11, isn't a multiple of the record's, 10")
     expect read_file_bytes("out") is none
   })
 }
 
 test "the output can't replace an input" with scenarios {
-  with_tool(() => {
+  with_description(level_bits, () => {
     write_file("in", old_enemy)
-    output = each("level.bits", "./in")
-    expect run_command("convert level.bits in {output} {forward}")
+    output = each("d.bits", "./in")
+    expect run_command("convert d.bits in {output} {kestrel_to_heron}")
       == refused("the output would replace an input")
-    expect read_file_bytes("in") == old_enemy and read_file_bytes("level.bits") == copy level
+    expect read_file_bytes("in") == old_enemy and read_file_bytes("d.bits") == copy level_bits.bytes
   })
 }
 
 test "the hidden file of an interrupted run can only be converted to another output"
     with scenarios {
-  with_tool(() => {
+  with_description(level_bits, () => {
     hidden = ".out.bin.19f5523cd6722ec0.saving~"
     write_file(hidden, old_enemy)
-    expect run_command("convert level.bits {hidden} out.bin {forward}")
+    expect run_command("convert d.bits {hidden} out.bin {kestrel_to_heron}")
       == refused("saving out.bin would remove {hidden}, so rename that first")
     expect read_file_bytes("out.bin") is none
 
-    expect run_command("convert level.bits {hidden} other.bin {forward}").exit_code == 0
+    expect run_command("convert d.bits {hidden} other.bin {kestrel_to_heron}").exit_code == 0
     expect read_file_bytes("other.bin") == new_enemy and read_file_bytes(hidden) == old_enemy
   })
 }
 
 test "whatever fails, the output is the old one or the whole new one" with scenarios {
-  with_tool(() => {
+  with_description(level_bits, () => {
     write_file("in", concat([old_enemy, old_enemy]))
     write_file("out", "before")
-    check_all_or_nothing(convert_in)
+    check_all_or_nothing("convert d.bits in out {kestrel_to_heron}")
   })
 }
 
 test "two conversions to one output act as if one ran after the other" with scenarios {
-  with_tool(() => {
+  with_description(level_bits, () => {
     write_file("in", old_enemy)
     write_file("other", concat([old_enemy, old_enemy]))
-    check_concurrent(convert_in, "convert level.bits other out {forward}")
+    check_concurrent(
+      "convert d.bits in out {kestrel_to_heron}",
+      "convert d.bits other out {kestrel_to_heron}",
+    )
   })
 }
 
 // A parser that stopped making progress would run into the limits.
 test "a damaged description doesn't hang the parser" (position: u16, new_byte: u8?) {
-  var bytes = copy (if each(true, false) { level } else { whole.bytes })
+  var bytes = copy each(level_bits, whole_bits).bytes
   index = Int(position) % bytes.size
   if new_byte is some(byte) { bytes[index] = byte } else { bytes.truncate(index) }
   _ = tasks.isolated(limits: tasks.Limits { cpu: :total(1s), memory: 1 << 28 }, () => {
@@ -431,28 +442,13 @@ test "a damaged description doesn't hang the parser" (position: u16, new_byte: u
   })
 }
 
-const whole: Str = embed "../examples/whole.bits"
 const whole_level: [u8] = embed "../examples/whole.bin"
 const troubled_level: [u8] = embed "../examples/whole_trouble.bin"
 
-fn hex(text: Str) -> List<u8> { codec.from_hex(text.replace(" ", "")) else panic("it's hex") }
-
-fn with_level(scene: fn()) {
-  with_tool(() => {
-    write_file("d.bits", whole)
-    scene()
-  })
-}
-
-// The simulated machine can't name a pipe, so test/levels.py tries those.
-fn convert_file(input: [u8], name: Str = "Level") -> CommandResult {
-  write_file("in", input)
-  run_command("convert d.bits in out {forward} --file {name}")
-}
-
 test "a whole level goes there and back" with scenarios {
-  with_level(() => {
-    expect convert_file(whole_level) == CommandResult { stderr: "repack: converted 6 records\n" }
+  with_description(whole_bits, () => {
+    expect convert_bytes(whole_level, "{kestrel_to_heron} --file Level")
+      == CommandResult { stderr: "repack: converted 6 records\n" }
     expect read_file_bytes("out")
       == hex("4c56020102 04150108 000000 c3ef000064010000 a100000007000000 0307")
     expect run_command("convert d.bits out back --from heron --to kestrel --file Level").exit_code
@@ -462,17 +458,25 @@ test "a whole level goes there and back" with scenarios {
 }
 
 test "a converted level is read at its own offsets" with scenarios {
-  with_level(() => {
-    heron = whole.cut_text("platform heron").1?.cut('}').0 else panic("heron is described")
-    look = "platform look {heron} }"
-      + whole
-        .replace("image : 10", "image : 10 on look u16 : 8")
-        .replace("x : 11", "x : 11 on look unsigned : 11")
-        .replace("heron u16", "heron u16 on look u8")
-        .replace("heron s8 : 4", "heron s8 : 4 on look s8 : 3")
-    write_file("look.bits", look)
-    expect convert_file(whole_level).exit_code == 0
-    expect run_command("convert look.bits out /dev/null --from heron --to look --file Level")
+  // This reads heron's records into fields so narrow that the findings show each part's values.
+  narrow = """
+    platform heron \{ byte_order = little; bit_order = low_first; {heron_rules} }
+    platform look \{ byte_order = little; bit_order = low_first; {heron_rules} }
+    struct Header \{ u8 tag[2]; s8 width; s8 height; u8 enemy_count; };
+    struct Tile \{ u16 image : 10 on look u16 : 8; u16 palette : 3; };
+    struct Enemy \{ unsigned kind : 5; signed x : 11 on look unsigned : 11; u16 gold on look u8; };
+    struct Door \{ u8 key; s8 lock : 4 on look s8 : 3; };
+    file Level \{
+      Header head;
+      Tile tiles[head.width * head.height];
+      Enemy enemies[head.enemy_count] aligned;
+      Door doors[];
+    };
+    """
+  with_description(whole_bits, () => {
+    expect convert_bytes(whole_level, "{kestrel_to_heron} --file Level").exit_code == 0
+    write_file("d.bits", narrow)
+    expect run_command("convert d.bits out /dev/null --from heron --to look --file Level")
       == CommandResult {
         exit_code: 1,
         stdout: """
@@ -488,8 +492,8 @@ test "a converted level is read at its own offsets" with scenarios {
 }
 
 test "the findings of every part and gap come in the input's order" with scenarios {
-  with_level(() => {
-    expect convert_file(troubled_level) == CommandResult {
+  with_description(whole_bits, () => {
+    expect convert_bytes(troubled_level, "{kestrel_to_heron} --file Level") == CommandResult {
       exit_code: 1,
       stdout: """
         tiles[1] at offset 7: padding has 0x05 in byte 1
@@ -506,8 +510,8 @@ test "the findings of every part and gap come in the input's order" with scenari
 }
 
 test "even an empty part is aligned, and its gap is reported and written as zeros" with scenarios {
-  with_level(() => {
-    expect convert_file(hex("4c56050000 7f")) == CommandResult {
+  with_description(whole_bits, () => {
+    expect convert_bytes(hex("4c56050000 7f"), "{kestrel_to_heron} --file Level") == CommandResult {
       exit_code: 3,
       stdout: "before enemies at offset 5: padding has 0x7f in byte 0\n",
       stderr: "repack: converted 1 record; nonzero padding in 1 gap\n",
@@ -518,9 +522,9 @@ test "even an empty part is aligned, and its gap is reported and written as zero
 }
 
 test "a count that doesn't fit is a misfit, and its table is still checked" with scenarios {
-  with_level(() => {
-    write_file("d.bits", whole.replace("enemy_count;", "enemy_count on heron u8 : 1;"))
-    expect convert_file(hex("4c56000002 00 000000000000 000000011170")) == CommandResult {
+  with_description(whole_bits.replace("enemy_count;", "enemy_count on heron u8 : 1;"), () => {
+    input = hex("4c56000002 00 000000000000 000000011170")
+    expect convert_bytes(input, "{kestrel_to_heron} --file Level") == CommandResult {
       exit_code: 1,
       stdout: """
         head[0] at offset 0: enemy_count is 2, but heron holds only 0 to 1
@@ -534,10 +538,11 @@ test "a count that doesn't fit is a misfit, and its table is still checked" with
 
 test "an input that doesn't match its parts is refused, and a file lists no findings"
     with scenarios {
-  with_level(() => {
-    arena = "file Arena \{ Header head; Door spawns[2 * head.height]; };"
-    vast = "file Vast \{ Header head; Door doors[head.width * 18446744073709551616]; };"
-    write_file("d.bits", whole + arena + vast)
+  files = `
+    file Arena { Header head; Door spawns[2 * head.height]; };
+    file Vast { Header head; Door doors[head.width * 18446744073709551616]; };
+    `
+  with_description(whole_bits + files, () => {
     write_file("out", "before")
     (name, input, message) = each(
       ("Level", "", "the input ends before head does: it's empty"),
@@ -559,69 +564,78 @@ test "an input that doesn't match its parts is refused, and a file lists no find
       ("Vast", "4c56010000", "the input ends before doors does: its size is 5"),
     )
 
-    expect convert_file(hex(input), name) == refused(message)
+    expect convert_bytes(hex(input), "{kestrel_to_heron} --file {name}") == refused(message)
     expect read_file_bytes("out") == copy "before".bytes
   })
 }
 
 test "a file's mistakes are refused whatever the command" with scenarios {
-  with_level(() => {
-    write_file("d.bits", whole + "file Late \{\n  Tile tiles[head.width];\n  Header head;\n};\n")
+  late = "file Late \{\n  Tile tiles[head.width];\n  Header head;\n};\n"
+  with_description(whole_bits + late, () => {
     command = each(
       "convert d.bits in out --file Level",
       "layout d.bits --record Tile",
       "plan d.bits --record Tile",
     )
-    expect run_command("{command} {forward}")
+    expect run_command("{command} {kestrel_to_heron}")
       == refused("d.bits:49:14: expected a decimal number, or an earlier part of one record")
   })
 }
 
 test "--file has to name a file, and is only for convert, without --record" with scenarios {
-  with_level(() => {
-    expect convert_file(whole_level, "Tile") == refused("--file has to be one of: Level")
-    both = convert_file(whole_level, "Level --record Tile")
+  with_description(whole_bits, () => {
+    expect convert_bytes(whole_level, "{kestrel_to_heron} --file Tile")
+      == refused("--file has to be one of: Level")
+    both = convert_bytes(whole_level, "{kestrel_to_heron} --file Level --record Tile")
     expect both.exit_code == 2 and both.stderr.contains("--file can't go with --record")
-    drawn = run_command("{each("layout", "plan")} d.bits {forward} --file Level")
+    drawn = run_command("{each("layout", "plan")} d.bits {kestrel_to_heron} --file Level")
     expect drawn.exit_code == 2 and drawn.stderr.contains("--file")
-    expect run_command("convert d.bits in out {forward}")
+    expect run_command("convert d.bits in out {kestrel_to_heron}")
       == refused("--record has to be one of: Header Tile Enemy Door")
     expect read_file_bytes("out") is none
   })
 }
 
 test "whatever fails in any part, the output is the old one or the whole new one" with scenarios {
-  with_level(() => {
+  with_description(whole_bits, () => {
     write_file("in", whole_level)
     write_file("out", "before")
-    check_all_or_nothing("convert d.bits in out {forward} --file Level")
+    check_all_or_nothing("convert d.bits in out {kestrel_to_heron} --file Level")
   })
 }
 
-const sectors = `
-  platform old {
-    byte_order = big; bit_order = high_first; word_bits = 16; straddle = yes; max_align = 2;
-    sector_bytes = 16;
-  }
-  platform new {
-    byte_order = little; bit_order = low_first; word_bits = declared; straddle = no; max_align = 4;
-    sector_bytes = 20;
-  }
+// Returns the platforms old and new, with these sectors.
+fn sectors(old_bytes: Int, new_bytes: Int) -> Text {
+  platforms(
+    "{kestrel_rules} sector_bytes = {old_bytes};",
+    "{heron_rules} sector_bytes = {new_bytes};",
+  )
+}
+
+// The enemies start at offset 4 on both platforms, and take 6 bytes each on old and 8 on new.
+const counted_enemies = `
   struct Header { u8 tag[2]; u8 enemy_count; };
   struct Enemy { unsigned kind : 5; signed x : 11; u32 gold on new u16; };
   file Level { Header head; Enemy enemies[head.enemy_count] aligned; };
   `
 
-fn with_sectors(scene: fn()) {
-  with_tool(() => {
-    write_file("d.bits", sectors)
-    scene()
-  })
-}
+const uncounted_enemies = `
+  struct Header { u8 tag[2]; u8 enemy_count; };
+  struct Enemy { unsigned kind : 5; signed x : 11; u32 gold on new u16; };
+  file Level { Header head; Enemy enemies[] aligned; };
+  `
+
+// A door takes 2 bytes on both platforms.
+const uncounted_doors = `
+  struct Header { u8 tag; };
+  struct Door { u8 key; s8 lock on new s8 : 4; };
+  file Level { Header head; Door doors[]; };
+  `
+
+const as_a_level = "--from old --to new --file Level"
 
 test "a wrong sector_bytes is refused whatever the command" with scenarios {
-  with_sectors(() => {
-    write_file("d.bits", sectors.replace("sector_bytes = 20", "sector_bytes = 0"))
+  with_description(sectors(16, 0) + counted_enemies, () => {
     command = each(
       "convert d.bits in out --file Level",
       "convert d.bits in out --record Enemy",
@@ -629,21 +643,16 @@ test "a wrong sector_bytes is refused whatever the command" with scenarios {
       "plan d.bits --record Enemy",
     )
     expect run_command("{command} --from old --to {each("old", "new")}")
-      == refused("d.bits:7:18: expected a size from 1 to 65536, in decimal")
+      == refused("d.bits:2:127: expected a size from 1 to 65536, in decimal")
   })
-}
-
-fn convert_sectors(input: Str, options: Str = "--file Level") -> CommandResult {
-  write_file("in", hex(input))
-  run_command("convert d.bits in out --from old --to new {options}")
 }
 
 const one_enemy = "4c5601 00 1f7e00000164"
 const one_new_enemy = "4c5601 00 c3ef000064010000 0000000000000000"
 
 test "a level is filled out to whole sectors, there and back" with scenarios {
-  with_sectors(() => {
-    expect convert_sectors("{one_enemy} 000000000000")
+  with_description(sectors(16, 20) + counted_enemies, () => {
+    expect convert_bytes(hex("{one_enemy} 000000000000"), as_a_level)
       == CommandResult { stderr: "repack: converted 2 records\n" }
     expect read_file_bytes("out") == hex(one_new_enemy)
     expect run_command("convert d.bits out back --from new --to old --file Level").exit_code == 0
@@ -652,33 +661,34 @@ test "a level is filled out to whole sectors, there and back" with scenarios {
 }
 
 test "the filler can be read as a table, by a platform that has no sectors" with scenarios {
-  with_sectors(() => {
-    rules =
-      sectors.cut_text("platform new").1?.cut_text("sector_bytes").0 else panic("new is described")
-    look = "platform look {rules} }"
-      + sectors
-        .replace("sector_bytes = 20;", "")
-        .replace("new u16", "new u16 on look u8")
-        .replace("file Level", `struct Zero { u8 bit : 1 on look s8 : 1; }; file Level`)
-        .replace("aligned;", "aligned; Zero zeros[8];")
-    write_file("look.bits", look)
-    expect convert_sectors("{one_enemy} 000000000000").exit_code == 0
-    result = run_command("convert look.bits out /dev/null --from new --to look --file Level")
+  // A byte of filler that isn't zero would be a misfit, or else nonzero padding.
+  narrow = """
+    platform new \{ byte_order = little; bit_order = low_first; {heron_rules} }
+    platform look \{ byte_order = little; bit_order = low_first; {heron_rules} }
+    struct Header \{ u8 tag[2]; u8 enemy_count; };
+    struct Enemy \{ unsigned kind : 5; signed x : 11; u16 gold on look u8; };
+    struct Zero \{ u8 bit : 1 on look s8 : 1; };
+    file Level \{ Header head; Enemy enemies[head.enemy_count] aligned; Zero zeros[8]; };
+    """
+  with_description(sectors(16, 20) + counted_enemies, () => {
+    expect convert_bytes(hex("{one_enemy} 000000000000"), as_a_level).exit_code == 0
+    write_file("d.bits", narrow)
+    result = run_command("convert d.bits out /dev/null --from new --to look --file Level")
     expect result.exit_code == 1
     expect result.stdout == "enemies[0] at offset 4: gold is 356, but look holds only 0 to 255\n"
   })
 }
 
 test "a level that ends with its sector has no filler" with scenarios {
-  with_sectors(() => {
-    expect convert_sectors("4c5602 00 1f7e00000164 080500000007").exit_code == 0
+  with_description(sectors(16, 20) + counted_enemies, () => {
+    expect convert_bytes(hex("4c5602 00 1f7e00000164 080500000007"), as_a_level).exit_code == 0
     expect read_file_bytes("out") == hex("4c5602 00 c3ef000064010000 a100000007000000")
   })
 }
 
 test "nonzero filler is reported as a gap, and written as zeros" with scenarios {
-  with_sectors(() => {
-    expect convert_sectors("{one_enemy} 41000000007f") == CommandResult {
+  with_description(sectors(16, 20) + counted_enemies, () => {
+    expect convert_bytes(hex("{one_enemy} 41000000007f"), as_a_level) == CommandResult {
       exit_code: 3,
       stdout: "after enemies at offset 10: padding has 0x41 in byte 0, 0x7f in byte 5\n",
       stderr: "repack: converted 2 records; nonzero padding in 1 gap\n",
@@ -689,8 +699,8 @@ test "nonzero filler is reported as a gap, and written as zeros" with scenarios 
 }
 
 test "the filler's finding comes last, even after a misfit" with scenarios {
-  with_sectors(() => {
-    expect convert_sectors("4c5601 41 1f7e00011170 000100000000") == CommandResult {
+  with_description(sectors(16, 20) + counted_enemies, () => {
+    expect convert_bytes(hex("4c5601 41 1f7e00011170 000100000000"), as_a_level) == CommandResult {
       exit_code: 1,
       stdout: """
         before enemies at offset 3: padding has 0x41 in byte 0
@@ -706,7 +716,7 @@ test "the filler's finding comes last, even after a misfit" with scenarios {
 }
 
 test "a file with too little or too much filler is refused, with no findings" with scenarios {
-  with_sectors(() => {
+  with_description(sectors(16, 20) + counted_enemies, () => {
     (filler_bytes, message) = each(
       (0, "the input ends before the filler after enemies does: its size is 10"),
       (5, "the input ends before the filler after enemies does: its size is 15"),
@@ -714,37 +724,24 @@ test "a file with too little or too much filler is refused, with no findings" wi
       (22, "the input has bytes left over after enemies, from offset 16"),
     )
 
-    gap = each("00", "41")
-    expect convert_sectors("4c5601 {gap} 1f7e00000164 {"00".repeat(filler_bytes)}")
-      == refused(message)
+    input = hex("4c5601 {each("00", "41")} 1f7e00000164 {"00".repeat(filler_bytes)}")
+    expect convert_bytes(input, as_a_level) == refused(message)
     expect read_file_bytes("out") is none
   })
 }
 
 test "plain records have no filler" with scenarios {
-  with_sectors(() => {
-    expect convert_sectors("1f7e00000164", "--record Enemy").exit_code == 0
+  with_description(sectors(16, 20) + counted_enemies, () => {
+    expect convert_bytes(hex("1f7e00000164"), "{old_to_new} --record Enemy").exit_code == 0
     expect read_file_bytes("out") == hex("c3ef000064010000")
-    expect convert_sectors("1f7e00000164 00000000000000000000", "--record Enemy")
+    expect convert_bytes(hex("1f7e00000164 00000000000000000000"), "{old_to_new} --record Enemy")
       == refused("the input's size, 16, isn't a multiple of the record's, 6")
   })
 }
 
-// The enemies start at offset 4 on both platforms, and take 6 bytes each on old and 8 on new.
-fn describe_uncounted(old_sector_bytes: Int, new_sector_bytes: Int) {
-  write_file(
-    "d.bits",
-    sectors
-      .replace("head.enemy_count", "")
-      .replace("= 16;\n}", "= {old_sector_bytes};\n}")
-      .replace("= 20;", "= {new_sector_bytes};"),
-  )
-}
-
 test "what's left after the whole records of a part with no count is its filler" with scenarios {
-  with_sectors(() => {
-    describe_uncounted(6, 7)
-    expect convert_sectors("{one_enemy} 007f") == CommandResult {
+  with_description(sectors(6, 7) + uncounted_enemies, () => {
+    expect convert_bytes(hex("{one_enemy} 007f"), as_a_level) == CommandResult {
       exit_code: 3,
       stdout: "after enemies at offset 10: padding has 0x7f in byte 1\n",
       stderr: "repack: converted 2 records; nonzero padding in 1 gap\n",
@@ -757,15 +754,14 @@ test "what's left after the whole records of a part with no count is its filler"
 }
 
 test "a part with no count still needs just its filler" with scenarios {
-  with_sectors(() => {
-    describe_uncounted(4, 1)
+  with_description(sectors(4, 1) + uncounted_enemies, () => {
     (filler, message) = each(
       ("", "the input ends before the filler after enemies does: its size is 10"),
       ("00", "the input ends before enemies does: its size is 11"),
       ("000000", "the input ends before enemies does: its size is 13"),
     )
 
-    expect convert_sectors("4c5601 41 1f7e00000164 {filler}") == refused(message)
+    expect convert_bytes(hex("4c5601 41 1f7e00000164 {filler}"), as_a_level) == refused(message)
   })
 }
 
@@ -777,57 +773,41 @@ fn needs_a_count(part: Str) -> CommandResult {
 
 test "each sector is compared with the record on its own platform, even for a check"
     with scenarios {
-  with_sectors(() => {
+  with_description(sectors(6, 8) + uncounted_enemies, () => {
     write_file("in", hex("{one_enemy} 0000"))
     output = each("out", "/dev/null")
-    command = "convert d.bits in {output} --from old --to new --file Level"
-    describe_uncounted(6, 8)
+    command = "convert d.bits in {output} {as_a_level}"
     expect run_command(command).exit_code == 0
     (old_sector_bytes, new_sector_bytes) = each((7, 8), (6, 9), (1, 20), (8, 1), (16, 1))
-    describe_uncounted(old_sector_bytes, new_sector_bytes)
+    write_file("d.bits", sectors(old_sector_bytes, new_sector_bytes) + uncounted_enemies)
     expect run_command(command) == needs_a_count("enemies")
   })
 }
 
 test "the filler of the example's sector isn't saved as doors" with scenarios {
-  with_level(() => {
-    write_file("d.bits", whole.replace("max_align = 2;", "max_align = 2; sector_bytes = 2048;"))
+  text = whole_bits.replace("max_align = 2;", "max_align = 2; sector_bytes = 2048;")
+  with_description(text, () => {
     var input = copy whole_level
     input.grow_to(2048, 1)
-    expect convert_file(input) == needs_a_count("doors")
+    expect convert_bytes(input, "{kestrel_to_heron} --file Level") == needs_a_count("doors")
     expect read_file_bytes("out") is none
   })
 }
 
-// A door takes 2 bytes on both platforms.
-fn convert_doors(old_sector_bytes: Int, new_sector_bytes: Int, input: Str) -> CommandResult {
-  describe(
-    "straddle = yes; max_align = 2; sector_bytes = {old_sector_bytes};",
-    "straddle = no; max_align = 4; sector_bytes = {new_sector_bytes};",
-    `
-      struct Header { u8 tag; };
-      struct Door { u8 key; s8 lock on new s8 : 4; };
-      file Level { Header head; Door doors[]; };
-      `,
-  )
-
-  convert_sectors(input)
-}
-
 test "a part with no count is refused if either sector is larger than its record" with scenarios {
-  with_tool(() => {
+  (old_sector_bytes, new_sector_bytes) = each((16, 1), (1, 3), (3, 2))
+  with_description(sectors(old_sector_bytes, new_sector_bytes) + uncounted_doors, () => {
     write_file("out", "before")
-    (old_sector_bytes, new_sector_bytes) = each((16, 1), (1, 3), (3, 2))
     input = each("4c 0307 01010101010101010101010101", "4c 0308", "4c 0307", "4c 03", "")
-    expect convert_doors(old_sector_bytes, new_sector_bytes, input) == needs_a_count("doors")
+    expect convert_bytes(hex(input), as_a_level) == needs_a_count("doors")
     expect read_file_bytes("out") == copy "before".bytes
   })
 }
 
 test "a part with no count is converted if the sectors are just as large as its record"
     with scenarios {
-  with_tool(() => {
-    expect convert_doors(2, 2, "4c 0307 41") == CommandResult {
+  with_description(sectors(2, 2) + uncounted_doors, () => {
+    expect convert_bytes(hex("4c 0307 41"), as_a_level) == CommandResult {
       exit_code: 3,
       stdout: "after doors at offset 3: padding has 0x41 in byte 0\n",
       stderr: "repack: converted 2 records; nonzero padding in 1 gap\n",
