@@ -9,6 +9,8 @@ import subprocess
 import sys
 from pathlib import Path
 
+from harness import PROGRAM, run
+
 if not shutil.which("gcc"):
     Path(os.environ["SKIP_FILE"]).write_text("it needs gcc")
     sys.exit(0)
@@ -68,7 +70,7 @@ for make_line, count in [(listed_line, 4)] * 300 + [(drawn_line, 2)] * 1000:
     body = re.sub(b"MEMBER", lambda found: b"u8 f%d;" % found.start(), b"".join(lines))
     struct = b"struct R { u8 f999;\n" + body + rng.choice([b" \n", b"u8 f998;\n"]) + b" \n};\n"
     Path("r.bits").write_bytes(PLATFORM + struct)
-    result = subprocess.run([os.environ["PROGRAM"], *"layout r.bits --from p --to p".split()], capture_output=True)
+    result = run([PROGRAM, *"layout r.bits --from p --to p".split()])
     if result.returncode == 0:
         found = re.findall(rb"\bf\d+", result.stdout.split(b"\n\n")[1])
         assert found == gcc_fields(struct, "") == gcc_fields(struct, "-std=c99"), (struct, found)

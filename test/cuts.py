@@ -1,10 +1,10 @@
 #!/usr/bin/env python3
 """Cuts drawn levels and plain records at drawn places, and pipes them into the built program. It has
 to list just the findings of the whole records and gaps, and then refuse the input as it would a file."""
-import os
 import random
-import subprocess
 from pathlib import Path
+
+from harness import convert
 
 PLATFORMS = """
 platform old { byte_order = big; bit_order = high_first; word_bits = 8; straddle = no; max_align = 4; sector_bytes = %d; }
@@ -49,7 +49,7 @@ def draw_records():
     struct, size, count = draw_table("R")
     made = Input()
     made.add_records("R", size, count)
-    return PLATFORMS % 1 + struct, made, "--record R", lambda cut: cut % size == 0
+    return PLATFORMS % 1 + struct, made, "--from old --to new --record R", lambda cut: cut % size == 0
 
 
 def draw_level():
@@ -72,16 +72,9 @@ def draw_level():
     def looks_whole(cut):
         return takes_rest and cut >= start and cut % sector == 0 and (cut - start) % size < sector
 
-    return f"{PLATFORMS % sector}{text} file F {{ {block} }};", made, "--file F", looks_whole
+    return f"{PLATFORMS % sector}{text} file F {{ {block} }};", made, "--from old --to new --file F", looks_whole
 
 
-def convert(source, options, data=b""):
-    command = f"convert d.bits {source} out --from old --to new {options}"
-    result = subprocess.run([os.environ["PROGRAM"], *command.split()], input=data, capture_output=True)
-    return result.returncode, result.stdout.decode().splitlines(), result.stderr
-
-
-Path("out").write_text("before")
 for draw in [draw_records, draw_level, draw_level] * 20:
     description, made, options, looks_whole = draw()
     Path("d.bits").write_text(description)
@@ -89,10 +82,8 @@ for draw in [draw_records, draw_level, draw_level] * 20:
     for cut in [rng.randrange(len(made.data)), *(edge + rng.randrange(-1, 2) for edge in edges)]:
         if not 0 < cut < len(made.data) or looks_whole(cut):
             continue
-        Path("in").write_bytes(made.data[:cut])
-        code, lines, refusal = convert("in", options)
-        assert (code, lines) == (2, []), (description, cut, refusal)
+        code, lines, refusal, saved = convert(made.data[:cut], options)
+        assert (code, lines, saved) == (2, [], b"before"), (description, cut, refusal)
         expected = [line for end, line in made.findings if end <= cut]
-        found = convert("/dev/stdin", options, made.data[:cut])
-        assert found == (2, expected, refusal), (description, cut, len(found[1]), len(expected), found[2])
-        assert Path("out").read_text() == "before"
+        piped = convert(made.data[:cut], options, is_piped=True)
+        assert piped == (2, expected, refusal, b"before"), (description, cut, len(piped.findings), piped.summary)

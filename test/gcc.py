@@ -7,6 +7,8 @@ import subprocess
 import sys
 from pathlib import Path
 
+from harness import command, run
+
 if not shutil.which("gcc") or os.uname().machine != "x86_64":
     Path(os.environ["SKIP_FILE"]).write_text("it needs gcc for x86-64")
     sys.exit(0)
@@ -86,7 +88,7 @@ for number, (members, assignments, platforms) in enumerate(structs):
             fclose(file);
         }}\n"""
 
-Path("structs.bits").write_text(description)
+Path("d.bits").write_text(description)
 Path("structs.c").write_text(source + "}\n")
 subprocess.run(["gcc", "-w", "structs.c", "-o", "structs"], check=True)
 subprocess.run(["./structs"], check=True)
@@ -94,7 +96,7 @@ subprocess.run(["./structs"], check=True)
 for number, (members, _, platforms) in enumerate(structs):
     for old in platforms:
         new = rng.choice([name for name in platforms if name != old])
-        command = f"convert structs.bits {old}.{number} out --record S{number} --from {old} --to {new}"
-        result = subprocess.run([os.environ["PROGRAM"], *command.split()], capture_output=True)
-        assert result.returncode == 0, (command, members, result.stderr)
-        assert Path("out").read_bytes() == Path(f"{new}.{number}").read_bytes(), (command, members)
+        arguments = command(f"--record S{number} --from {old} --to {new}", input=f"{old}.{number}")
+        result = run(arguments)
+        assert result.returncode == 0, (arguments, members, result.stderr)
+        assert Path("out").read_bytes() == Path(f"{new}.{number}").read_bytes(), (arguments, members)

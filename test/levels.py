@@ -1,28 +1,14 @@
 #!/usr/bin/env python3
 """Runs the built program on whole levels: through pipes, with millions of records, and with the
 longest array."""
-import os
 import random
-import subprocess
 from pathlib import Path
 
-EXAMPLES = Path(__file__).resolve().parent.parent / "examples"
+from harness import BACK, EXAMPLES, FORWARD, convert, convert_every_way
+
 WHOLE = (EXAMPLES / "whole.bits").read_text()
+LEVEL = f"{FORWARD} --file Level"
 rng = random.Random(3)
-
-
-def convert(data, is_piped, name="Level", output="out", old="kestrel", new="heron"):
-    """Returns the exit code, the findings, the summary, and what the file `out` then holds."""
-    Path("in").write_bytes(data)
-    Path("out").write_bytes(b"before")
-    source = "/dev/stdin" if is_piped else "in"
-    command = f"convert d.bits {source} {output} --from {old} --to {new} --file {name}"
-    result = subprocess.run(
-        [os.environ["PROGRAM"], *command.split()], input=data if is_piped else b"", capture_output=True
-    )
-    assert sorted(os.listdir()) == ["d.bits", "in", "out"]
-    return result.returncode, result.stdout.decode().splitlines(), result.stderr.decode(), Path("out").read_bytes()
-
 
 Path("d.bits").write_text(WHOLE + """
 struct Counts { u64 tiles; u32 enemies; u8 name[5]; };
@@ -33,23 +19,18 @@ file Large { Counts head; Door door; Tile tiles[head.tiles]; Header mark; Enemy 
 file Sound { Header head; Blob blobs[head.width] aligned; };
 """)
 
-# A pipe gives just what a file does, and a check saves nothing.
 for example, code in [("whole.bin", 0), ("whole_trouble.bin", 1)]:
-    data = (EXAMPLES / example).read_bytes()
-    from_file = convert(data, False)
-    assert from_file[0] == code and convert(data, True) == from_file
-    for is_piped in [False, True]:
-        assert convert(data, is_piped, output="/dev/null") == (*from_file[:3], b"before")
+    assert convert_every_way((EXAMPLES / example).read_bytes(), LEVEL).code == code
 
 # Wherever a level is cut, the message names the part. Only a pipe lists the findings before that.
 trouble = (EXAMPLES / "whole_trouble.bin").read_bytes()
-findings = convert(trouble, False)[1]
+findings = convert(trouble, LEVEL).findings
 for size in [*range(22), 23, 25]:
     part = "head" if size < 5 else "tiles" if size < 9 else "enemies" if size < 22 else "doors"
-    code, lines, summary, out = convert(trouble[:size], True)
+    code, lines, summary, out = convert(trouble[:size], LEVEL, is_piped=True)
     assert (code, out) == (2, b"before") and f"before {part} does" in summary, (size, summary)
     assert lines == findings[: (size >= 9) + (size >= 10) + (size >= 22)], (size, lines)
-    assert convert(trouble[:size], False) == (2, [], summary, b"before")
+    assert convert(trouble[:size], LEVEL) == (2, [], summary, b"before")
 
 for name, data, words in [
     ("Level", "4c56ffff00", "count of tiles"),
@@ -58,13 +39,13 @@ for name, data, words in [
     ("Large", "8000000000000001 00000000 000000000000 0000 0000", "before tiles does"),
 ]:
     for is_piped in [False, True]:
-        code, lines, summary, out = convert(bytes.fromhex(data), is_piped, name)
+        code, lines, summary, out = convert(bytes.fromhex(data), f"{FORWARD} --file {name}", is_piped)
         assert (code, lines, out) == (2, [], b"before") and words in summary, summary
 
 # Only an ordinary file may be empty.
-assert convert(b"", False, "Doors") == (0, [], "repack: converted 0 records\n", b"")
+assert convert(b"", f"{FORWARD} --file Doors") == (0, [], "repack: converted 0 records\n", b"")
 for name in ["Doors", "Level"]:
-    code, _, summary, out = convert(b"", True, name)
+    code, _, summary, out = convert(b"", f"{FORWARD} --file {name}", is_piped=True)
     assert (code, out) == (2, b"before") and "empty" in summary, summary
 
 
@@ -101,9 +82,9 @@ damaged[gap] = 0xCD
 damaged[doors - 4 : doors] = (65536).to_bytes(4, "big")
 damaged[-1] = 8
 for is_piped in [False, True]:
-    assert convert(old, is_piped, "Large") == (0, [], "repack: converted 12,108,403 records\n", new)
-    assert convert(new, is_piped, "Large", old="heron", new="kestrel")[::3] == (0, old)
-    assert convert(damaged, is_piped, "Large") == (1, [
+    assert convert(old, f"{FORWARD} --file Large", is_piped) == (0, [], "repack: converted 12,108,403 records\n", new)
+    assert convert(new, f"{BACK} --file Large", is_piped)[::3] == (0, old)
+    assert convert(damaged, f"{FORWARD} --file Large", is_piped) == (1, [
         "tiles[9000000] at offset 18000020: padding has 0x01 in byte 1",
         f"before enemies at offset {gap}: padding has 0xcd in byte 0",
         f"enemies[2001399] at offset {doors - 6}: gold is 65536, but heron holds only 0 to 65535",
@@ -114,7 +95,7 @@ for is_piped in [False, True]:
 samples = [rng.randrange(65536) for _ in range(2 * 65536)]
 old = b"LV\2\0\0\0" + b"".join(sample.to_bytes(2, "big") for sample in samples)
 new = b"LV\2\0\0\0\0\0" + b"".join(sample.to_bytes(4, "little") for sample in samples)
-assert convert(old, False, "Sound")[::3] == (0, new)
-assert convert(new[:-4] + b"\0\0\1\0", True, "Sound", old="heron", new="kestrel")[:2] == (
+assert convert(old, f"{FORWARD} --file Sound")[::3] == (0, new)
+assert convert(new[:-4] + b"\0\0\1\0", f"{BACK} --file Sound", is_piped=True)[:2] == (
     1, ["blobs[1] at offset 262152: samples[65535] is 65536, but kestrel holds only 0 to 65535"]
 )

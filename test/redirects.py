@@ -8,7 +8,8 @@ import socket
 import subprocess
 from pathlib import Path
 
-EXAMPLES = Path(__file__).resolve().parent.parent / "examples"
+from harness import EXAMPLES, FORWARD, command, run, snapshot
+
 trouble = (EXAMPLES / "trouble.bin").read_bytes()
 FILES = {
     "description": (EXAMPLES / "level.bits").read_bytes(),
@@ -19,7 +20,7 @@ FILES = {
     "partial": trouble[:11],
     "typo": b"struct {",
 }
-SOUND = {"description": "description", "input": "input", "output": "output", "options": "--from kestrel --to heron"}
+SOUND = {"description": "description", "input": "input", "output": "output", "options": FORWARD}
 
 # Each of these has something else to print. The loop can't even be looked up.
 CHANGES = [
@@ -28,23 +29,14 @@ CHANGES = [
     *({"description": name} for name in ["typo", "missing", "loop", "output"]),
     *({"output": name} for name in ["/dev/null", "missing/output", "loop", ".", "input", "description"]),
     {"options": "--from kestrel --to owl"},
-    {"options": "--from kestrel --to heron --file Level"},
+    {"options": f"{FORWARD} --file Level"},
 ]
 NAMES = ["{}", "folder/../{}", "{}.hard", "{}.soft", "/dev/stdin", "/dev/stderr"]
-
-
-def convert(words, **streams):
-    command = "convert {description} {input} {output} {options}".format(**words)
-    return subprocess.run([os.environ["PROGRAM"], *command.split()], timeout=60, **streams)
 
 
 def restore():
     for name, contents in FILES.items():
         Path(name).write_bytes(contents)
-
-
-def snapshot():
-    return {path: path.is_file() and path.read_bytes() for path in Path().iterdir()}
 
 
 restore()
@@ -64,13 +56,13 @@ for change, role, name, mode, takes_findings in itertools.product(CHANGES, roles
     words[role] = name.format(target)
     with open(target, mode) as log, open(target, "rb") as source:
         before = snapshot()
-        result = convert(words, stdin=source, stdout=log if takes_findings else subprocess.PIPE, stderr=log)
+        result = run(command(**words), stdin=source, stdout=log if takes_findings else subprocess.PIPE, stderr=log)
     assert snapshot() == before and result.returncode == 2 and not result.stdout, (role, mode, result)
 
 # A command line that can't be read is still explained.
 restore()
 with open("output", "wb") as log:
-    assert convert(SOUND | {"options": "--from kestrel"}, stderr=log).returncode == 2
+    assert run(command(**SOUND | {"options": "--from kestrel"}), stderr=log).returncode == 2
 assert b"--to" in Path("output").read_bytes()
 
 # Anything else can take the summary, and /dev/null can be the output too.
@@ -79,10 +71,10 @@ os.remove("output.hard")  # A development build warns if it replaces a file that
 with open("log", "w+b") as log, open("removed", "w+b") as removed:
     os.remove("removed")
     for stream in [log, removed]:
-        assert convert(SOUND, stdout=stream, stderr=stream).returncode == 0
+        assert run(command(**SOUND), stdout=stream, stderr=stream).returncode == 0
         assert os.pread(stream.fileno(), 99, 0) == SUMMARY + b"\n"
 sockets = socket.socketpair()
 for reader, writer in [os.pipe(), pty.openpty(), [end.fileno() for end in sockets]]:
-    assert convert(SOUND, stderr=writer).returncode == 0 and os.read(reader, 99).strip() == SUMMARY
-assert convert(SOUND | {"output": "/dev/null"}, stderr=subprocess.DEVNULL).returncode == 0
-assert convert(SOUND, preexec_fn=lambda: os.close(2)).returncode == 0
+    assert run(command(**SOUND), stderr=writer).returncode == 0 and os.read(reader, 99).strip() == SUMMARY
+assert run(command(**SOUND | {"output": "/dev/null"}), stderr=subprocess.DEVNULL).returncode == 0
+assert run(command(**SOUND), preexec_fn=lambda: os.close(2)).returncode == 0

@@ -8,7 +8,8 @@ import random
 import subprocess
 from pathlib import Path
 
-EXAMPLES = Path(__file__).resolve().parent.parent / "examples"
+from harness import EXAMPLES, command, run, snapshot
+
 CONTENTS = {
     "description": (EXAMPLES / "level.bits").read_bytes(),
     "input": (EXAMPLES / "enemies.bin").read_bytes(),
@@ -16,19 +17,11 @@ CONTENTS = {
 rng = random.Random(3)
 
 
-def command(output, description="description", input="input"):
-    return [os.environ["PROGRAM"], "convert", description, input, output, "--from", "kestrel", "--to", "heron"]
-
-
-def snapshot():
-    return {path: path.is_file() and path.read_bytes() for path in Path().rglob("*")}
-
-
 @contextlib.contextmanager
 def saving(output):
     """Gives the hidden file of a run that's waiting for its input, and then kills that run."""
     before = set(Path().rglob("*"))
-    with subprocess.Popen(command(output, input="/dev/stdin"), stdin=subprocess.PIPE) as running:
+    with subprocess.Popen(command(input="/dev/stdin", output=output), stdin=subprocess.PIPE) as running:
         try:
             # Once it has read this, which is more than a pipe holds, its hidden file is in use.
             running.stdin.write(bytes(1 << 20))
@@ -46,7 +39,7 @@ def expect_salvage_to_be_refused(hidden, output):
         os.symlink(hidden, "soft")
         before = snapshot()
         with open(hidden, "rb") as source:
-            result = subprocess.run(command(output, **{role: name}), stdin=source, capture_output=True)
+            result = run(command(output=output, **{role: name}), stdin=source)
         assert snapshot() == before and result.returncode == 2 and b"rename" in result.stderr, result
         os.remove("hard")
         os.remove("soft")
@@ -54,7 +47,7 @@ def expect_salvage_to_be_refused(hidden, output):
 
 def expect_conversion(output, input):
     Path(input).write_bytes(CONTENTS["input"])
-    result = subprocess.run(command(output, input=input), capture_output=True)
+    result = run(command(input=input, output=output))
     assert result.returncode == 0 and Path(input).read_bytes() == CONTENTS["input"], result
 
 
@@ -64,8 +57,8 @@ def long_name():
     return os.fsdecode(b"".join(letters)[: rng.randrange(218, 256)])
 
 
-for name, contents in CONTENTS.items():
-    Path(name).write_bytes(contents)
+Path("d.bits").write_bytes(CONTENTS["description"])
+Path("in").write_bytes(CONTENTS["input"])
 os.mkdir("folder")
 os.symlink("folder", "linked_folder")
 os.symlink("folder/target", "link")
@@ -81,7 +74,7 @@ for output in NAMES + PLACES + [long_name() for _ in range(20)]:
     # It can go to any other output, and a conversion of anything else still clears it away.
     expect_conversion("other", hidden)
     expect_conversion("/dev/null", hidden)
-    expect_conversion(output, "input")
+    expect_conversion(output, "in")
     assert not hidden.exists()
 
 # A run that was beside others has a hidden file of its own, which goes once theirs are in the way.

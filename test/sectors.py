@@ -1,11 +1,12 @@
 #!/usr/bin/env python3
 """Runs the built program on levels that end in filler: through pipes, with the largest sectors, and
 with millions of records."""
-import os
-import subprocess
 from pathlib import Path
 
-WHOLE = (Path(__file__).resolve().parent.parent / "examples" / "whole.bits").read_text()
+from harness import EXAMPLES, FORWARD, convert, convert_every_way
+
+WHOLE = (EXAMPLES / "whole.bits").read_text()
+COUNTED, UNCOUNTED = f"{FORWARD} --file Counted", f"{FORWARD} --file Uncounted"
 OLD_ENEMY, NEW_ENEMY = bytes.fromhex("1f7e00000164"), bytes.fromhex("c3ef000064010000")
 
 
@@ -19,28 +20,6 @@ def describe(old_sector, new_sector):
     """)
 
 
-def convert(data, is_piped, name="Counted", output="out"):
-    """Returns the exit code, the findings, the summary, and what the file `out` then holds."""
-    Path("in").write_bytes(data)
-    Path("out").write_bytes(b"before")
-    source = "/dev/stdin" if is_piped else "in"
-    command = f"convert d.bits {source} {output} --from kestrel --to heron --file {name}"
-    result = subprocess.run(
-        [os.environ["PROGRAM"], *command.split()], input=data if is_piped else b"", capture_output=True
-    )
-    assert sorted(os.listdir()) == ["d.bits", "in", "out"]
-    return result.returncode, result.stdout.decode().splitlines(), result.stderr.decode(), Path("out").read_bytes()
-
-
-def convert_every_way(data, name="Counted"):
-    """A pipe gives just what a file does, and a check saves nothing."""
-    from_file = convert(data, False, name)
-    assert convert(data, True, name) == from_file
-    for is_piped in [False, True]:
-        assert convert(data, is_piped, name, "/dev/null") == (*from_file[:3], b"before")
-    return from_file
-
-
 def level(count):
     """Returns it for both consoles, with no filler."""
     return count.to_bytes(4, "big") + OLD_ENEMY * count, count.to_bytes(4, "little") + NEW_ENEMY * count
@@ -49,7 +28,7 @@ def level(count):
 describe(16, 20)
 old, new = level(1)
 finding = "after enemies at offset 10: padding has 0x41 in byte 0, 0x7f in byte 5"
-assert convert_every_way(old + b"A\0\0\0\0\x7f") == (
+assert convert_every_way(old + b"A\0\0\0\0\x7f", COUNTED) == (
     3, [finding], "repack: converted 2 records; nonzero padding in 1 gap\n", new + bytes(8)
 )
 
@@ -57,16 +36,16 @@ assert convert_every_way(old + b"A\0\0\0\0\x7f") == (
 # a pipe lists the filler, once it has all of it.
 for size in [*range(10, 16), 17, 32]:
     data = (old + b"A\0\0\0\0\x7f" + bytes(16))[:size]
-    code, lines, summary, out = convert(data, True)
+    code, lines, summary, out = convert(data, COUNTED, is_piped=True)
     assert (code, lines, out) == (2, [finding] * (size > 16), b"before") and "after enemies" in summary
-    assert convert(data, False) == (2, [], summary, b"before")
+    assert convert(data, COUNTED) == (2, [], summary, b"before")
 
 # With no count, a part has all the whole records, and what remains has to be just the filler.
 describe(4, 8)
 for size in range(4, 30):
     count, spare = divmod(size - 4, 6)
     old, new = level(count)
-    code, lines, summary, out = convert_every_way(old + bytes(spare), "Uncounted")
+    code, lines, summary, out = convert_every_way(old + bytes(spare), UNCOUNTED)
     if size % 4 == 0 and spare < 4:
         assert (code, lines, out) == (0, [], new + bytes(4)), size
     else:
@@ -76,21 +55,21 @@ for size in range(4, 30):
 for old_sector, new_sector in [(1, 20), (7, 1)]:
     describe(old_sector, new_sector)
     for data in [b"", level(1)[0], b"A" * 28]:
-        code, lines, summary, out = convert_every_way(data, "Uncounted")
+        code, lines, summary, out = convert_every_way(data, UNCOUNTED)
         assert (code, lines, out) == (2, [], b"before") and "give enemies a count" in summary
 
 # The largest filler has one line, however many of its bytes are set.
 describe(65536, 65536)
 old, new = level(0)
 strays = ", ".join(f"0xcd in byte {at}" for at in range(65532))
-code, lines, _, out = convert_every_way(old + b"\xcd" * 65532)
+code, lines, _, out = convert_every_way(old + b"\xcd" * 65532, COUNTED)
 assert (code, lines, out) == (3, [f"after enemies at offset 4: padding has {strays}"], new + bytes(65532))
 
 # The filler is found after a table that's read on two cores, or in many batches.
 old, new = level(3_000_001)
-for name, old_sector, new_sector in [("Counted", 2048, 32), ("Uncounted", 4, 8)]:
+for options, old_sector, new_sector in [(COUNTED, 2048, 32), (UNCOUNTED, 4, 8)]:
     describe(old_sector, new_sector)
     filler = -len(old) % old_sector
-    code, lines, _, out = convert_every_way(old + bytes(filler - 1) + b"\1", name)
+    code, lines, _, out = convert_every_way(old + bytes(filler - 1) + b"\1", options)
     assert lines == [f"after enemies at offset {len(old)}: padding has 0x01 in byte {filler - 1}"]
     assert (code, out) == (3, new + bytes(-len(new) % new_sector))

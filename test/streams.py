@@ -3,10 +3,10 @@
 be empty, since a stream that gives nothing has probably lost its writer."""
 import itertools
 import os
-import subprocess
 from pathlib import Path
 
-EXAMPLES = Path(__file__).resolve().parent.parent / "examples"
+from harness import EXAMPLES, FORWARD, run
+
 OLD_ENEMY = bytes.fromhex("1fff8017 40000000 03e8")
 NEW_ENEMY = bytes.fromhex("a3ff1700 7d000000 e8030000")
 
@@ -23,9 +23,9 @@ PIPES = [
 DEVICES = ["convert /dev/null", "convert /dev/stdin < /dev/null"]
 
 
-def run(line, output="out"):
-    command = f'timeout 60 "$PROGRAM" convert level.bits "$1" {output} --from kestrel --to heron'
-    return subprocess.run(f"convert() {{ {command}; }}; {line}", shell=True, capture_output=True, text=True)
+def run_in_shell(line, output="out"):
+    body = f'timeout 60 "$PROGRAM" convert level.bits "$1" {output} {FORWARD}'
+    return run(f"convert() {{ {body}; }}; {line}", shell=True, text=True)
 
 
 def outputs():
@@ -47,7 +47,7 @@ for line, records, has_output in itertools.product(FILES + PIPES + DEVICES, [1, 
     if not has_output:
         os.remove("out")
     before = outputs()
-    result = run(line)
+    result = run_in_shell(line)
     if line in FILES or (line in PIPES and records > 0):
         assert result.returncode == 0 and outputs() == {"out": NEW_ENEMY * records}, result
     else:
@@ -55,7 +55,7 @@ for line, records, has_output in itertools.product(FILES + PIPES + DEVICES, [1, 
         assert outputs() == before, line
 
 # A check that saves nothing mustn't pass either.
-expect_refusal(run("false | convert /dev/stdin", output="/dev/null"))
+expect_refusal(run_in_shell("false | convert /dev/stdin", output="/dev/null"))
 
 # A pipe that ends inside a record still has the findings of the whole ones, large or small.
 with open("level.bits", "a") as description:
@@ -69,6 +69,6 @@ for record, data, findings in [
 ]:
     Path("in").write_bytes(data)
     for line, listed in [("cat in | convert /dev/stdin", findings), ("convert in", [])]:
-        result = run(line, output=f"out --record {record}")
+        result = run_in_shell(line, output=f"out --record {record}")
         assert (result.returncode, result.stdout.splitlines(), outputs()) == (2, listed, {}), result
         assert f"the input's size, {len(data)}, isn't a multiple" in result.stderr, result
