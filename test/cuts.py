@@ -1,10 +1,10 @@
 #!/usr/bin/env python3
-"""Cuts drawn levels and plain records at drawn places, and pipes them into the built program. It has
-to list just the findings of the whole records and gaps, and then refuse the input as it would a file."""
+"""Cuts levels and plain records at chosen and drawn places, and pipes them into the built program. It
+has to list just the findings of the whole records and gaps, and then refuse the input as it would a file."""
 import random
 from pathlib import Path
 
-from harness import convert
+from harness import EXAMPLES, FORWARD, convert
 
 PLATFORMS = """
 platform old { byte_order = big; bit_order = high_first; word_bits = 8; straddle = no; max_align = 4; sector_bytes = %d; }
@@ -75,6 +75,35 @@ def draw_level():
     return f"{PLATFORMS % sector}{text} file F {{ {block} }};", made, "--from old --to new --file F", looks_whole
 
 
+# A pipe that ends inside a record still has the findings of the whole ones, large or small.
+Path("d.bits").write_text((EXAMPLES / "level.bits").read_text() + """
+struct A { u32 gold on heron u16; u8 map[65532]; };
+struct Door { u8 key; s8 lock on heron s8 : 4; };
+""")
+gold = "gold is 1094795585, but heron holds only 0 to 65535"
+lock = "but heron holds only -8 to 7"
+for record, data, findings in [
+    ("A", b"A" * 4_000_000, [f"A[{number}] at offset {number * 65536}: {gold}" for number in range(61)]),
+    ("Door", b"\3\x08\4\7\5\x09\6", [f"Door[0] at offset 0: lock is 8, {lock}", f"Door[2] at offset 4: lock is 9, {lock}"]),
+]:
+    for is_piped, listed in [(True, findings), (False, [])]:
+        code, lines, summary, saved = convert(data, f"{FORWARD} --record {record}", is_piped, before=None)
+        assert (code, lines, saved) == (2, listed, None), (record, summary)
+        assert f"the input's size, {len(data)}, isn't a multiple" in summary, summary
+
+# Wherever a level is cut, the message names the part. Only a pipe lists the findings before that.
+Path("d.bits").write_text((EXAMPLES / "whole.bits").read_text())
+LEVEL = f"{FORWARD} --file Level"
+trouble = (EXAMPLES / "whole_trouble.bin").read_bytes()
+findings = convert(trouble, LEVEL).findings
+for size in [*range(22), 23, 25]:
+    part = "head" if size < 5 else "tiles" if size < 9 else "enemies" if size < 22 else "doors"
+    code, lines, summary, out = convert(trouble[:size], LEVEL, is_piped=True)
+    assert (code, out) == (2, b"before") and f"before {part} does" in summary, (size, summary)
+    assert lines == findings[: (size >= 9) + (size >= 10) + (size >= 22)], (size, lines)
+    assert convert(trouble[:size], LEVEL) == (2, [], summary, b"before")
+
+# Drawn inputs are cut anywhere, and on and beside the edges of their records and gaps.
 for draw in [draw_records, draw_level, draw_level] * 20:
     description, made, options, looks_whole = draw()
     Path("d.bits").write_text(description)

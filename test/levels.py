@@ -7,7 +7,6 @@ from pathlib import Path
 from harness import BACK, EXAMPLES, FORWARD, convert, convert_every_way
 
 WHOLE = (EXAMPLES / "whole.bits").read_text()
-LEVEL = f"{FORWARD} --file Level"
 rng = random.Random(3)
 
 Path("d.bits").write_text(WHOLE + """
@@ -20,18 +19,9 @@ file Sound { Header head; Blob blobs[head.width] aligned; };
 """)
 
 for example, code in [("whole.bin", 0), ("whole_trouble.bin", 1)]:
-    assert convert_every_way((EXAMPLES / example).read_bytes(), LEVEL).code == code
+    assert convert_every_way((EXAMPLES / example).read_bytes(), f"{FORWARD} --file Level").code == code
 
-# Wherever a level is cut, the message names the part. Only a pipe lists the findings before that.
-trouble = (EXAMPLES / "whole_trouble.bin").read_bytes()
-findings = convert(trouble, LEVEL).findings
-for size in [*range(22), 23, 25]:
-    part = "head" if size < 5 else "tiles" if size < 9 else "enemies" if size < 22 else "doors"
-    code, lines, summary, out = convert(trouble[:size], LEVEL, is_piped=True)
-    assert (code, out) == (2, b"before") and f"before {part} does" in summary, (size, summary)
-    assert lines == findings[: (size >= 9) + (size >= 10) + (size >= 22)], (size, lines)
-    assert convert(trouble[:size], LEVEL) == (2, [], summary, b"before")
-
+# A count or a size that's wrong is refused, from a pipe as from a file.
 for name, data, words in [
     ("Level", "4c56ffff00", "count of tiles"),
     ("Arena", "4c56000100 01010202 03", "left over after spawns"),

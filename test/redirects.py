@@ -46,6 +46,7 @@ for name in FILES:
     os.link(name, f"{name}.hard")
     os.symlink(name, f"{name}.soft")
 
+# Standard error is sent to each file, by `2>` and by `2>>`, with the findings and without.
 roles = ["description", "input", "output"]
 for change, role, name, mode, takes_findings in itertools.product(CHANGES, roles, NAMES, ["ab", "wb"], [False, True]):
     words = SOUND | change
@@ -58,6 +59,15 @@ for change, role, name, mode, takes_findings in itertools.product(CHANGES, roles
         before = snapshot()
         result = run(command(**words), stdin=source, stdout=log if takes_findings else subprocess.PIPE, stderr=log)
     assert snapshot() == before and result.returncode == 2 and not result.stdout, (role, mode, result)
+
+# The findings alone are sent to each file, by `>` and by `>>`, and under another name.
+DIRTY = SOUND | {"input": "dirty"}
+for role, name, mode in itertools.product(roles, ["{}", "{}.hard"], ["ab", "wb"]):
+    restore()
+    with open(name.format(DIRTY[role]), mode) as findings:
+        before = snapshot()
+        result = run(command(**DIRTY), stdout=findings)
+    assert snapshot() == before and result.returncode == 2, (role, mode, result)
 
 # A command line that can't be read is still explained.
 restore()
@@ -78,3 +88,9 @@ for reader, writer in [os.pipe(), pty.openpty(), [end.fileno() for end in socket
     assert run(command(**SOUND), stderr=writer).returncode == 0 and os.read(reader, 99).strip() == SUMMARY
 assert run(command(**SOUND | {"output": "/dev/null"}), stderr=subprocess.DEVNULL).returncode == 0
 assert run(command(**SOUND), preexec_fn=lambda: os.close(2)).returncode == 0
+
+# Any other file can take the findings, and /dev/null can take both them and the output.
+with open("log", "wb") as findings:
+    assert run(command(**DIRTY), stdout=findings).returncode == 3
+assert Path("log").read_text() == "Enemy[0] at offset 0: padding has 0xcd in byte 5\n"
+assert run(command(**DIRTY | {"output": "/dev/null"}), stdout=subprocess.DEVNULL).returncode == 3

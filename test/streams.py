@@ -56,19 +56,3 @@ for line, records, has_output in itertools.product(FILES + PIPES + DEVICES, [1, 
 
 # A check that saves nothing mustn't pass either.
 expect_refusal(run_in_shell("false | convert /dev/stdin", output="/dev/null"))
-
-# A pipe that ends inside a record still has the findings of the whole ones, large or small.
-with open("level.bits", "a") as description:
-    description.write("struct A { u32 gold on heron u16; u8 map[65532]; };")
-    description.write("struct Door { u8 key; s8 lock on heron s8 : 4; };")
-gold = "gold is 1094795585, but heron holds only 0 to 65535"
-lock = "but heron holds only -8 to 7"
-for record, data, findings in [
-    ("A", b"A" * 4_000_000, [f"A[{number}] at offset {number * 65536}: {gold}" for number in range(61)]),
-    ("Door", b"\3\x08\4\7\5\x09\6", [f"Door[0] at offset 0: lock is 8, {lock}", f"Door[2] at offset 4: lock is 9, {lock}"]),
-]:
-    Path("in").write_bytes(data)
-    for line, listed in [("cat in | convert /dev/stdin", findings), ("convert in", [])]:
-        result = run_in_shell(line, output=f"out --record {record}")
-        assert (result.returncode, result.stdout.splitlines(), outputs()) == (2, listed, {}), result
-        assert f"the input's size, {len(data)}, isn't a multiple" in result.stderr, result
