@@ -103,6 +103,27 @@ for size in [*range(22), 23, 25]:
     assert lines == findings[: (size >= 9) + (size >= 10) + (size >= 22)], (size, lines)
     assert convert(trouble[:size], LEVEL) == (2, [], summary, b"before")
 
+# A pipe's findings are also listed up to a negative term, a cut in its filler, or bytes left over.
+DOORS = """
+platform old { byte_order = big; bit_order = high_first; word_bits = 16; straddle = yes; max_align = 2; sector_bytes = %d; }
+platform new { byte_order = little; bit_order = low_first; word_bits = 32; straddle = no; max_align = 4; }
+struct Header { u16 lit : 1; s16 door_count : 4; };
+struct Door { u8 key; s8 lock on new s8 : 4; };
+file Level { Header head; Door doors[head.door_count]; };
+"""
+misfit = "doors[0] at offset 2: lock is 8, but new holds only -8 to 7"
+for sector, data, findings, message in [
+    (1, "7801 0308", ["head[0] at offset 0: padding has 0x01 in byte 1"],
+     "the count of doors has a negative term: head.door_count is -1"),
+    (8, "0800 0308 410000", [misfit], "the input ends before the filler after doors does: its size is 7"),
+    (8, "0800 0308 41000000 42", [misfit, "after doors at offset 4: padding has 0x41 in byte 0"],
+     "the input has bytes left over after doors, from offset 8"),
+]:
+    Path("d.bits").write_text(DOORS % sector)
+    for is_piped, listed in [(True, findings), (False, [])]:
+        outcome = convert(bytes.fromhex(data), "--from old --to new --file Level", is_piped, before=None)
+        assert outcome == (2, listed, f"repack: {message}\n", None), outcome
+
 # Drawn inputs are cut anywhere, and on and beside the edges of their records and gaps.
 for draw in [draw_records, draw_level, draw_level] * 20:
     description, made, options, looks_whole = draw()

@@ -15,6 +15,10 @@ test "a mistake in the description is explained" with scenarios {
       platforms(kestrel_rules, heron_rules) + `struct Enemy { unsigned kind : 33; };`,
       "d.bits:3: kind is too wide on old: its type has only 32 bits",
     ),
+    (
+      platforms(kestrel_rules, heron_rules) + "struct Tile \{\n  u16 : 0;\n  u16 image : 010;\n};",
+      "d.bits:5:15: expected a width from 0 to 64, in decimal",
+    ),
   )
 
   with_description(text, () => {

@@ -1,6 +1,8 @@
 // What `layout` and `plan` print.
 import server/scenarios { CommandResult, run_command }
-import ../main { kestrel_to_heron, level_bits, old_to_new, platforms, with_description }
+import ../main {
+  kestrel_rules, kestrel_to_heron, level_bits, old_to_new, platforms, with_description,
+}
 
 test "layout draws both sides" with scenarios {
   with_description(level_bits, () => {
@@ -198,5 +200,28 @@ test "plan lists the checks, and then the shifts and masks" with scenarios {
     expect run_command("plan d.bits {kestrel_to_heron}") == CommandResult { stdout: expected }
     expect run_command("plan d.bits --from heron --to kestrel").stdout
       .contains("too wide if (in0 ^ sign(in0, 38)) & 0x0000003800000000  mood\n")
+  })
+}
+
+test "plan merges the steps of fields that are widened and narrowed" with scenarios {
+  rules = platforms(kestrel_rules, "word_bits = 32; straddle = no; max_align = 4;")
+  record =
+    `struct Shot { s16 dx : 6 on new s16 : 9; s16 dy : 7 on new s16 : 4; u8 power on new u8 : 5; };`
+  with_description(rules + record, () => {
+    expect run_command("plan d.bits {old_to_new}") == CommandResult {
+      stdout: """
+        in0 is bytes 0 to 7, little-endian, with the last 4 unused
+
+        too wide if (in0 ^ sign(in0, 1)) & 0x000000000000c001  dy
+        too wide if in0 & 0x0000000000e00000                   power
+        stray bits if in0 & 0x00000000ff000700
+        out0 |= (in0 & 0x00000000000078fc) >> 2                dx dy
+        out0 |= sign(in0, 7) & 0x00000000000001c0              dx
+        out0 |= (in0 & 0x00000000001f0000) >> 3                power
+
+        out0 is bytes 0 to 7, little-endian, with the last 4 unused
+
+        """,
+    }
   })
 }

@@ -27,7 +27,8 @@ test "--file has to name a file, and is only for convert, without --record" with
     expect convert_bytes(whole_level, "{kestrel_to_heron} --file Tile")
       == refused("--file has to be one of: Level")
     both = convert_bytes(whole_level, "{kestrel_to_heron} --file Level --record Tile")
-    expect both.exit_code == 2 and both.stderr.contains("--file can't go with --record")
+    expect both.exit_code == 2 and both.stdout == ""
+    expect both.stderr.contains("--file can't go with --record")
     drawn = run_command("{each("layout", "plan")} d.bits {kestrel_to_heron} --file Level")
     expect drawn.exit_code == 2 and drawn.stderr.contains("--file")
     expect run_command("convert d.bits in out {kestrel_to_heron}")

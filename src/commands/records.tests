@@ -1,8 +1,8 @@
 // Converting plain records.
 import server/scenarios { CommandResult, read_file_bytes, run_command, write_file }
 import ../main {
-  convert_bytes, dirty_enemy, kestrel_to_heron, level_bits, new_enemy, old_enemy, old_to_new,
-  platforms, refused, rich_enemy, with_description,
+  convert_bytes, dirty_enemy, hex, kestrel_rules, kestrel_to_heron, level_bits, new_enemy,
+  old_enemy, old_to_new, platforms, refused, rich_enemy, with_description,
 }
 
 test "convert goes there and back" with scenarios {
@@ -37,6 +37,28 @@ test "values that don't fit are all listed, and the old output stays" with scena
     expect convert_bytes(concat([old_enemy, rich_enemy, dirty_enemy, rich_enemy]), kestrel_to_heron)
       == CommandResult { exit_code: 1, stdout: findings, stderr: summary }
     expect read_file_bytes("out") == copy "before".bytes
+  })
+}
+
+test "a platform's sizes and signs of plain types decide what fits" with scenarios {
+  rules = platforms(
+    "{kestrel_rules} long_bits = 64;",
+    "word_bits = 32; straddle = no; max_align = 4; plain_bit_fields = unsigned;",
+  )
+
+  record = `struct Hero { unsigned lit : 1; int tilt : 7; int health : 8; long score; };`
+  with_description(rules + record, () => {
+    expect convert_bytes(hex("7e05 0000000100000000"), old_to_new) == CommandResult {
+      exit_code: 1,
+      stdout: """
+        Hero[0] at offset 0: tilt is -2, but new holds only 0 to 127
+        Hero[0] at offset 0: score is 4294967296, but new holds only -2147483648 to 2147483647
+
+        """,
+      stderr: "repack: nothing was saved: 2 values don't fit\n",
+    }
+
+    expect read_file_bytes("out") is none
   })
 }
 

@@ -17,6 +17,16 @@ test "the output can't replace an input" with scenarios {
   })
 }
 
+test "the output can't replace an input, whichever record or file is chosen" with scenarios {
+  with_description(whole_bits, () => {
+    write_file("in", [3, 7])
+    expect run_command(
+      "convert d.bits in ./in {kestrel_to_heron} {each("--record Door", "--file Level")}"
+    ) == refused("the output would replace an input")
+    expect read_file_bytes("in") == [3, 7]
+  })
+}
+
 test "the hidden file of an interrupted run can only be converted to another output"
     with scenarios {
   with_description(level_bits, () => {
