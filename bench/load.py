@@ -1,4 +1,8 @@
-"""Makes TICKET.md's load in a folder, and times builds of repack on it.
+"""Makes a whole game's worth of records in a folder, and times builds of repack on it.
+
+The game has 235 million records of three kinds (1.2 GB), in 30 files. One file of each kind has
+nonzero padding, and one file has values that don't fit. Each is converted, and what's saved is
+converted back.
 
     python3 bench/load.py FOLDER PROGRAM...
 

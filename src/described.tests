@@ -8,7 +8,7 @@ import ./parts { PartLayouts }
 pub fn record_layouts(text: Str, from: Str = "old", to: Str = "new") -> Layouts {
   described = parser.parse(text)
   [record] = described.records.values() else panic("the description has one struct")
-  Layouts.new(record, platform(described, from), platform(described, to))
+  Layouts.new(record.name, record, platform(described, from), platform(described, to))
 }
 
 // Lays out the description's only file.

@@ -533,7 +533,7 @@ fn Job.convert_on_cores(self, total: Size, take start: Sink) -> Sink {
 
     stretch = cut_stretch(done, total, step, @layouts.to.size, @sizes.stretch_bytes, @new_origin)
     sink.add(@read_batch(stretch[0]))
-    sink = cores.fold(stretch[1..], :in_order, sink, span => @read_batch(span), Sink.add)
+    sink = cores.fold(stretch[1..], :in_order, sink, bounds => @read_batch(bounds), Sink.add)
     done = stretch[stretch.size - 1].end
   }
 
@@ -542,7 +542,7 @@ fn Job.convert_on_cores(self, total: Size, take start: Sink) -> Sink {
 }
 
 // The records from `first` up to `end`.
-data Span { first: Size, end: Size } where first < end
+data BatchBounds { first: Size, end: Size } where first < end
 
 // Returns the batches from the record `first` to the end of its stretch. Each starts where the one
 // before it ended, so stretch after stretch, they cover each of the `total` records once.
@@ -553,17 +553,17 @@ fn cut_stretch(
   record_size: Size,
   stretch_bytes: Size,
   new_origin: Size,
-) -> List<Span> {
+) -> List<BatchBounds> {
   require first < total, step > 0
   claim result.size > 0 and result[0].first == first and result[result.size - 1].end <= total
-  claim every span in result { span.first < span.end <= span.first + step }
+  claim every bounds in result { bounds.first < bounds.end <= bounds.first + step }
   claim every index in 1..result.size { result[index].first == result[index - 1].end }
 
   lead_end = min(total, first + step)
   boundary = (new_origin + lead_end * record_size + 1).round_up(stretch_bytes)
   end = min(total, (boundary - new_origin - 1) / record_size)
   List.filled_by((end - first).ceil_div(step), index => {
-    Span { first: first + index * step, end: min(end, first + (index + 1) * step) }
+    BatchBounds { first: first + index * step, end: min(end, first + (index + 1) * step) }
   })
 }
 
@@ -590,12 +590,12 @@ spec fn Batch.is_in(self, layouts: Layouts, origin: Size, contents: [u8]) -> Boo
 }
 
 // Like an `io.Reader`, it fails with `busy` if the file has become shorter.
-fn Job.read_batch(self, span: Span) -> Batch {
+fn Job.read_batch(self, bounds: BatchBounds) -> Batch {
   claim every contents: List<u8> {
     if succeeds and io.holds(@input.name, contents) { result.is_in(@layouts, @origin, contents) }
   }
 
-  Span { first, end } = span
+  BatchBounds { first, end } = bounds
   size = @layouts.from.size
   @convert_batch(
     first,

@@ -83,10 +83,10 @@ test "whatever fails on any core, the output is the old one or the whole new one
 }
 
 test cut_stretch {
-  0, 100, 4, 10, 95, 0   => [Span { first: 0, end: 4 }, Span { first: 4, end: 8 }, Span { first: 8, end: 9 }]
-  9, 15, 4, 10, 95, 0    => [Span { first: 9, end: 13 }, Span { first: 13, end: 15 }]
-  3, 100, 1, 500, 95, 0  => [Span { first: 3, end: 4 }]
-  0, 100, 4, 10, 95, 130 => [Span { first: 0, end: 4 }, Span { first: 4, end: 5 }]
+  0, 100, 4, 10, 95, 0   => [BatchBounds { first: 0, end: 4 }, BatchBounds { first: 4, end: 8 }, BatchBounds { first: 8, end: 9 }]
+  9, 15, 4, 10, 95, 0    => [BatchBounds { first: 9, end: 13 }, BatchBounds { first: 13, end: 15 }]
+  3, 100, 1, 500, 95, 0  => [BatchBounds { first: 3, end: 4 }]
+  0, 100, 4, 10, 95, 130 => [BatchBounds { first: 0, end: 4 }, BatchBounds { first: 4, end: 5 }]
 }
 
 // Gives a sink batches of two sound records that start at these, and returns whether it panicked.

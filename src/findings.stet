@@ -34,7 +34,7 @@ const span_bytes = 256
 pub type Reporter {
   pub readonly tally: Tally = Tally {},
   pub readonly origin: Size,  // the offset of record 0 in the whole file
-  record_name: Text,
+  name: Text,
   record_size: Size,
   padded_bytes: List<PaddedByte>,
   span_padding: List<u8>,  // the padding bits of a *span*, which is some records in a row
@@ -44,7 +44,7 @@ pub type Reporter {
   pub readonly layouts: ProofOnly<Layouts>,
 }
   claim @tally.records >= 0 and @tally.misfit_values >= 0
-  claim @record_name == @layouts.record_name and @record_size == @layouts.from.size
+  claim @name == @layouts.name and @record_size == @layouts.from.size
   claim are_narrowed_in(@narrowed_fields, @layouts, @origin)
   claim are_padded_in(@padded_bytes, @layouts.from)
   claim is_span_of(@span_padding, @padded_bytes, @record_size)
@@ -59,7 +59,7 @@ pub fn Reporter.new(layouts: Layouts, origin: Size, take printer: Printer) -> Re
   claim result.found() == Findings { ..no_findings(), text: printer.text() }
     and result.printed() == printer.sent
 
-  Layouts { record_name, from, to } = layouts
+  Layouts { name, from, to } = layouts
   var padded_bytes = List<PaddedByte>(), narrowed_fields = List<NarrowedField>()
   padding = from.padding()
   for at, mask in padding {
@@ -96,7 +96,7 @@ pub fn Reporter.new(layouts: Layouts, origin: Size, take printer: Printer) -> Re
   proof picked_bytes_are_the_padding(padded_bytes, padding, from)
   Reporter {
     origin,
-    record_name,
+    name,
     record_size: from.size,
     padded_bytes,
     span_padding,
@@ -154,7 +154,9 @@ pub fn Reporter.report(
         @has_reported(old self, input, run.first)
       }
     } by {
-      a_gap_has_no_findings(@layouts, @origin, input, suspects, @tally.records, run_number)
+      unflagged_records_have_no_findings(
+        @layouts, @origin, input, suspects, @tally.records, run_number,
+      )
     }
 
     // Each group before `explained` has had the kind of finding that it was flagged for.
@@ -204,7 +206,9 @@ pub fn Reporter.report(
       @has_reported(old self, input, batch_records)
     }
   } by {
-    a_gap_has_no_findings(@layouts, @origin, input, suspects, @tally.records, suspects.size)
+    unflagged_records_have_no_findings(
+      @layouts, @origin, input, suspects, @tally.records, suspects.size,
+    )
   }
 
   @printer.flush(print)
@@ -231,7 +235,7 @@ fn Reporter.report_misfits(
 
     value = read_value(narrowed.field, record)
     if narrowed.new_format.holds(value) { continue }
-    _ = start_line(edit @line, @record_name, @origin, number, @record_size)
+    _ = start_line(edit @line, @name, @origin, number, @record_size)
     @line.add("{narrowed.field.name} is {value}, but {narrowed.limits}\n")
     @printer.add(@line, print)
     @tally.misfit_values += 1
@@ -319,7 +323,7 @@ fn Reporter.report_stray_bits(
       == (old @printer).text() + like_strays(@layouts, @origin, record, first_number, done).text
 
     spec earlier = done
-    counters = start_line(edit @line, @record_name, @origin, first_number + done, @record_size)
+    counters = start_line(edit @line, @name, @origin, first_number + done, @record_size)
     describe_padding(edit @line, @padded_bytes, record)
     done += @printer.add_copies(@line, counters, count - done, print)
     proof copies_are_like_strays(
@@ -341,23 +345,23 @@ fn Reporter.report_stray_bits(
 // Returns the two numbers in the line that go up from one record to the next.
 fn start_line(
   edit line: Text,
-  record_name: Str,
+  name: Str,
   origin: Size,
   number: Int,
   record_size: Size,
 ) -> [Counter; 2] {
   claim line
-    == record_name.bytes
+    == name.bytes
       + "["
       + signed_decimal(number)
       + "] at offset "
       + signed_decimal(origin + number * record_size)
       + ": "
-  claim counts_records(result, record_name.size, origin, number, record_size)
+  claim counts_records(result, name.size, origin, number, record_size)
 
   offset = origin + number * record_size
   line.clear()
-  line.add("{record_name}[{number}")
+  line.add("{name}[{number}")
   number_end = line.size
   line.add("] at offset {offset}")
   offset_end = line.size

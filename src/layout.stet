@@ -15,20 +15,17 @@ pub data Field { name: Text, format: Format, places: List<Place> } where places.
 // Only named members are fields. All other bits are padding.
 pub data Layout { platform: Platform, size: Size, alignment: Alignment, fields: List<Field> }
 
-// One record, as two platforms lay it out.
-pub type Layouts {
-  pub readonly record_name: Text,
-  pub readonly from: Layout,
-  pub readonly to: Layout,
-}
+// One record, as two platforms lay it out. `name` is what findings and drawings call it, which is
+// its part's name in a whole level, and otherwise its struct's.
+pub type Layouts { pub readonly name: Text, pub readonly from: Layout, pub readonly to: Layout }
   claim are_paired(@from, @to)
 
-pub fn Layouts.new(record: Record, from: Platform, to: Platform) -> Layouts {
-  claim if succeeds { result.record_name == record.name }
+pub fn Layouts.new(name: Str, record: Record, from: Platform, to: Platform) -> Layouts {
+  claim if succeeds { result.name == name }
   claim if succeeds { is_layout_of(result.from, record, from) }
   claim if succeeds { is_layout_of(result.to, record, to) }
 
-  Layouts { record_name: record.name, from: lay_out(record, from), to: lay_out(record, to) }
+  Layouts { name, from: lay_out(record, from), to: lay_out(record, to) }
 }
 
 // A member that the platform's compiler would refuse.

@@ -69,7 +69,7 @@ fn load(file: cli.File, selection: Selection) -> Layouts {
   record = choose(description.records, selection.record, "--record")
   from = choose(description.platforms, selection.from, "--from")
   to = choose(description.platforms, selection.to, "--to")
-  Layouts.new(record, from, to) catch e { fail bad_member(file, e) }
+  Layouts.new(record.name, record, from, to) catch e { fail bad_member(file, e) }
 }
 
 fn load_parts(file: cli.File, selection: ConvertSelection) -> List<PartLayouts> {
@@ -148,7 +148,7 @@ fn run(command: Command) -> u8 {
   match command {
     :layout(description, selection) => {
       layouts = load(description, selection)
-      io.write_stdout(drawing.draw(layouts.record_name, layouts.from, layouts.to))
+      io.write_stdout(drawing.draw(layouts.name, layouts.from, layouts.to))
       0
     }
     :plan(description, selection) => {

@@ -3,12 +3,12 @@ import ./description { Count, Part, Platform, Record, Records, SectorBytes, Term
 import ./layout { Layout, Layouts, read_value }
 import ./meaning { product_of }
 
-// One part, as two platforms lay it out. Its `layouts` have the part's name, as findings do. A file
-// that ends with this part has filler after it if it `is_in_sectors`.
+// One part, as two platforms lay it out. A file that
+// ends with this part has filler after it if it `is_in_sectors`.
 pub data PartLayouts { layouts: Layouts, count: Count, is_aligned: Bool, is_in_sectors: Bool }
 
 pub fn PartLayouts.new(part: Part, record: Record, from: Platform, to: Platform) -> PartLayouts {
-  layouts = Layouts.new(Record { ..record, name: part.name }, from, to)
+  layouts = Layouts.new(part.name, record, from, to)
   PartLayouts { layouts, count: part.count, is_aligned: part.is_aligned, is_in_sectors: true }
 }
 
@@ -17,7 +17,7 @@ pub fn PartLayouts.whole_input(take layouts: Layouts) -> PartLayouts {
   PartLayouts { layouts, count: :rest, is_aligned: false, is_in_sectors: false }
 }
 
-pub fn PartLayouts.name(self) -> Str { @layouts.record_name }
+pub fn PartLayouts.name(self) -> Str { @layouts.name }
 
 // Where it starts in the input and in the output, if the part before it ends at `end`.
 pub fn PartLayouts.old_start(self, end: Size) -> Size {

@@ -32,7 +32,7 @@ pub spec fn Findings.plus(self, more: Findings) -> Findings {
 // The filler's finding comes after all the others.
 pub spec fn findings_in_file(parts: [PartLayouts], input: [u8]) -> Findings {
   earlier = findings_in_parts(parts, input, parts.size)
-  name = parts.last()?.layouts.record_name else return earlier
+  name = parts.last()?.layouts.name else return earlier
   filler = filler_of(parts, :from, input)
   earlier.plus(strays_in_gap("after ".bytes + name, input.size - filler.size, filler))
 }
@@ -45,11 +45,7 @@ pub spec fn findings_in_parts(parts: [PartLayouts], input: [u8], count: Int) -> 
   extent = extent_of(parts, :from, input, count - 1) else return earlier
   earlier
     .plus(
-      strays_in_gap(
-        "before ".bytes + layouts.record_name,
-        extent.gap,
-        input[extent.gap..extent.start],
-      )
+      strays_in_gap("before ".bytes + layouts.name, extent.gap, input[extent.gap..extent.start])
     )
     .plus(findings_in(layouts, extent.start, input[extent.start..], 0, extent.count))
 }
@@ -64,7 +60,7 @@ pub spec fn findings_up_to_cut(parts: [PartLayouts], input: [u8], index: Int) ->
   if start > input.size { return earlier }
   count = meaning.record_count(input[start..], part.layouts.from.size)
   earlier
-    .plus(strays_in_gap("before ".bytes + part.layouts.record_name, gap, input[gap..start]))
+    .plus(strays_in_gap("before ".bytes + part.layouts.name, gap, input[gap..start]))
     .plus(findings_in(part.layouts, start, input[start..], 0, count))
 }
 
@@ -85,7 +81,7 @@ pub spec fn findings_in(
 }
 
 pub spec fn heading(layouts: Layouts, origin: Int, number: Int) -> [u8] {
-  layouts.record_name.bytes
+  layouts.name.bytes
     + "["
     + signed_decimal(number)
     + "] at offset "
@@ -187,7 +183,7 @@ pub proof fn nonzero_filler_is_reported(parts: [PartLayouts], input: [u8], end: 
 
   spec earlier = findings_in_parts(parts, input, parts.size)
   spec found = findings_in_file(parts, input)
-  spec name = parts[parts.size - 1].layouts.record_name
+  spec name = parts[parts.size - 1].layouts.name
   spec list = gap_list(input[end..])
   claim found.gaps_with_stray_bits == earlier.gaps_with_stray_bits + 1
   claim found.text

@@ -118,9 +118,7 @@ spec fn Progress.is_next(
     and @tally.records == before.tally.records + records
     and @tally.with_text(@printed)
       == before.tally.with_text(before.printed)
-        .plus(
-          wording.strays_in_gap("before ".bytes + part.layouts.record_name, end, input[end..start])
-        )
+        .plus(wording.strays_in_gap("before ".bytes + part.layouts.name, end, input[end..start]))
         .plus(wording.Findings { ..found, gaps_with_stray_bits: 0 })
     and @new_end == new_start + records * part.layouts.to.size
     and if @writer is not none and before.tally.misfit_values == 0 {
@@ -245,7 +243,7 @@ proof fn the_filler_is_handled(
   require not parts.is_empty(), before.has_handled(parts, input, parts.size, end)
   require end <= input.size, input.size == meaning.filler_end(parts, :from, end)
 
-  spec name = parts[parts.size - 1].layouts.record_name
+  spec name = parts[parts.size - 1].layouts.name
 
   require after.tally.records == before.tally.records
   require after.tally.with_text(after.printed) == before.tally.with_text(before.printed)

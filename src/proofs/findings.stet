@@ -19,8 +19,8 @@ spec fn Reporter.has_reported(self, before: Reporter, input: [u8], count: Int) -
 
 spec fn end_of(suspects: [Suspects], runs: Int) -> Int { suspects.get(runs - 1)?.end else 0 }
 
-// The records before a run, or after the last one.
-proof fn a_gap_has_no_findings(
+// These are the records between a run of suspects and the one before it, or after the last run.
+proof fn unflagged_records_have_no_findings(
   layouts: Layouts,
   origin: Int,
   input: [u8],
@@ -314,7 +314,7 @@ proof fn copies_are_like_strays(
 
   require done >= 0, count >= 0, has_stray_bits(layouts.from, record), shows(line, counters)
   require line == strays_in(layouts, origin, record, number).text
-  require counts_records(counters, layouts.record_name.size, origin, number, layouts.from.size)
+  require counts_records(counters, layouts.name.size, origin, number, layouts.from.size)
   decreases count
 
   claim like_strays(layouts, origin, record, first_number, done + count).text
@@ -323,7 +323,7 @@ proof fn copies_are_like_strays(
   if count > 0 {
     copies_are_like_strays(layouts, origin, record, line, counters, first_number, done, count - 1)
     spec tail = stray_list(layouts.from, record, layouts.from.size) + "\n"
-    prove line[..counters[0].start()] == layouts.record_name.bytes + "["
+    prove line[..counters[0].start()] == layouts.name.bytes + "["
     prove line[counters[0].end..counters[1].start()] == "] at offset "
     prove line[counters[1].end..] == ": " + tail
     prove stepped(line, counters, count - 1) == heading(layouts, origin, number + count - 1) + tail
