@@ -2,7 +2,7 @@
 import ./description { Description, Platform }
 import ./layout { Layouts }
 import ./parser
-import ./parts { PartLayouts }
+import ./parts { FileLayouts }
 
 // Lays out the description's only struct. The model calls its platforms old and new.
 pub fn record_layouts(text: Str, from: Str = "old", to: Str = "new") -> Layouts {
@@ -12,17 +12,10 @@ pub fn record_layouts(text: Str, from: Str = "old", to: Str = "new") -> Layouts 
 }
 
 // Lays out the description's only file.
-pub fn file_layouts(text: Str, from: Str, to: Str) -> List<PartLayouts> {
+pub fn file_layouts(text: Str, from: Str, to: Str) -> FileLayouts {
   described = parser.parse(text)
   [file] = described.files.values() else panic("the description has one file")
-  file.map(part => {
-    PartLayouts.new(
-      part,
-      described.record_of(part),
-      platform(described, from),
-      platform(described, to),
-    )
-  })
+  FileLayouts.new(described, file, platform(described, from), platform(described, to))
 }
 
 fn platform(described: Description, name: Str) -> Platform {

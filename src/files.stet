@@ -7,7 +7,7 @@ import ./engine { Converted }
 import ./findings { Reporter, Tally }
 import ./layout { Layouts }
 import ./meaning { are_converted, extent_of, have_a_misfit, is_file_converted, is_whole, record_at }
-import ./parts { PartLayouts, count_at, ends_inside_a_record, only_the_last_takes_the_rest }
+import ./parts { FileLayouts, PartLayouts, count_at, ends_inside_a_record }
 import ./printer { Printer }
 import ./program { Program, is_program_for }
 import ./wording { findings_in, findings_in_file, findings_in_parts }
@@ -33,15 +33,14 @@ pub data EmptyStream {}
 pub data NeedsACount { part: Text }
 
 type Conversion {
-  parts: [PartLayouts],
+  file: read FileLayouts,
   input: io.File,
   input_at_start: io.Stat,  // from before anything else was asked of it, even its size
   sizes: Sizes,
 }
 
 // The output gets its name only once every record is converted and every finding is printed.
-pub fn convert(parts: [PartLayouts], input: Path, output: Path, sizes: Sizes = Sizes {}) -> Tally {
-  require not parts.is_empty(), only_the_last_takes_the_rest(parts)
+pub fn convert(file: FileLayouts, input: Path, output: Path, sizes: Sizes = Sizes {}) -> Tally {
   claim if succeeds { result.misfit_values == 0 }
 
   // It can't succeed without going through the whole input (see `Conversion.run`), and saving the
@@ -54,7 +53,7 @@ pub fn convert(parts: [PartLayouts], input: Path, output: Path, sizes: Sizes = S
 
   // Only an ordinary file can convert to nothing. A pipe that gives nothing has lost its writer.
   claim if succeeds and result.records == 0 {
-    any io.File.stat(file) returned stat { file.name == input.display() and stat.kind is :file }
+    any io.File.stat(opened) returned stat { opened.name == input.display() and stat.kind is :file }
   }
 
   // It changes no file but the output, which is saved all or nothing.
@@ -65,36 +64,35 @@ pub fn convert(parts: [PartLayouts], input: Path, output: Path, sizes: Sizes = S
   // counts the records and gaps that have stray bits.
   claim every contents: List<u8> {
     if succeeds and io.holds(input.display(), contents) {
-      found = findings_in_file(parts, contents)
-      is_whole(parts, :from, contents) and found == result.with_text(found.text)
+      found = findings_in_file(file.parts, contents)
+      is_whole(file, :from, contents) and found == result.with_text(found.text)
     }
   }
 
   // Filler is never converted as a record.
   claim every contents: List<u8> {
     if succeeds and io.holds(input.display(), contents) {
-      meaning.has_one_reading(parts, :from, contents)
+      meaning.has_one_reading(file, :from, contents)
     }
   }
 
   // A value that fits is never the reason that it stops.
   claim every contents: List<u8> {
     if fails ValuesDoNotFit(_) and io.holds(input.display(), contents) {
-      findings_in_file(parts, contents).misfit_values > 0
+      findings_in_file(file.parts, contents).misfit_values > 0
     }
   }
 
-  last = parts[parts.size - 1]
-  if last.needs_a_count() { fail NeedsACount { part: last.name() } }
+  if file.needs_a_count() { fail NeedsACount { part: file.last_part().name() } }
   prove every contents: List<u8> {
-    if is_whole(parts, :from, contents) { meaning.has_one_reading(parts, :from, contents) }
+    if is_whole(file, :from, contents) { meaning.has_one_reading(file, :from, contents) }
   } by {
-    short_filler_holds_no_record(parts, contents)
+    short_filler_holds_no_record(file, contents)
   }
 
-  file = io.open(input)
-  input_at_start = file.stat()
-  conversion = Conversion { parts, input: file, input_at_start, sizes }
+  opened = io.open(input)
+  input_at_start = opened.stat()
+  conversion = Conversion { file, input: opened, input_at_start, sizes }
   var reader = conversion.input.reader(), tally = Tally {}
 
   // A wrong size often means a wrong platform, so say so before reporting a file full of nonsense.
@@ -116,10 +114,10 @@ pub fn convert(parts: [PartLayouts], input: Path, output: Path, sizes: Sizes = S
 // one record.
 fn Conversion.require_size(self, input_size: Size) {
   var headers = List<List<u8>>(), end: Size = 0
-  for index, part in @parts {
+  for index, part in @file.parts {
     size = part.layouts.from.size
     start = part.old_start(end)
-    count = count_at(@parts, index, headers) else part.rest_count(start, input_size)
+    count = count_at(@file.parts, index, headers) else @file.rest_count(start, input_size)
     if start > input_size or count > (input_size - start) / size {
       fail CutShort { part: part.name(), input_size }
     }
@@ -128,25 +126,22 @@ fn Conversion.require_size(self, input_size: Size) {
     headers.push(@input.read_exact(start, part.header_size()) else fail @input.error(:busy))
   }
 
-  last = @last_part()
-  end = end.round_up(last.old_sector_bytes())
+  last = @file.last_part()
+  end = end.round_up(@file.old_sector_bytes())
   if end > input_size { fail CutShort { part: filler_after(last), input_size } }
   if end < input_size { fail LeftOver { part: last.name(), end } }
 }
-
-fn Conversion.last_part(self) -> read PartLayouts { @parts[@parts.size - 1] }
 
 fn filler_after(part: PartLayouts) -> Text { "the filler after {part.name()}" }
 
 fn Conversion.run(self, edit reader: io.Reader, take writer: Writer?) -> Progress {
   proved require @is_at(reader, 0)
-  proved require only_the_last_takes_the_rest(@parts)
-  proved require @parts.last() is some(last) and not last.needs_a_count()
+  proved require not @file.needs_a_count()
   claim if succeeds { result.tally.misfit_values == 0 }
   claim every contents: List<u8> {
     if succeeds and io.holds(@input.name, contents) {
-      result.has_finished(@parts, contents)
-        and (result.writer is none or is_file_converted(@parts, contents, result.written))
+      result.has_finished(@file, contents)
+        and (result.writer is none or is_file_converted(@file, contents, result.written))
     }
   }
 
@@ -157,10 +152,10 @@ fn Conversion.run(self, edit reader: io.Reader, take writer: Writer?) -> Progres
   if tally.misfit_values != 0 { fail ValuesDoNotFit { tally } }
   prove every contents: List<u8> {
     if io.holds(@input.name, contents) and progress.writer is not none {
-      is_file_converted(@parts, contents, progress.written)
+      is_file_converted(@file, contents, progress.written)
     }
   } by {
-    written_parts_read_back(@parts, contents, progress.written, @parts.size)
+    written_parts_read_back(@file.parts, contents, progress.written, @file.parts.size)
   }
 
   progress
@@ -211,15 +206,16 @@ spec fn Progress.has_handled(
 }
 
 // The same is true of all the parts and the filler, which take up the whole input.
-spec fn Progress.has_finished(self, parts: [PartLayouts], contents: [u8]) -> Bool {
+spec fn Progress.has_finished(self, file: FileLayouts, contents: [u8]) -> Bool {
+  parts = file.parts
   end = new_end_of(parts, contents, parts.size)
-  is_whole(parts, :from, contents)
+  is_whole(file, :from, contents)
     and @tally.records == meaning.records_in(parts, :from, contents, parts.size)
     and @tally.misfit_values >= 0
     and @tally.with_text(@printed) == findings_in_file(parts, contents)
     and if @writer is not none and @tally.misfit_values == 0 {
       0 <= end <= @written.size
-        and @written.size == meaning.filler_end(parts, :to, end)
+        and @written.size == meaning.filler_end(file, :to, end)
         and have_been_written(parts, contents, @written[..end], parts.size)
         and every byte in @written[end..] { byte == 0 }
     }
@@ -228,14 +224,14 @@ spec fn Progress.has_finished(self, parts: [PartLayouts], contents: [u8]) -> Boo
 fn Conversion.convert_all(self, edit reader: io.Reader, take writer: Writer?) -> Progress {
   proved require @is_at(reader, 0)
   claim every contents: List<u8> {
-    if succeeds and io.holds(@input.name, contents) { result.has_finished(@parts, contents) }
+    if succeeds and io.holds(@input.name, contents) { result.has_finished(@file, contents) }
   }
 
   var progress = Progress { writer }
-  for index in 0..@parts.size {
+  for index in 0..@file.parts.size {
     invariant every contents: List<u8> {
       if io.holds(@input.name, contents) {
-        progress.has_handled(@parts, contents, index, reader.position())
+        progress.has_handled(@file.parts, contents, index, reader.position())
       }
     }
 
@@ -252,30 +248,35 @@ fn Conversion.convert_filler(self, edit reader: io.Reader, edit progress: Progre
   claim every contents: List<u8> {
     if succeeds
         and io.holds(@input.name, contents)
-        and (old progress).has_handled(@parts, contents, @parts.size, (old reader).position()) {
-      progress.has_finished(@parts, contents)
+        and (old progress).has_handled(
+          @file.parts,
+          contents,
+          @file.parts.size,
+          (old reader).position(),
+        ) {
+      progress.has_finished(@file, contents)
     }
   }
 
   claim if old progress.tally.misfit_values > 0 { progress.written == old progress.written }
 
-  last = @last_part()
+  last = @file.last_part()
   end = reader.position()
-  filler = peek(edit reader, end.round_up(last.old_sector_bytes()) - end, filler_after(last))
+  filler = peek(edit reader, end.round_up(@file.old_sector_bytes()) - end, filler_after(last))
   reader.skip(filler.size)
-  new_end = progress.new_end.round_up(last.new_sector_bytes())
+  new_end = progress.new_end.round_up(@file.new_sector_bytes())
   progress.add_gap("after {last.name()}", end, filler, new_end)
   if reader.fill(1) > 0 { fail LeftOver { part: last.name(), end: reader.position() } }
   prove every contents: List<u8> {
     if io.holds(@input.name, contents)
-        and (old progress).has_handled(@parts, contents, @parts.size, end) {
-      progress.has_finished(@parts, contents)
+        and (old progress).has_handled(@file.parts, contents, @file.parts.size, end) {
+      progress.has_finished(@file, contents)
     }
   } by {
     prove end <= contents.size and filler == contents[end..]
-    prove contents.size == meaning.filler_end(@parts, :from, end)
-    prove new_end == meaning.filler_end(@parts, :to, old progress.new_end)
-    the_filler_is_handled(@parts, contents, end, old progress, progress)
+    prove contents.size == meaning.filler_end(@file, :from, end)
+    prove new_end == meaning.filler_end(@file, :to, old progress.new_end)
+    the_filler_is_handled(@file, contents, end, old progress, progress)
   }
 }
 
@@ -285,8 +286,8 @@ fn Conversion.convert_part(self, index: Size, edit reader: io.Reader, edit progr
   claim every contents: List<u8> {
     if succeeds
         and io.holds(@input.name, contents)
-        and (old progress).has_handled(@parts, contents, index, (old reader).position()) {
-      progress.has_handled(@parts, contents, index + 1, reader.position())
+        and (old progress).has_handled(@file.parts, contents, index, (old reader).position()) {
+      progress.has_handled(@file.parts, contents, index + 1, reader.position())
     }
   }
 
@@ -294,17 +295,17 @@ fn Conversion.convert_part(self, index: Size, edit reader: io.Reader, edit progr
   claim every contents: List<u8> {
     if fails CutShort(_)
         and io.holds(@input.name, contents)
-        and (old progress).has_handled(@parts, contents, index, (old reader).position()) {
-      progress.printed == wording.findings_up_to_cut(@parts, contents, index).text
+        and (old progress).has_handled(@file.parts, contents, index, (old reader).position()) {
+      progress.printed == wording.findings_up_to_cut(@file.parts, contents, index).text
     }
   }
 
   // Nothing is written after a part that has a value that doesn't fit.
   claim if old progress.tally.misfit_values > 0 { progress.written == old progress.written }
 
-  part = @parts[index]
+  part = @file.parts[index]
   layouts = part.layouts
-  count = count_at(@parts, index, progress.headers)
+  count = count_at(@file.parts, index, progress.headers)
   end = reader.position()
   origin = part.old_start(end)
   gap = peek(edit reader, origin - end, part.name())
@@ -327,18 +328,18 @@ fn Conversion.convert_part(self, index: Size, edit reader: io.Reader, edit progr
   input_size = reader.position() + reader.buffered().size  // if the input has ended
   is_cut = match count {
     some(wanted) => sink.reporter.tally.records < wanted
-    none => ends_inside_a_record(reader.position(), input_size, part.old_sector_bytes())
+    none => ends_inside_a_record(reader.position(), input_size, @file.old_sector_bytes())
   }
 
   spec filled = sink
   progress.add_records(sink, layouts.to.size)
   prove every contents: List<u8> {
     if io.holds(@input.name, contents)
-        and (old progress).has_handled(@parts, contents, index, end) {
+        and (old progress).has_handled(@file.parts, contents, index, end) {
       if is_cut {
-        progress.printed == wording.findings_up_to_cut(@parts, contents, index).text
+        progress.printed == wording.findings_up_to_cut(@file.parts, contents, index).text
       } else {
-        progress.has_handled(@parts, contents, index + 1, reader.position())
+        progress.has_handled(@file.parts, contents, index + 1, reader.position())
       }
     }
   } by {
@@ -346,9 +347,9 @@ fn Conversion.convert_part(self, index: Size, edit reader: io.Reader, edit progr
     prove progress.is_next(old progress, part, contents, end, filled)
     prove filled.has_handled(layouts, origin, contents)
     if is_cut {
-      a_cut_part_is_reported(@parts, contents, index, end, old progress, filled, progress)
+      a_cut_part_is_reported(@file.parts, contents, index, end, old progress, filled, progress)
     } else {
-      a_part_is_handled(@parts, contents, index, end, old progress, filled, progress)
+      a_part_is_handled(@file.parts, contents, index, end, old progress, filled, progress)
     }
   }
 

@@ -18,14 +18,14 @@ const trouble: [u8] = embed "../examples/trouble.bin"
 // With no operands, it converts plain enemies. Given two platforms, it converts the file in d.bits.
 fn main() -> u8 {
   sizes = Sizes { batch_bytes: 1, block_bytes: 500, stretch_bytes: 4000 }
-  file_parts = match Env.args() {
+  file = match Env.args() {
     [from, to] => file_layouts(io.read_text("d.bits"), from, to)
-    else => [PartLayouts.whole_input(record_layouts(level, "kestrel", "heron"))]
+    else => FileLayouts.plain_records(record_layouts(level, "kestrel", "heron"))
   } catch _ {
     panic("the description is sound")
   }
 
-  _ = convert(file_parts, "in", "out", sizes) catch e {
+  _ = convert(file, "in", "out", sizes) catch e {
     return if e is ValuesDoNotFit(_) { 1 } else { 2 }
   }
 

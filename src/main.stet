@@ -10,7 +10,7 @@ import ./hidden_files
 import ./layout { Layouts }
 import ./listing
 import ./parser
-import ./parts { PartLayouts }
+import ./parts { FileLayouts }
 import ./plan
 
 // Only a conversion changes a file, and only after its output is found not to be its input.
@@ -72,14 +72,12 @@ fn load(file: cli.File, selection: Selection) -> Layouts {
   Layouts.new(record.name, record, from, to) catch e { fail bad_member(file, e) }
 }
 
-fn load_parts(file: cli.File, selection: ConvertSelection) -> List<PartLayouts> {
+fn load_parts(file: cli.File, selection: ConvertSelection) -> FileLayouts {
   description = read_description(file)
   described = choose(description.files, selection.file, "--file")
   from = choose(description.platforms, selection.from, "--from")
   to = choose(description.platforms, selection.to, "--to")
-  described.map(part => PartLayouts.new(part, description.record_of(part), from, to)) catch e {
-    fail bad_member(file, e)
-  }
+  FileLayouts.new(description, described, from, to) catch e { fail bad_member(file, e) }
 }
 
 fn bad_member(file: cli.File, member: layout.BadMember) -> Refusal {
@@ -99,14 +97,14 @@ fn choose<T: Copy>(choices: Map<Text, T>, name: Text?, option: Str) -> T {
 
 fn convert_records(take layouts: Layouts, input: cli.File, output: cli.File) -> u8 {
   record_size = layouts.from.size
-  convert([PartLayouts.whole_input(layouts)], input, output) catch files.CutShort(cut) {
+  convert(FileLayouts.plain_records(layouts), input, output) catch files.CutShort(cut) {
     size = "the input's size, {cut.input_size}"
     fail Refusal { message: "{size}, isn't a multiple of the record's, {record_size}" }
   }
 }
 
-fn convert(file_parts: [PartLayouts], input: cli.File, output: cli.File) -> u8 {
-  tally = files.convert(file_parts, input.path(), output.path())
+fn convert(file: FileLayouts, input: cli.File, output: cli.File) -> u8 {
+  tally = files.convert(file, input.path(), output.path())
   converted = "converted {tally.records.with_noun("record", "records")}"
   if tally.records_with_stray_bits + tally.gaps_with_stray_bits == 0 { return report(0, converted) }
   report(exit_stray_bits, "{converted}{stray_bits_note(tally)}")

@@ -4,7 +4,7 @@
 import ./description { Term }
 import ./integers { Format }
 import ./layout { Field, Layout, Layouts, Place }
-import ./parts { PartLayouts }
+import ./parts { FileLayouts, PartLayouts }
 
 part proofs/meaning
 
@@ -129,34 +129,35 @@ pub spec data Extent { gap: Int, start: Int, count: Int, end: Int, headers: [[u8
 
 // Reads a file by its own counts, as far as the part at `index`. Each gap starts where the part
 // before it ends. It's none if a term is negative, or the file ends before that part does.
-pub spec fn extent_of(parts: [PartLayouts], side: Side, file: [u8], index: Int) -> Extent? {
-  claim if result is some(extent) { 0 <= extent.gap <= extent.start <= extent.end <= file.size }
+pub spec fn extent_of(parts: [PartLayouts], side: Side, bytes: [u8], index: Int) -> Extent? {
+  claim if result is some(extent) { 0 <= extent.gap <= extent.start <= extent.end <= bytes.size }
 
   if index < 0 {
     return Extent { gap: 0, start: 0, count: 0, end: 0, headers: [] }
   }
 
-  before = try extent_of(parts, side, file, index - 1)
+  before = try extent_of(parts, side, bytes, index - 1)
   part = try parts.get(index)
   start = start_after(before.end, part, side)
   size = layout_on(part, side).size
-  if start > file.size { return none }
+  if start > bytes.size { return none }
   count = match part.count {
     :one => 1
     :product(terms) => try product_of(terms, parts, side, before.headers)
-    :rest => record_count(file[start..], size)
+    :rest => record_count(bytes[start..], size)
   }
 
   end = start + count * size
-  if end > file.size { return none }
-  header = if part.count is :one { file[start..end] } else { [] }
+  if end > bytes.size { return none }
+  header = if part.count is :one { bytes[start..end] } else { [] }
   Extent { gap: before.end, start, count, end, headers: before.headers + [header] }
 }
 
 // How many records the first `count` parts have in all.
-pub spec fn records_in(parts: [PartLayouts], side: Side, file: [u8], count: Int) -> Int {
+pub spec fn records_in(parts: [PartLayouts], side: Side, bytes: [u8], count: Int) -> Int {
   if count <= 0 { return 0 }
-  records_in(parts, side, file, count - 1) + (extent_of(parts, side, file, count - 1)?.count else 0)
+  records_in(parts, side, bytes, count - 1)
+    + (extent_of(parts, side, bytes, count - 1)?.count else 0)
 }
 
 pub spec fn product_of(terms: [Term], parts: [PartLayouts], side: Side, headers: [[u8]]) -> Int? {
@@ -180,42 +181,42 @@ pub spec fn value_of_term(term: Term, parts: [PartLayouts], side: Side, headers:
 
 // If the last part ends at `end`, its filler reaches to the first multiple of the sector's size
 // that's at or after that.
-pub spec fn filler_end(parts: [PartLayouts], side: Side, end: Int) -> Int {
-  last = parts.last() else return end
-  if not last.is_in_sectors { return end }
+pub spec fn filler_end(file: FileLayouts, side: Side, end: Int) -> Int {
+  last = file.parts.last() else return end
+  if file.is_plain_records { return end }
   end + (-end).floor_mod(layout_on(last, side).platform.sector_bytes)
 }
 
 // All that the file has after its last part.
-pub spec fn filler_of(parts: [PartLayouts], side: Side, file: [u8]) -> [u8] {
-  last = extent_of(parts, side, file, parts.size - 1) else return []
-  file[last.end..]
+pub spec fn filler_of(parts: [PartLayouts], side: Side, bytes: [u8]) -> [u8] {
+  last = extent_of(parts, side, bytes, parts.size - 1) else return []
+  bytes[last.end..]
 }
 
 // Every byte of the file is in just one record or gap. The filler is the last gap.
-pub spec fn is_whole(parts: [PartLayouts], side: Side, file: [u8]) -> Bool {
-  extent_of(parts, side, file, parts.size - 1) is some(last)
-    and filler_end(parts, side, last.end) == file.size
+pub spec fn is_whole(file: FileLayouts, side: Side, bytes: [u8]) -> Bool {
+  extent_of(file.parts, side, bytes, file.parts.size - 1) is some(last)
+    and filler_end(file, side, last.end) == bytes.size
 }
 
 // However many records the last part was written with before its filler, it's read with that many.
 // So no filler is taken for a record, even if only the file's size says where the records end.
-pub spec fn has_one_reading(parts: [PartLayouts], side: Side, file: [u8]) -> Bool {
-  part = parts.last() else return false
-  last = extent_of(parts, side, file, parts.size - 1) else return false
+pub spec fn has_one_reading(file: FileLayouts, side: Side, bytes: [u8]) -> Bool {
+  part = file.parts.last() else return false
+  last = extent_of(file.parts, side, bytes, file.parts.size - 1) else return false
   part.count is not :rest or every written: Size {
     end = last.start + written * layout_on(part, side).size
-    if filler_end(parts, side, end) == file.size { last.count == written }
+    if filler_end(file, side, end) == bytes.size { last.count == written }
   }
 }
 
 // Read by its own counts, the output has the same records in each part as the input, with the same
 // values. Its gaps are zeros, and it has nothing else.
-pub spec fn is_file_converted(parts: [PartLayouts], input: [u8], output: [u8]) -> Bool {
-  is_whole(parts, :from, input)
-    and is_whole(parts, :to, output)
-    and (every byte in filler_of(parts, :to, output) { byte == 0 })
-    and every index in 0..parts.size { is_part_converted(parts, input, output, index) }
+pub spec fn is_file_converted(file: FileLayouts, input: [u8], output: [u8]) -> Bool {
+  is_whole(file, :from, input)
+    and is_whole(file, :to, output)
+    and (every byte in filler_of(file.parts, :to, output) { byte == 0 })
+    and every index in 0..file.parts.size { is_part_converted(file.parts, input, output, index) }
 }
 
 pub spec fn is_part_converted(parts: [PartLayouts], input: [u8], output: [u8], index: Int) -> Bool {
@@ -230,16 +231,16 @@ pub spec fn is_part_converted(parts: [PartLayouts], input: [u8], output: [u8], i
 
 // A converted level is a whole number of the new platform's sectors, with less than one of filler.
 // Plain records have none.
-pub proof fn a_level_fills_its_sectors(parts: [PartLayouts], input: [u8], output: [u8]) {
-  require not parts.is_empty(), is_file_converted(parts, input, output)
+pub proof fn a_level_fills_its_sectors(file: FileLayouts, input: [u8], output: [u8]) {
+  require is_file_converted(file, input, output)
 
-  spec last = parts[parts.size - 1]
+  spec last = file.parts[file.parts.size - 1]
   spec sector = last.layouts.to.platform.sector_bytes
-  spec filler = filler_of(parts, :to, output)
-  claim if last.is_in_sectors {
-    output.size % sector == 0 and filler.size < sector
-  } else {
+  spec filler = filler_of(file.parts, :to, output)
+  claim if file.is_plain_records {
     filler.is_empty()
+  } else {
+    output.size % sector == 0 and filler.size < sector
   }
 }
 

@@ -1,20 +1,70 @@
 // Works out where each part of a file starts, and how many records it has.
-import ./description { Count, Part, Platform, Record, Records, SectorBytes, Term, too_many }
+import ./description { Count, Description, Part, Platform, Records, SectorBytes, Term, too_many }
 import ./layout { Layout, Layouts, read_value }
 import ./meaning { product_of }
 
-// One part, as two platforms lay it out. A file that
-// ends with this part has filler after it if it `is_in_sectors`.
-pub data PartLayouts { layouts: Layouts, count: Count, is_aligned: Bool, is_in_sectors: Bool }
+// A whole input, as two platforms lay it out. It's either one of the description's files, which
+// ends in filler, or plain records, which are one part with no filler.
+pub data FileLayouts { parts: List<PartLayouts>, is_plain_records: Bool }
+  where not parts.is_empty() and only_the_last_takes_the_rest(parts)
 
-pub fn PartLayouts.new(part: Part, record: Record, from: Platform, to: Platform) -> PartLayouts {
-  layouts = Layouts.new(part.name, record, from, to)
-  PartLayouts { layouts, count: part.count, is_aligned: part.is_aligned, is_in_sectors: true }
+pub data PartLayouts { layouts: Layouts, count: Count, is_aligned: Bool }
+
+fn only_the_last_takes_the_rest(parts: [PartLayouts]) -> Bool {
+  every index in 0..parts.size - 1 { parts[index].count is not :rest }
 }
 
-// Plain records, end to end, are a file of just this part, with no filler.
-pub fn PartLayouts.whole_input(take layouts: Layouts) -> PartLayouts {
-  PartLayouts { layouts, count: :rest, is_aligned: false, is_in_sectors: false }
+pub fn FileLayouts.new(
+  description: Description,
+  parts: [Part],
+  from: Platform,
+  to: Platform,
+) -> FileLayouts {
+  laid_out = parts.map(part => {
+    layouts = Layouts.new(part.name, description.record_of(part), from, to)
+    PartLayouts { layouts, count: part.count, is_aligned: part.is_aligned }
+  })
+
+  FileLayouts { parts: laid_out, is_plain_records: false }
+}
+
+pub fn FileLayouts.plain_records(take layouts: Layouts) -> FileLayouts {
+  records = PartLayouts { layouts, count: :rest, is_aligned: false }
+  FileLayouts { parts: [records], is_plain_records: true }
+}
+
+pub fn FileLayouts.last_part(self) -> read PartLayouts { @parts[@parts.size - 1] }
+
+// The filler reaches to a multiple of this, in the input and in the output.
+pub fn FileLayouts.old_sector_bytes(self) -> SectorBytes {
+  @sector_bytes(@last_part().layouts.from)
+}
+
+pub fn FileLayouts.new_sector_bytes(self) -> SectorBytes { @sector_bytes(@last_part().layouts.to) }
+
+fn FileLayouts.sector_bytes(self, layout: Layout) -> SectorBytes {
+  if @is_plain_records { 1 } else { layout.platform.sector_bytes }
+}
+
+// Whether the last part has no count, and the filler could hold a record on either platform. Then
+// nothing in such a file would say where the records end.
+pub fn FileLayouts.needs_a_count(self) -> Bool {
+  last = @last_part()
+  last.count is :rest
+    and (@old_sector_bytes() > last.layouts.from.size or @new_sector_bytes() > last.layouts.to.size)
+}
+
+// How many records the last part needs, if it takes the rest of the input from `start`.
+pub fn FileLayouts.rest_count(self, start: Size, input_size: Size) -> Int {
+  size = @last_part().layouts.from.size
+  whole = (input_size - start) / size
+  whole + Int(ends_inside_a_record(start + whole * size, input_size, @old_sector_bytes()))
+}
+
+// Whether the input has bytes after its last whole record, which ends at `end`, that aren't just
+// the filler.
+pub fn ends_inside_a_record(end: Size, input_size: Size, sector_bytes: SectorBytes) -> Bool {
+  input_size > end and input_size != end.round_up(sector_bytes)
 }
 
 pub fn PartLayouts.name(self) -> Str { @layouts.name }
@@ -36,41 +86,9 @@ fn PartLayouts.start_after(self, end: Size, layout: Layout) -> Size {
   if @is_aligned { end.round_up(layout.alignment) } else { end }
 }
 
-// If it's the last part, its filler reaches to a multiple of this, in the input and in the output.
-pub fn PartLayouts.old_sector_bytes(self) -> SectorBytes { @sector_bytes(@layouts.from) }
-pub fn PartLayouts.new_sector_bytes(self) -> SectorBytes { @sector_bytes(@layouts.to) }
-
-fn PartLayouts.sector_bytes(self, layout: Layout) -> SectorBytes {
-  if @is_in_sectors { layout.platform.sector_bytes } else { 1 }
-}
-
-// Whether it has no count, and its filler could hold a record on either platform. Then nothing in
-// such a file would say where the records end.
-pub fn PartLayouts.needs_a_count(self) -> Bool {
-  @count is :rest
-    and (@old_sector_bytes() > @layouts.from.size or @new_sector_bytes() > @layouts.to.size)
-}
-
-// How many records it needs, if it takes the rest of the input from `start`.
-pub fn PartLayouts.rest_count(self, start: Size, input_size: Size) -> Int {
-  size = @layouts.from.size
-  whole = (input_size - start) / size
-  whole + Int(ends_inside_a_record(start + whole * size, input_size, @old_sector_bytes()))
-}
-
-// Whether the input has bytes after its last whole record, which ends at `end`, that aren't just
-// the filler.
-pub fn ends_inside_a_record(end: Size, input_size: Size, sector_bytes: SectorBytes) -> Bool {
-  input_size > end and input_size != end.round_up(sector_bytes)
-}
-
 // How many of its bytes a later part's count may need.
 pub fn PartLayouts.header_size(self) -> Size {
   if @count is :one { @layouts.from.size } else { 0 }
-}
-
-pub fn only_the_last_takes_the_rest(parts: [PartLayouts]) -> Bool {
-  every index in 0..parts.size - 1 { parts[index].count is not :rest }
 }
 
 pub data NegativeTerm { part: Text, term: Text, value: i128 }

@@ -4,7 +4,7 @@ const level: Str = embed "../examples/level.bits"
 
 fn starts(members: Str, aligned: Str, end: Size) -> (Size, Size) {
   text = "{level} struct R \{ {members} } file F \{ R r {aligned}; }"
-  part = file_layouts(text, "kestrel", "heron")[0]
+  part = file_layouts(text, "kestrel", "heron").parts[0]
   (part.old_start(end), part.new_start(end))
 }
 
@@ -22,7 +22,7 @@ test starts {
 fn count_for(brackets: Str) -> Records? {
   header = "struct H \{ u8 zero; s16 wide on heron s8; s8 debt; u64 most; }"
   file = "file F \{ Enemy first[2]; H head; Enemy foes{brackets}; }"
-  parts = file_layouts("{level} {header} {file}", "kestrel", "heron")
+  parts = file_layouts("{level} {header} {file}", "kestrel", "heron").parts
   count_at(parts, 2, [[], concat([[0, 1, 2, 0xfe, 0xfe, 0], List.filled(8, u8(0xff))])])
 }
 

@@ -234,33 +234,33 @@ proof fn a_part_is_written(
 }
 
 proof fn the_filler_is_handled(
-  parts: [PartLayouts],
+  file: FileLayouts,
   input: [u8],
   end: Size,
   before: Progress,
   after: Progress,
 ) {
-  require not parts.is_empty(), before.has_handled(parts, input, parts.size, end)
-  require end <= input.size, input.size == meaning.filler_end(parts, :from, end)
+  require before.has_handled(file.parts, input, file.parts.size, end)
+  require end <= input.size, input.size == meaning.filler_end(file, :from, end)
 
-  spec name = parts[parts.size - 1].layouts.name
+  spec name = file.parts[file.parts.size - 1].layouts.name
 
   require after.tally.records == before.tally.records
   require after.tally.with_text(after.printed) == before.tally.with_text(before.printed)
     .plus(wording.strays_in_gap("after ".bytes + name, end, input[end..]))
-  require after.new_end == meaning.filler_end(parts, :to, before.new_end)
+  require after.new_end == meaning.filler_end(file, :to, before.new_end)
   require if after.writer is not none and before.tally.misfit_values == 0 {
     before.writer is not none
       and after.written == before.written + repeated_byte(0, after.new_end - before.new_end)
   }
 
-  claim after.has_finished(parts, input)
+  claim after.has_finished(file, input)
 }
 
-proof fn short_filler_holds_no_record(parts: [PartLayouts], input: [u8]) {
-  require parts.last() is some(last) and not last.needs_a_count()
+proof fn short_filler_holds_no_record(file: FileLayouts, input: [u8]) {
+  require not file.needs_a_count()
 
-  claim if is_whole(parts, :from, input) { meaning.has_one_reading(parts, :from, input) }
+  claim if is_whole(file, :from, input) { meaning.has_one_reading(file, :from, input) }
 }
 
 // Each field has the same value in both records.
