@@ -1,39 +1,27 @@
-// Converts a whole file, a part at a time, and prints the findings as it goes.
+// Opens a conversion's input, and saves its output all or nothing.
 import file_changes { Writer }
 import io
-import ./batches { Job, Sink, Sizes }
-import ./description { too_many }
+import ./batches { Sizes }
+import ./conversions { Conversion, Progress }
 import ./findings { Tally }
-import ./layout { Layouts }
-import ./meaning { are_converted, extent_of, have_a_misfit, is_file_converted, is_whole }
-import ./parts { FileLayouts, PartLayouts, count_at, ends_inside_a_record }
-import ./wording { findings_in, findings_in_file, findings_in_parts }
+import ./meaning { is_file_converted, is_whole }
+import ./parts { FileLayouts }
+import ./wording { findings_in_file }
 
 part proofs/files
 
 pub data ValuesDoNotFit { tally: Tally }
-
-// `part` is a part's name, or says that it's the filler.
-pub data CutShort { part: Text, input_size: Int }
-pub data LeftOver { part: Text, end: Int }
 pub data EmptyStream {}
 pub data NeedsACount { part: Text }
-
-type Conversion {
-  file: read FileLayouts,
-  input: io.File,
-  input_at_start: io.Stat,  // from before anything else was asked of it, even its size
-  sizes: Sizes,
-}
 
 // The output gets its name only once every record is converted and every finding is printed.
 pub fn convert(file: FileLayouts, input: Path, output: Path, sizes: Sizes = Sizes {}) -> Tally {
   claim if succeeds { result.misfit_values == 0 }
 
-  // It can't succeed without going through the whole input (see `Conversion.run`), and saving the
-  // output.
+  // It can't succeed without going through the whole input (see `convert_and_check`), and saving
+  // the output.
   claim if succeeds {
-    any Conversion.run(_, _, _) returned progress { progress.tally == result }
+    any convert_and_check(_, _, _, _) returned progress { progress.tally == result }
   }
 
   claim if succeeds and output.display() != "/dev/null" { file_changes.save_by_writer returned _ }
@@ -78,18 +66,20 @@ pub fn convert(file: FileLayouts, input: Path, output: Path, sizes: Sizes = Size
   }
 
   opened = io.open(input)
-  input_at_start = opened.stat()
-  conversion = Conversion { file, input: opened, input_at_start, sizes }
+  input_at_start = opened.stat()  // This comes before anything else is asked, even its size.
+  conversion = Conversion { file, input: opened, sizes }
   var reader = conversion.input.reader(), tally = Tally {}
 
   // A wrong size often means a wrong platform, so say so before reporting a file full of nonsense.
   if reader.size() is some(size) { conversion.require_size(size) }
 
   // This is the one path that can be saved to, but has no Writer.
-  if output.display() == "/dev/null" { return conversion.run(edit reader, none).tally }
+  if output.display() == "/dev/null" {
+    return convert_and_check(conversion, input_at_start, edit reader, none).tally
+  }
 
   file_changes.save_by_writer(output, out => {
-    progress = conversion.run(edit reader, out.take())
+    progress = convert_and_check(conversion, input_at_start, edit reader, out.take())
     tally = progress.tally
     out = take progress.writer else panic("the writer is handed back")
   })
@@ -97,296 +87,42 @@ pub fn convert(file: FileLayouts, input: Path, output: Path, sizes: Sizes = Size
   tally
 }
 
-// Fails unless the parts and their filler take up just this many bytes. It reads only the parts of
-// one record.
-fn Conversion.require_size(self, input_size: Size) {
-  var headers = List<List<u8>>(), end: Size = 0
-  for index, part in @file.parts {
-    size = part.layouts.from.size
-    start = part.old_start(end)
-    count = count_at(@file.parts, index, headers) else @file.rest_count(start, input_size)
-    if start > input_size or count > (input_size - start) / size {
-      fail CutShort { part: part.name(), input_size }
-    }
-
-    end = start + count * size
-    headers.push(@input.read_exact(start, part.header_size()) else fail @input.error(:busy))
-  }
-
-  last = @file.last_part()
-  end = end.round_up(@file.old_sector_bytes())
-  if end > input_size { fail CutShort { part: filler_after(last), input_size } }
-  if end < input_size { fail LeftOver { part: last.name(), end } }
-}
-
-fn filler_after(part: PartLayouts) -> Text { "the filler after {part.name()}" }
-
-fn Conversion.run(self, edit reader: io.Reader, take writer: Writer?) -> Progress {
-  proved require @is_at(reader, 0)
-  proved require not @file.needs_a_count()
+// Converts the whole input, and fails unless what comes of it may be saved.
+fn convert_and_check(
+  conversion: Conversion,
+  input_at_start: io.Stat,
+  edit reader: io.Reader,
+  take writer: Writer?,
+) -> Progress {
+  proved require conversion.is_at(reader, 0)
+  proved require not conversion.file.needs_a_count()
   claim if succeeds { result.tally.misfit_values == 0 }
   claim every contents: List<u8> {
-    if succeeds and io.holds(@input.name, contents) {
-      result.has_finished(@file, contents)
-        and (result.writer is none or is_file_converted(@file, contents, result.written))
+    if succeeds and io.holds(conversion.input.name, contents) {
+      result.has_finished(conversion.file, contents)
+        and (result.writer is none or is_file_converted(conversion.file, contents, result.written))
     }
   }
 
-  progress = @convert_all(edit reader, writer)
-  @require_unchanged_input()
+  progress = conversion.convert_all(edit reader, writer)
+
+  // Otherwise the output could be part old and part new, or lack the records that were added.
+  if input_at_start.kind is :file and conversion.input.stat() != input_at_start {
+    fail conversion.input.error(:changed)
+  }
+
   tally = progress.tally
-  if tally.records == 0 and @input_at_start.kind is not :file { fail EmptyStream {} }
+  if tally.records == 0 and input_at_start.kind is not :file { fail EmptyStream {} }
   if tally.misfit_values != 0 { fail ValuesDoNotFit { tally } }
   prove every contents: List<u8> {
-    if io.holds(@input.name, contents) and progress.writer is not none {
-      is_file_converted(@file, contents, progress.written)
+    if io.holds(conversion.input.name, contents) and progress.writer is not none {
+      is_file_converted(conversion.file, contents, progress.written)
     }
   } by {
-    written_parts_read_back(@file.parts, contents, progress.written, @file.parts.size)
+    written_parts_read_back(
+      conversion.file.parts, contents, progress.written, conversion.file.parts.size,
+    )
   }
 
   progress
-}
-
-spec fn Conversion.is_at(self, reader: io.Reader, offset: Int) -> Bool {
-  reader.name == @input.name and reader.end == Size.largest() and reader.position() == offset
-}
-
-// Otherwise the output could be part old and part new, or lack the records that were added.
-fn Conversion.require_unchanged_input(self) {
-  if @input_at_start.kind is :file and @input.stat() != @input_at_start {
-    fail @input.error(:changed)
-  }
-}
-
-// What has come of the parts so far.
-type Progress {
-  writer: Writer?,
-  tally: Tally = Tally {},
-  headers: List<List<u8>> = [],  // as `count_at` takes them
-  printed_bytes: Int = 0,
-  new_end: Size = 0,  // where the output ends so far
-  printed: ProofOnly<List<u8>> = proof_only([]),
-  written: ProofOnly<List<u8>> = proof_only([]),
-}
-
-// For the first `count` parts and their gaps, which reach to `end`, just their findings have been
-// printed and counted. If every value fits, just their conversions have been written.
-spec fn Progress.has_handled(
-  self,
-  parts: [PartLayouts],
-  contents: [u8],
-  count: Int,
-  end: Int,
-) -> Bool {
-  extent_of(parts, :from, contents, count - 1) is some(last)
-    and last.end == end
-    and @tally.records == meaning.records_in(parts, :from, contents, count)
-    and @tally.misfit_values >= 0
-    and @headers == last.headers
-    and @tally.with_text(@printed) == findings_in_parts(parts, contents, count)
-    and if @writer is not none and @tally.misfit_values == 0 {
-      @new_end == @written.size
-        and @new_end == new_end_of(parts, contents, count)
-        and have_been_written(parts, contents, @written, count)
-    }
-}
-
-// The same is true of all the parts and the filler, which take up the whole input.
-spec fn Progress.has_finished(self, file: FileLayouts, contents: [u8]) -> Bool {
-  parts = file.parts
-  end = new_end_of(parts, contents, parts.size)
-  is_whole(file, :from, contents)
-    and @tally.records == meaning.records_in(parts, :from, contents, parts.size)
-    and @tally.misfit_values >= 0
-    and @tally.with_text(@printed) == findings_in_file(parts, contents)
-    and if @writer is not none and @tally.misfit_values == 0 {
-      0 <= end <= @written.size
-        and @written.size == meaning.filler_end(file, :to, end)
-        and have_been_written(parts, contents, @written[..end], parts.size)
-        and every byte in @written[end..] { byte == 0 }
-    }
-}
-
-fn Conversion.convert_all(self, edit reader: io.Reader, take writer: Writer?) -> Progress {
-  proved require @is_at(reader, 0)
-  claim every contents: List<u8> {
-    if succeeds and io.holds(@input.name, contents) { result.has_finished(@file, contents) }
-  }
-
-  var progress = Progress { writer }
-  for index in 0..@file.parts.size {
-    invariant every contents: List<u8> {
-      if io.holds(@input.name, contents) {
-        progress.has_handled(@file.parts, contents, index, reader.position())
-      }
-    }
-
-    @convert_part(index, edit reader, edit progress)
-  }
-
-  @convert_filler(edit reader, edit progress)
-  progress
-}
-
-// Fails unless the input ends just where its filler does.
-fn Conversion.convert_filler(self, edit reader: io.Reader, edit progress: Progress) {
-  proved require @is_at(reader, reader.position())
-  claim every contents: List<u8> {
-    if succeeds
-        and io.holds(@input.name, contents)
-        and (old progress).has_handled(
-          @file.parts,
-          contents,
-          @file.parts.size,
-          (old reader).position(),
-        ) {
-      progress.has_finished(@file, contents)
-    }
-  }
-
-  claim if old progress.tally.misfit_values > 0 { progress.written == old progress.written }
-
-  last = @file.last_part()
-  end = reader.position()
-  filler = peek(edit reader, end.round_up(@file.old_sector_bytes()) - end, filler_after(last))
-  reader.skip(filler.size)
-  new_end = progress.new_end.round_up(@file.new_sector_bytes())
-  progress.add_gap("after {last.name()}", end, filler, new_end)
-  if reader.fill(1) > 0 { fail LeftOver { part: last.name(), end: reader.position() } }
-  prove every contents: List<u8> {
-    if io.holds(@input.name, contents)
-        and (old progress).has_handled(@file.parts, contents, @file.parts.size, end) {
-      progress.has_finished(@file, contents)
-    }
-  } by {
-    prove end <= contents.size and filler == contents[end..]
-    prove contents.size == meaning.filler_end(@file, :from, end)
-    prove new_end == meaning.filler_end(@file, :to, old progress.new_end)
-    the_filler_is_handled(@file, contents, end, old progress, progress)
-  }
-}
-
-fn Conversion.convert_part(self, index: Size, edit reader: io.Reader, edit progress: Progress) {
-  proved require @is_at(reader, reader.position())
-  claim if succeeds { @is_at(reader, reader.position()) }
-  claim every contents: List<u8> {
-    if succeeds
-        and io.holds(@input.name, contents)
-        and (old progress).has_handled(@file.parts, contents, index, (old reader).position()) {
-      progress.has_handled(@file.parts, contents, index + 1, reader.position())
-    }
-  }
-
-  // If the input ends too soon, no whole record or gap has lost its findings.
-  claim every contents: List<u8> {
-    if fails CutShort(_)
-        and io.holds(@input.name, contents)
-        and (old progress).has_handled(@file.parts, contents, index, (old reader).position()) {
-      progress.printed == wording.findings_up_to_cut(@file.parts, contents, index).text
-    }
-  }
-
-  // Nothing is written after a part that has a value that doesn't fit.
-  claim if old progress.tally.misfit_values > 0 { progress.written == old progress.written }
-
-  part = @file.parts[index]
-  layouts = part.layouts
-  count = count_at(@file.parts, index, progress.headers)
-  end = reader.position()
-  origin = part.old_start(end)
-  gap = peek(edit reader, origin - end, part.name())
-  reader.skip(gap.size)
-  progress.add_gap("before {part.name()}", end, gap, part.new_start(progress.new_end))
-  progress.headers.push(peek(edit reader, part.header_size(), part.name()))
-
-  job = Job.new(layouts, @input, origin, progress.new_end, progress.printed_bytes, @sizes)
-  writer = if progress.tally.misfit_values == 0 { progress.writer.take() } else { none }
-  sink = job.convert_up_to(count else too_many, edit reader, writer)
-  input_size = reader.position() + reader.buffered().size  // if the input has ended
-  is_cut = match count {
-    some(wanted) => sink.reporter.tally.records < wanted
-    none => ends_inside_a_record(reader.position(), input_size, @file.old_sector_bytes())
-  }
-
-  spec filled = sink
-  progress.add_records(sink, layouts.to.size)
-  prove every contents: List<u8> {
-    if io.holds(@input.name, contents)
-        and (old progress).has_handled(@file.parts, contents, index, end) {
-      if is_cut {
-        progress.printed == wording.findings_up_to_cut(@file.parts, contents, index).text
-      } else {
-        progress.has_handled(@file.parts, contents, index + 1, reader.position())
-      }
-    }
-  } by {
-    prove origin <= contents.size and gap == contents[end..origin]
-    prove progress.is_next(old progress, part, contents, end, filled)
-    prove filled.has_handled(layouts, origin, contents)
-    if is_cut {
-      a_cut_part_is_reported(@file.parts, contents, index, end, old progress, filled, progress)
-    } else {
-      a_part_is_handled(@file.parts, contents, index, end, old progress, filled, progress)
-    }
-  }
-
-  if is_cut { fail CutShort { part: part.name(), input_size } }
-}
-
-// Returns the next bytes, which this part needs, and leaves them in the reader.
-fn peek(edit reader: io.Reader, size: Size, part: Str) -> List<u8> {
-  claim reader.name == old reader.name and reader.end == old reader.end
-  claim reader.position() == (old reader).position()
-  claim every contents: List<u8> {
-    at = reader.position()
-    if succeeds and io.holds(reader.name, contents) and at <= contents.size {
-      at + size <= contents.size and result == contents[at..at + size]
-    }
-  }
-
-  claim every contents: List<u8> {
-    if fails CutShort(_) and io.holds(reader.name, contents) and reader.end == Size.largest() {
-      reader.position() + size > contents.size
-    }
-  }
-
-  available = reader.fill(size)
-  if available < size {
-    fail CutShort { part, input_size: reader.position() + available }
-  }
-
-  reader.buffered()[..size]
-}
-
-// Reports a gap of the input, and fills the output with zeros up to `new_end`.
-fn Progress.add_gap(edit self, place: Str, offset: Size, gap: [u8], new_end: Size) {
-  if findings.describe_gap(place, offset, gap) is some(line) {
-    io.write_stdout(line)
-    @printed = proof_only(@printed + line.bytes)
-    @printed_bytes += line.size
-    @tally.gaps_with_stray_bits += 1
-  }
-
-  zeros = List.filled(new_end - @new_end, u8(0))
-  @new_end = new_end
-  if @tally.misfit_values == 0 and edit @writer is some(writer) {
-    writer.add(zeros)
-    @written = proof_only(@written + zeros)
-  }
-}
-
-fn Progress.add_records(edit self, take sink: Sink, new_record_size: Size) {
-  found = sink.reporter.tally
-  @printed = proof_only(@printed + sink.reporter.printed())
-  @printed_bytes = sink.reporter.printer.printed
-  if @tally.misfit_values == 0 {
-    @written = proof_only(@written + sink.written)
-    @writer = take sink.writer
-  }
-
-  @new_end += found.records * new_record_size
-  @tally.records += found.records
-  @tally.misfit_values += found.misfit_values
-  @tally.records_with_stray_bits += found.records_with_stray_bits
 }

@@ -2,6 +2,7 @@
 import cli
 import io
 import system
+import ./conversions
 import ./description { Description }
 import ./drawing
 import ./files
@@ -97,7 +98,7 @@ fn choose<T: Copy>(choices: Map<Text, T>, name: Text?, option: Str) -> T {
 
 fn convert_records(take layouts: Layouts, input: cli.File, output: cli.File) -> u8 {
   record_size = layouts.from.size
-  convert(FileLayouts.plain_records(layouts), input, output) catch files.CutShort(cut) {
+  convert(FileLayouts.plain_records(layouts), input, output) catch conversions.CutShort(cut) {
     size = "the input's size, {cut.input_size}"
     fail Refusal { message: "{size}, isn't a multiple of the record's, {record_size}" }
   }
@@ -191,11 +192,11 @@ fn main() -> u8 {
     match e {
       Refusal(refusal) => report(exit_failed, refusal.message)
       io.Error(error) => report(exit_failed, error.unquoted())
-      files.CutShort(cut) => {
+      conversions.CutShort(cut) => {
         size = if cut.input_size == 0 { "it's empty" } else { "its size is {cut.input_size}" }
         report(exit_failed, "the input ends before {cut.part} does: {size}")
       }
-      files.LeftOver(left) => {
+      conversions.LeftOver(left) => {
         report(
           exit_failed,
           "the input has bytes left over after {left.part}, from offset {left.end}",
