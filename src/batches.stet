@@ -70,6 +70,10 @@ pub fn Job.convert_up_to(
     @is_after(reader, result) and result.reporter.tally.records <= most
   }
 
+  claim if succeeds and result.reporter.tally.records < most {
+    reader.buffered().size < @layouts.from.size
+  }
+
   claim if succeeds { (result.writer is none) == (writer is none) }
   claim every contents: List<u8> {
     if succeeds and io.holds(@input.name, contents) and @origin <= contents.size {
@@ -101,6 +105,10 @@ fn Job.convert_in_order(self, most: Records, edit reader: io.Reader, edit sink: 
   proved require sink.reporter.tally.records <= most
   claim if succeeds {
     @is_after(reader, sink) and sink.reporter.tally.records <= most
+  }
+
+  claim if succeeds and sink.reporter.tally.records < most {
+    reader.buffered().size < @layouts.from.size
   }
 
   claim if succeeds { (sink.writer is none) == (old sink.writer is none) }

@@ -5,44 +5,17 @@ import ./batches { Job, Sink, Sizes }
 import ./description { too_many }
 import ./findings { Tally }
 import ./meaning { extent_of, is_whole }
-import ./parts { FileLayouts, PartLayouts, count_at, ends_inside_a_record }
+import ./parts { FileLayouts, PartLayouts, count_at }
+import ./size_checks { CutShort, Section }
 import ./wording { findings_in_file, findings_in_parts }
 
 part proofs/conversions
-
-// `part` is a part's name, or says that it's the filler.
-pub data CutShort { part: Text, input_size: Int }
-pub data LeftOver { part: Text, end: Int }
 
 pub data Conversion { file: read FileLayouts, input: io.File, sizes: Sizes }
 
 pub spec fn Conversion.is_at(self, reader: io.Reader, offset: Int) -> Bool {
   reader.name == @input.name and reader.end == Size.largest() and reader.position() == offset
 }
-
-// Fails unless the parts and their filler take up just this many bytes. It reads only the parts of
-// one record.
-pub fn Conversion.require_size(self, input_size: Size) {
-  var headers = List<List<u8>>(), end: Size = 0
-  for index, part in @file.parts {
-    size = part.layouts.from.size
-    start = part.old_start(end)
-    count = count_at(@file.parts, index, headers) else @file.rest_count(start, input_size)
-    if start > input_size or count > (input_size - start) / size {
-      fail CutShort { part: part.name(), input_size }
-    }
-
-    end = start + count * size
-    headers.push(@input.read_exact(start, part.header_size()) else fail @input.error(:busy))
-  }
-
-  last = @file.last_part()
-  end = end.round_up(@file.old_sector_bytes())
-  if end > input_size { fail CutShort { part: filler_after(last), input_size } }
-  if end < input_size { fail LeftOver { part: last.name(), end } }
-}
-
-fn filler_after(part: PartLayouts) -> Text { "the filler after {part.name()}" }
 
 // What has come of the parts so far.
 pub type Progress {
@@ -132,13 +105,13 @@ fn Conversion.convert_filler(self, edit reader: io.Reader, edit progress: Progre
 
   claim if old progress.tally.misfit_values > 0 { progress.written == old progress.written }
 
-  last = @file.last_part()
   end = reader.position()
-  filler = peek(edit reader, end.round_up(@file.old_sector_bytes()) - end, filler_after(last))
+  filler = peek(edit reader, @file.old_filler_end(end) - end, size_checks.filler_section(@file))
   reader.skip(filler.size)
-  new_end = progress.new_end.round_up(@file.new_sector_bytes())
-  progress.add_gap("after {last.name()}", end, filler, new_end)
-  if reader.fill(1) > 0 { fail LeftOver { part: last.name(), end: reader.position() } }
+  new_end = @file.new_filler_end(progress.new_end)
+  progress.add_gap("after {@file.last_part().name()}", end, filler, new_end)
+  _ = reader.fill(1)
+  size_checks.require_no_more(@file, reader.position(), size_so_far(reader))
   prove every contents: List<u8> {
     if io.holds(@input.name, contents)
         and (old progress).has_handled(@file.parts, contents, @file.parts.size, end) {
@@ -177,50 +150,53 @@ fn Conversion.convert_part(self, index: Size, edit reader: io.Reader, edit progr
 
   part = @file.parts[index]
   layouts = part.layouts
+  section = size_checks.part_section(@file, index)
   count = count_at(@file.parts, index, progress.headers)
   end = reader.position()
   origin = part.old_start(end)
-  gap = peek(edit reader, origin - end, part.name())
+  gap = peek(edit reader, origin - end, section)
   reader.skip(gap.size)
   progress.add_gap("before {part.name()}", end, gap, part.new_start(progress.new_end))
-  progress.headers.push(peek(edit reader, part.header_size(), part.name()))
+  progress.headers.push(peek(edit reader, part.header_size(), section))
 
   job = Job.new(layouts, @input, origin, progress.new_end, progress.printed_bytes, @sizes)
   writer = if progress.tally.misfit_values == 0 { progress.writer.take() } else { none }
   sink = job.convert_up_to(count else too_many, edit reader, writer)
-  input_size = reader.position() + reader.buffered().size  // if the input has ended
-  is_cut = match count {
-    some(wanted) => sink.reporter.tally.records < wanted
-    none => ends_inside_a_record(reader.position(), input_size, @file.old_sector_bytes())
+  input_size = size_so_far(reader)
+  spec filled = sink
+  spec lacks_records = count is some(wanted) and sink.reporter.tally.records < wanted
+  prove if count is some(wanted) {
+    lacks_records == (input_size < origin + wanted * layouts.from.size)
   }
 
-  spec filled = sink
   progress.add_records(sink, layouts.to.size)
   prove every contents: List<u8> {
     if io.holds(@input.name, contents)
         and (old progress).has_handled(@file.parts, contents, index, end) {
-      if is_cut {
-        progress.printed == wording.findings_up_to_cut(@file.parts, contents, index).text
-      } else {
-        progress.has_handled(@file.parts, contents, index + 1, reader.position())
-      }
+      (lacks_records or progress.has_handled(@file.parts, contents, index + 1, reader.position()))
+        and if lacks_records or count is none {
+          progress.printed == wording.findings_up_to_cut(@file.parts, contents, index).text
+        }
     }
   } by {
     prove origin <= contents.size and gap == contents[end..origin]
     prove progress.is_next(old progress, part, contents, end, filled)
     prove filled.has_handled(layouts, origin, contents)
-    if is_cut {
+    if lacks_records or count is none {
       a_cut_part_is_reported(@file.parts, contents, index, end, old progress, filled, progress)
-    } else {
+    }
+
+    if not lacks_records {
       a_part_is_handled(@file.parts, contents, index, end, old progress, filled, progress)
     }
   }
 
-  if is_cut { fail CutShort { part: part.name(), input_size } }
+  _ = size_checks.require_records(@file, index, origin, count, input_size)
+  prove not lacks_records
 }
 
-// Returns the next bytes, which this part needs, and leaves them in the reader.
-fn peek(edit reader: io.Reader, size: Size, part: Str) -> List<u8> {
+// Returns the next bytes, which this section needs, and leaves them in the reader.
+fn peek(edit reader: io.Reader, size: Size, section: Section) -> List<u8> {
   claim reader.name == old reader.name and reader.end == old reader.end
   claim reader.position() == (old reader).position()
   claim every contents: List<u8> {
@@ -236,13 +212,13 @@ fn peek(edit reader: io.Reader, size: Size, part: Str) -> List<u8> {
     }
   }
 
-  available = reader.fill(size)
-  if available < size {
-    fail CutShort { part, input_size: reader.position() + available }
-  }
-
+  _ = reader.fill(size)
+  size_checks.require_bytes(section, reader.position() + size, size_so_far(reader))
   reader.buffered()[..size]
 }
+
+// Once the input has ended, this is its size.
+fn size_so_far(reader: io.Reader) -> Size { reader.position() + reader.buffered().size }
 
 // Reports a gap of the input, and fills the output with zeros up to `new_end`.
 fn Progress.add_gap(edit self, place: Str, offset: Size, gap: [u8], new_end: Size) {

@@ -6,6 +6,7 @@ import ./conversions { Conversion, Progress }
 import ./findings { Tally }
 import ./meaning { is_file_converted, is_whole }
 import ./parts { FileLayouts }
+import ./size_checks
 import ./wording { findings_in_file }
 
 part proofs/files
@@ -71,7 +72,7 @@ pub fn convert(file: FileLayouts, input: Path, output: Path, sizes: Sizes = Size
   var reader = conversion.input.reader(), tally = Tally {}
 
   // A wrong size often means a wrong platform, so say so before reporting a file full of nonsense.
-  if reader.size() is some(size) { conversion.require_size(size) }
+  if reader.size() is some(size) { size_checks.require_whole(file, conversion.input, size) }
 
   // This is the one path that can be saved to, but has no Writer.
   if output.display() == "/dev/null" {

@@ -2,7 +2,6 @@
 import cli
 import io
 import system
-import ./conversions
 import ./description { Description }
 import ./drawing
 import ./files
@@ -13,6 +12,7 @@ import ./listing
 import ./parser
 import ./parts { FileLayouts }
 import ./plan
+import ./size_checks { CutShort, LeftOver }
 
 // Only a conversion changes a file, and only after its output is found not to be its input.
 claim never uses files except [files.read, files.convert]
@@ -96,14 +96,6 @@ fn choose<T: Copy>(choices: Map<Text, T>, name: Text?, option: Str) -> T {
   fail Refusal { message: "{option} has to be one of: {choices.keys().join(" ")}" }
 }
 
-fn convert_records(take layouts: Layouts, input: cli.File, output: cli.File) -> u8 {
-  record_size = layouts.from.size
-  convert(FileLayouts.plain_records(layouts), input, output) catch conversions.CutShort(cut) {
-    size = "the input's size, {cut.input_size}"
-    fail Refusal { message: "{size}, isn't a multiple of the record's, {record_size}" }
-  }
-}
-
 fn convert(file: FileLayouts, input: cli.File, output: cli.File) -> u8 {
   tally = files.convert(file, input.path(), output.path())
   converted = "converted {tally.records.with_noun("record", "records")}"
@@ -119,6 +111,16 @@ fn stray_bits_note(tally: Tally) -> Text {
     (_, 0) => "; nonzero padding in {records}"
     (0, _) => "; nonzero padding in {gaps}"
     else => "; nonzero padding in {records} and {gaps}"
+  }
+}
+
+fn cut_short_message(cut: CutShort) -> Text {
+  size = if cut.input_size == 0 { "it's empty" } else { "its size is {cut.input_size}" }
+  match cut.section {
+    :part(name) => "the input ends before {name} does: {size}"
+    :filler(last_part) => "the input ends before the filler after {last_part} does: {size}"
+    :plain_record(record_size) =>
+      "the input's size, {cut.input_size}, isn't a multiple of the record's, {record_size}"
   }
 }
 
@@ -174,7 +176,11 @@ fn run(command: Command) -> u8 {
       refuse_to_remove(input, output)
       ConvertSelection { from, to, record, file } = selection
       if file is none {
-        convert_records(load(description, Selection { from, to, record }), input, output)
+        convert(
+          FileLayouts.plain_records(load(description, Selection { from, to, record })),
+          input,
+          output,
+        )
       } else {
         convert(load_parts(description, selection), input, output)
       }
@@ -192,14 +198,11 @@ fn main() -> u8 {
     match e {
       Refusal(refusal) => report(exit_failed, refusal.message)
       io.Error(error) => report(exit_failed, error.unquoted())
-      conversions.CutShort(cut) => {
-        size = if cut.input_size == 0 { "it's empty" } else { "its size is {cut.input_size}" }
-        report(exit_failed, "the input ends before {cut.part} does: {size}")
-      }
-      conversions.LeftOver(left) => {
+      CutShort(cut) => report(exit_failed, cut_short_message(cut))
+      LeftOver(left) => {
         report(
           exit_failed,
-          "the input has bytes left over after {left.part}, from offset {left.end}",
+          "the input has bytes left over after {left.last_part}, from offset {left.end}",
         )
       }
       parts.NegativeTerm(negative) => {

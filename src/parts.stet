@@ -35,12 +35,14 @@ pub fn FileLayouts.plain_records(take layouts: Layouts) -> FileLayouts {
 
 pub fn FileLayouts.last_part(self) -> read PartLayouts { @parts[@parts.size - 1] }
 
-// The filler reaches to a multiple of this, in the input and in the output.
-pub fn FileLayouts.old_sector_bytes(self) -> SectorBytes {
-  @sector_bytes(@last_part().layouts.from)
+// Where the filler ends in the input and in the output, if the last part ends at `end`.
+pub fn FileLayouts.old_filler_end(self, end: Size) -> Size {
+  end.round_up(@sector_bytes(@last_part().layouts.from))
 }
 
-pub fn FileLayouts.new_sector_bytes(self) -> SectorBytes { @sector_bytes(@last_part().layouts.to) }
+pub fn FileLayouts.new_filler_end(self, end: Size) -> Size {
+  end.round_up(@sector_bytes(@last_part().layouts.to))
+}
 
 fn FileLayouts.sector_bytes(self, layout: Layout) -> SectorBytes {
   if @is_plain_records { 1 } else { layout.platform.sector_bytes }
@@ -49,22 +51,10 @@ fn FileLayouts.sector_bytes(self, layout: Layout) -> SectorBytes {
 // Whether the last part has no count, and the filler could hold a record on either platform. Then
 // nothing in such a file would say where the records end.
 pub fn FileLayouts.needs_a_count(self) -> Bool {
-  last = @last_part()
-  last.count is :rest
-    and (@old_sector_bytes() > last.layouts.from.size or @new_sector_bytes() > last.layouts.to.size)
-}
-
-// How many records the last part needs, if it takes the rest of the input from `start`.
-pub fn FileLayouts.rest_count(self, start: Size, input_size: Size) -> Int {
-  size = @last_part().layouts.from.size
-  whole = (input_size - start) / size
-  whole + Int(ends_inside_a_record(start + whole * size, input_size, @old_sector_bytes()))
-}
-
-// Whether the input has bytes after its last whole record, which ends at `end`, that aren't just
-// the filler.
-pub fn ends_inside_a_record(end: Size, input_size: Size, sector_bytes: SectorBytes) -> Bool {
-  input_size > end and input_size != end.round_up(sector_bytes)
+  PartLayouts { layouts, count, .. } = @last_part()
+  count is :rest
+    and (@sector_bytes(layouts.from) > layouts.from.size
+      or @sector_bytes(layouts.to) > layouts.to.size)
 }
 
 pub fn PartLayouts.name(self) -> Str { @layouts.name }
