@@ -2,7 +2,7 @@
 import cli
 import io
 import system
-import ./description { Description }
+import ./description { Description, Part, Record }
 import ./drawing
 import ./files
 import ./findings { Tally }
@@ -25,7 +25,7 @@ type Command =
   | layout(description: cli.File, Selection)  // draw both layouts side by side
   | plan(description: cli.File, Selection)    // print the shifts and masks that convert a record
   // convert a file of records, and list what can't be carried over
-  | convert(description: cli.File, input: cli.File, output: cli.File, ConvertSelection)
+  | convert(description: cli.File, input: cli.File, output: cli.File, ConvertOptions)
 
 data Selection {
   from: Text,     // the platform that the records come from
@@ -33,12 +33,10 @@ data Selection {
   record: Text?,  // which struct, if the description has several
 }
 
-data ConvertSelection {
-  from: Text,     // the platform that the records come from
-  to: Text,       // the platform that they're for
-  record: Text?,  // which struct, if the description has several
-  file: Text?,    // which of the description's files the input is, if it isn't plain records
-} where record is none or file is none, "--file can't go with --record"
+data ConvertOptions {
+  selection: Selection,
+  file: Text?,  // which of the description's files the input is, if it isn't plain records
+} where selection.record is none or file is none, "--file can't go with --record"
 
 Options is cli.Cli { command as "COMMAND" }
 
@@ -46,9 +44,7 @@ Selection is cli.Cli {
   from as "--from PLATFORM", to as "--to PLATFORM", record as "--record NAME"
 }
 
-ConvertSelection is cli.Cli {
-  from as "--from PLATFORM", to as "--to PLATFORM", record as "--record NAME", file as "--file NAME"
-}
+ConvertOptions is cli.Cli { file as "--file NAME" }
 
 const exit_does_not_fit: u8 = 1
 const exit_failed: u8 = 2
@@ -57,33 +53,34 @@ const exit_stray_bits: u8 = 3
 // A mistake in what the command was given.
 type Refusal { message: Text }
 
-fn read_description(file: cli.File) -> Description {
+fn read_description(source: cli.File) -> Description {
   // Only comments can have anything but ASCII, so any old code page will do.
-  text = io.read(file.path()).utf8_lossy()
+  text = io.read(source.path()).utf8_lossy()
   parser.parse(text) catch e {
-    fail Refusal { message: "{file.text()}:{e.line}:{e.column}: {e.message}" }
+    fail Refusal { message: "{source.text()}:{e.line}:{e.column}: {e.message}" }
   }
 }
 
-fn load(file: cli.File, selection: Selection) -> Layouts {
-  description = read_description(file)
-  record = choose(description.records, selection.record, "--record")
+// Lays out the description's file of this name, or else the selected struct as plain records.
+fn load(source: cli.File, selection: Selection, file_name: Text? = none) -> FileLayouts {
+  description = read_description(source)
+  chosen: Chosen = if file_name is none {
+    :record(choose(description.records, selection.record, "--record"))
+  } else {
+    :file(choose(description.files, file_name, "--file"))
+  }
+
   from = choose(description.platforms, selection.from, "--from")
   to = choose(description.platforms, selection.to, "--to")
-  Layouts.new(record.name, record, from, to) catch e { fail bad_member(file, e) }
+  match chosen {
+    :record(record) => FileLayouts.plain_records(Layouts.new(record.name, record, from, to))
+    :file(file_parts) => FileLayouts.new(description, file_parts, from, to)
+  } catch layout.BadMember(member) {
+    fail Refusal { message: "{source.text()}:{member.line}: {member.problem}" }
+  }
 }
 
-fn load_parts(file: cli.File, selection: ConvertSelection) -> FileLayouts {
-  description = read_description(file)
-  described = choose(description.files, selection.file, "--file")
-  from = choose(description.platforms, selection.from, "--from")
-  to = choose(description.platforms, selection.to, "--to")
-  FileLayouts.new(description, described, from, to) catch e { fail bad_member(file, e) }
-}
-
-fn bad_member(file: cli.File, member: layout.BadMember) -> Refusal {
-  Refusal { message: "{file.text()}:{member.line}: {member.problem}" }
-}
+type Chosen = record(Record) | file(List<Part>)
 
 // The name may be left out if there's only one choice.
 fn choose<T: Copy>(choices: Map<Text, T>, name: Text?, option: Str) -> T {
@@ -148,16 +145,18 @@ fn refuse_to_remove(file: cli.File, output: cli.File) {
 fn run(command: Command) -> u8 {
   match command {
     :layout(description, selection) => {
-      layouts = load(description, selection)
+      records = load(description, selection)
+      layouts = records.last_part().layouts
       io.write_stdout(drawing.draw(layouts.name, layouts.from, layouts.to))
       0
     }
     :plan(description, selection) => {
-      layouts = load(description, selection)
+      records = load(description, selection)
+      layouts = records.last_part().layouts
       io.write_stdout(listing.list(plan.build(layouts.from, layouts.to)))
       0
     }
-    :convert(description, input, output, selection) => {
+    :convert(description, input, output, options) => {
       // This comes first, and says nothing, because any message would go into that file.
       if is_logged_to(description) or is_logged_to(input) or is_logged_to(output) {
         return exit_failed
@@ -174,16 +173,7 @@ fn run(command: Command) -> u8 {
 
       refuse_to_remove(description, output)
       refuse_to_remove(input, output)
-      ConvertSelection { from, to, record, file } = selection
-      if file is none {
-        convert(
-          FileLayouts.plain_records(load(description, Selection { from, to, record })),
-          input,
-          output,
-        )
-      } else {
-        convert(load_parts(description, selection), input, output)
-      }
+      convert(load(description, options.selection, options.file), input, output)
     }
   }
 }
