@@ -6,12 +6,12 @@ import ./description { Description, Part, Record }
 import ./drawing
 import ./files
 import ./findings { Tally }
-import ./hidden_files
 import ./layout { Layouts }
 import ./listing
 import ./parser
 import ./parts { FileLayouts }
 import ./plan
+import ./safeguards { Hazard }
 import ./size_checks { CutShort, LeftOver }
 
 // Only a conversion changes a file, and only after its output is found not to be its input.
@@ -121,25 +121,15 @@ fn cut_short_message(cut: CutShort) -> Text {
   }
 }
 
-// Whether a standard stream goes to this file. A terminal or /dev/null may well be shared.
-fn is_redirected(stream: Path, file: cli.File) -> Bool {
-  io.stat(file.path())?.kind is some(:file) and io.is_same_file(file.path(), stream)
-}
-
-fn is_printed_to(file: cli.File) -> Bool { is_redirected("/dev/stdout", file) }
-
-// This mustn't fail, since the error could be logged into one of the other files. A name that can't
-// be looked up is refused later.
-fn is_logged_to(file: cli.File) -> Bool {
-  is_redirected("/dev/stderr", file) catch _ { false }
-}
-
-fn refuse_to_remove(file: cli.File, output: cli.File) {
-  if hidden_files.save_may_remove(output.path(), file.path()) {
-    fail Refusal {
-      message: "saving {output.text()} would remove {file.text()}, so rename that first",
-    }
+fn report_hazard(hazard: Hazard) -> u8 {
+  message = match hazard {
+    :messages_go_to_a_file => return exit_failed
+    :output_is_an_input => "the output would replace an input"
+    :findings_go_to_a_file => "the findings would be printed into an input or the output"
+    :save_removes(file, output) => "saving {output} would remove {file}, so rename that first"
   }
+
+  report(exit_failed, message)
 }
 
 fn run(command: Command) -> u8 {
@@ -157,22 +147,7 @@ fn run(command: Command) -> u8 {
       0
     }
     :convert(description, input, output, options) => {
-      // This comes first, and says nothing, because any message would go into that file.
-      if is_logged_to(description) or is_logged_to(input) or is_logged_to(output) {
-        return exit_failed
-      }
-
-      if io.is_same_file(input.path(), output.path())
-          or io.is_same_file(description.path(), output.path()) {
-        fail Refusal { message: "the output would replace an input" }
-      }
-
-      if is_printed_to(description) or is_printed_to(input) or is_printed_to(output) {
-        fail Refusal { message: "the findings would be printed into an input or the output" }
-      }
-
-      refuse_to_remove(description, output)
-      refuse_to_remove(input, output)
+      safeguards.require_safe(description, input, output)
       convert(load(description, options.selection, options.file), input, output)
     }
   }
@@ -187,6 +162,7 @@ fn main() -> u8 {
   run(options.command) catch e {
     match e {
       Refusal(refusal) => report(exit_failed, refusal.message)
+      Hazard(hazard) => report_hazard(hazard)
       io.Error(error) => report(exit_failed, error.unquoted())
       CutShort(cut) => report(exit_failed, cut_short_message(cut))
       LeftOver(left) => {
