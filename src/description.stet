@@ -18,6 +18,7 @@ pub type Alignment = Int where it == 1 or it == 2 or it == 4 or it == 8
 pub const max_sector_bytes = 65536
 pub type SectorBytes = Int where 1 <= it <= max_sector_bytes
 
+// The parser's table of rules has the defaults.
 pub data Platform {
   name: Text,
   byte_order: ByteOrder,
@@ -25,12 +26,12 @@ pub data Platform {
   word_bits: WordBits?,  // If this is none, a bit field goes in a word of its declared type.
   may_straddle: Bool,
   max_align: Alignment,
-  int_bits: WordBits = 32,
-  long_bits: WordBits = 32,
-  is_plain_char_signed: Bool = true,
-  is_plain_bit_field_signed: Bool = true,
-  shares_words: Bool = false,
-  sector_bytes: SectorBytes = 1,
+  int_bits: WordBits,
+  long_bits: WordBits,
+  is_plain_char_signed: Bool,
+  is_plain_bit_field_signed: Bool,
+  shares_words: Bool,
+  sector_bytes: SectorBytes,
 } where not shares_words or can_share_words(byte_order, bit_order, word_bits)
 
 // Words of different sizes can only overlap if they all fill a record's bits in the same order.

@@ -7,6 +7,12 @@ const little = Platform {
   word_bits: 16,
   may_straddle: false,
   max_align: 4,
+  int_bits: 32,
+  long_bits: 32,
+  is_plain_char_signed: true,
+  is_plain_bit_field_signed: true,
+  shares_words: false,
+  sector_bytes: 1,
 }
 
 fn member(type_bits: WordBits, width: Size? = none, name: Text? = "x") -> Member {

@@ -1,14 +1,13 @@
 // Reads a description file. README.md has the syntax.
 import scan { Scanner }
 import ./description {
-  Alignment, BitOrder, ByteOrder, Count, Description, Member, Part, Platform, Record, Shape, Sign,
-  Term, TypeSize, WordBits, can_share_words, max_sector_bytes, too_many,
+  Alignment, BitOrder, ByteOrder, Count, Description, Member, Part, Platform, Record, Records,
+  Shape, Sign, Term, TypeSize, WordBits, can_share_words, max_sector_bytes, too_many,
 }
 
 const word_chars = ascii_set_where(c => c is 'a'..='z' | 'A'..='Z' | '0'..='9' | '_')
 const spaces_after_continuation = ascii_set(" \t\u{c}\u{b}\0")
 const byte_order_mark = "\u{feff}"
-const max_array_length = 65536
 
 // These can't be names, so that `long double;` isn't read as a field that's called double, or the
 // padding `unsigned const : 3;` as one that's called const.
@@ -91,19 +90,22 @@ fn join_continued_lines(text: Str) -> Text {
   joined
 }
 
-// A rule that lists no choices takes a number.
-table Rule         | choices: Str           | default: Str? {
-  byte_order       | "little big"           | none
-  bit_order        | "low_first high_first" | none
-  word_bits        | "8 16 32 64 declared"  | none
-  straddle         | "yes no"               | none
-  max_align        | "1 2 4 8"              | none
-  int_bits         | "16 32 64"             | "32"
-  long_bits        | "32 64"                | "32"
-  plain_char       | "signed unsigned"      | "signed"
-  plain_bit_fields | "signed unsigned"      | "signed"
-  share_words      | "yes no"               | "no"
-  sector_bytes     | ""                     | "1"
+// What a platform's rule may be set to.
+type Values = one_of(words: Str) | number(Quantity)
+
+// A rule with no default has to be given.
+table Rule         | values: Values                  | default: Str? {
+  byte_order       | :one_of("little big")           | none
+  bit_order        | :one_of("low_first high_first") | none
+  word_bits        | :one_of("8 16 32 64 declared")  | none
+  straddle         | :one_of("yes no")               | none
+  max_align        | :one_of("1 2 4 8")              | none
+  int_bits         | :one_of("16 32 64")             | "32"
+  long_bits        | :one_of("32 64")                | "32"
+  plain_char       | :one_of("signed unsigned")      | "signed"
+  plain_bit_fields | :one_of("signed unsigned")      | "signed"
+  share_words      | :one_of("yes no")               | "no"
+  sector_bytes     | :number(:size)                  | "1"
 }
 
 fn Parser.platform(edit self, name: Str) -> Platform {
@@ -167,16 +169,7 @@ fn Parser.rule_choices(edit self) -> Map<Rule, Text> {
 
     if choices.has(rule) { fail @scanner.error_at(name_at, "{name} is given twice") }
     @scanner.expect_token("=")
-    (value, value_at) = @word()
-    if rule is :sector_bytes {
-      if positive_decimal(value, max_sector_bytes) is none {
-        fail @scanner.error_at(value_at, "expected a size from 1 to {max_sector_bytes}, in decimal")
-      }
-    } else if not rule.choices.words().has(value) {
-      fail @scanner.error_at(value_at, "expected one of: {rule.choices}")
-    }
-
-    choices[rule] = value
+    choices[rule] = @rule_value(rule.values)
     @scanner.expect_token(";")
   }
 
@@ -187,6 +180,17 @@ fn Parser.rule_choices(edit self) -> Map<Rule, Text> {
 
   @scanner.expect_token("}")
   choices
+}
+
+fn Parser.rule_value(edit self, values: Values) -> Text {
+  match values {
+    :number(kind) => "{@quantity(kind).0}"
+    :one_of(words) => {
+      (word, at) = @word()
+      if not words.words().has(word) { fail @scanner.error_at(at, "expected one of: {words}") }
+      word
+    }
+  }
 }
 
 fn Parser.record(edit self, name: Str, platforms: Map<Text, Platform>) -> Record {
@@ -241,18 +245,9 @@ fn Parser.member(edit self, names: Set<Text>, platforms: Map<Text, Platform>) ->
 
 fn Parser.array_length(edit self) -> Size? {
   if not @scanner.eat_token("[") { return none }
-  (digits, at) = @word()
-  if positive_decimal(digits, max_array_length) is not some(length) {
-    fail @scanner.error_at(at, "expected a length from 1 to {max_array_length}, in decimal")
-  }
-
+  (length, _) = @quantity(:length)
   @scanner.expect_token("]")
   length
-}
-
-// C would read a leading zero as octal.
-fn positive_decimal(digits: Str, most: Size) -> Size? {
-  if digits.starts_with("0") { none } else { digits.parse_digits_max(10, most) }
 }
 
 fn Parser.integer_type(edit self) -> (Sign, TypeSize) {
@@ -287,12 +282,7 @@ fn Parser.width(edit self, is_named: Bool, is_array: Bool) -> Size? {
 
   if is_array { fail @scanner.error("an array can't have a width") }
 
-  // C would read a leading zero as octal.
-  (digits, at) = @word()
-  if digits.parse_digits_max(10, 64) is not some(width) or "{width}" != digits {
-    fail @scanner.error_at(at, "expected a width from 0 to 64, in decimal")
-  }
-
+  (width, at) = @quantity(:width)
   if width == 0 and is_named {
     fail @scanner.error_at(at, "only padding can have a width of 0")
   }
@@ -335,10 +325,7 @@ fn Parser.count(edit self, earlier: [Part], records: Map<Text, Record>) -> Count
 
 fn Parser.term(edit self, earlier: [Part], records: Map<Text, Record>) -> Term {
   (word, at) = @word()
-  if word == "0" or (word.get(0) is some('1'..='9') and word.bytes.all(c => c.is_digit())) {
-    return :number(word.parse_digits_max(10, too_many) else too_many)
-  }
-
+  if decimal(word) is some(value) { return :number(value) }
   part_index = earlier.find_where(each => each.name == word and each.count is :one)
     else fail @scanner.error_at(at, "expected a decimal number, or an earlier part of one record")
 
@@ -351,6 +338,28 @@ fn Parser.term(edit self, earlier: [Part], records: Map<Text, Record>) -> Term {
     else fail @scanner.error_at(name_at, "expected a field of {record.name} that isn't an array")
 
   :field(part_index, field_index)
+}
+
+// The numbers that have a range. A message calls each by its name here.
+table Quantity | least: Size | most: Size {
+  width        | 0           | 64
+  length       | 1           | 65536
+  size         | 1           | max_sector_bytes
+}
+
+// Returns the next number, and its offset.
+fn Parser.quantity(edit self, kind: Quantity) -> (Size, Size) {
+  (word, at) = @word()
+  if decimal(word) is some(value) and kind.least <= value <= kind.most { return (value, at) }
+  fail @scanner.error_at(at, "expected a {kind.name} from {kind.least} to {kind.most}, in decimal")
+}
+
+// It can't have a leading zero, which C would read as octal. `too_many` stands for any larger
+// number.
+fn decimal(word: Str) -> Records? {
+  is_digits = not word.is_empty() and word.bytes.all(c => c.is_digit())
+  if not is_digits or (word.starts_with("0") and word != "0") { return none }
+  word.parse_digits_max(10, too_many) else too_many
 }
 
 fn Parser.new_name(edit self, is_taken: fn(Str) -> Bool) -> Text {

@@ -29,6 +29,12 @@ test "a platform's rules, and their defaults" {
       word_bits: 16,
       may_straddle: false,
       max_align: 2,
+      int_bits: 32,
+      long_bits: 32,
+      is_plain_char_signed: true,
+      is_plain_bit_field_signed: true,
+      shares_words: false,
+      sector_bytes: 1,
     },
     Platform {
       name: "q",
@@ -41,8 +47,22 @@ test "a platform's rules, and their defaults" {
       long_bits: 64,
       is_plain_char_signed: false,
       is_plain_bit_field_signed: false,
+      shares_words: false,
+      sector_bytes: 1,
     },
   ]
+}
+
+test decimal {
+  "0"                        => 0
+  "10"                       => 10
+  "99999999999999999999999"  => too_many
+  ""                         => none
+  "00"                       => none
+  "010"                      => none
+  "0x10"                     => none
+  "1_0"                      => none
+  "99999999999999999999999u" => none
 }
 
 fn type_of(text: Str) -> (Sign, TypeSize) {
