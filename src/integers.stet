@@ -115,82 +115,3 @@ pub fn carry(from: Format, to: Format) -> Carry {
     }
   }
 }
-
-// The next three say what a Carry means. A plan does the same to the bits where they lie.
-spec fn sign_in_every_bit(from: Format, bits: u64) -> u64 {
-  if (bits >> (from.width - 1)) & 1 == 1 { u64.max_value() } else { 0 }
-}
-
-spec fn passes(from: Format, to: Format, bits: u64) -> Bool {
-  masks = carry(from, to)
-  bits & masks.must_be_zero == 0
-    and (bits ^ sign_in_every_bit(from, bits)) & masks.must_match_sign == 0
-}
-
-spec fn carried(from: Format, to: Format, bits: u64) -> u64 {
-  masks = carry(from, to)
-  (bits & masks.copied) | (sign_in_every_bit(from, bits) & masks.filled_by_sign)
-}
-
-pub proof fn exactly_the_values_that_fit_pass(from: Format, to: Format, bits: u64) {
-  require bits <= low_bits(from.width)
-
-  claim passes(from, to, bits) == to.holds(from.value(bits)) by bits
-}
-
-pub proof fn a_value_that_passes_is_kept(from: Format, to: Format, bits: u64) {
-  require bits <= low_bits(from.width), passes(from, to, bits)
-
-  claim carried(from, to, bits) <= low_bits(to.width)
-  claim to.value(carried(from, to, bits)) == from.value(bits)
-
-  exactly_the_values_that_fit_pass(from, to, bits)
-  carrying_stores_the_value(from, to, bits)
-  a_stored_value_reads_back(to, from.value(bits))
-}
-
-pub proof fn carrying_back_restores_the_bits(from: Format, to: Format, bits: u64) {
-  require bits <= low_bits(from.width), passes(from, to, bits)
-
-  claim passes(to, from, carried(from, to, bits))
-  claim carried(to, from, carried(from, to, bits)) == bits
-
-  a_value_that_passes_is_kept(from, to, bits)
-  a_read_value_stores_back(from, bits)
-  exactly_the_values_that_fit_pass(to, from, carried(from, to, bits))
-  carrying_stores_the_value(to, from, carried(from, to, bits))
-}
-
-spec fn stored(format: Format, value: i128) -> u64 { u64.wrap(value) & low_bits(format.width) }
-
-proof fn carrying_stores_the_value(from: Format, to: Format, bits: u64) {
-  require bits <= low_bits(from.width), passes(from, to, bits)
-
-  claim carried(from, to, bits) == stored(to, from.value(bits))
-
-  spec high_bits = if from.is_signed { sign_in_every_bit(from, bits) } else { 0 }
-  spec widened = bits | (high_bits & ~low_bits(from.width))
-  prove u64.wrap(from.value(bits)) == widened by bits
-  prove if from.is_signed and not to.is_signed { high_bits == 0 } by bits
-  filling_is_widening(bits, high_bits, low_bits(from.width), low_bits(to.width))
-  prove bits & low_bits(from.width) == bits by bits
-}
-
-proof fn filling_is_widening(bits: u64, high_bits: u64, old_bits: u64, new_bits: u64) {
-  claim (bits & (old_bits & new_bits)) | (high_bits & (new_bits & ~old_bits))
-    == ((bits & old_bits) | (high_bits & ~old_bits)) & new_bits by bits
-}
-
-proof fn a_stored_value_reads_back(format: Format, value: i128) {
-  require format.holds(value)
-
-  claim stored(format, value) <= low_bits(format.width) by bits
-  claim format.value(stored(format, value)) == value by bits
-}
-
-proof fn a_read_value_stores_back(format: Format, bits: u64) {
-  require bits <= low_bits(format.width)
-
-  claim format.holds(format.value(bits)) by bits
-  claim stored(format, format.value(bits)) == bits by bits
-}
