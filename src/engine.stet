@@ -176,8 +176,10 @@ simd fn run_tiles(
   claim has_suspects(program, whole, suspects, (first + count) * tile_lanes)
 
   for index in 0..count {
-    // The groups of the earlier tiles are converted, and those that failed a check are listed.
+    // The groups of the earlier tiles are converted.
     invariant has_output(program, whole, output, (first + index) * tile_lanes)
+
+    // Those that failed a check are listed.
     invariant has_suspects(program, whole, suspects, (first + index) * tile_lanes)
 
     tile = first + index
@@ -247,7 +249,6 @@ fn add_suspects(
     has_misfits = has_bit(misfits, lane)
     alike = if has_misfits { misfits } else { strays & ~misfits }
     groups = (~(alike >> lane)).trailing_zeros()
-    proof a_run_of_bits_is_found(alike, lane)
     left &= ~low_bits(lane + groups)
 
     first = (tile * tile_lanes + lane) * program.group_records

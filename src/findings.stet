@@ -162,7 +162,6 @@ pub fn Reporter.report(
     // Each group before `explained` has had the kind of finding that it was flagged for.
     var index = run.first, explained = run.first
     while index < run.end {
-      invariant @is_same_batch(old self) and index >= run.first
       invariant every input: List<u8> {
         if is_batch(@layouts, input, records, batch_records, suspects) {
           index <= run.end and @has_reported(old self, input, index)
@@ -286,7 +285,6 @@ simd fn end_of_alike_spans(padding: [u8], records: [u8]) -> Size {
   first = records[..padding.size]
   var end = padding.size
   while records.slice(end, end + padding.size) is some(next) {
-    invariant are_like_spans(padding, records, end)
     decreases records.size - end
 
     var changed: u8 = 0

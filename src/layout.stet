@@ -89,13 +89,10 @@ pub fn lay_out(record: Record, platform: Platform) -> Layout {
   claim if succeeds { is_sound(result) and is_layout_of(result, record, platform) }
 
   var packer = Packer { platform }, fields = List<Field>()
-  for index, member in record.members {
-    invariant packer.platform == platform and is_tidy(packer) and are_apart(fields)
+  for member in record.members {
     invariant every field in fields {
       every place in field.places { is_used(packer, place) }
     }
-
-    invariant fields.size == record.members[..index].count(each => each.name is not none)
 
     places = packer.add(member)
     if member.name is some(name) {

@@ -59,9 +59,7 @@ proof fn conversions_join(
       record_at(joined, to.size, index),
     )
   } by {
-    if index < first {
-      prove record_at(joined, to.size, index) == record_at(written, to.size, index)
-    } else {
+    if index >= first {
       a_batch_has_the_files_record(whole, from.size, first, count, index - first)
     }
   }

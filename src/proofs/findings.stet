@@ -245,12 +245,6 @@ proof fn like_spans_have_like_records(
     are_like_spans(span, records, end)
 
   claim are_alike(bytes, size, records, end) and end % size == 0
-
-  prove every byte in bytes {
-    every at in span.size..end {
-      if at % size == byte.at { (records[at] ^ records[at % size]) & byte.mask == 0 }
-    }
-  }
 }
 
 proof fn like_bytes_are_like_padding(bytes: [PaddedByte], layout: Layout, records: [u8], end: Int) {
@@ -323,7 +317,6 @@ proof fn copies_are_like_strays(
   if count > 0 {
     copies_are_like_strays(layouts, origin, record, line, counters, first_number, done, count - 1)
     spec tail = stray_list(layouts.from, record, layouts.from.size) + "\n"
-    prove line[..counters[0].start()] == layouts.name.bytes + "["
     prove line[counters[0].end..counters[1].start()] == "] at offset "
     prove line[counters[1].end..] == ": " + tail
     prove stepped(line, counters, count - 1) == heading(layouts, origin, number + count - 1) + tail

@@ -126,7 +126,6 @@ proof fn a_store_adds_a_pair(
       byte_at(after, lane * size + at) == output_byte(program, words_in(columns, lane), at)
     }
   } by {
-    prove byte_at(after, lane * size + at) == byte_at(after[start..], lane * size + (at - start))
     if at - start < pair_bytes {
       prove byte_at(after[start..], lane * size + (at - start))
         == pair_byte(program.output, low, high, lane, at - start)
@@ -164,16 +163,6 @@ proof fn the_lowest_bit_is_found(word: u64) {
   claim word.trailing_zeros() < 64 and has_bit(word, word.trailing_zeros()) by bits
   claim every bit in 0..64 {
     if bit < word.trailing_zeros() { not has_bit(word, bit) }
-  } by bits
-}
-
-proof fn a_run_of_bits_is_found(word: u64, low: Int) {
-  require 0 <= low < 64, has_bit(word, low)
-
-  spec count = (~(word >> low)).trailing_zeros()
-  claim 0 < count <= 64 - low by bits
-  claim every bit in 0..64 {
-    if low <= bit < low + count { has_bit(word, bit) }
   } by bits
 }
 
